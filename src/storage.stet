@@ -1,0 +1,115 @@
+// Simulated storage: all that survives a blackout.
+//
+// It holds the notebook's bytes, one page for each place, and a bookmark on the last checkpoint.
+// There are four ways to write to it, and a blackout can strike at any of them.
+import arrays
+import ./dungeon { Dungeon, Place, Slots, place_count }
+import ./record { Lsn, Record, decode, encode, no_record, record_size }
+
+// `lsn` is the last record whose change the page has.
+pub data Page { lsn: Lsn, slots: Slots }
+
+pub type Write = record(Lsn) | page(Place, Lsn) | bookmark(Lsn) | trim
+
+// What a blackout leaves of the record that was being written. Other writes don't tear.
+pub type Tear =
+  | nothing
+  | cut(Kept)      // The first bytes, and no more.
+  | smudged(Kept)  // A record of the full size, in which only the first bytes are right.
+
+pub type Kept = Int where 1 <= it < record_size
+
+// A blackout that's waiting to happen, once `writes_left` more writes have succeeded.
+pub data Fuse { writes_left: Size, tear: Tear = :nothing }
+
+pub data Blackout { write: Write, tear: Tear }
+
+pub type Storage {
+  pub readonly notebook: List<u8> = [],
+  pub readonly pages: [Page; place_count],
+  pub readonly bookmark: Lsn = no_record,
+  pub fuse: Fuse? = none,
+}
+
+pub fn Storage.new() -> Storage {
+  Storage { pages: arrays.map(Dungeon.at_start().pages, slots => Page { lsn: no_record, slots }) }
+}
+
+// Counts a smudged record, until that's trimmed.
+pub fn Storage.record_count(self) -> Size { @notebook.size / record_size }
+
+// Returns none if the record is missing or torn.
+pub fn Storage.read_record(self, lsn: Int) -> Record? {
+  if not 1 <= lsn <= @record_count() { return none }
+  found = try decode(@notebook[(lsn - 1) * record_size..lsn * record_size])
+  if found.lsn == lsn { found } else { none }
+}
+
+// Returns how many bytes a half-written final record has left, or 0 if there's none.
+pub fn Storage.torn_size(self) -> Size {
+  if @notebook.size % record_size > 0 { return @notebook.size % record_size }
+  if @record_count() > 0 and @read_record(@record_count()) is none { record_size } else { 0 }
+}
+
+pub fn Storage.page(self, place: Place) -> Page { @pages[Int(place)] }
+
+// The pages as they are, which may be behind the notebook or hold half of a spell.
+pub fn Storage.dungeon(self) -> Dungeon {
+  Dungeon { pages: arrays.map(@pages, page => page.slots) }
+}
+
+pub fn Storage.append(edit self, record: Record) {
+  require @notebook.size == (Int(record.lsn) - 1) * record_size
+  claim if succeeds { @notebook == old @notebook + encode(record) }
+
+  bytes = encode(record)
+  if burn(edit @fuse) is some(tear) {
+    @notebook.append(torn(bytes, tear))
+    fail Blackout { write: :record(record.lsn), tear }
+  }
+
+  @notebook.extend(bytes)
+}
+
+pub fn Storage.write_page(edit self, place: Place, page: Page) {
+  // This is the write-ahead rule: the notebook first, and then the page.
+  proved require page.lsn <= @record_count()
+
+  @attempt(:page(place, page.lsn))
+  @pages[Int(place)] = page
+}
+
+pub fn Storage.write_bookmark(edit self, lsn: Lsn) {
+  @attempt(:bookmark(lsn))
+  @bookmark = lsn
+}
+
+pub fn Storage.trim_torn_record(edit self) {
+  @attempt(:trim)
+  @notebook.truncate(@notebook.size - @torn_size())
+}
+
+// Begins a write that happens whole or not at all.
+fn Storage.attempt(edit self, write: Write) {
+  if burn(edit @fuse) is not none { fail Blackout { write, tear: :nothing } }
+}
+
+// Counts one write against the fuse, and returns its tear if the blackout strikes now.
+fn burn(edit fuse: Fuse?) -> Tear? {
+  lit = try fuse
+  if lit.writes_left == 0 {
+    fuse = none
+    return lit.tear
+  }
+
+  fuse = Fuse { ..lit, writes_left: lit.writes_left - 1 }
+  none
+}
+
+fn torn(bytes: [u8; record_size], tear: Tear) -> List<u8> {
+  match tear {
+    :nothing => []
+    :cut(kept) => copy bytes[..kept]
+    :smudged(kept) => concat([bytes[..kept], bytes[kept..].map(byte => ~byte)])
+  }
+}
