@@ -1,9 +1,14 @@
 // What the wizard does, told to whoever is watching.
 import ./dungeon { Place }
-import ./record { Record }
+import ./record { Compensation, Record }
 import ./storage { Write }
 
-pub type Event = drafted(Record) | wrote(Write) | loaded(Place) | evicted(Place)
+pub type Event =
+  | drafted(Record)
+  | wrote(Write)
+  | loaded(Place)
+  | evicted(Place)
+  | already_undone(Compensation)  // An undo met the compensation from an earlier attempt.
 
 pub port Watcher {
   see(event: Event)
