@@ -1,6 +1,6 @@
 // What the wizard does, told to whoever is watching.
-import ./dungeon { Place }
-import ./record { Compensation, Record }
+import ./dungeon { Cell, Place }
+import ./record { Compensation, Lsn, Record, SpellId }
 import ./storage { Write }
 
 pub type Event =
@@ -9,6 +9,16 @@ pub type Event =
   | loaded(Place)
   | evicted(Place)
   | already_undone(Compensation)  // An undo met the compensation from an earlier attempt.
+  // The rest are recovery's, in the order that they happen.
+  | found_torn(lsn: Int, size: Size)
+  | analysis_began(bookmark: Lsn, last: Lsn)
+  | found_unfinished(spell: SpellId, last: Lsn)
+  | found_dirty(place: Place, since: Lsn)
+  | redo_began(from: Lsn?)
+  | redone(lsn: Lsn, cell: Cell, value: u32)
+  | already_done(lsn: Lsn, cell: Cell, value: u32)
+  | undo_began(spell_count: Size)
+  | undo_ended
 
 pub port Watcher {
   see(event: Event)

@@ -1,0 +1,118 @@
+// ARIES: how the wizard gets his mind back from storage alone.
+//
+// Any of its writes can be interrupted, and then it just starts again. Redo is safe to repeat
+// because each page knows the last record that it has, and undo because it leaves compensations.
+import ./cache { Cache, Capacity }
+import ./dungeon { Place, place_count }
+import ./events { Watcher }
+import ./mind { Mind, first_spell }
+import ./notebook { Notebook }
+import ./record { Change, Compensation, Lsn, Record, SpellId, record_size }
+import ./storage { Storage }
+
+pub fn recover(edit storage: Storage, capacity: Capacity) -> Mind {
+  discard_torn_record(edit storage)
+  var notebook = Notebook.resume(storage), cache = Cache.new(capacity)
+  analysis = analyse(notebook, storage)
+  redo(analysis, edit cache, edit notebook, edit storage)
+
+  unfinished = analysis.under_way.keys()
+  var mind = Mind {
+    notebook,
+    cache,
+    under_way: analysis.under_way,
+    next_spell: analysis.next_spell,
+  }
+
+  Watcher.see(:undo_began(unfinished.size))
+  mind.roll_back(edit storage, unfinished)
+  Watcher.see(:undo_ended)
+
+  mind.checkpoint(edit storage)
+  mind
+}
+
+fn discard_torn_record(edit storage: Storage) {
+  torn_size = storage.torn_size()
+  if torn_size == 0 { return }
+
+  Watcher.see(:found_torn((storage.notebook.size - torn_size) / record_size + 1, torn_size))
+  storage.trim_torn_record()
+  Watcher.see(:wrote(:trim))
+}
+
+// What was going on at the blackout.
+type Analysis {
+  under_way: Map<SpellId, Lsn> = Map(),
+  // For each page, the first change that it may lack. The notebook doesn't say when a page was
+  // written, so it may well have that one and more.
+  dirty_since: [Lsn?; place_count] = [none; place_count],
+  next_spell: SpellId = first_spell,
+}
+
+// Reads from the last whole checkpoint to the end.
+fn analyse(notebook: Notebook, storage: Storage) -> Analysis {
+  Watcher.see(:analysis_began(storage.bookmark, notebook.last_lsn))
+  var analysis = Analysis {}
+  for lsn in max(storage.bookmark, 1)..=notebook.last_lsn {
+    analysis.note(notebook.read(storage, u32(lsn)))
+  }
+
+  for spell, last in analysis.under_way { Watcher.see(:found_unfinished(spell, last)) }
+  for place in Place.all {
+    if analysis.dirty_since[Int(place)] is some(since) { Watcher.see(:found_dirty(place, since)) }
+  }
+
+  analysis
+}
+
+fn Analysis.note(edit self, record: Record) {
+  match record.entry {
+    :begin(spell, _, _) => {
+      @under_way[spell] = record.lsn
+      @next_spell = spell + 1
+    }
+    :change(Change { spell, cell, .. }) | :compensation(Compensation { spell, cell, .. }) => {
+      @under_way[spell] = record.lsn
+      @note_dirty(cell.place, record.lsn)
+    }
+    :commit(spell) | :end(spell) => _ = @under_way.swap_remove(spell)
+
+    // A later checkpoint that was cut short does no harm, since what it says was true at the time.
+    :checkpoint(next_spell) => @next_spell = next_spell
+    :under_way(spell, last) => @under_way[spell] = last
+    :dirty(place, since) => @note_dirty(place, since)
+    :checkpoint_end => {}
+  }
+}
+
+fn Analysis.note_dirty(edit self, place: Place, lsn: Lsn) {
+  edit since = @dirty_since[Int(place)]
+  since = min(since else lsn, lsn)
+}
+
+// Repeats history, even for the spells that are about to be undone, so that undo finds the dungeon
+// just as the notebook left it.
+fn redo(analysis: Analysis, edit cache: Cache, edit notebook: Notebook, edit storage: Storage) {
+  start = analysis.dirty_since.filter_map(since => since).min()
+  Watcher.see(:redo_began(start))
+  first = start else return
+
+  for number in first..=notebook.last_lsn {
+    lsn = u32(number)
+    (cell, value) = match notebook.read(storage, lsn).entry {
+      :change(change) => (change.cell, change.after)
+      :compensation(compensation) => (compensation.cell, compensation.restored)
+      else => continue
+    }
+
+    // Analysis often shows that a page has the change, and saves fetching it.
+    may_lack = analysis.dirty_since[Int(cell.place)] is some(since) and since <= lsn
+    if may_lack and cache.fetch(edit notebook, edit storage, cell.place).lsn < lsn {
+      cache.apply(cell, value, lsn)
+      Watcher.see(:redone(lsn, cell, value))
+    } else {
+      Watcher.see(:already_done(lsn, cell, value))
+    }
+  }
+}
