@@ -1,9 +1,14 @@
 // What the wizard does, told to whoever is watching.
 import ./dungeon { Cell, Place }
 import ./record { Compensation, Lsn, Record, SpellId }
+import ./spells { Hitch, Spell }
 import ./storage { Write }
 
 pub type Event =
+  | checked(spell: SpellId, cell: Cell, value: u32)  // It took a step that changed nothing.
+  | waiting(spell: SpellId, cell: Cell, holder: SpellId)
+  | fizzled(spell: SpellId, Hitch)
+  | committed(spell: SpellId, Spell)  // This is the promise that it will survive.
   | drafted(Record)
   | wrote(Write)
   | loaded(Place)
