@@ -109,3 +109,12 @@ pub fn Dungeon.at_start() -> Dungeon {
 }
 
 pub fn Dungeon.total(self, slot: Slot) -> Int { @pages.sum(slots => Int(slots[Int(slot)])) }
+
+// Returns none if he's halfway through a door.
+pub fn Dungeon.wizards_room(self) -> Place? {
+  for place in Place.all {
+    if @at(place, :wizard) == 1 { return place }
+  }
+
+  none
+}

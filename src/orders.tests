@@ -1,0 +1,56 @@
+import ./dungeon { Dungeon }
+import ./mind { Mind }
+
+fn parse_line(line: Str) -> Order { parse(line.words().list()) }
+
+test parse_line {
+  "n"               => :go(:north)
+  "go west"         => :go(:west)
+  "loot"            => :cast(:loot)
+  "cast shoo e"     => :cast(:shoo(:east))
+  "begin drop 12"   => :begin(:drop(12))
+  "step"            => :step(:all)
+  "finish 3"        => :finish(:numbered(3))
+  "cancel open"     => :cancel(:named(:open))
+  "checkpoint"      => :checkpoint
+  ""                => fails :unknown
+  "begin"           => fails :unknown
+  "loot twice"      => fails :unknown
+  "open"            => fails :no_direction
+  "go up"           => fails :no_direction
+  "drop -1"         => fails :no_amount
+  "drop 4294967296" => fails :no_amount
+  "step 4294967296" => fails :not_under_way
+}
+
+fn play(script: Str) -> (Wizard, Dungeon) {
+  var storage = Storage.new()
+  var wizard = Wizard.new(Mind.new(storage, 4))
+  for line in script.split(';') { obey(edit wizard, edit storage, parse_line(line)) }
+  dungeon = wizard.mind.peek(storage)
+  (wizard, dungeon)
+}
+
+test "a spell stays aimed at the room where it was begun" {
+  (_, dungeon) = play("begin loot; e; finish")
+  expect dungeon.wizards_room() == :hall
+  expect (dungeon.at(:gate, :gold), dungeon.at(:hall, :gold)) == (0, 10)
+}
+
+test "the wizard can't walk through a door whose opening hasn't committed" {
+  (wizard, dungeon) = play("begin open s; step; step; step; step; s")
+  expect dungeon.wizards_room() == :gate and wizard.castings.size == 1
+}
+
+test "a name picks the oldest spell, and finishing all of them outlasts waits" {
+  (wizard, _) = play("begin loot; e; begin loot; cancel loot")
+  expect wizard.castings.map(casting => casting.spell) == [Spell.loot(:hall)]
+
+  (finished, dungeon) = play("begin drop 2; begin loot; step 2; step 2; step 2; step 2; finish")
+  expect finished.castings.is_empty() and dungeon.at(:purse, :gold) == 3
+}
+
+test "orders that make no sense here are refused" {
+  expect play("begin open north") fails Refusal.wall
+  expect play(each("step", "loot; cancel 1", "begin loot; finish drop")) fails Refusal.not_under_way
+}
