@@ -3,7 +3,21 @@
 // This is what the checker judges recovery by. It's written from the game's rules, and mustn't use
 // the spells' steps, or one slip could change both.
 import ./dungeon { Dungeon }
+import ./events { Event, Watcher }
 import ./spells { Spell }
+
+// Hears which spells are announced as committed, and works out the dungeon that they promise.
+pub type Witness { pub readonly promised: Dungeon }
+
+pub fn Witness.new() -> Witness { Witness { promised: Dungeon.at_start() } }
+
+pub Witness is Watcher {
+  fn see(edit self, event: Event) {
+    if event is :committed(id, spell) {
+      @promised = after(@promised, spell) else panic("spell {id} committed against the rules")
+    }
+  }
+}
 
 // Returns none if the rules don't allow the spell.
 pub fn after(before: Dungeon, spell: Spell) -> Dungeon? {
