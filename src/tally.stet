@@ -1,0 +1,24 @@
+// Counts what recoveries had to do.
+import ./events { Event, Watcher }
+import ./record { Record }
+
+pub data Tally {
+  torn: Int = 0,
+  redone: Int = 0,
+  already_done: Int = 0,
+  undone: Int = 0,
+  already_undone: Int = 0,
+}
+
+pub Tally is Watcher {
+  fn see(edit self, event: Event) {
+    match event {
+      :found_torn(_, _) => @torn += 1
+      :redone(_, _, _) => @redone += 1
+      :already_done(_, _, _) => @already_done += 1
+      :drafted(Record { entry: :compensation(_), .. }) => @undone += 1
+      :already_undone(_) => @already_undone += 1
+      else => {}
+    }
+  }
+}
