@@ -13,13 +13,17 @@ import ./record { Lsn, SpellId, record_size }
 import ./script { BadLine, Line }
 import ./storage { Blackout, Fuse, Storage, Tear }
 
-pub type Depth = Int where it >= 1
+// Each level multiplies the trials by at least 16, so a deeper search could never finish.
+pub type Depth = Int where 1 <= it <= 20
 
 pub data Settings {
   capacity: Capacity,
   depth: Depth,      // The most blackouts in one trial.
-  every_byte: Bool,  // Whether to tear records at every byte, or only in the middle.
+  every_byte: Bool,  // Whether to tear records at every byte, or only at the usual three.
 }
+
+// How many of a torn record's bytes are right: only its first, half, and all but its last.
+const usual_tears = [1, record_size / 2, record_size - 1]
 
 // One blackout. If the run made no more writes than the fuse allowed, it came just after the end.
 pub data Strike { fuse: Fuse, blackout: Blackout? }
@@ -78,7 +82,7 @@ fn at_every_write<E>(settings: Settings, run: fn(Fuse) -> Blackout? fails E) -> 
   while run(Fuse { writes_left }) is some(blackout) {
     if blackout.write is :record(_) {
       for kept in 1..record_size {
-        if not settings.every_byte and kept != record_size / 2 { continue }
+        if not settings.every_byte and not usual_tears.has(kept) { continue }
         for tear in [Tear.cut(kept), :smudged(kept)] { _ = run(Fuse { writes_left, tear }) }
       }
     }

@@ -20,11 +20,11 @@ test "a short adventure survives blackouts in its recoveries too" with Watcher =
 }
 
 test "the number of trials, worked by hand" {
-  // This writes a checkpoint's two records and the bookmark. Each record can be lost or torn in two
-  // ways, and there's a blackout at the bookmark and one after it, which makes 8. Each recovery
-  // makes the same three writes, and the four that find a torn record trim it first.
+  // This writes a checkpoint's two records and the bookmark. Each record can be lost or torn in six
+  // ways, and there's a blackout at the bookmark and one after it, which makes 16. Each recovery
+  // makes the same three writes, and the 12 that find a torn record trim it first.
   report = check(script.parse("checkpoint"), to_depth(2), recover)
-  expect report.write_count == 3 and report.trial_counts == [8, 8 * 8 + 4]
+  expect report.write_count == 3 and report.trial_counts == [16, 16 * 16 + 12]
 
   thorough =
     check(script.parse("checkpoint"), Settings { ..to_depth(1), every_byte: true }, recover)

@@ -1,8 +1,74 @@
 // The Forgetful Wizard's Notebook: a dungeon game about how databases survive crashes.
+//
+// It exits with 1 if a recovery went wrong, and with 2 for a bad option or script.
+import cli
+import io
+import system
+import ./cache { Capacity }
 import ./chart
+import ./checker { Depth, Flaw, Settings }
 import ./dungeon { Dungeon }
+import ./events { Watcher }
+import ./recovery
+import ./script { BadLine }
+import ./tally { Tally }
+import ./verdict
 
-fn main() {
-  for line in chart.draw(Dungeon.at_start()) { Console.print(line) }
-  Console.print(chart.legend)
+// A dungeon game about how databases survive crashes.
+data Options { command: Command? }
+
+type Command =
+  | check(script: cli.File?, Check)  // interrupt an adventure, and its recoveries, at every write
+
+data Check {
+  depth: Depth = 2,      // the most blackouts in one trial
+  every_byte: Bool,      // tear each record at every byte, and not only at three
+  memory: Capacity = 4,  // how many pages the wizard can remember
+}
+
+Options is cli.Cli { command as "COMMAND" }
+Check is cli.Cli
+
+fn main() -> u8 {
+  options = cli.read<Options>("wizard") catch e { return cli.report(e) }
+  match options.command {
+    none => {
+      print_lines(chart.draw(Dungeon.at_start()))
+      0
+    }
+    some(:check(file, check)) => run_check(file, check) catch failure {
+      match failure {
+        Flaw(flaw) => {
+          print_lines(verdict.failed(flaw))
+          1
+        }
+        BadLine(bad) =>
+          io.report(2, "wizard: line {bad.number}: {system.unquoted_line(bad.refusal.message)}")
+        io.Error(e) => io.report(2, "wizard: {e}")
+      }
+    }
+  }
+}
+
+fn run_check(file: cli.File?, options: Check) -> u8 {
+  lines = if file is some(named) {
+    script.parse(io.read(named.path()))
+  } else {
+    script.parse(script.heist)
+  }
+
+  settings = Settings {
+    capacity: options.memory,
+    depth: options.depth,
+    every_byte: options.every_byte,
+  }
+
+  var tally = Tally {}
+  report = with Watcher = edit tally { checker.check(lines, settings, recovery.recover) }
+  print_lines(verdict.passed(lines.size, report, tally))
+  0
+}
+
+fn print_lines(lines: [Text]) {
+  for line in lines { Console.print(line) }
 }

@@ -1,0 +1,49 @@
+// Puts the checker's findings into words.
+import ./checker { Flaw, Problem, Report }
+import ./tally { Tally }
+import ./wording { blackout_moment, cell_name }
+
+pub fn passed(order_count: Size, report: Report, tally: Tally) -> List<Text> {
+  orders = order_count.with_noun("order")
+  writes = report.write_count.with_noun("write")
+  trials = report.trial_counts.sum().with_commas()
+  var lines: List<Text> = ["The adventure has {orders} and makes {writes}.", ""]
+  for index, count in report.trial_counts {
+    lines.push(row(count, "trials with {(index + 1).with_noun("blackout")}"))
+  }
+
+  lines + [
+    "",
+    row(tally.torn, "torn records found"),
+    row(tally.redone, "changes redone"),
+    row(tally.undone, "changes undone"),
+    row(tally.already_undone, "undos resumed from a compensation record"),
+    "",
+    "All {trials} trials kept every committed spell, and no trace of any other.",
+  ]
+}
+
+fn row(count: Int, label: Str) -> Text { "{count.with_commas().pad_start(12)}  {label}" }
+
+pub fn failed(flaw: Flaw) -> List<Text> {
+  var lines: List<Text> = ["A trial FAILED. The wizard blacked out"]
+  for index, strike in flaw.strikes {
+    run = if index == 0 { "the adventure" } else { "recovery {index}" }
+    lines.push(match strike.blackout {
+      some(blackout) =>
+        "  at write {strike.fuse.writes_left + 1} of {run}, {blackout_moment(blackout)}"
+      none => "  at the end of {run}"
+    })
+  }
+
+  lines + ["and after the next recovery, {describe(flaw.problem)}."]
+}
+
+fn describe(problem: Problem) -> Text {
+  match problem {
+    :wrong_cell(cell, found, promised) => "{cell_name(cell)} was {found} and not {promised}"
+    :unreadable(lsn) => "record #{lsn} couldn't be read"
+    :wrongly_undone(lsn) => "change #{lsn} had been undone twice, or after its commit"
+    :not_undone(spell) => "spell {spell} was neither committed nor wholly undone"
+  }
+}
