@@ -7,8 +7,9 @@ import system
 import ./cache { Capacity }
 import ./chart
 import ./checker { Depth, Flaw, Settings }
-import ./dungeon { Dungeon }
+import ./dungeon { Dungeon, place_count }
 import ./events { Watcher }
+import ./marathon { RecordCount }
 import ./recovery
 import ./script { BadLine }
 import ./tally { Tally }
@@ -19,6 +20,7 @@ data Options { command: Command? }
 
 type Command =
   | check(script: cli.File?, Check)  // interrupt an adventure, and its recoveries, at every write
+  | marathon(Marathon)               // time a recovery from a very long notebook
 
 data Check {
   depth: Depth = 2,      // the most blackouts in one trial
@@ -26,8 +28,16 @@ data Check {
   memory: Capacity = 4,  // how many pages the wizard can remember
 }
 
+data Marathon {
+  records: RecordCount = 1_000_000,  // how many to write, at 32 bytes each
+  // how many pages he can remember. With all 13, none is ever saved
+  memory: Capacity = place_count,
+  seed: Int = 1,  // chooses the spells
+}
+
 Options is cli.Cli { command as "COMMAND" }
 Check is cli.Cli
+Marathon is cli.Cli
 
 fn main() -> u8 {
   options = cli.read<Options>("wizard") catch e { return cli.report(e) }
@@ -36,6 +46,7 @@ fn main() -> u8 {
       print_lines(chart.draw(Dungeon.at_start()))
       0
     }
+    some(:marathon(marathon_options)) => run_marathon(marathon_options)
     some(:check(file, check)) => run_check(file, check) catch failure {
       match failure {
         Flaw(flaw) => {
@@ -67,6 +78,24 @@ fn run_check(file: cli.File?, options: Check) -> u8 {
   report = with Watcher = edit tally { checker.check(lines, settings, recovery.recover) }
   print_lines(verdict.passed(lines.size, report, tally))
   0
+}
+
+fn run_marathon(options: Marathon) -> u8 {
+  var (adventure, promised) = marathon.run(options.records, options.memory, options.seed)
+  records = adventure.storage.record_count().with_commas()
+  Console.print("The wizard wrote {records} records with no checkpoint, and blacked out.\n")
+
+  var tally = Tally {}
+  start = Clock.monotonic()
+  with Watcher = edit tally {
+    adventure.wake() catch _ { panic("a blackout needs a fuse") }
+  }
+
+  elapsed = Clock.monotonic() - start
+
+  is_right = adventure.dungeon() == promised
+  print_lines(verdict.recovered(tally, elapsed, is_right))
+  if is_right { 0 } else { 1 }
 }
 
 fn print_lines(lines: [Text]) {

@@ -1,4 +1,4 @@
-// Puts the checker's findings into words.
+// Puts the findings of the checker and the marathon into words.
 import ./checker { Flaw, Problem, Report }
 import ./tally { Tally }
 import ./wording { blackout_moment, cell_name }
@@ -12,14 +12,22 @@ pub fn passed(order_count: Size, report: Report, tally: Tally) -> List<Text> {
     lines.push(row(count, "trials with {(index + 1).with_noun("blackout")}"))
   }
 
-  lines + [
-    "",
+  conclusion = "All {trials} trials kept every committed spell, and no trace of any other."
+  lines + [""] + tally_rows(tally) + ["", conclusion]
+}
+
+pub fn recovered(tally: Tally, elapsed: Duration, is_right: Bool) -> List<Text> {
+  outcome = if is_right { "just what his committed spells made it" } else { "WRONG" }
+  tally_rows(tally) + ["", "He recovered in {elapsed.ms()} ms, and the dungeon is {outcome}."]
+}
+
+fn tally_rows(tally: Tally) -> List<Text> {
+  [
     row(tally.torn, "torn records found"),
     row(tally.redone, "changes redone"),
+    row(tally.already_done, "changes that their pages already had"),
     row(tally.undone, "changes undone"),
     row(tally.already_undone, "undos resumed from a compensation record"),
-    "",
-    "All {trials} trials kept every committed spell, and no trace of any other.",
   ]
 }
 
