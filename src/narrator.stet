@@ -1,0 +1,106 @@
+// Tells the player what the wizard is doing.
+//
+// The story is at the left margin. The machinery is indented, and records have their LSN there.
+import ./events { Event, Watcher }
+import ./record { no_record }
+import ./spells { Spell }
+import ./wording { cell_name, numbered, record_line }
+
+pub type Narrator { events: List<Event> = [] }
+
+pub fn Narrator.new() -> Narrator { Narrator {} }
+
+pub Narrator is Watcher {
+  fn see(edit self, event: Event) { @events.push(event) }
+}
+
+pub fn is_machinery(line: Str) -> Bool { line.starts_with(" ") }
+
+pub fn Narrator.lines(self) -> List<Text> {
+  var lines = List<Text>(), run_size = 0
+  for index, event in @events {
+    run_size += 1
+    if @events.get(index + 1) is some(next) and is_same_run(event, next) { continue }
+    lines.extend(describe(event, run_size))
+    run_size = 0
+  }
+
+  lines
+}
+
+// Some events come in long runs, which get one line between them.
+table is_same_run(event: Event, next: Event) -> Bool {
+  :wrote(:record(_))     | :wrote(:record(_))     => true
+  :already_done(_, _, _) | :already_done(_, _, _) => true
+  _                      | _                      => false
+}
+
+// Describes the last event in a run.
+fn describe(event: Event, run_size: Int) -> List<Text> {
+  match event {
+    :checked(spell, cell, value) => aside("spell {spell} finds that {cell_name(cell)} is {value}")
+    :waiting(spell, cell, holder) => [
+      "Spell {spell} has to wait for {cell_name(cell)}, which spell {holder} has locked.",
+    ]
+    :fizzled(spell, hitch) => ["Spell {spell} fizzles: {hitch.message}."]
+    :committed(id, spell) => ["{outcome(spell)} Spell {id} is committed."]
+    :drafted(record) => [record_line(record)]
+    :wrote(:record(lsn)) => {
+      records = if run_size == 1 { "#{lsn}" } else { "#{Int(lsn) - run_size + 1} to #{lsn}" }
+      aside("you WRITE {records} in the notebook")
+    }
+    :wrote(:page(place, lsn)) => aside("you WRITE the {place.name} page, as of #{lsn}")
+    :wrote(:bookmark(lsn)) => aside("you WRITE the bookmark, at #{lsn}")
+    :wrote(:trim) => aside("you WRITE a line through it")
+    :loaded(place) => aside("you read the {place.name} page")
+    :evicted(place) => aside("you forget the {place.name} page, to make room")
+    :already_undone(done) => aside(
+      "#{done.undone} was undone before the blackout, so spell {done.spell} skips to #{done.undo_next}"
+    )
+    :found_torn(lsn, size) => [
+      "Record #{lsn} is half-written: its {size.with_noun("byte")} can't pass the checksum.",
+    ]
+    :analysis_began(bookmark, last) => [
+      if last == 0 {
+        "ANALYSIS. The notebook is blank."
+      } else if bookmark == no_record {
+        "ANALYSIS. There's no bookmark, so you read it all, from #1 to #{last}."
+      } else {
+        "ANALYSIS. You read from the bookmarked checkpoint, #{bookmark}, to #{last}."
+      },
+    ]
+    :found_unfinished(spell, last) =>
+      aside("spell {spell} never committed, and got as far as #{last}")
+    :found_dirty(place, since) => aside("the {place.name} page may lack changes from #{since} on")
+    :redo_began(none) => ["REDO. Every page is up to date."]
+    :redo_began(some(lsn)) => ["REDO. You repeat history from #{lsn}, committed or not."]
+    :redone(lsn, cell, value) => [numbered(lsn, "redone: {cell_name(cell)} is {value}")]
+    :already_done(lsn, cell, value) => {
+      others = if run_size == 1 {
+        ""
+      } else {
+        ", like {(run_size - 1).with_noun("change")} before it"
+      }
+
+      [numbered(lsn, "already on its page{others}: {cell_name(cell)} became {value}")]
+    }
+    :undo_began(0) => ["UNDO. No spell was left unfinished."]
+    :undo_began(count) => [
+      "UNDO. You take back {count.with_noun("unfinished spell")}, newest change first.",
+    ]
+    :undo_ended => ["CHECKPOINT. You note where things stand, to have less to read next time."]
+  }
+}
+
+fn aside(text: Str) -> List<Text> { ["        {text}"] }
+
+fn outcome(spell: Spell) -> Text {
+  match spell {
+    :walk(door) => "You walk {door.direction.name}."
+    :loot(room) => "The {room.name}'s gold flies into your purse."
+    :drop(room, amount) => "In the {room.name}, {amount} gold clatters to the floor."
+    :open(door) => "The door from the {door.from.name} to the {door.to.name} creaks open."
+    :shut(door) => "The door from the {door.from.name} to the {door.to.name} slams."
+    :shoo(door) => "The goblins bolt into the {door.to.name} with half the gold."
+  }
+}
