@@ -7,7 +7,7 @@ import ./dungeon { Place, place_count }
 import ./events { Watcher }
 import ./mind { Mind, first_spell }
 import ./notebook { Notebook }
-import ./record { Change, Compensation, Lsn, Record, SpellId, record_size }
+import ./record { Change, Compensation, Lsn, Record, SpellId }
 import ./storage { Storage }
 
 pub fn recover(edit storage: Storage, capacity: Capacity) -> Mind {
@@ -36,7 +36,7 @@ fn discard_torn_record(edit storage: Storage) {
   torn_size = storage.torn_size()
   if torn_size == 0 { return }
 
-  Watcher.see(:found_torn((storage.notebook.size - torn_size) / record_size + 1, torn_size))
+  Watcher.see(:found_torn(storage.whole_record_count() + 1, torn_size))
   storage.trim_torn_record()
   Watcher.see(:wrote(:trim))
 }

@@ -51,6 +51,8 @@ pub fn Storage.torn_size(self) -> Size {
   if @record_count() > 0 and @read_record(@record_count()) is none { record_size } else { 0 }
 }
 
+pub fn Storage.whole_record_count(self) -> Size { (@notebook.size - @torn_size()) / record_size }
+
 pub fn Storage.page(self, place: Place) -> Page { @pages[Int(place)] }
 
 // The pages as they are, which may be behind the notebook or hold half of a spell.
