@@ -1,0 +1,133 @@
+// The game: it takes a command, and returns the lines to show.
+import ./adventure { Adventure }
+import ./cache { Capacity }
+import ./command { BadDoom, Command }
+import ./dungeon { Cell }
+import ./events { Watcher }
+import ./narrator { Narrator, is_machinery }
+import ./orders { Order, Refusal }
+import ./storage { Blackout }
+import ./views
+import ./wording { blackout_moment }
+
+const goal = 120
+
+const introduction = """
+  THE FORGETFUL WIZARD'S NOTEBOOK
+
+  You are a great wizard, apart from one thing: at any moment you may black out,
+  and forget everything. So you note each change in your notebook before it's
+  made for good. When you wake, the notebook is how you put the dungeon right.
+
+  Carry {goal} gold back to the gate. Type "help" for the commands, or try "loot".
+  """
+
+const out_cold = "You're out cold. Type \"wake\", or first \"look\" at what's in \"storage\"."
+
+pub type Game {
+  adventure: Adventure,
+  blackout_count: Int = 0,
+  is_quiet: Bool = false,
+  pub readonly is_over: Bool = false,
+}
+
+pub fn Game.new(capacity: Capacity) -> Game { Game { adventure: Adventure.new(capacity) } }
+
+pub fn Game.opening(self) -> List<Text> { lines_of(introduction) + [""] + views.look(@adventure) }
+
+pub fn Game.respond(edit self, text: Str) -> List<Text> {
+  parsed = command.parse(text) catch failure {
+    return match failure {
+      Refusal(:unknown) => ["{Refusal.unknown.message} Try \"help\"."]
+      Refusal(refusal) => [refusal.message]
+      BadDoom(_) => ["Say which write, from 1, as in \"doom 3\" or \"doom 3 smudged\"."]
+    }
+  }
+
+  var lines = @carry_out(parsed)
+  if @has_won() {
+    @is_over = true
+    blackouts = @blackout_count.with_noun("blackout")
+    lines.extend(["", "You step into the daylight, rich. After {blackouts}, not a coin was lost."])
+  }
+
+  lines
+}
+
+fn Game.carry_out(edit self, parsed: Command) -> List<Text> {
+  is_awake = @adventure.wizard is not none
+  match parsed {
+    :order(order) => if is_awake { @obey(order) } else { [out_cold] }
+    :look => views.look(@adventure)
+    :notebook(count) => views.notebook(@adventure, count else @adventure.storage.record_count())
+    :memory => if @adventure.wizard is some(wizard) { views.memory(wizard) } else { [out_cold] }
+    :spells => if @adventure.wizard is some(wizard) { views.spells(wizard) } else { [out_cold] }
+    :storage => views.pages(@adventure.storage)
+    :blackout => {
+      if not is_awake { return [out_cold] }
+      @adventure.black_out()
+      @note_blackout("on purpose")
+    }
+    :doom(fuse) => {
+      @adventure.storage.fuse = fuse
+      ["Your head swims. You have {fuse.writes_left.with_noun("good write")} left in you."]
+    }
+    :wake => if is_awake { ["You're awake already."] } else { @wake() }
+    :quiet | :verbose => {
+      @is_quiet = parsed is :quiet
+      ["Spells' records and writes will be {if @is_quiet { "hidden" } else { "shown" }}."]
+    }
+    :help => lines_of(command.help)
+    :quit => {
+      @is_over = true
+      ["You close the notebook."]
+    }
+  }
+}
+
+fn Game.obey(edit self, order: Order) -> List<Text> {
+  var narrator = Narrator.new(), blackout: Blackout? = none
+  room_before = @adventure.dungeon().wizards_room()
+  with Watcher = edit narrator {
+    @adventure.obey(order) catch failure {
+      match failure {
+        Refusal(refusal) => return [refusal.message]
+        Blackout(struck) => blackout = struck
+      }
+    }
+  }
+
+  var lines = narrator.lines()
+  if @is_quiet { lines.retain(line => not is_machinery(line)) }
+  if blackout is some(struck) { return lines + @note_blackout(blackout_moment(struck)) }
+  if @adventure.dungeon().wizards_room() != room_before { lines.append(views.look(@adventure)) }
+  if lines.is_empty() { ["Done."] } else { lines }
+}
+
+fn Game.wake(edit self) -> List<Text> {
+  var narrator = Narrator.new(), blackout: Blackout? = none
+  with Watcher = edit narrator {
+    @adventure.wake() catch struck { blackout = struck }
+  }
+
+  lines = ["You wake on a cold floor, with no idea how you got there. There's a notebook."]
+    + narrator.lines()
+  if blackout is some(struck) { return lines + @note_blackout(blackout_moment(struck)) }
+  lines + ["It all comes back to you."] + views.look(@adventure)
+}
+
+fn Game.note_blackout(edit self, moment: Str) -> List<Text> {
+  @blackout_count += 1
+  ["*** You BLACK OUT, {moment}. ***", out_cold]
+}
+
+// Gold that an unfinished spell has put in the purse doesn't count, since it could still be undone.
+fn Game.has_won(self) -> Bool {
+  wizard = @adventure.wizard else return false
+  dungeon = @adventure.dungeon()
+  wizard.holder(Cell { place: :purse, slot: :gold }) is none
+    and dungeon.wizards_room() == :gate
+    and dungeon.at(:purse, :gold) >= goal
+}
+
+fn lines_of(text: Str) -> List<Text> { text.lines().map(line => "{line}") }

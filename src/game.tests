@@ -1,0 +1,68 @@
+import ./script
+
+const solution: [u8] = embed "../adventures/solution.txt"
+
+fn Game.type_in(edit self, typed: [u8]) -> Text {
+  var shown = List<Text>()
+  for line in typed.lines() {
+    for text in script.commands(line) { shown.append(@respond(text)) }
+  }
+
+  shown.join("\n")
+}
+
+test "the game can be won" {
+  var game = Game.new(4)
+  shown = game.type_in(solution)
+  expect game.is_over and shown.ends_with("After 0 blackouts, not a coin was lost.")
+  expect not shown.contains("fizzles")
+}
+
+test "gold only counts once it's committed" {
+  var game = Game.new(4)
+  _ = game.type_in(solution[..solution.size - "north\n".size])
+  _ = game.type_in("drop 50; begin loot; north; step; step; step; step")
+  expect not game.is_over and game.adventure.dungeon().at(:purse, :gold) >= goal
+  _ = game.type_in("step")
+  expect game.is_over
+}
+
+test "a blackout leaves half a spell in storage, and waking takes it back" {
+  var game = Game.new(4)
+  _ = game.type_in("begin open south; step; step; step; flush; blackout")
+  expect game.type_in("look").contains("+-----???-----+")
+  expect game.type_in(each("loot", "memory", "spells", "blackout")) == out_cold
+  expect game.type_in("wake").contains("+-----###-----+")
+  expect game.type_in("wake") == "You're awake already."
+}
+
+test "doom strikes at the write that was named, in a spell or in recovery" {
+  var game = Game.new(4)
+  shown = game.type_in("doom 4 smudged; loot")
+  expect shown.contains("BLACK OUT, while writing record #4, smudging 16 of its 32 bytes.")
+  expect not shown.contains("is committed")
+  expect game.type_in("doom 1; wake").contains("BLACK OUT, just before crossing out a torn record.")
+  expect game.type_in("wake").ends_with("Your purse holds 0 gold.") and game.blackout_count == 2
+}
+
+test "quiet hides a spell's machinery, but not recovery's" {
+  var game = Game.new(4)
+  _ = game.type_in("quiet")
+  expect game.type_in("loot") == "The gate's gold flies into your purse. Spell 1 is committed."
+  expect game.type_in("blackout; wake").contains("#3  redone: purse.gold is 5")
+  expect game.type_in("verbose; flush").contains("you WRITE the purse page")
+}
+
+const vocabulary: List<Text> = [
+  "n", "e", "s", "w", "loot", "drop 0", "drop 4294967295", "open s", "shut e", "shoo n",
+  "begin loot", "begin drop 3", "begin shut e", "step", "step 2", "finish", "cancel", "flush",
+  "checkpoint", "look", "notebook all", "notebook 0", "memory", "storage", "spells", "blackout",
+  "doom 1", "doom 3 smudged", "wake", "quiet", "help", "xyzzy",
+]
+
+test "every command gets an answer in every state" (picks: List<u8>, capacity: Capacity) {
+  var game = Game.new(capacity)
+  for pick in picks {
+    expect not game.respond(vocabulary[Int(pick) % vocabulary.size]).is_empty()
+  }
+}
