@@ -4,6 +4,7 @@ import ./cache { Capacity }
 import ./command { BadDoom, Command }
 import ./dungeon { Cell }
 import ./events { Watcher }
+import ./fate { Fate }
 import ./narrator { Narrator, is_machinery }
 import ./orders { Order, Refusal }
 import ./storage { Blackout }
@@ -26,12 +27,15 @@ const out_cold = "You're out cold. Type \"wake\", or first \"look\" at what's in
 
 pub type Game {
   adventure: Adventure,
+  fate: Fate?,  // Without one, he only blacks out when the player says so.
   blackout_count: Int = 0,
   is_quiet: Bool = false,
   pub readonly is_over: Bool = false,
 }
 
-pub fn Game.new(capacity: Capacity) -> Game { Game { adventure: Adventure.new(capacity) } }
+pub fn Game.new(capacity: Capacity, fate: Fate? = none) -> Game {
+  Game { adventure: Adventure.new(capacity), fate }
+}
 
 pub fn Game.opening(self) -> List<Text> { lines_of(introduction) + [""] + views.look(@adventure) }
 
@@ -86,6 +90,10 @@ fn Game.carry_out(edit self, parsed: Command) -> List<Text> {
 }
 
 fn Game.obey(edit self, order: Order) -> List<Text> {
+  if @adventure.storage.fuse is none and edit @fate is some(fate) {
+    @adventure.storage.fuse = fate.fuse_for_spells()
+  }
+
   var narrator = Narrator.new(), blackout: Blackout? = none
   room_before = @adventure.dungeon().wizards_room()
   with Watcher = edit narrator {
@@ -105,6 +113,10 @@ fn Game.obey(edit self, order: Order) -> List<Text> {
 }
 
 fn Game.wake(edit self) -> List<Text> {
+  if @adventure.storage.fuse is none and edit @fate is some(fate) {
+    @adventure.storage.fuse = fate.fuse_for_recovery()
+  }
+
   var narrator = Narrator.new(), blackout: Blackout? = none
   with Watcher = edit narrator {
     @adventure.wake() catch struck { blackout = struck }

@@ -18,6 +18,20 @@ test "the game can be won" {
   expect not shown.contains("fizzles")
 }
 
+test "a player who repeats each interrupted command wins, whatever fate does" (seed: Int) {
+  var game = Game.new(4, Fate.new(seed))
+  for line in solution.lines() {
+    for text in script.commands(line) {
+      while game.type_in(text).contains("BLACK OUT") {
+        while game.adventure.wizard is none { _ = game.respond("wake") }
+      }
+    }
+  }
+
+  expect game.is_over and game.blackout_count > 0
+  expect game.adventure.dungeon().at(:purse, :gold) == 124
+}
+
 test "gold only counts once it's committed" {
   var game = Game.new(4)
   _ = game.type_in(solution[..solution.size - "north\n".size])

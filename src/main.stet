@@ -1,17 +1,20 @@
 // The Forgetful Wizard's Notebook: a dungeon game about how databases survive crashes.
 //
-// It exits with 1 if a recovery went wrong, and with 2 for a bad option or script.
+// It exits with 1 if a recovery went wrong, and with 2 for a bad option or script, or unreadable
+// input.
 import cli
 import io
 import system
 import ./cache { Capacity }
-import ./chart
 import ./checker { Depth, Flaw, Settings }
-import ./dungeon { Dungeon, place_count }
+import ./dungeon { place_count }
 import ./events { Watcher }
+import ./fate { Fate }
+import ./game { Game }
 import ./marathon { RecordCount }
 import ./recovery
 import ./script { BadLine }
+import ./session
 import ./tally { Tally }
 import ./verdict
 
@@ -19,13 +22,22 @@ import ./verdict
 data Options { command: Command? }
 
 type Command =
+  | play(Play)                       // play the game, which is the default
   | check(script: cli.File?, Check)  // interrupt an adventure, and its recoveries, at every write
   | marathon(Marathon)               // time a recovery from a very long notebook
 
+const usual_memory = 4
+
+data Play {
+  calm: Bool = false,               // black out only when told to
+  seed: Int? = none,                // repeat the same blackouts
+  memory: Capacity = usual_memory,  // how many pages the wizard can remember
+}
+
 data Check {
-  depth: Depth = 2,      // the most blackouts in one trial
-  every_byte: Bool,      // tear each record at every byte, and not only at three
-  memory: Capacity = 4,  // how many pages the wizard can remember
+  depth: Depth = 2,                 // the most blackouts in one trial
+  every_byte: Bool,                 // tear each record at every byte, and not only at three
+  memory: Capacity = usual_memory,  // how many pages the wizard can remember
 }
 
 data Marathon {
@@ -36,29 +48,38 @@ data Marathon {
 }
 
 Options is cli.Cli { command as "COMMAND" }
+Play is cli.Cli
 Check is cli.Cli
 Marathon is cli.Cli
 
 fn main() -> u8 {
   options = cli.read<Options>("wizard") catch e { return cli.report(e) }
-  match options.command {
-    none => {
-      print_lines(chart.draw(Dungeon.at_start()))
-      0
-    }
-    some(:marathon(marathon_options)) => run_marathon(marathon_options)
-    some(:check(file, check)) => run_check(file, check) catch failure {
-      match failure {
-        Flaw(flaw) => {
-          print_lines(verdict.failed(flaw))
-          1
-        }
-        BadLine(bad) =>
-          io.report(2, "wizard: line {bad.number}: {system.unquoted_line(bad.refusal.message)}")
-        io.Error(e) => io.report(2, "wizard: {e}")
+  run(options.command else :play(Play {})) catch failure {
+    match failure {
+      Flaw(flaw) => {
+        print_lines(verdict.failed(flaw))
+        1
       }
+      BadLine(bad) =>
+        io.report(2, "wizard: line {bad.number}: {system.unquoted_line(bad.refusal.message)}")
+      io.Error(e) => io.report(2, "wizard: {e}")
     }
   }
+}
+
+fn run(command: Command) -> u8 {
+  match command {
+    :play(options) => run_game(options)
+    :check(file, options) => run_check(file, options)
+    :marathon(options) => run_marathon(options)
+  }
+}
+
+fn run_game(options: Play) -> u8 {
+  fate = if options.calm { none } else { Fate.new(options.seed else Random.below(1 << 32)) }
+  var game = Game.new(options.memory, fate)
+  session.play(edit game)
+  0
 }
 
 fn run_check(file: cli.File?, options: Check) -> u8 {

@@ -1,5 +1,5 @@
 // These tests run the real main on a simulated machine.
-import server/scenarios { CommandResult, run_command }
+import server/scenarios { CommandResult, becomes_true, run_command, start_command }
 
 fn with_files(scene: fn()) {
   files = [("short", "checkpoint\n"), ("typo", "loot\nlot\n"), ("wall", "# Oops.\nnorth\n")]
@@ -24,5 +24,40 @@ test "a bad script or option exits with 2" with scenarios {
       result = run_command(arguments)
       expect result.exit_code == 2 and result.stdout == ""
     }
+  })
+}
+
+test "with no command it plays, echoing input that's piped, until that ends or quits"
+    with scenarios {
+  with_files(() => {
+    result = run_command("", input: "QUIET; loot  # Mine!\nquit\nlook\n")
+    expect result.exit_code == 0 and result.stdout.starts_with("THE FORGETFUL WIZARD'S NOTEBOOK\n")
+    expect result.stdout.ends_with(
+      "> loot\nThe gate's gold flies into your purse. Spell 1 is committed.\n\n"
+        + "> quit\nYou close the notebook.\n"
+    )
+    expect run_command("play", input: "").exit_code == 0
+  })
+}
+
+test "a seed repeats the blackouts, and a calm game has none" with scenarios {
+  with_files(() => {
+    input = "e; w; ".repeat(10)
+    stormy = run_command("play --seed 3", input: input)
+    expect stormy.stdout.contains("BLACK OUT")
+      and run_command("play --seed 3", input: input) == stormy
+    expect not run_command("play --calm", input: input).stdout.contains("BLACK OUT")
+  })
+}
+
+test "on a terminal it prompts, and recovery takes its time" with scenarios {
+  with_files(() => {
+    game = start_command("play --calm", has_terminal: true)
+    game.type_text("loot; blackout; wake\n")
+    expect becomes_true(1s, () => game.terminal_output().contains("You wake"))
+    expect not game.terminal_output().contains("It all comes back")
+    expect becomes_true(5s, () => game.terminal_output().ends_with("> "))
+    game.type_text("quit\n")
+    expect game.wait_for_exit(1s) == 0
   })
 }

@@ -1,0 +1,45 @@
+// Connects a game to standard input and output.
+import io
+import printf
+import tasks
+import terminal
+import ./game { Game }
+import ./narrator { is_machinery }
+import ./script
+
+// On a terminal, recovery's lines appear one at a time, so that the player can watch it.
+const recovery_pace = 60ms
+
+pub fn play(edit game: Game) {
+  is_typed = Terminal.is_terminal(:input)
+  show(game.opening(), is_paced: false)
+
+  var input = io.stdin()
+  loop {
+    if is_typed { io.write_stdout("\n> ") }
+    line = input.read_line() else return
+    for command in script.commands(line) {
+      // Commands from a file are echoed, so that the output reads like a game.
+      if not is_typed {
+        Console.print("\n> {printf.replace_control_chars(command.trim())}")
+      }
+
+      show(game.respond(command), is_paced: command.trim() == "wake")
+      if game.is_over { return }
+    }
+  }
+}
+
+fn show(lines: [Text], is_paced: Bool) {
+  has_styles = terminal.palette(:output) is not :plain
+  for line in lines {
+    Console.print(if has_styles { styled(line) } else { line })
+    if is_paced and Terminal.is_terminal(:output) { _ = tasks.sleep(recovery_pace) }
+  }
+}
+
+// Dims the machinery, and makes a blackout bold.
+fn styled(line: Str) -> Text {
+  if is_machinery(line) { return "\u{1b}[2m{line}\u{1b}[0m" }
+  if line.starts_with("***") { "\u{1b}[1m{line}\u{1b}[0m" } else { line }
+}
