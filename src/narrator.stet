@@ -28,11 +28,9 @@ pub fn Narrator.lines(self) -> List<Text> {
   lines
 }
 
-// Some events come in long runs, which get one line between them.
-table is_same_run(event: Event, next: Event) -> Bool {
-  :wrote(:record(_))     | :wrote(:record(_))     => true
-  :already_done(_, _, _) | :already_done(_, _, _) => true
-  _                      | _                      => false
+// Records that are written one after another get one line between them.
+fn is_same_run(event: Event, next: Event) -> Bool {
+  event is :wrote(:record(_)) and next is :wrote(:record(_))
 }
 
 // Describes the last event in a run.
@@ -75,15 +73,9 @@ fn describe(event: Event, run_size: Int) -> List<Text> {
     :redo_began(none) => ["REDO. Every page is up to date."]
     :redo_began(some(lsn)) => ["REDO. You repeat history from #{lsn}, committed or not."]
     :redone(lsn, cell, value) => [numbered(lsn, "redone: {cell_name(cell)} is {value}")]
-    :already_done(lsn, cell, value) => {
-      others = if run_size == 1 {
-        ""
-      } else {
-        ", like {(run_size - 1).with_noun("change")} before it"
-      }
-
-      [numbered(lsn, "already on its page{others}: {cell_name(cell)} became {value}")]
-    }
+    :already_done(lsn, cell, value) => [
+      numbered(lsn, "already on its page: {cell_name(cell)} became {value}"),
+    ]
     :undo_began(0) => ["UNDO. No spell was left unfinished."]
     :undo_began(count) => [
       "UNDO. You take back {count.with_noun("unfinished spell")}, newest change first.",
@@ -98,7 +90,7 @@ fn outcome(spell: Spell) -> Text {
   match spell {
     :walk(door) => "You walk {door.direction.name}."
     :loot(room) => "The {room.name}'s gold flies into your purse."
-    :drop(room, amount) => "In the {room.name}, {amount} gold clatters to the floor."
+    :drop(room, amount) => "At the {room.name}, {amount} gold clatters to the floor."
     :open(door) => "The door from the {door.from.name} to the {door.to.name} creaks open."
     :shut(door) => "The door from the {door.from.name} to the {door.to.name} slams."
     :shoo(door) => "The goblins bolt into the {door.to.name} with half the gold."

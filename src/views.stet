@@ -20,7 +20,7 @@ pub fn look(adventure: Adventure) -> List<Text> {
   })
 
   goblins = Int(dungeon.at(room, :goblins)).with_noun("goblin")
-  lines.push("You're in the {room.name}. {room.sight}")
+  lines.push("You're at the {room.name}. {room.sight}")
   lines.push("Here: {dungeon.at(room, :gold)} gold, {goblins}. Doors: {doors.join(", ")}.")
   lines.push("Your purse holds {dungeon.at(:purse, :gold)} gold.")
   if not wizard.castings.is_empty() {

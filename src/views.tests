@@ -9,7 +9,7 @@ fn after(orders: Str) -> Adventure {
 
 test "looking describes the room" {
   expect look(after("loot; e; s; begin loot")).last_items(4) == [
-    "You're in the well. Whatever you shout down it comes back in the same order.",
+    "You're at the well. Whatever you shout down it comes back in the same order.",
     "Here: 8 gold, 1 goblin. Doors: north (open), east (shut), south (shut).",
     "Your purse holds 5 gold.",
     "The air shimmers with 1 unfinished spell.",
