@@ -55,8 +55,12 @@ pub fn Mind.change(edit self, edit storage: Storage, spell: SpellId, cell: Cell,
 pub fn Mind.commit(edit self, edit storage: Storage, spell: SpellId) {
   require @under_way.has(spell)
 
-  // It adds a record, and returns only once storage has that one and all before it.
-  claim if succeeds { storage.record_count() > old @notebook.last_lsn }
+  // It drafts the commit record, and returns only once storage reaches as far as that.
+  claim if succeeds {
+    any Notebook.draft(_, entry) returned lsn {
+      entry == :commit(spell) and storage.record_count() >= lsn
+    }
+  }
 
   lsn = @notebook.draft(:commit(spell))
   @notebook.force(edit storage, lsn)

@@ -158,3 +158,16 @@ pub fn decode(bytes: [u8]) -> Record? {
 
 // A whole record is never mistaken for a torn one, or for another record.
 pub proof fn reads_back(record: Record) { claim decode(encode(record)) == record }
+
+// A record that was smudged in just one byte, even its last, is still refused.
+pub proof fn one_wrong_byte_is_refused(whole: [u8; record_size], at: Int, byte: u8) {
+  require decode(whole) is not none, 0 <= at < record_size, byte != whole[at]
+  claim decode(whole.with_item_at(at, byte)) is none
+
+  if at < checksum_at {
+    crc.crc32c_shows_change(0, whole[..checksum_at], at, byte)
+    prove whole.with_item_at(at, byte)[..checksum_at] == whole[..checksum_at].with_item_at(at, byte)
+  } else {
+    prove whole.with_item_at(at, byte)[..checksum_at] == whole[..checksum_at]
+  }
+}
