@@ -164,10 +164,5 @@ pub proof fn one_wrong_byte_is_refused(whole: [u8; record_size], at: Int, byte: 
   require decode(whole) is not none, 0 <= at < record_size, byte != whole[at]
   claim decode(whole.with_item_at(at, byte)) is none
 
-  if at < checksum_at {
-    crc.crc32c_shows_change(0, whole[..checksum_at], at, byte)
-    prove whole.with_item_at(at, byte)[..checksum_at] == whole[..checksum_at].with_item_at(at, byte)
-  } else {
-    prove whole.with_item_at(at, byte)[..checksum_at] == whole[..checksum_at]
-  }
+  if at < checksum_at { crc.crc32c_shows_change(0, whole[..checksum_at], at, byte) }
 }
