@@ -2,7 +2,7 @@
 //
 // The story is at the left margin. The machinery is indented, and records have their LSN there.
 import ./events { Event, Watcher }
-import ./record { no_record }
+import ./record { Compensation, no_record }
 import ./spells { Spell }
 import ./wording { cell_name, numbered, record_line }
 
@@ -52,9 +52,8 @@ fn describe(event: Event, run_size: Int) -> List<Text> {
     :wrote(:trim) => aside("you WRITE a line through it")
     :loaded(place) => aside("you read the {place.name} page")
     :evicted(place) => aside("you forget the {place.name} page, to make room")
-    :already_undone(done) => aside(
-      "#{done.undone} was undone before the blackout, so spell {done.spell} skips to #{done.undo_next}"
-    )
+    :already_undone(Compensation { spell, undone, undo_next, .. }) =>
+      aside("#{undone} was undone before the blackout, so spell {spell} skips to #{undo_next}")
     :found_torn(lsn, size) => [
       "Record #{lsn} is half-written: its {size.with_noun("byte")} can't pass the checksum.",
     ]

@@ -2,8 +2,7 @@
 //
 // It holds the notebook's bytes, one page for each place, and a bookmark on the last checkpoint.
 // There are four ways to write to it, and a blackout can strike at any of them.
-import arrays
-import ./dungeon { Dungeon, Place, Slots, place_count }
+import ./dungeon { Dungeon, Place, Slots, place_count, slot_count }
 import ./record { Lsn, Record, decode, encode, no_record, record_size }
 
 // `lsn` is the last record whose change the page has.
@@ -32,7 +31,9 @@ pub type Storage {
 }
 
 pub fn Storage.new() -> Storage {
-  Storage { pages: arrays.map(Dungeon.at_start().pages, slots => Page { lsn: no_record, slots }) }
+  var pages = [Page { lsn: no_record, slots: [0; slot_count] }; place_count]
+  for index, slots in Dungeon.at_start().pages { pages[index].slots = slots }
+  Storage { pages }
 }
 
 // Counts a smudged record, until that's trimmed.
@@ -57,7 +58,9 @@ pub fn Storage.page(self, place: Place) -> Page { @pages[Int(place)] }
 
 // The pages as they are, which may be behind the notebook or hold half of a spell.
 pub fn Storage.dungeon(self) -> Dungeon {
-  Dungeon { pages: arrays.map(@pages, page => page.slots) }
+  var pages = [[u32(0); slot_count]; place_count]
+  for index, page in @pages { pages[index] = page.slots }
+  Dungeon { pages }
 }
 
 pub fn Storage.append(edit self, record: Record) {

@@ -32,7 +32,10 @@ fn entry_text(entry: Entry) -> Text {
     :begin(spell, name, place) => "spell {spell} begins: {name.name}, from the {place.name}"
     :change(Change { spell, previous, cell, before, after }) =>
       "spell {spell} changes {cell_name(cell)} {before} -> {after} (previous #{previous})"
-    :compensation(Compensation { spell, undone, undo_next, cell, restored }) => "spell {spell} compensates for #{undone}: {cell_name(cell)} back to {restored} (next #{undo_next})"
+    :compensation(Compensation { spell, undone, undo_next, cell, restored }) => {
+      effect = "{cell_name(cell)} back to {restored}"
+      "spell {spell} compensates for #{undone}: {effect} (next #{undo_next})"
+    }
     :commit(spell) => "spell {spell} commits"
     :end(spell) => "spell {spell} ends, wholly undone"
     :checkpoint(next_spell) => "checkpoint begins (the next spell will be {next_spell})"
