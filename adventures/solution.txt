@@ -1,5 +1,4 @@
 # One way to win. Goblins snatch half of a room's gold, so they're best shooed out of empty rooms.
-quiet
 loot; east; loot
 south; shoo north; loot; north; shoo south; loot
 open east; east; loot; open east; east; loot

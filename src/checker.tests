@@ -14,6 +14,16 @@ test "the heist survives a blackout at every write" with Watcher = Tally {} {
   expect report.trial_counts[0] > 2 * report.write_count and Watcher.torn > report.write_count
 }
 
+test "the heist has a deadlock and a canceled spell, and leaves three under way" {
+  var adventure = Adventure.new(4)
+  expect play(edit adventure, script.parse(script.heist)) is none
+  hitches = Watcher.see.calls.filter_map(call => {
+    if call.args.event is :fizzled(_, hitch) { hitch.name } else { none }
+  })
+
+  expect hitches == ["deadlock", "canceled"] and adventure.wizard?.castings.size == 3
+}
+
 test "a short adventure survives blackouts in its recoveries too" with Watcher = Tally {} {
   _ = check(script.parse(short_script), to_depth(2), recover)
   expect Watcher.redone > 0 and Watcher.undone > 0 and Watcher.already_undone > 0

@@ -17,7 +17,11 @@ pub fn play(edit game: Game) {
   var input = io.stdin()
   loop {
     if is_typed { io.write_stdout("\n> ") }
-    line = input.read_line() else return
+    line = input.read_line() else {
+      if is_typed { Console.print("") }  // Leaves the shell's prompt on a line of its own.
+      return
+    }
+
     for command in script.commands(line) {
       // Commands from a file are echoed, so that the output reads like a game.
       if not is_typed {
