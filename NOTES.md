@@ -15,3 +15,21 @@
 6. Spells that are under way together act as if they were cast one at a time, in the order of
    their commits. No gold or goblin is made or lost, and no door is open from one side only.
 7. The checker tries every write, and never passes a recovery that reached the wrong dungeon.
+
+## Other rules that a player would notice
+- A spell is aimed from the room where it's begun, and carries on there if the wizard leaves.
+- A walk is a spell too, but is never left under way. It fizzles if another spell has locked the door.
+- Locks are exclusive, even for a step that only reads, and each covers one number on a page.
+- A spell that has to wait stays under way until it's stepped again. In a deadlock, whichever of the
+  spells is stepped first fizzles.
+- `step`, `finish` and `cancel` apply to every spell under way, oldest first, unless one is named.
+- A spell that changes nothing, such as `drop 0`, still begins and commits.
+- If a blackout loses a spell's first record, its number is used again.
+- Goblins snatch half of a room's gold, rounded down, and drop it in the room that they're shooed to.
+- The game is won at the gate once the purse holds 120 gold and no spell has it locked.
+- Looking at anything reads no page into memory and writes nothing. `look` shows unfinished spells' work.
+- Unless the game is calm, a blackout comes after 30 to 75 writes, and one recovery in four is
+  interrupted. `doom` replaces the next blackout, and `blackout` leaves it waiting.
+- A checkpoint is only taken when the player asks, and at the end of each recovery.
+- A damaged record anywhere but at the end can only come from a bug, so reading one stops the program.
+- `--depth` goes up to 20, and `--records` to four billion, if memory has 32 bytes for each.
