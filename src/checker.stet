@@ -2,19 +2,29 @@
 //
 // A trial is a series of blackouts and then a recovery that's left in peace. It passes if that
 // reaches the dungeon which the model gives for the spells that were announced as committed.
-import ./adventure { Adventure }
+//
+// Recovery depends on nothing but storage, so trials that leave the same storage share one run:
+// - A blackout at a recovery's first write leaves storage as that recovery found it.
+// - Once a torn record is trimmed, storage is as if the record had been lost. That's checked for
+//   every tear, and recovery is trusted to carry on from there as if it had found it so.
+//
+// plain_checker.tests runs every trial separately, and has to give the same report.
+import ./audit { Audit, Problem, compare }
 import ./cache { Capacity }
-import ./dungeon { Cell, Dungeon, Place, Slot }
-import ./events { Watcher }
+import ./dungeon { Dungeon }
+import ./events { Nobody, Watcher }
 import ./mind { Mind }
 import ./model { Witness }
-import ./orders { Refusal }
-import ./record { Lsn, SpellId, record_size }
-import ./script { BadLine, Line }
-import ./storage { Blackout, Fuse, Storage, Tear }
+import ./record { Record, record_size }
+import ./rehearsal { Rehearsal, Turn }
+import ./script { Line }
+import ./storage { Blackout, Fuse, Journal, NoJournal, Storage, Tear, Write }
+import ./tally { Tally }
 
 // Each level multiplies the trials by at least 16, so a deeper search could never finish.
-pub type Depth = Int where 1 <= it <= 20
+const max_depth = 20
+
+pub type Depth = Int where 1 <= it <= max_depth
 
 pub data Settings {
   capacity: Capacity,
@@ -28,143 +38,181 @@ const usual_tears = [1, record_size / 2, record_size - 1]
 // One blackout. If the run made no more writes than the fuse allowed, it came just after the end.
 pub data Strike { fuse: Fuse, blackout: Blackout? }
 
-pub type Problem =
-  | wrong_cell(Cell, found: u32, promised: u32)
-  | unreadable(Lsn)
-  | wrongly_undone(Lsn)  // A change was undone twice, or belongs to a committed spell.
-  | not_undone(SpellId)
-
 pub data Flaw { strikes: List<Strike>, problem: Problem }
 
 pub data Report {
   write_count: Size = 0,         // In the adventure, if nothing interrupts it.
   trial_counts: List<Int> = [],  // For one blackout, for two in a row, and so on.
+  tally: Tally = Tally {},       // Of every trial's recoveries, including those that were shared.
 }
 
-type Search { settings: Settings, strikes: List<Strike> = [], report: Report = Report {} }
+// How many series of blackouts lead to some point: those of no blackouts, of one, and so on.
+type Routes = [Int; max_depth + 1]
 
-// Fails with the first Flaw, or with a BadLine if the wizard refuses an order. `recover` is a
-// parameter so that tests can show that faulty ones are caught.
+type Search {
+  settings: Settings,
+  tears: List<Tear>,
+  storage: Storage = Storage.new(),
+  witness: Witness = Witness.new(),
+  strikes: List<Strike> = [],  // The shortest series of blackouts that leaves storage as it is.
+  report: Report,
+}
+
+// Fails with a Flaw, or with a BadLine if the wizard refuses an order. `recover` is a parameter so
+// that tests can show that faulty ones are caught.
 pub fn check(
   lines: [Line],
   settings: Settings,
-  recover: fn(edit Storage, Capacity) -> Mind fails Blackout,
+  recover: fn(edit Storage, Capacity, edit Rehearsal) -> Mind fails Blackout,
 ) -> Report {
-  var search = Search { settings }
-  write_count = at_every_write(settings, fuse => {
-    var adventure = Adventure.new(settings.capacity), witness = Witness.new()
-    adventure.storage.fuse = fuse
-    blackout = with Watcher = edit witness { play(edit adventure, lines) }
-    search.follow(Strike { fuse, blackout }, adventure.storage, witness.promised, recover)
-    blackout
-  })
-
-  Report { ..search.report, write_count }
-}
-
-fn play(edit adventure: Adventure, lines: [Line]) -> Blackout? {
-  for Line { number, order } in lines {
-    adventure.obey(order) catch failure {
-      match failure {
-        Blackout(blackout) => return blackout
-        Refusal(refusal) => fail BadLine { number, refusal }
-      }
-    }
+  adventure = rehearsal.of_adventure(lines, settings.capacity)
+  var search = Search {
+    settings,
+    tears: tears(settings.every_byte),
+    report: Report {
+      write_count: adventure.turns.size,
+      trial_counts: List.filled(settings.depth, 0),
+    },
   }
 
-  none
-}
+  var starts: Routes = [0; max_depth + 1], audit = Audit.new(), heard_count = 0
+  starts[0] = 1
+  for index in 0..=adventure.turns.size {
+    commit_count = adventure.turns.get(index)?.commit_count else adventure.commits.size
+    for spell in adventure.commits[heard_count..commit_count] { search.witness.hear(spell) }
+    heard_count = commit_count
 
-// Calls `run` with a longer and longer fuse, until it gets to its end, and returns how many writes
-// that took. Where the write is a record's, it's run again for each way to tear it.
-fn at_every_write<E>(settings: Settings, run: fn(Fuse) -> Blackout? fails E) -> Size {
-  var writes_left: Size = 0
-  while run(Fuse { writes_left }) is some(blackout) {
-    if blackout.write is :record(_) {
-      for kept in 1..record_size {
-        if not settings.every_byte and not usual_tears.has(kept) { continue }
-        for tear in [Tear.cut(kept), :smudged(kept)] { _ = run(Fuse { writes_left, tear }) }
-      }
-    }
-
-    writes_left += 1
+    search.follow(adventure, index, starts, audit, recover)
+    search.advance(adventure, index, edit audit)
   }
 
-  writes_left
+  search.report
 }
 
-// Recovers from the storage that a strike left: once in peace, and then interrupted at each write.
+fn tears(every_byte: Bool) -> List<Tear> {
+  var all = List<Tear>()
+  for kept in 1..record_size {
+    if every_byte or usual_tears.has(kept) { all.extend([Tear.cut(kept), :smudged(kept)]) }
+  }
+
+  all
+}
+
+// Makes a run's next write, if it has one.
+fn Search.advance(edit self, run: Rehearsal, index: Size, edit audit: Audit) {
+  turn = run.turns.get(index) else return
+  with Journal = NoJournal {} {
+    @storage.repeat(turn.written) catch _ { panic("a blackout needs a fuse") }
+  }
+
+  audit.catch_up(@storage)
+}
+
+// Tries every trial in which a run is stopped after `index` writes, which storage has just made.
+// `starts` counts the routes to the start of that run.
 fn Search.follow(
   edit self,
-  strike: Strike,
-  crashed: Storage,
-  promised: Dungeon,
-  recover: fn(edit Storage, Capacity) -> Mind fails Blackout,
+  run: Rehearsal,
+  index: Size,
+  starts: Routes,
+  audit: Audit,
+  recover: fn(edit Storage, Capacity, edit Rehearsal) -> Mind fails Blackout,
 ) {
-  settings = @settings
-  @strikes.push(strike)
-  @report.trial_counts.grow_to(@strikes.size, 0)
-  @report.trial_counts[@strikes.size - 1] += 1
+  blackout =
+    run.turns.get(index).map(turn => Blackout { write: turn.written.label(), tear: :nothing })
+  @strikes.push(Strike { fuse: Fuse { writes_left: index }, blackout })
 
-  var storage = copy crashed
-  storage.fuse = none
-  mind = recover(edit storage, settings.capacity) catch _ { panic("a blackout needs a fuse") }
-  problem = compare(mind.peek(storage), promised) else audit(storage)
+  crashed = @storage.mark()
+  var recovery = Rehearsal {}
+  mind = recover(edit @storage, @settings.capacity, edit recovery) catch _ {
+    panic("a blackout needs a fuse")
+  }
+
+  problem = compare(mind.peek(@storage), @witness.promised) else (copy audit).verdict(@storage)
   if problem is some(found) { fail Flaw { strikes: @strikes, problem: found } }
+  @storage.rewind(crashed)
 
-  if @strikes.size < settings.depth {
-    _ = at_every_write(settings, fuse => {
-      var again = copy crashed, blackout: Blackout? = none
-      again.fuse = fuse
-      _ = recover(edit again, settings.capacity) catch struck { blackout = struck }
-      @follow(Strike { fuse, blackout }, again, promised, recover)
-      blackout
-    })
+  arrivals = @count_trials(starts, @tear_count(run, index), recovery)
+  if @strikes.size < @settings.depth {
+    @try_tears(recovery, 0, recover)
+    var further = copy audit
+    for next in 1..=recovery.turns.size {
+      @advance(recovery, next - 1, edit further)
+      @follow(recovery, next, arrivals, further, recover)
+    }
+
+    @storage.rewind(crashed)
   }
 
   _ = @strikes.pop()
+  @try_tears(run, index, recover)
 }
 
-fn compare(found: Dungeon, promised: Dungeon) -> Problem? {
-  claim (result is none) == (found == promised)
+// In how many ways a blackout can tear a run's next write.
+fn Search.tear_count(self, run: Rehearsal, index: Size) -> Size {
+  if run.turns.get(index)?.written is some(:record(_)) { @tears.size } else { 0 }
+}
 
-  if found == promised { return none }
-  for place in Place.all {
-    for slot in Slot.all {
-      cell = Cell { place, slot }
-      if found.cell(cell) != promised.cell(cell) {
-        return :wrong_cell(cell, found.cell(cell), promised.cell(cell))
+// If a run's next write is a record, tears it in every way. Recovery has to begin by trimming it,
+// and that has to leave storage as it is now.
+fn Search.try_tears(
+  edit self,
+  run: Rehearsal,
+  index: Size,
+  recover: fn(edit Storage, Capacity, edit Rehearsal) -> Mind fails Blackout,
+) {
+  some(:record(record)) = run.turns.get(index)?.written else return
+  whole = @storage.mark()
+  var ignored = Rehearsal {}
+  with Journal = NoJournal {} {
+    for tear in @tears {
+      var first_write: Write? = none
+      @storage.fuse = Fuse { writes_left: 0, tear }
+      @storage.append(record) catch _ {}
+      @storage.fuse = Fuse { writes_left: 0 }
+      _ = recover(edit @storage, @settings.capacity, edit ignored) catch struck {
+        first_write = struck.write
+      }
+
+      if first_write == :trim {
+        @storage.trim_torn_record() catch _ { panic("the fuse is spent") }
+      }
+
+      if first_write != :trim or @storage.mark() != whole {
+        blackout = Blackout { write: :record(record.lsn), tear }
+        strike = Strike { fuse: Fuse { writes_left: index, tear }, blackout }
+        fail Flaw { strikes: @strikes + [strike], problem: :not_discarded(record.lsn) }
       }
     }
   }
-
-  panic("unequal dungeons differ in a cell")
 }
 
-// Reads the whole notebook, to see that every spell either committed with all of its changes, or
-// ended after each had been undone exactly once. Undoing twice wouldn't show in the dungeon.
-fn audit(storage: Storage) -> Problem? {
-  var standing = Map<Lsn, SpellId>(), unfinished = Set<SpellId>()
-  for number in 1..=storage.notebook.size.ceil_div(record_size) {
-    lsn = u32(number)
-    record = storage.read_record(lsn) else return :unreadable(lsn)
-    match record.entry {
-      :begin(spell, _, _) => _ = unfinished.add(spell)
-      :change(change) => standing[lsn] = change.spell
-      :compensation(compensation) => if standing.swap_remove(compensation.undone) is none {
-        return :wrongly_undone(compensation.undone)
-      }
-      :commit(spell) => {
-        standing.retain((_, owner) => owner != spell)
-        _ = unfinished.swap_remove(spell)
-      }
-      :end(spell) => {
-        if standing.any((_, owner) => owner == spell) { return :not_undone(spell) }
-        _ = unfinished.swap_remove(spell)
-      }
-      :checkpoint(_) | :under_way(_, _) | :dirty(_, _) | :checkpoint_end => {}
+// Adds to the report all the trials that end at this storage, with or without a torn record, and
+// the interruptions of the recovery from it. Returns how many routes lead to that recovery.
+fn Search.count_trials(edit self, starts: Routes, tear_count: Size, recovery: Rehearsal) -> Routes {
+  // Interrupting a recovery means running it once for each write and tear, and once to its end.
+  var attempt_count = 1, attempts = recovery.tally
+  for index, turn in recovery.turns {
+    attempt_count += 1 + @tear_count(recovery, index)
+    attempts.add(turn.tally, 1 + @tear_count(recovery, index))
+  }
+
+  var arrivals: Routes = [0; max_depth + 1], torn = 0
+  for blackouts in 1..=@settings.depth {
+    // The last blackout stopped the run, or else this recovery: at its trim, which leaves the torn
+    // record there, or at its first other write.
+    (from_run, from_here) = (starts[blackouts - 1], arrivals[blackouts - 1])
+    torn += from_run * tear_count + from_here * @tear_count(recovery, 0)
+    arrivals[blackouts] = from_run + from_here + torn
+
+    @report.trial_counts[blackouts - 1] += arrivals[blackouts]
+    @report.tally.add(recovery.tally, arrivals[blackouts])
+    @report.tally.torn += torn
+    if blackouts < @settings.depth {
+      @report.tally.add(attempts, arrivals[blackouts])
+      @report.tally.torn += torn * (attempt_count + 1)  // One more attempt is stopped at the trim.
     }
   }
 
-  :not_undone(try unfinished.keys().first())
+  arrivals
 }

@@ -1,17 +1,22 @@
+import random
+import ./adventure { Adventure }
 import ./cache { Cache }
+import ./events { Nobody, Watcher }
+import ./dungeon { Cell }
 import ./notebook { Notebook }
-import ./record { Compensation, Entry, Record }
+import ./plain_checker { play }
+import ./random_orders { random_order }
 import ./recovery { recover }
-import ./tally { Tally }
+import ./script { BadLine }
 
 fn to_depth(depth: Depth) -> Settings { Settings { capacity: 4, depth, every_byte: false } }
 
 const short_script = "loot; begin drop 2; step; step; flush; checkpoint"
 
-test "the heist survives a blackout at every write" with Watcher = Tally {} {
+test "the heist survives a blackout at every write" {
   settings = Settings { ..to_depth(1), capacity: each(1, 4) }
-  report = check(script.parse(script.heist), settings, recover)
-  expect report.trial_counts[0] > 2 * report.write_count and Watcher.torn > report.write_count
+  report = check(script.parse(script.heist), settings, rehearsal.recover)
+  expect report.trial_counts[0] > 2 * report.write_count and report.tally.torn > report.write_count
 }
 
 test "the heist has a deadlock and a canceled spell, and leaves three under way" {
@@ -24,28 +29,57 @@ test "the heist has a deadlock and a canceled spell, and leaves three under way"
   expect hitches == ["deadlock", "canceled"] and adventure.wizard?.castings.size == 3
 }
 
-test "a short adventure survives blackouts in its recoveries too" with Watcher = Tally {} {
-  _ = check(script.parse(short_script), to_depth(2), recover)
-  expect Watcher.redone > 0 and Watcher.undone > 0 and Watcher.already_undone > 0
+test "a short adventure survives blackouts in its recoveries too" {
+  tally = check(script.parse(short_script), to_depth(2), rehearsal.recover).tally
+  expect tally.redone > 0 and tally.undone > 0 and tally.already_undone > 0
 }
 
 test "the number of trials, worked by hand" {
   // This writes a checkpoint's two records and the bookmark. Each record can be lost or torn in six
   // ways, and there's a blackout at the bookmark and one after it, which makes 16. Each recovery
   // makes the same three writes, and the 12 that find a torn record trim it first.
-  report = check(script.parse("checkpoint"), to_depth(2), recover)
+  report = check(script.parse("checkpoint"), to_depth(2), rehearsal.recover)
   expect report.write_count == 3 and report.trial_counts == [16, 16 * 16 + 12]
 
-  thorough =
-    check(script.parse("checkpoint"), Settings { ..to_depth(1), every_byte: true }, recover)
+  thorough = check(
+    script.parse("checkpoint"),
+    Settings { ..to_depth(1), every_byte: true },
+    rehearsal.recover,
+  )
   expect thorough.trial_counts == [2 * (1 + 2 * 31) + 2]
 }
 
 test "an order that the wizard refuses is reported by its line" {
-  expect check(script.parse("loot\nnorth"), to_depth(1), recover) fails BadLine {
+  expect check(script.parse("loot\nnorth"), to_depth(1), rehearsal.recover) fails BadLine {
     number: 2,
     refusal: :wall,
   }
+}
+
+// Lets the checker watch a faulty recovery.
+type Fault = trust_the_pages | juggle | trim_late
+
+fn recover_with(
+  fault: Fault,
+  edit storage: Storage,
+  capacity: Capacity,
+  edit run: Rehearsal,
+) -> Mind {
+  with Watcher, Journal = edit run {
+    match fault {
+      :trust_the_pages => trust_the_pages(edit storage, capacity)
+      :juggle => juggle(edit storage, capacity)
+      :trim_late => trim_late(edit storage, capacity)
+    }
+  }
+}
+
+fn check_faulty(lines: [Line], settings: Settings, fault: Fault) -> Report {
+  check(
+    lines,
+    settings,
+    (edit storage, capacity, edit run) => recover_with(fault, edit storage, capacity, edit run),
+  )
 }
 
 fn trust_the_pages(edit storage: Storage, capacity: Capacity) -> Mind {
@@ -59,7 +93,7 @@ fn trust_the_pages(edit storage: Storage, capacity: Capacity) -> Mind {
 }
 
 test "a recovery that does nothing is caught" {
-  expect check(script.parse(short_script), to_depth(1), trust_the_pages) fails Flaw {
+  expect check_faulty(script.parse(short_script), to_depth(1), :trust_the_pages) fails Flaw {
     strikes: [_],
     problem: :not_undone(1),
   }
@@ -81,32 +115,64 @@ fn juggle(edit storage: Storage, capacity: Capacity) -> Mind {
 
 test "a recovery that's only wrong if it's interrupted is caught at the second blackout" {
   lines = script.parse(short_script)
-  expect check(lines, to_depth(1), juggle) succeeds
-  expect check(lines, to_depth(2), juggle) fails Flaw {
+  expect check_faulty(lines, to_depth(1), :juggle) succeeds
+  expect check_faulty(lines, to_depth(2), :juggle) fails Flaw {
     strikes: [_, _],
     problem: :wrong_cell(Cell { place: :vault, slot: :gold }, 49, 50),
   }
 }
 
-fn notebook_of(entries: [Entry]) -> Storage {
-  var storage = Storage.new()
-  for index, entry in entries { storage.append(Record { lsn: u32(index + 1), entry }) }
-  storage
+// Writes a page before it looks at the end of the notebook.
+fn trim_late(edit storage: Storage, capacity: Capacity) -> Mind {
+  page = storage.page(:vault)
+  storage.repeat(:page(:vault, page))
+  recover(edit storage, capacity)
 }
 
-test "the audit finds a change that's undone twice, never or after its commit, and a torn record" {
-  cell = Cell { place: :gate, slot: :gold }
-  begin = Entry.begin(1, :loot, :gate)
-  change = Entry.change(record.Change { spell: 1, previous: 1, cell, before: 5, after: 0 })
-  undo = Entry.compensation(Compensation { spell: 1, undone: 2, undo_next: 1, cell, restored: 5 })
-  expect audit(notebook_of([begin, change, undo, :end(1)])) is none
-  expect audit(notebook_of([begin, change, undo, undo, :end(1)])) == :wrongly_undone(2)
-  expect audit(notebook_of([begin, change, :commit(1), undo])) == :wrongly_undone(2)
-  expect audit(notebook_of([begin, change, :end(1)])) == :not_undone(1)
-  expect audit(notebook_of([begin, change, undo])) == :not_undone(1)
+test "trials only share a recovery that begins by trimming the torn record" {
+  expect check_faulty(script.parse(short_script), to_depth(1), :trim_late) fails Flaw {
+    strikes: [Strike { fuse: Fuse { writes_left: 0, tear: :cut(1) }, .. }],
+    problem: :not_discarded(1),
+  }
+}
 
-  var storage = Storage.new()
-  storage.fuse = Fuse { writes_left: 0, tear: each(Tear.cut(1), Tear.smudged(1)) }
-  expect storage.append(Record { lsn: 1, entry: begin }) fails Blackout { .. }
-  expect audit(storage) == :unreadable(1)
+fn expect_plain_report(lines: [Line], settings: Settings) {
+  var tally = Tally {}
+  plain = with Watcher = edit tally { plain_checker.check(lines, settings, recover) }
+
+  expect check(lines, settings, rehearsal.recover) == Report { ..plain, tally }
+}
+
+test "the report is the plain checker's, for real adventures" {
+  set_time_limit(120s)
+  (text, settings) = each(
+    (script.heist, to_depth(1)),
+    (short_script.bytes, Settings { ..to_depth(2), capacity: 1 }),
+    ("loot".bytes, to_depth(3)),
+    ("".bytes, to_depth(4)),
+    ("drop 0".bytes, Settings { ..to_depth(2), every_byte: true }),
+  )
+
+  expect_plain_report(script.parse(text), settings)
+}
+
+test "the report is the plain checker's, for random adventures" (seed: u32, capacity: Capacity) {
+  set_time_limit(120s)
+  var rng = random.new(seed), adventure = Adventure.new(capacity), lines = List<Line>()
+  depth = rng.between(1, 2)
+  for number in 0..[40, 8][depth - 1] {
+    order = random_order(edit rng, adventure)
+    adventure.obey(order) catch _ { continue }
+    lines.push(Line { number, order })
+  }
+
+  expect_plain_report(lines, Settings { ..to_depth(depth), capacity })
+}
+
+test "a faulty recovery gets the plain checker's flaw" with Watcher = Nobody {} {
+  lines = script.parse(short_script)
+  var flaws = List<Flaw>()
+  _ = plain_checker.check(lines, to_depth(2), juggle) catch Flaw(flaw) { flaws.push(flaw) }
+  _ = check_faulty(lines, to_depth(2), :juggle) catch Flaw(flaw) { flaws.push(flaw) }
+  expect flaws.size == 2 and flaws[0] == flaws[1]
 }

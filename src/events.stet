@@ -29,7 +29,7 @@ pub port Watcher {
   see(event: Event)
 }
 
-pub type Nobody {}
+pub data Nobody {}
 
 pub Nobody is Watcher {
   fn see(self, _event: Event) {}

@@ -12,7 +12,7 @@ import ./events { Watcher }
 import ./fate { Fate }
 import ./game { Game }
 import ./marathon { RecordCount }
-import ./recovery
+import ./rehearsal
 import ./script { BadLine }
 import ./session
 import ./tally { Tally }
@@ -95,9 +95,7 @@ fn run_check(file: cli.File?, options: Check) -> u8 {
     every_byte: options.every_byte,
   }
 
-  var tally = Tally {}
-  report = with Watcher = edit tally { checker.check(lines, settings, recovery.recover) }
-  print_lines(verdict.passed(lines.size, report, tally))
+  print_lines(verdict.passed(lines.size, checker.check(lines, settings, rehearsal.recover)))
   0
 }
 

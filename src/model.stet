@@ -11,11 +11,13 @@ pub type Witness { pub readonly promised: Dungeon }
 
 pub fn Witness.new() -> Witness { Witness { promised: Dungeon.at_start() } }
 
+pub fn Witness.hear(edit self, committed: Spell) {
+  @promised = after(@promised, committed) else panic("{committed} committed against the rules")
+}
+
 pub Witness is Watcher {
   fn see(edit self, event: Event) {
-    if event is :committed(id, spell) {
-      @promised = after(@promised, spell) else panic("spell {id} committed against the rules")
-    }
+    if event is :committed(_, spell) { @hear(spell) }
   }
 }
 

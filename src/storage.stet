@@ -23,6 +23,34 @@ pub data Fuse { writes_left: Size, tear: Tear = :nothing }
 
 pub data Blackout { write: Write, tear: Tear }
 
+// A write that succeeded, with all that's needed to repeat it.
+pub type Written = record(Record) | page(Place, Page) | bookmark(Lsn) | trim
+
+pub fn Written.label(self) -> Write {
+  match self {
+    :record(record) => :record(record.lsn)
+    :page(place, page) => :page(place, page.lsn)
+    :bookmark(lsn) => :bookmark(lsn)
+    :trim => :trim
+  }
+}
+
+// Storage itself reports every write here, so none can go unnoticed.
+pub port Journal {
+  note(written: Written)
+}
+
+pub data NoJournal {}
+
+pub NoJournal is Journal {
+  fn note(self, _written: Written) {}
+}
+
+default Journal = NoJournal {}
+
+// Enough to put storage back as it was, since records are only ever added.
+pub data Mark { notebook_size: Size, pages: [Page; place_count], bookmark: Lsn }
+
 pub type Storage {
   pub readonly notebook: List<u8> = [],
   pub readonly pages: [Page; place_count],
@@ -74,6 +102,7 @@ pub fn Storage.append(edit self, record: Record) {
   }
 
   @notebook.extend(bytes)
+  Journal.note(:record(record))
 }
 
 pub fn Storage.write_page(edit self, place: Place, page: Page) {
@@ -82,16 +111,44 @@ pub fn Storage.write_page(edit self, place: Place, page: Page) {
 
   @attempt(:page(place, page.lsn))
   @pages[Int(place)] = page
+  Journal.note(:page(place, page))
 }
 
 pub fn Storage.write_bookmark(edit self, lsn: Lsn) {
   @attempt(:bookmark(lsn))
   @bookmark = lsn
+  Journal.note(:bookmark(lsn))
 }
 
 pub fn Storage.trim_torn_record(edit self) {
   @attempt(:trim)
   @notebook.truncate(@notebook.size - @torn_size())
+  Journal.note(:trim)
+}
+
+pub fn Storage.repeat(edit self, written: Written) {
+  match written {
+    :record(record) => @append(record)
+    :page(place, page) => {
+      if page.lsn > @record_count() { panic("writes are repeated in their order") }
+      @write_page(place, page)
+    }
+    :bookmark(lsn) => @write_bookmark(lsn)
+    :trim => @trim_torn_record()
+  }
+}
+
+pub fn Storage.mark(self) -> Mark {
+  Mark { notebook_size: @notebook.size, pages: @pages, bookmark: @bookmark }
+}
+
+// Takes back every write since the mark, so that the checker can try something else from there.
+pub fn Storage.rewind(edit self, mark: Mark) {
+  require mark.notebook_size <= @notebook.size
+
+  @notebook.truncate(mark.notebook_size)
+  @pages = mark.pages
+  @bookmark = mark.bookmark
 }
 
 // Begins a write that happens whole or not at all.

@@ -10,15 +10,25 @@ pub data Tally {
   already_undone: Int = 0,
 }
 
-pub Tally is Watcher {
-  fn see(edit self, event: Event) {
-    match event {
-      :found_torn(_, _) => @torn += 1
-      :redone(_, _, _) => @redone += 1
-      :already_done(_, _, _) => @already_done += 1
-      :drafted(Record { entry: :compensation(_), .. }) => @undone += 1
-      :already_undone(_) => @already_undone += 1
-      else => {}
-    }
+pub fn Tally.add(edit self, other: Tally, times: Int = 1) {
+  @torn += times * other.torn
+  @redone += times * other.redone
+  @already_done += times * other.already_done
+  @undone += times * other.undone
+  @already_undone += times * other.already_undone
+}
+
+pub fn Tally.count(edit self, event: Event) {
+  match event {
+    :found_torn(_, _) => @torn += 1
+    :redone(_, _, _) => @redone += 1
+    :already_done(_, _, _) => @already_done += 1
+    :drafted(Record { entry: :compensation(_), .. }) => @undone += 1
+    :already_undone(_) => @already_undone += 1
+    else => {}
   }
+}
+
+pub Tally is Watcher {
+  fn see(edit self, event: Event) { @count(event) }
 }

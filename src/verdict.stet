@@ -1,9 +1,10 @@
 // Puts the findings of the checker and the marathon into words.
-import ./checker { Flaw, Problem, Report }
+import ./audit { Problem }
+import ./checker { Flaw, Report }
 import ./tally { Tally }
 import ./wording { blackout_moment, cell_name }
 
-pub fn passed(order_count: Size, report: Report, tally: Tally) -> List<Text> {
+pub fn passed(order_count: Size, report: Report) -> List<Text> {
   orders = order_count.with_noun("order")
   writes = report.write_count.with_noun("write")
   trials = report.trial_counts.sum().with_commas()
@@ -13,7 +14,7 @@ pub fn passed(order_count: Size, report: Report, tally: Tally) -> List<Text> {
   }
 
   conclusion = "All {trials} trials kept every committed spell, and no trace of any other."
-  lines + [""] + tally_rows(tally) + ["", conclusion]
+  lines + [""] + tally_rows(report.tally) + ["", conclusion]
 }
 
 pub fn recovered(tally: Tally, elapsed: Duration, is_right: Bool) -> List<Text> {
@@ -51,6 +52,7 @@ fn describe(problem: Problem) -> Text {
   match problem {
     :wrong_cell(cell, found, promised) => "{cell_name(cell)} was {found} and not {promised}"
     :unreadable(lsn) => "record #{lsn} couldn't be read"
+    :not_discarded(lsn) => "torn record #{lsn} hadn't been crossed out first, and alone"
     :wrongly_undone(lsn) => "change #{lsn} had been undone twice, or after its commit"
     :not_undone(spell) => "spell {spell} was neither committed nor wholly undone"
   }

@@ -1,0 +1,87 @@
+// Judges what a recovery left: the dungeon, and the notebook.
+import ./dungeon { Cell, Dungeon, Place, Slot }
+import ./record { Entry, Lsn, SpellId, record_size }
+import ./storage { Storage }
+
+pub type Problem =
+  | wrong_cell(Cell, found: u32, promised: u32)
+  | unreadable(Lsn)
+  | not_discarded(Lsn)   // Recovery didn't begin by trimming this torn record, and no more.
+  | wrongly_undone(Lsn)  // A change was undone twice, or belongs to a committed spell.
+  | not_undone(SpellId)
+
+pub fn compare(found: Dungeon, promised: Dungeon) -> Problem? {
+  claim (result is none) == (found == promised)
+
+  if found == promised { return none }
+  for place in Place.all {
+    for slot in Slot.all {
+      cell = Cell { place, slot }
+      if found.cell(cell) != promised.cell(cell) {
+        return :wrong_cell(cell, found.cell(cell), promised.cell(cell))
+      }
+    }
+  }
+
+  panic("unequal dungeons differ in a cell")
+}
+
+// Reads the notebook, to see that every spell either committed with all of its changes, or ended
+// after each had been undone exactly once. Undoing twice wouldn't show in the dungeon.
+//
+// It keeps its place, so notebooks that begin alike can share the reading of that part.
+pub type Audit {
+  read_count: Size = 0,
+  standing: List<(Lsn, SpellId)> = [],  // The changes that are neither committed nor undone.
+  unfinished: List<SpellId> = [],
+  problem: Problem? = none,
+}
+
+pub fn Audit.new() -> Audit { Audit {} }
+
+pub fn Audit.catch_up(edit self, storage: Storage) {
+  while @problem is none and @read_count * record_size < storage.notebook.size {
+    @read_count += 1
+    lsn = u32(@read_count)
+    @problem = if storage.read_record(lsn) is some(record) {
+      @note(lsn, record.entry)
+    } else {
+      :unreadable(lsn)
+    }
+  }
+}
+
+// Judges a notebook in which no spell should still be under way.
+pub fn Audit.verdict(take self, storage: Storage) -> Problem? {
+  var audit = self
+  audit.catch_up(storage)
+  if audit.problem is not none { return audit.problem }
+  :not_undone(try audit.unfinished.first())
+}
+
+fn Audit.note(edit self, lsn: Lsn, entry: Entry) -> Problem? {
+  match entry {
+    :begin(spell, _, _) => _ = @unfinished.push_unique(spell)
+    :change(change) => @standing.push((lsn, change.spell))
+    :compensation(compensation) => {
+      index = @standing.find_last_where(change => change.0 == compensation.undone)
+        else return :wrongly_undone(compensation.undone)
+      _ = @standing.swap_remove(index)
+    }
+    :commit(spell) => {
+      @standing.retain(change => change.1 != spell)
+      @finish(spell)
+    }
+    :end(spell) => {
+      if @standing.any(change => change.1 == spell) { return :not_undone(spell) }
+      @finish(spell)
+    }
+    :checkpoint(_) | :under_way(_, _) | :dirty(_, _) | :checkpoint_end => {}
+  }
+
+  none
+}
+
+fn Audit.finish(edit self, spell: SpellId) {
+  if @unfinished.find(spell) is some(index) { _ = @unfinished.swap_remove(index) }
+}

@@ -1,0 +1,30 @@
+// Orders of every kind, for tests that make up adventures.
+import random
+import ./adventure { Adventure }
+import ./dungeon { Direction }
+import ./orders { Order, Which, Wish }
+
+pub fn random_order(edit rng: random.Rng, adventure: Adventure) -> Order {
+  direction = Direction.all[rng.below(4)]
+  wishes = [
+    Wish.loot,
+    :drop(u32(rng.below(8))),
+    :open(direction),
+    :shut(direction),
+    :shoo(direction),
+  ]
+  wish = wishes[rng.below(wishes.size)]
+  ids = adventure.wizard?.castings.map(casting => casting.id) else []
+  which = if rng.choice(ids) is some(id) { Which.numbered(id) } else { :all }
+  match rng.below(20) {
+    0..=2 => :go(direction)
+    3..=4 => :cast(wish)
+    5..=8 => :begin(wish)
+    9..=11 => :step(which)
+    12..=15 => :step(:all)
+    16 => :finish(which)
+    17 => :cancel(which)
+    18 => :flush
+    else => :checkpoint
+  }
+}
