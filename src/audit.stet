@@ -40,7 +40,7 @@ pub type Audit {
 pub fn Audit.new() -> Audit { Audit {} }
 
 pub fn Audit.catch_up(edit self, storage: Storage) {
-  while @problem is none and @read_count * record_size < storage.notebook.size {
+  while @problem is none and @read_count * record_size < storage.notebook_size() {
     @read_count += 1
     lsn = u32(@read_count)
     @problem = if storage.read_record(lsn) is some(record) {

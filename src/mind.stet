@@ -20,7 +20,7 @@ pub data Mind {
 
 // Starts an adventure. After that, only recovery makes a Mind.
 pub fn Mind.new(storage: Storage, capacity: Capacity) -> Mind {
-  require storage.notebook.is_empty()
+  require storage.notebook_size() == 0
 
   Mind {
     notebook: Notebook.resume(storage),

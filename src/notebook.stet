@@ -36,5 +36,5 @@ pub fn Notebook.force(edit self, edit storage: Storage, lsn: Lsn) {
 pub fn Notebook.read(self, storage: Storage, lsn: Lsn) -> Record {
   written = storage.record_count()
   if lsn > written { return @drafts[Int(lsn) - written - 1] }
-  storage.read_record(lsn) else panic("record {lsn} is damaged, but only the last can be torn")
+  Record { lsn, entry: storage.entry(lsn) }
 }

@@ -116,7 +116,7 @@ fn compare(found: Dungeon, promised: Dungeon) -> Problem? {
 // ended after each had been undone exactly once. Undoing twice wouldn't show in the dungeon.
 pub fn audit(storage: Storage) -> Problem? {
   var standing = Map<Lsn, SpellId>(), unfinished = Set<SpellId>()
-  for number in 1..=storage.notebook.size.ceil_div(record_size) {
+  for number in 1..=storage.notebook_size().ceil_div(record_size) {
     lsn = u32(number)
     record = storage.read_record(lsn) else return :unreadable(lsn)
     match record.entry {

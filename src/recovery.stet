@@ -7,7 +7,7 @@ import ./dungeon { Place, place_count }
 import ./events { Watcher }
 import ./mind { Mind, first_spell }
 import ./notebook { Notebook }
-import ./record { Change, Compensation, Lsn, Record, SpellId }
+import ./record { Change, Compensation, Entry, Lsn, SpellId }
 import ./storage { Storage }
 
 pub fn recover(edit storage: Storage, capacity: Capacity) -> Mind {
@@ -55,7 +55,7 @@ fn analyse(notebook: Notebook, storage: Storage) -> Analysis {
   Watcher.see(:analysis_began(storage.bookmark, notebook.last_lsn))
   var analysis = Analysis {}
   for lsn in max(storage.bookmark, 1)..=notebook.last_lsn {
-    analysis.note(notebook.read(storage, u32(lsn)))
+    analysis.note(u32(lsn), storage.entry(lsn))
   }
 
   for spell, last in analysis.under_way { Watcher.see(:found_unfinished(spell, last)) }
@@ -66,15 +66,15 @@ fn analyse(notebook: Notebook, storage: Storage) -> Analysis {
   analysis
 }
 
-fn Analysis.note(edit self, record: Record) {
-  match record.entry {
+inline fn Analysis.note(edit self, lsn: Lsn, entry: Entry) {
+  match entry {
     :begin(spell, _, _) => {
-      @under_way[spell] = record.lsn
+      @under_way[spell] = lsn
       @next_spell = spell + 1
     }
     :change(Change { spell, cell, .. }) | :compensation(Compensation { spell, cell, .. }) => {
-      @under_way[spell] = record.lsn
-      @note_dirty(cell.place, record.lsn)
+      @under_way[spell] = lsn
+      @note_dirty(cell.place, lsn)
     }
     :commit(spell) | :end(spell) => _ = @under_way.swap_remove(spell)
 
@@ -100,7 +100,7 @@ fn redo(analysis: Analysis, edit cache: Cache, edit notebook: Notebook, edit sto
 
   for number in first..=notebook.last_lsn {
     lsn = u32(number)
-    (cell, value) = match notebook.read(storage, lsn).entry {
+    (cell, value) = match storage.entry(lsn) {
       :change(change) => (change.cell, change.after)
       :compensation(compensation) => (compensation.cell, compensation.restored)
       else => continue

@@ -1,9 +1,13 @@
 // Simulated storage: all that survives a blackout.
 //
-// It holds the notebook's bytes, one page for each place, and a bookmark on the last checkpoint.
-// There are four ways to write to it, and a blackout can strike at any of them.
+// It holds the notebook, one page for each place, and a bookmark on the last checkpoint. There are
+// four ways to write to it, and a blackout can strike at any of them.
+//
+// Only the end of the notebook can be torn, so only that is kept as bytes. Once a whole record has
+// been written after it, a record is checked and decoded for good, and nothing can change it.
+import hint
 import ./dungeon { Dungeon, Place, Slots, place_count, slot_count }
-import ./record { Lsn, Record, decode, encode, no_record, record_size }
+import ./record { Entry, Lsn, Record, decode, encode, no_record, record_size }
 
 // `lsn` is the last record whose change the page has.
 pub data Page { lsn: Lsn, slots: Slots }
@@ -49,10 +53,12 @@ pub NoJournal is Journal {
 default Journal = NoJournal {}
 
 // Enough to put storage back as it was, since records are only ever added.
-pub data Mark { notebook_size: Size, pages: [Page; place_count], bookmark: Lsn }
+pub data Mark { notebook_size: Int, pages: [Page; place_count], bookmark: Lsn }
 
 pub type Storage {
-  pub readonly notebook: List<u8> = [],
+  earlier: List<Entry> = [],
+  // The last whole record, and whatever a blackout left after it.
+  pub readonly ending: List<u8> = [],
   pub readonly pages: [Page; place_count],
   pub readonly bookmark: Lsn = no_record,
   pub fuse: Fuse? = none,
@@ -64,23 +70,37 @@ pub fn Storage.new() -> Storage {
   Storage { pages }
 }
 
+// How many bytes have been written to the notebook.
+pub fn Storage.notebook_size(self) -> Int { @earlier.size * record_size + @ending.size }
+
 // Counts a smudged record, until that's trimmed.
-pub fn Storage.record_count(self) -> Size { @notebook.size / record_size }
+pub fn Storage.record_count(self) -> Int { @earlier.size + @ending.size / record_size }
 
 // Returns none if the record is missing or torn.
 pub fn Storage.read_record(self, lsn: Int) -> Record? {
   if not 1 <= lsn <= @record_count() { return none }
-  found = try decode(@notebook[(lsn - 1) * record_size..lsn * record_size])
+  if lsn <= @earlier.size { return Record { lsn: u32(lsn), entry: @earlier[lsn - 1] } }
+  found = try decode(@ending.chunk(lsn - 1 - @earlier.size, record_size))
   if found.lsn == lsn { found } else { none }
+}
+
+// Reads a record that has to be whole. This is recovery's inner loop.
+pub inline fn Storage.entry(self, lsn: Int) -> Entry {
+  @earlier.get(lsn - 1) else @entry_elsewhere(lsn)
+}
+
+fn Storage.entry_elsewhere(self, lsn: Int) -> Entry {
+  hint.no_inline()
+  @read_record(lsn)?.entry else panic("record {lsn} is damaged, but only the last can be torn")
 }
 
 // Returns how many bytes a half-written final record has left, or 0 if there's none.
 pub fn Storage.torn_size(self) -> Size {
-  if @notebook.size % record_size > 0 { return @notebook.size % record_size }
-  if @record_count() > 0 and @read_record(@record_count()) is none { record_size } else { 0 }
+  if @ending.size % record_size > 0 { return @ending.size % record_size }
+  if @ending.size > 0 and @read_record(@record_count()) is none { record_size } else { 0 }
 }
 
-pub fn Storage.whole_record_count(self) -> Size { (@notebook.size - @torn_size()) / record_size }
+pub fn Storage.whole_record_count(self) -> Int { (@notebook_size() - @torn_size()) / record_size }
 
 pub fn Storage.page(self, place: Place) -> Page { @pages[Int(place)] }
 
@@ -92,16 +112,22 @@ pub fn Storage.dungeon(self) -> Dungeon {
 }
 
 pub fn Storage.append(edit self, record: Record) {
-  require @notebook.size == (Int(record.lsn) - 1) * record_size
-  claim if succeeds { @notebook == old @notebook + encode(record) }
+  require @notebook_size() == (Int(record.lsn) - 1) * record_size, @ending.size <= record_size
+  claim if succeeds { @ending == encode(record) and @record_count() == record.lsn }
 
   bytes = encode(record)
   if burn(edit @fuse) is some(tear) {
-    @notebook.append(torn(bytes, tear))
+    add_torn(edit @ending, bytes, tear)
     fail Blackout { write: :record(record.lsn), tear }
   }
 
-  @notebook.extend(bytes)
+  if not @ending.is_empty() {
+    entry = @entry(@record_count())
+    @earlier.push(entry)
+    @ending.clear()
+  }
+
+  @ending.extend(bytes)
   Journal.note(:record(record))
 }
 
@@ -122,7 +148,7 @@ pub fn Storage.write_bookmark(edit self, lsn: Lsn) {
 
 pub fn Storage.trim_torn_record(edit self) {
   @attempt(:trim)
-  @notebook.truncate(@notebook.size - @torn_size())
+  @ending.truncate(@ending.size - @torn_size())
   Journal.note(:trim)
 }
 
@@ -139,14 +165,17 @@ pub fn Storage.repeat(edit self, written: Written) {
 }
 
 pub fn Storage.mark(self) -> Mark {
-  Mark { notebook_size: @notebook.size, pages: @pages, bookmark: @bookmark }
+  Mark { notebook_size: @notebook_size(), pages: @pages, bookmark: @bookmark }
 }
 
 // Takes back every write since the mark, so that the checker can try something else from there.
 pub fn Storage.rewind(edit self, mark: Mark) {
-  require mark.notebook_size <= @notebook.size
+  require mark.notebook_size % record_size == 0, 0 <= mark.notebook_size <= @notebook_size()
 
-  @notebook.truncate(mark.notebook_size)
+  last = @read_record(mark.notebook_size / record_size)
+  @ending.clear()
+  if last is some(record) { @ending.extend(encode(record)) }
+  @earlier.truncate((mark.notebook_size - @ending.size) / record_size)
   @pages = mark.pages
   @bookmark = mark.bookmark
 }
@@ -168,10 +197,13 @@ fn burn(edit fuse: Fuse?) -> Tear? {
   none
 }
 
-fn torn(bytes: [u8; record_size], tear: Tear) -> List<u8> {
+fn add_torn(edit ending: List<u8>, bytes: [u8; record_size], tear: Tear) {
   match tear {
-    :nothing => []
-    :cut(kept) => copy bytes[..kept]
-    :smudged(kept) => concat([bytes[..kept], bytes[kept..].map(byte => ~byte)])
+    :nothing => {}
+    :cut(kept) => ending.extend(bytes[..kept])
+    :smudged(kept) => {
+      ending.extend(bytes)
+      for edit byte in ending[ending.size - record_size + kept..] { byte = ~byte }
+    }
   }
 }

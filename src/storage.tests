@@ -29,7 +29,7 @@ test "a record that's torn at any byte is found and trimmed, and those before it
 }
 
 test "a whole record in the wrong position isn't believed" {
-  storage = Storage { ..Storage.new(), notebook: copy encode(commit_at(2))[..] }
+  storage = Storage { ..Storage.new(), ending: copy encode(commit_at(2))[..] }
   expect storage.read_record(1) is none and storage.torn_size() == record_size
 }
 
@@ -51,4 +51,18 @@ test "the fuse counts every kind of write, and the one that it stops has no effe
   expect storage.record_count() == Int(done > 0)
   expect Int(storage.page(:hall).lsn) == Int(done > 1)
   expect Int(storage.bookmark) == Int(done > 2)
+}
+
+test "rewinding takes back every kind of write, and a torn record" {
+  var storage = Storage.new()
+  for lsn in 1..=each(0..3) { storage.append(commit_at(u32(lsn))) }
+  before = copy storage
+  for _ in 0..each(0..3) { storage.append(commit_at(u32(storage.record_count() + 1))) }
+  storage.repeat(:page(:hall, Page { lsn: 0, slots: [7; slot_count] }))
+  storage.write_bookmark(1)
+  storage.fuse = Fuse { writes_left: 0, tear: each(Tear.nothing, Tear.cut(3), Tear.smudged(3)) }
+  expect storage.append(commit_at(u32(storage.record_count() + 1))) fails Blackout { .. }
+
+  storage.rewind(before.mark())
+  expect storage == before
 }

@@ -43,7 +43,7 @@ pub fn notebook(adventure: Adventure, count: Size) -> List<Text> {
   }
 
   if storage.torn_size() > 0 {
-    scrawl = codec.hex(storage.notebook.last_items(storage.torn_size()))
+    scrawl = codec.hex(storage.ending.last_items(storage.torn_size()))
     lines.extend(["It ends in a half-written scrawl:", numbered(whole_count + 1, scrawl)])
   }
 
