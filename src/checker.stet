@@ -9,6 +9,7 @@
 //   every tear, and recovery is trusted to carry on from there as if it had found it so.
 //
 // plain_checker.tests runs every trial separately, and has to give the same report.
+import parallel
 import ./audit { Audit, Problem, compare }
 import ./cache { Capacity }
 import ./dungeon { Dungeon }
@@ -55,38 +56,59 @@ type Search {
   storage: Storage = Storage.new(),
   witness: Witness = Witness.new(),
   strikes: List<Strike> = [],  // The shortest series of blackouts that leaves storage as it is.
-  report: Report,
+  trial_counts: [Int; max_depth] = [0; max_depth],
+  tally: Tally = Tally {},
+  flaw: Flaw? = none,
 }
+
+// The adventure's writes are dealt out in turn to this many searches, which can run on any core.
+const share_count = 8
 
 // Fails with a Flaw, or with a BadLine if the wizard refuses an order. `recover` is a parameter so
 // that tests can show that faulty ones are caught.
 pub fn check(
   lines: [Line],
   settings: Settings,
-  recover: fn(edit Storage, Capacity, edit Rehearsal) -> Mind fails Blackout,
+  recover: pure fn(edit Storage, Capacity, edit Rehearsal) -> Mind fails Blackout,
 ) -> Report {
   adventure = rehearsal.of_adventure(lines, settings.capacity)
-  var search = Search {
-    settings,
-    tears: tears(settings.every_byte),
-    report: Report {
-      write_count: adventure.turns.size,
-      trial_counts: List.filled(settings.depth, 0),
-    },
+  searches = parallel.filled_by(share_count, share => {
+    var search = Search { settings, tears: tears(settings.every_byte) }
+    with Journal = NoJournal {} {
+      search.try_share(adventure, share, recover) catch flaw { search.flaw = flaw }
+    }
+
+    search
+  })
+
+  flaws = searches.filter_map(search => search.flaw)
+  if flaws.min_by(flaw => flaw.strikes[0].fuse.writes_left) is some(earliest) { fail earliest }
+
+  var report = Report { write_count: adventure.turns.size }
+  for level in 0..settings.depth {
+    report.trial_counts.push(searches.sum(search => search.trial_counts[level]))
   }
 
+  for search in searches { report.tally.add(search.tally) }
+  report
+}
+
+fn Search.try_share(
+  edit self,
+  adventure: Rehearsal,
+  share: Int,
+  recover: fn(edit Storage, Capacity, edit Rehearsal) -> Mind fails Blackout,
+) {
   var starts: Routes = [0; max_depth + 1], audit = Audit.new(), heard_count = 0
   starts[0] = 1
   for index in 0..=adventure.turns.size {
     commit_count = adventure.turns.get(index)?.commit_count else adventure.commits.size
-    for spell in adventure.commits[heard_count..commit_count] { search.witness.hear(spell) }
+    for spell in adventure.commits[heard_count..commit_count] { @witness.hear(spell) }
     heard_count = commit_count
 
-    search.follow(adventure, index, starts, audit, recover)
-    search.advance(adventure, index, edit audit)
+    if index % share_count == share { @follow(adventure, index, starts, audit, recover) }
+    @advance(adventure, index, edit audit)
   }
-
-  search.report
 }
 
 fn tears(every_byte: Bool) -> List<Tear> {
@@ -101,10 +123,7 @@ fn tears(every_byte: Bool) -> List<Tear> {
 // Makes a run's next write, if it has one.
 fn Search.advance(edit self, run: Rehearsal, index: Size, edit audit: Audit) {
   turn = run.turns.get(index) else return
-  with Journal = NoJournal {} {
-    @storage.repeat(turn.written) catch _ { panic("a blackout needs a fuse") }
-  }
-
+  @storage.repeat(turn.written) catch _ { panic("a blackout needs a fuse") }
   audit.catch_up(@storage)
 }
 
@@ -164,30 +183,28 @@ fn Search.try_tears(
   some(:record(record)) = run.turns.get(index)?.written else return
   whole = @storage.mark()
   var ignored = Rehearsal {}
-  with Journal = NoJournal {} {
-    for tear in @tears {
-      var first_write: Write? = none
-      @storage.fuse = Fuse { writes_left: 0, tear }
-      @storage.append(record) catch _ {}
-      @storage.fuse = Fuse { writes_left: 0 }
-      _ = recover(edit @storage, @settings.capacity, edit ignored) catch struck {
-        first_write = struck.write
-      }
+  for tear in @tears {
+    var first_write: Write? = none
+    @storage.fuse = Fuse { writes_left: 0, tear }
+    @storage.append(record) catch _ {}
+    @storage.fuse = Fuse { writes_left: 0 }
+    _ = recover(edit @storage, @settings.capacity, edit ignored) catch struck {
+      first_write = struck.write
+    }
 
-      if first_write == :trim {
-        @storage.trim_torn_record() catch _ { panic("the fuse is spent") }
-      }
+    if first_write == :trim {
+      @storage.trim_torn_record() catch _ { panic("the fuse is spent") }
+    }
 
-      if first_write != :trim or @storage.mark() != whole {
-        blackout = Blackout { write: :record(record.lsn), tear }
-        strike = Strike { fuse: Fuse { writes_left: index, tear }, blackout }
-        fail Flaw { strikes: @strikes + [strike], problem: :not_discarded(record.lsn) }
-      }
+    if first_write != :trim or @storage.mark() != whole {
+      blackout = Blackout { write: :record(record.lsn), tear }
+      strike = Strike { fuse: Fuse { writes_left: index, tear }, blackout }
+      fail Flaw { strikes: @strikes + [strike], problem: :not_discarded(record.lsn) }
     }
   }
 }
 
-// Adds to the report all the trials that end at this storage, with or without a torn record, and
+// Counts all the trials that end at this storage, with or without a torn record, and
 // the interruptions of the recovery from it. Returns how many routes lead to that recovery.
 fn Search.count_trials(edit self, starts: Routes, tear_count: Size, recovery: Rehearsal) -> Routes {
   // Interrupting a recovery means running it once for each write and tear, and once to its end.
@@ -205,12 +222,12 @@ fn Search.count_trials(edit self, starts: Routes, tear_count: Size, recovery: Re
     torn += from_run * tear_count + from_here * @tear_count(recovery, 0)
     arrivals[blackouts] = from_run + from_here + torn
 
-    @report.trial_counts[blackouts - 1] += arrivals[blackouts]
-    @report.tally.add(recovery.tally, arrivals[blackouts])
-    @report.tally.torn += torn
+    @trial_counts[blackouts - 1] += arrivals[blackouts]
+    @tally.add(recovery.tally, arrivals[blackouts])
+    @tally.torn += torn
     if blackouts < @settings.depth {
-      @report.tally.add(attempts, arrivals[blackouts])
-      @report.tally.torn += torn * (attempt_count + 1)  // One more attempt is stopped at the trim.
+      @tally.add(attempts, arrivals[blackouts])
+      @tally.torn += torn * (attempt_count + 1)  // One more attempt is stopped at the trim.
     }
   }
 
