@@ -7,7 +7,7 @@ import ./dungeon { Place, place_count }
 import ./events { Watcher }
 import ./mind { Mind, first_spell }
 import ./notebook { Notebook }
-import ./record { Change, Compensation, Entry, Lsn, SpellId }
+import ./record { Change, Compensation, Entry, Lsn, SpellId, no_record }
 import ./storage { Storage }
 
 pub fn recover(edit storage: Storage, capacity: Capacity) -> Mind {
@@ -54,7 +54,13 @@ type Analysis {
 fn analyse(notebook: Notebook, storage: Storage) -> Analysis {
   Watcher.see(:analysis_began(storage.bookmark, notebook.last_lsn))
   var analysis = Analysis {}
-  for lsn in max(storage.bookmark, 1)..=notebook.last_lsn {
+  if storage.bookmark == no_record {
+    for volume in storage.volumes {
+      for index, entry in volume.entries() { analysis.note(u32(volume.start.lsn + index), entry) }
+    }
+  }
+
+  for lsn in max(Int(storage.bookmark), storage.bound_count + 1)..=notebook.last_lsn {
     analysis.note(u32(lsn), storage.entry(lsn))
   }
 
@@ -98,21 +104,42 @@ fn redo(analysis: Analysis, edit cache: Cache, edit notebook: Notebook, edit sto
   Watcher.see(:redo_began(start))
   first = start else return
 
-  for number in first..=notebook.last_lsn {
-    lsn = u32(number)
-    (cell, value) = match storage.entry(lsn) {
-      :change(change) => (change.cell, change.after)
-      :compensation(compensation) => (compensation.cell, compensation.restored)
-      else => continue
+  for shelf_index in 0..storage.volumes.size {
+    from = storage.volumes[shelf_index].start.lsn
+    for index, entry in storage.volumes[shelf_index].entries() {
+      lsn = u32(from + index)
+      if lsn >= first {
+        redo_entry(lsn, entry, analysis, edit cache, edit notebook, edit storage)
+      }
     }
+  }
 
-    // Analysis often shows that a page has the change, and saves fetching it.
-    may_lack = analysis.dirty_since[Int(cell.place)] is some(since) and since <= lsn
-    if may_lack and cache.fetch(edit notebook, edit storage, cell.place).lsn < lsn {
-      cache.apply(cell, value, lsn)
-      Watcher.see(:redone(lsn, cell, value))
-    } else {
-      Watcher.see(:already_done(lsn, cell, value))
-    }
+  for lsn in max(Int(first), storage.bound_count + 1)..=notebook.last_lsn {
+    entry = storage.entry(lsn)
+    redo_entry(u32(lsn), entry, analysis, edit cache, edit notebook, edit storage)
+  }
+}
+
+inline fn redo_entry(
+  lsn: Lsn,
+  entry: Entry,
+  analysis: Analysis,
+  edit cache: Cache,
+  edit notebook: Notebook,
+  edit storage: Storage,
+) {
+  (cell, value) = match entry {
+    :change(change) => (change.cell, change.after)
+    :compensation(compensation) => (compensation.cell, compensation.restored)
+    else => return
+  }
+
+  // Analysis often shows that a page has the change, and saves fetching it.
+  may_lack = analysis.dirty_since[Int(cell.place)] is some(since) and since <= lsn
+  if may_lack and cache.fetch(edit notebook, edit storage, cell.place).lsn < lsn {
+    cache.apply(cell, value, lsn)
+    Watcher.see(:redone(lsn, cell, value))
+  } else {
+    Watcher.see(:already_done(lsn, cell, value))
   }
 }

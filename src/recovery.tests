@@ -1,5 +1,7 @@
 import ./dungeon { Cell, Dungeon }
 import ./events { Event }
+import ./record { Record }
+import ./volume { Start, Volume }
 import ./storage { Blackout, Fuse, Tear }
 
 fn gold(place: Place) -> Cell { Cell { place, slot: :gold } }
@@ -88,4 +90,25 @@ test "however often recovery is interrupted, each change is undone once" (
   storage.fuse = none
   mind = recover(edit storage, capacity)
   expect mind.peek(storage) == vault_with(7) and count_compensations(storage) == 3
+}
+
+test "recovery reads bound volumes, and then the records after them" {
+  var storage = Storage.new()
+  for amount in [u8(9), 7] {
+    lsn = u32(storage.record_count() + 1)
+    storage.shelve(Volume.bind(Start { lsn, spell: 1 + lsn / 3, cells: [0; volume.cell_count] }, [
+      volume.begins(:drop, :vault),
+      volume.changes(gold(:vault)) | volume.to_value(amount),
+      volume.commits,
+    ]))
+  }
+
+  storage.append(Record { lsn: 7, entry: :begin(3, :loot, :gate) })
+  expect storage.read_record(6) == Record { lsn: 6, entry: :commit(2) }
+
+  capacity = each(1, place_count)
+  for _ in 0..2 {
+    mind = recover(edit storage, capacity)
+    expect mind.peek(storage) == vault_with(7) and mind.next_spell == 4
+  }
 }

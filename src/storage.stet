@@ -4,10 +4,11 @@
 // four ways to write to it, and a blackout can strike at any of them.
 //
 // Only the end of the notebook can be torn, so only that is kept as bytes. Once a whole record has
-// been written after it, a record is checked and decoded for good, and nothing can change it.
-import hint
+// been written after it, a record is checked and decoded for good, and nothing can change it. A
+// very long notebook can also begin with bound volumes.
 import ./dungeon { Dungeon, Place, Slots, place_count, slot_count }
 import ./record { Entry, Lsn, Record, decode, encode, no_record, record_size }
+import ./volume { Volume }
 
 // `lsn` is the last record whose change the page has.
 pub data Page { lsn: Lsn, slots: Slots }
@@ -56,6 +57,8 @@ default Journal = NoJournal {}
 pub data Mark { notebook_size: Int, pages: [Page; place_count], bookmark: Lsn }
 
 pub type Storage {
+  pub readonly volumes: List<Volume> = [],
+  pub readonly bound_count: Size = 0,  // How many records those have.
   earlier: List<Entry> = [],
   // The last whole record, and whatever a blackout left after it.
   pub readonly ending: List<u8> = [],
@@ -70,27 +73,43 @@ pub fn Storage.new() -> Storage {
   Storage { pages }
 }
 
+// Adds records that were written elsewhere, with no blackout among them.
+pub fn Storage.shelve(edit self, take volume: Volume) {
+  require @notebook_size() == @bound_count * record_size, volume.start.lsn == @bound_count + 1
+
+  @bound_count += volume.record_count
+  @volumes.push(volume)
+}
+
 // How many bytes have been written to the notebook.
-pub fn Storage.notebook_size(self) -> Int { @earlier.size * record_size + @ending.size }
+pub fn Storage.notebook_size(self) -> Int { @decoded_count() * record_size + @ending.size }
+
+fn Storage.decoded_count(self) -> Int { @bound_count + @earlier.size }
 
 // Counts a smudged record, until that's trimmed.
-pub fn Storage.record_count(self) -> Int { @earlier.size + @ending.size / record_size }
+pub fn Storage.record_count(self) -> Int { @decoded_count() + @ending.size / record_size }
 
 // Returns none if the record is missing or torn.
 pub fn Storage.read_record(self, lsn: Int) -> Record? {
   if not 1 <= lsn <= @record_count() { return none }
-  if lsn <= @earlier.size { return Record { lsn: u32(lsn), entry: @earlier[lsn - 1] } }
-  found = try decode(@ending.chunk(lsn - 1 - @earlier.size, record_size))
+  if lsn <= @bound_count { return Record { lsn: u32(lsn), entry: @bound_entry(lsn) } }
+  if @earlier.get(lsn - 1 - @bound_count) is some(entry) { return Record { lsn: u32(lsn), entry } }
+  found = try decode(@ending.chunk(lsn - 1 - @decoded_count(), record_size))
   if found.lsn == lsn { found } else { none }
+}
+
+// This unpacks a whole volume, so read runs of records from `volumes`.
+fn Storage.bound_entry(self, lsn: Int) -> Entry {
+  volume = @volumes[@volumes.partition_point(volume => volume.start.lsn <= lsn) - 1]
+  volume.entries()[lsn - volume.start.lsn]
 }
 
 // Reads a record that has to be whole. This is recovery's inner loop.
 pub inline fn Storage.entry(self, lsn: Int) -> Entry {
-  @earlier.get(lsn - 1) else @entry_elsewhere(lsn)
+  @earlier.get(lsn - 1 - @bound_count) else @entry_elsewhere(lsn)
 }
 
 fn Storage.entry_elsewhere(self, lsn: Int) -> Entry {
-  hint.no_inline()
   @read_record(lsn)?.entry else panic("record {lsn} is damaged, but only the last can be torn")
 }
 
@@ -171,6 +190,7 @@ pub fn Storage.mark(self) -> Mark {
 // Takes back every write since the mark, so that the checker can try something else from there.
 pub fn Storage.rewind(edit self, mark: Mark) {
   require mark.notebook_size % record_size == 0, 0 <= mark.notebook_size <= @notebook_size()
+  require @volumes.is_empty()
 
   last = @read_record(mark.notebook_size / record_size)
   @ending.clear()

@@ -1,0 +1,173 @@
+// A long run of the notebook's records, bound into about a byte and a half each.
+//
+// Every spell that begins in a volume also ends there, and it has no checkpoint. So a record's
+// number, spell, links and old value all follow from the records before it, and are left out. A
+// spell is named by its rank, which is how many newer ones are under way.
+//
+// The bytes are in three parts, under one checksum:
+//
+//   tags      one for each record: the cell that changed, the spell that began, or a rank that ended
+//   details   one for each change: its rank (2 bits), whether it undoes (1), and its value (5)
+//   values    one for each change whose value was too large for its detail
+import crc
+import ./dungeon { Cell, Place, Slot, place_count, slot_count }
+import ./record { Change, Compensation, Entry, Lsn, SpellId, SpellName }
+
+pub const cell_count = place_count * slot_count
+
+// Tags below these are cells.
+const begin_tag = cell_count
+const commit_tag = 248
+const end_tag = 252
+
+const undoes_bit = 4
+const value_shift = 3
+const large = 31
+
+// A dungeon in a byte for each cell, which is enough for all of its gold.
+pub type Cells = [u8; cell_count]
+
+pub fn cell_index(cell: Cell) -> Int { Int(cell.place) * slot_count + Int(cell.slot) }
+
+pub fn cell_at(index: Int) -> Cell {
+  Cell { place: Place.all[index / slot_count], slot: Slot.all[index % slot_count] }
+}
+
+// A record that's ready to be bound: a tag, a rank and a value, from the low byte up. They're
+// combined with `|`, and the top byte is free for the writer's own use.
+pub type Jotting = u32
+
+pub const commits: Jotting = commit_tag
+pub const ends: Jotting = end_tag
+pub const undoes: Jotting = undoes_bit << 8
+
+pub fn begins(name: SpellName, place: Place) -> Jotting {
+  u32(begin_tag + Int(name) * place_count + Int(place))
+}
+
+pub fn changes(cell: Cell) -> Jotting { u32(cell_index(cell)) }
+pub fn to_value(value: u8) -> Jotting { u32(value) << 16 }
+
+pub fn by_rank(rank: Int) -> Jotting {
+  require 0 <= rank < 4
+
+  u32(rank) << 8
+}
+
+pub fn is_commit(jotting: Jotting) -> Bool { u8.wrap(jotting) == commit_tag }
+
+// How things stand between two volumes.
+pub data Start { lsn: Lsn, spell: SpellId, cells: Cells }
+
+pub type Volume {
+  pub readonly start: Start,
+  pub readonly record_count: Size,
+  pub readonly spell_count: Size,
+  change_count: Size,
+  bytes: List<u8>,
+  checksum: u32,
+}
+
+pub fn Volume.bind(start: Start, jottings: [Jotting]) -> Volume {
+  var change_count = 0, large_count = 0, spell_count = 0
+  for jotting in jottings {
+    tag = u8.wrap(jotting)
+    change_count += Int(tag < cell_count)
+    large_count += Int((tag < cell_count) & (u8.wrap(jotting >> 16) >= large))
+    spell_count += Int(tag >= commit_tag)
+  }
+
+  // Each record is written to every part, and only kept in those that it belongs to. So the last
+  // two need a spare byte.
+  values_at = jottings.size + change_count + 1
+  var bytes = List.filled(values_at + large_count + 1, u8(0))
+  var detail_at = jottings.size, value_at = values_at
+  for index, jotting in jottings {
+    (tag, rank, value) = (u8.wrap(jotting), u8.wrap(jotting >> 8), u8.wrap(jotting >> 16))
+    bytes[index] = tag | (rank * u8(Int(tag >= commit_tag)))
+    bytes[detail_at] = rank | (min(value, large) << value_shift)
+    bytes[value_at] = value
+    detail_at += Int(tag < cell_count)
+    value_at += Int((tag < cell_count) & (value >= large))
+  }
+
+  checksum = crc.crc32c(0, bytes)
+  Volume { start, record_count: jottings.size, spell_count, change_count, bytes, checksum }
+}
+
+fn Volume.is_damaged(self) -> Bool { crc.crc32c(0, @bytes) != @checksum }
+
+// Returns the tags, the details and the values.
+fn Volume.parts(self) -> ([u8], [u8], [u8]) {
+  if @is_damaged() {
+    panic("the volume from record {@start.lsn} is damaged, but only the last record can be torn")
+  }
+
+  details_end = @record_count + @change_count
+  (
+    @bytes[..@record_count],
+    @bytes[@record_count..details_end],
+    @bytes[details_end + 1..@bytes.size - 1],
+  )
+}
+
+// A spell that's under way as a volume is read.
+data Open { spell: SpellId, last: Lsn, standing: List<(Lsn, Change)> = [] }
+
+// Works out every record in full, in order from `start.lsn`.
+pub fn Volume.entries(self) -> List<Entry> {
+  (tags, details, values) = @parts()
+  var entries = List<Entry>(), open = List<Open>(), cells = @start.cells, next_spell = @start.spell
+  var detail_at = 0, value_at = 0
+  for index, tag in tags {
+    lsn = u32(@start.lsn + index)
+    if tag >= commit_tag {
+      spell = open.remove(open.size - 1 - tag % 4).spell
+      entries.push(if tag >= end_tag { :end(spell) } else { :commit(spell) })
+    } else if tag >= begin_tag {
+      name = SpellName.all[(tag - begin_tag) / place_count]
+      entries.push(:begin(next_spell, name, Place.all[(tag - begin_tag) % place_count]))
+      open.push(Open { spell: next_spell, last: lsn })
+      next_spell += 1
+    } else {
+      detail = details[detail_at]
+      detail_at += 1
+      var value = detail >> value_shift
+      if value == large {
+        value = values[value_at]
+        value_at += 1
+      }
+
+      before = replace(edit cells[tag], value)
+      edit owner = open[open.size - 1 - detail % 4]
+      entries.push(owner.next_entry(lsn, cell_at(tag), before, value, (detail & undoes_bit) != 0))
+    }
+  }
+
+  entries
+}
+
+fn Open.next_entry(
+  edit self,
+  lsn: Lsn,
+  cell: Cell,
+  before: u32,
+  after: u32,
+  is_undo: Bool,
+) -> Entry {
+  previous = replace(edit @last, lsn)
+  if is_undo {
+    (undone, change) = @standing.pop() else panic("only a standing change is undone")
+    return :compensation(Compensation {
+      spell: @spell,
+      undone,
+      undo_next: change.previous,
+      cell,
+      restored: after,
+    })
+  }
+
+  change = Change { spell: @spell, previous, cell, before, after }
+  @standing.push((lsn, change))
+  :change(change)
+}
