@@ -2,6 +2,7 @@
 import random
 import ./adventure { Adventure }
 import ./cache { Capacity }
+import ./dice { random_order }
 import ./dungeon { Direction, Dungeon }
 import ./events { Watcher }
 import ./model { Witness }
@@ -11,8 +12,6 @@ import ./storage { Blackout, Fuse }
 
 // This leaves room below the largest LSN for what recovery writes.
 pub type RecordCount = Int where 1 <= it <= 4_000_000_000
-
-const most_under_way = 4
 
 // Casts random spells until storage has at least that many records, and then blacks out at the next
 // write. Returns the wizard out cold, and the dungeon that he ought to recover.
@@ -31,20 +30,6 @@ pub fn run(record_count: RecordCount, capacity: Capacity, seed: Int) -> (Adventu
   }
 
   (adventure, witness.promised)
-}
-
-fn random_order(edit rng: random.Rng, under_way: Size) -> Order {
-  direction = Direction.all[rng.below(4)]
-  if rng.chance(0.3) { return :go(direction) }
-  if under_way == most_under_way { return :step(:all) }
-
-  :begin(match rng.below(8) {
-    0..=1 => Wish.loot
-    2..=3 => :drop(u32(rng.between(1, 9)))
-    4..=5 => :open(direction)
-    6 => :shut(direction)
-    else => :shoo(direction)
-  })
 }
 
 test "a marathon of any length recovers to what was promised" (

@@ -1,0 +1,110 @@
+// Works out the marathon's random orders ahead of time, so that another core can do it.
+//
+// How many numbers an order draws depends on the spells under way, which aren't known yet. So for
+// every number in the stream, this finds the order that would begin there.
+import random
+import ./dungeon { Direction }
+import ./orders { Order, Wish }
+
+pub const most_under_way = 4
+
+const walk_chance = 0.3
+const most_dropped = 9
+
+// This is the rule, and the rest of the module has to agree with it.
+pub fn random_order(edit rng: random.Rng, under_way: Size) -> Order {
+  direction = Direction.all[rng.below(4)]
+  if rng.chance(walk_chance) { return :go(direction) }
+  if under_way == most_under_way { return :step(:all) }
+
+  :begin(match rng.below(8) {
+    0..=1 => Wish.loot
+    2..=3 => :drop(u32(rng.between(1, most_dropped)))
+    4..=5 => :open(direction)
+    6 => :shut(direction)
+    else => :shoo(direction)
+  })
+}
+
+// The order that's drawn if there's room for another spell: its place in `choices`, and above that
+// how many numbers it draws.
+pub type Roll = u8
+
+pub const choice_limit = 32
+
+// A walk or a step draws this many.
+pub const fewest_draws = 2
+
+pub const choices: List<Order> = Direction.all.map(direction => Order.go(direction))
+  + Direction.all.map(direction => Order.begin(:open(direction)))
+  + Direction.all.map(direction => Order.begin(:shut(direction)))
+  + Direction.all.map(direction => Order.begin(:shoo(direction)))
+  + [Order.begin(:loot)]
+  + List.filled_by(most_dropped, index => Order.begin(:drop(u32(index + 1))))
+
+const first_open = 4
+const first_shut = 8
+const first_shoo = 12
+const loot = 16
+const first_drop = 17
+
+pub fn choice(roll: Roll) -> Int { roll % choice_limit }
+pub fn draw_count(roll: Roll) -> Int { roll / choice_limit }
+pub fn is_walk(roll: Roll) -> Bool { roll < (fewest_draws + 1) * choice_limit }
+
+// Fills `rolls` for the next numbers. Returns false if one is among the 7 in 2^64 that would be
+// drawn again as an amount, and then the rolls can't be used.
+pub fn roll_ahead(edit rng: random.Rng, edit rolls: [Roll]) -> Bool {
+  var draws = [u64(1); block_size + 3], faces = [u8(0); block_size + 3], is_usable = true
+  var stream = rng
+  for at in 0..rolls.size by block_size {
+    count = min(block_size, rolls.size - at)
+    for index in 0..count { draws[index] = stream.next() }
+    var ahead = copy stream
+    for index in count..count + 3 { draws[index] = ahead.next() }
+
+    is_usable = read_faces(draws, edit faces) and is_usable
+    combine(faces, edit rolls[at..at + count])
+  }
+
+  rng = stream
+  is_usable
+}
+
+const block_size = 1024
+
+// The numbers below this make `chance(walk_chance)` true. It compares their top 53 bits.
+const walk_limit = u64((walk_chance * F64(1 << 53)).ceil().to_int() else 0) << 11
+
+// A number's face is all that an order could ask of it: `below(8)` in the top 3 bits, whether it
+// means a walk in the next, and `below(9)` in the low 4.
+simd fn read_faces(draws: [u64; block_size + 3], edit faces: [u8; block_size + 3]) -> Bool {
+  var redraws = u64(0)
+  for index in 0..block_size + 3 {
+    draw = draws[index]
+    remainder = (draw <<% 3) +% draw
+    ninth = (draw >> 61) +% u64(Int(remainder < draw))
+    faces[index] = u8.wrap(((draw >> 61) <<% 5) | (u64(Int(draw < walk_limit)) <<% 4) | ninth)
+    redraws |= u64(Int(remainder < 7))
+  }
+
+  redraws == 0
+}
+
+simd fn combine(faces: [u8; block_size + 3], edit rolls: [Roll]) {
+  require rolls.size <= block_size
+
+  for index in 0..rolls.size {
+    (direction, wish) = (faces[index] >> 6, faces[index + 2] >> 5)
+    door_spell: u8 = if wish < 6 { first_open } else if wish == 6 { first_shut } else { first_shoo }
+    rolls[index] = if (faces[index + 1] & 16) != 0 {
+      2 * choice_limit + direction
+    } else if wish < 2 {
+      3 * choice_limit + loot
+    } else if wish < 4 {
+      4 * choice_limit + first_drop + (faces[index + 3] & 15)
+    } else {
+      3 * choice_limit + door_spell + direction
+    }
+  }
+}

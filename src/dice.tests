@@ -1,0 +1,41 @@
+test "each roll is the order that would be drawn from there" (seed: Int) {
+  var rng = random.new(seed), rolls = List.filled(block_size + 9, u8(0))
+  var ahead = copy rng
+  expect roll_ahead(edit ahead, edit rolls)
+  for roll in rolls {
+    var drawn = copy rng, skipped = copy rng
+    order = random_order(edit drawn, 0)
+    for _ in 0..draw_count(roll) { _ = skipped.next() }
+    expect choices[choice(roll)] == order and is_walk(roll) == (order is :go(_))
+    expect skipped.stand_in() == drawn.stand_in()
+    _ = rng.next()
+  }
+
+  expect ahead.stand_in() == rng.stand_in()
+}
+
+// Multiplying by these undoes multiplying by 5 and by 9.
+const fifth: u64 = 0xcccc_cccc_cccc_cccd
+const ninth_part: u64 = 0x8e38_e38e_38e3_8e39
+
+// Undoes the scrambling of xoshiro256**.
+fn about_to_draw(draw: u64) -> random.Rng {
+  state = (u64(1), (draw *% ninth_part).rotate_right(7) *% fifth, u64(2), u64(3))
+  random.Rng.from_stand_in(state) else panic("only a state of zeros is refused")
+}
+
+test "a number at the edge of a choice has the right face, or is refused" {
+  edges = List.filled_by(9, index => u64((i128(index) << 64) / 9))
+    + List.filled_by(8, index => u64(index) << 61)
+    + [walk_limit]
+  draw = edges[each(0..edges.size)] +% u64.wrap(each(-1..=2))
+  var faces = [u8(0); block_size + 3]
+  is_usable = read_faces([draw; block_size + 3], edit faces)
+
+  var (plain, eighth, walks, ninth) =
+    (about_to_draw(draw), about_to_draw(draw), about_to_draw(draw), about_to_draw(draw))
+  expect plain.next() == draw
+  face = eighth.below(8) * 32 + Int(walks.chance(walk_chance)) * 16 + ninth.between(1, 9) - 1
+  expect is_usable == (ninth.stand_in() == plain.stand_in())
+  if is_usable { expect faces[0] == face }
+}
