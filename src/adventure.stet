@@ -18,6 +18,12 @@ pub fn Adventure.new(capacity: Capacity) -> Adventure {
   Adventure { wizard: Wizard.new(Mind.new(storage, capacity)), storage, capacity }
 }
 
+// Carries on from a point at which no spell is under way.
+pub fn Adventure.resume(take storage: Storage, take mind: Mind) -> Adventure {
+  capacity = mind.cache.capacity
+  Adventure { wizard: Wizard.new(mind), storage, capacity }
+}
+
 pub fn Adventure.obey(edit self, order: Order) {
   edit wizard = @wizard else panic("only a wizard who is awake is given orders")
   orders.obey(edit wizard, edit @storage, order) catch Blackout(blackout) {

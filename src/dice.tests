@@ -6,7 +6,8 @@ test "each roll is the order that would be drawn from there" (seed: Int) {
     var drawn = copy rng, skipped = copy rng
     order = random_order(edit drawn, 0)
     for _ in 0..draw_count(roll) { _ = skipped.next() }
-    expect choices[choice(roll)] == order and is_walk(roll) == (order is :go(_))
+    expect choices[choice(roll)] == order
+    expect is_step(roll, 0) == (order is not :go(_)) and not is_step(roll, 1)
     expect skipped.stand_in() == drawn.stand_in()
     _ = rng.next()
   }

@@ -1,14 +1,18 @@
 // A very long adventure with no checkpoint, so that recovery has to read the whole notebook.
 import random
 import ./adventure { Adventure }
-import ./cache { Capacity }
+import ./cache { Cache, Capacity }
 import ./dice { random_order }
-import ./dungeon { Direction, Dungeon }
+import ./dungeon { Dungeon, place_count }
 import ./events { Watcher }
+import ./mind { Mind }
 import ./model { Witness }
-import ./orders { Order, Refusal, Wish }
+import ./notebook { Notebook }
+import ./orders { Refusal }
 import ./record { record_size }
+import ./relay { Handover, Pace }
 import ./storage { Blackout, Fuse }
+import ./volume
 
 // This leaves room below the largest LSN for what recovery writes.
 pub type RecordCount = Int where 1 <= it <= 4_000_000_000
@@ -16,7 +20,39 @@ pub type RecordCount = Int where 1 <= it <= 4_000_000_000
 // Casts random spells until storage has at least that many records, and then blacks out at the next
 // write. Returns the wizard out cold, and the dungeon that he ought to recover.
 pub fn run(record_count: RecordCount, capacity: Capacity, seed: Int) -> (Adventure, Dungeon) {
-  var rng = random.new(seed), adventure = Adventure.new(capacity), witness = Witness.new()
+  if capacity == place_count {
+    return run_in_relay(record_count, seed, relay.pace_for(record_count))
+  }
+
+  run_to_blackout(Adventure.new(capacity), Witness.new(), random.new(seed), record_count)
+}
+
+// The relay stops short of the end, so the wizard always meets the blackout himself.
+fn run_in_relay(record_count: RecordCount, seed: Int, pace: Pace) -> (Adventure, Dungeon) {
+  var Handover { storage, next, rng, witness } = relay.run(record_count - 1, seed, pace)
+  var notebook = Notebook.resume(storage), cache = Cache.new(place_count)
+
+  // These pages will be forgotten before any is written, so their LSNs needn't be exact.
+  for index, value in next.cells {
+    cell = volume.cell_at(index)
+    _ = cache.fetch(edit notebook, edit storage, cell.place) catch _ {
+      panic("a blackout needs a fuse")
+    }
+
+    cache.apply(cell, value, notebook.last_lsn)
+  }
+
+  mind = Mind { notebook, cache, under_way: Map(), next_spell: next.spell }
+  run_to_blackout(Adventure.resume(storage, mind), witness, rng, record_count)
+}
+
+fn run_to_blackout(
+  take start: Adventure,
+  heard: Witness,
+  drawn: random.Rng,
+  record_count: RecordCount,
+) -> (Adventure, Dungeon) {
+  var adventure = start, witness = copy heard, rng = copy drawn
   with Watcher = edit witness {
     while adventure.wizard is some(wizard) {
       order = random_order(edit rng, wizard.castings.size)
@@ -30,18 +66,4 @@ pub fn run(record_count: RecordCount, capacity: Capacity, seed: Int) -> (Adventu
   }
 
   (adventure, witness.promised)
-}
-
-test "a marathon of any length recovers to what was promised" (
-  length: u8,
-  capacity: Capacity,
-  seed: Int,
-) {
-  record_count = 4 * Int(length) + 1
-  (out_cold, promised) = run(record_count, capacity, seed)
-  expect out_cold.storage.record_count() >= record_count
-
-  var adventure = out_cold
-  adventure.wake()
-  expect adventure.dungeon() == promised
 }

@@ -113,7 +113,7 @@ fn door(from: Place, direction: Direction) -> Doorway {
   doorway(from, direction) else fail Refusal.wall
 }
 
-fn Wish.aim(self, from: Place) -> Spell {
+pub fn Wish.aim(self, from: Place) -> Spell {
   match self {
     :loot => :loot(from)
     :drop(amount) => :drop(from, amount)

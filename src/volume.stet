@@ -34,7 +34,7 @@ pub fn cell_at(index: Int) -> Cell {
 }
 
 // A record that's ready to be bound: a tag, a rank and a value, from the low byte up. They're
-// combined with `|`, and the top byte is free for the writer's own use.
+// combined with `|`. The value is ignored unless it's a change.
 pub type Jotting = u32
 
 pub const commits: Jotting = commit_tag
@@ -54,6 +54,7 @@ pub fn by_rank(rank: Int) -> Jotting {
   u32(rank) << 8
 }
 
+pub fn value(jotting: Jotting) -> u8 { u8.wrap(jotting >> 16) }
 pub fn is_commit(jotting: Jotting) -> Bool { u8.wrap(jotting) == commit_tag }
 
 // How things stand between two volumes.

@@ -12,7 +12,7 @@ fn two_spells(value: u8) -> Volume {
     begins(:loot, :gate),
     begins(:shoo, :purse),
     changes(gate_gold) | by_rank(1) | to_value(0),
-    changes(purse_gold) | to_value(value) | 0xff00_0000,
+    changes(purse_gold) | to_value(value),
     changes(purse_gold) | undoes,
     commits | by_rank(1),
     ends | to_value(200),

@@ -1,0 +1,51 @@
+import ./record { Entry }
+import ./storage { Storage }
+
+test "a marathon of any length recovers to what was promised" (
+  length: u8,
+  capacity: Capacity,
+  seed: Int,
+) {
+  record_count = 4 * Int(length) + 1
+  (out_cold, promised) = run(record_count, capacity, seed)
+  expect out_cold.storage.record_count() >= record_count
+
+  var adventure = out_cold
+  adventure.wake()
+  expect adventure.dungeon() == promised
+}
+
+fn entries(storage: Storage) -> List<Entry> {
+  var all = storage.volumes.flat_map(volume => volume.entries())
+  for lsn in storage.bound_count + 1..=storage.whole_record_count() { all.push(storage.entry(lsn)) }
+  all
+}
+
+// Returns how many of the records the relay wrote.
+fn expect_the_wizards_own(record_count: RecordCount, seed: Int, pace: Pace) -> Int {
+  (fast, fast_promise) = run_in_relay(record_count, seed, pace)
+  (plain, promise) =
+    run_to_blackout(Adventure.new(place_count), Witness.new(), random.new(seed), record_count)
+  expect entries(fast.storage) == entries(plain.storage) and fast_promise == promise
+  expect fast.storage.mark() == plain.storage.mark()
+  expect fast.storage.ending.last_items(16) == plain.storage.ending.last_items(16)
+  fast.storage.bound_count
+}
+
+test "the relay writes just what the wizard would, and nearly all of it" {
+  set_time_limit(120s)
+  expect expect_the_wizards_own(60_000, each(1, 2), relay.pace_for(60_000)) > 55_000
+}
+
+test "the relay writes just what the wizard would, at any pace" (length: u16, seed: Int, legs: u8) {
+  set_time_limit(120s)
+  fresh = 1 + 16 * Int(legs)
+  _ = expect_the_wizards_own(1 + length % 4096, seed, Pace { fresh, overlap: fresh.ceil_div(2) })
+}
+
+test "the relay writes just what the wizard would, if the end is beside a rest" {
+  pace = relay.pace_for(2000)
+  rest = relay.run(2000, 1, pace).storage.bound_count
+  expect rest > 0
+  _ = expect_the_wizards_own(rest + each(-1..=2), 1, pace)
+}
