@@ -22,6 +22,7 @@ pub type Event =
   | redo_began(from: Lsn?)
   | redone(lsn: Lsn, cell: Cell, value: u32)
   | already_done(lsn: Lsn, cell: Cell, value: u32)
+  | overtaken(count: Int)  // It redid these as well, by making the later changes to their cells.
   | undo_began(spell_count: Size)
   | undo_ended
 

@@ -1,4 +1,5 @@
-import ./record { Entry }
+import ./record { Entry, SpellId }
+import ./rehearsal { Rehearsal }
 import ./storage { Storage }
 
 test "a marathon of any length recovers to what was promised" (
@@ -48,4 +49,32 @@ test "the relay writes just what the wizard would, if the end is beside a rest" 
   rest = relay.run(2000, 1, pace).storage.bound_count
   expect rest > 0
   _ = expect_the_wizards_own(rest + each(-1..=2), 1, pace)
+}
+
+fn recover_once(
+  edit storage: Storage,
+  capacity: Capacity,
+  should_flush: Bool,
+) -> (Rehearsal, Dungeon, SpellId) {
+  var run = Rehearsal {}
+  var mind = rehearsal.recover(edit storage, capacity, edit run)
+  if should_flush { mind.flush(edit storage) }
+  (run, mind.peek(storage), mind.next_spell)
+}
+
+test "recovery from volumes does just what it would from the wizard's own records" (
+  seed: Int,
+  capacities: [Capacity?; 3],
+  should_flush: Bool,
+) {
+  set_time_limit(120s)
+  var fast = run_in_relay(2000, seed, Pace { fresh: 1500, overlap: 1500 }).0.storage
+  var plain =
+    run_to_blackout(Adventure.new(place_count), Witness.new(), random.new(seed), 2000).0.storage
+  for chosen in capacities {
+    capacity = chosen else place_count
+    expect recover_once(edit fast, capacity, should_flush)
+      == recover_once(edit plain, capacity, should_flush)
+    expect fast.mark() == plain.mark()
+  }
 }

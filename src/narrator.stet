@@ -75,6 +75,7 @@ fn describe(event: Event, run_size: Int) -> List<Text> {
     :already_done(lsn, cell, value) => [
       numbered(lsn, "already on its page: {cell_name(cell)} became {value}"),
     ]
+    :overtaken(count) => aside("those overwrite {count.with_noun("earlier change")}")
     :undo_began(0) => ["UNDO. No spell was left unfinished."]
     :undo_began(count) => [
       "UNDO. You take back {count.with_noun("unfinished spell")}, newest change first.",

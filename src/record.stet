@@ -49,6 +49,21 @@ pub type Entry =
 
 pub data Record { lsn: Lsn, entry: Entry }
 
+// A change or a compensation, with only what redo needs.
+pub data Touch { lsn: Lsn, cell: Cell, value: u32 }
+
+pub fn touch_of(lsn: Lsn, entry: Entry) -> Touch? {
+  match entry {
+    :change(change) => Touch { lsn, cell: change.cell, value: change.after }
+    :compensation(compensation) => Touch {
+      lsn,
+      cell: compensation.cell,
+      value: compensation.restored,
+    }
+    else => none
+  }
+}
+
 // A record's numbers, as the comment at the top lists them.
 data Fields {
   kind: u8,

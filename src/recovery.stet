@@ -2,19 +2,27 @@
 //
 // Any of its writes can be interrupted, and then it just starts again. Redo is safe to repeat
 // because each page knows the last record that it has, and undo because it leaves compensations.
+import parallel
 import ./cache { Cache, Capacity }
 import ./dungeon { Place, place_count }
 import ./events { Watcher }
 import ./mind { Mind, first_spell }
 import ./notebook { Notebook }
-import ./record { Change, Compensation, Entry, Lsn, SpellId, no_record }
+import ./record { Change, Compensation, Entry, Lsn, SpellId, Touch, no_record }
 import ./storage { Storage }
+import ./volume { Skim }
 
 pub fn recover(edit storage: Storage, capacity: Capacity) -> Mind {
   discard_torn_record(edit storage)
   var notebook = Notebook.resume(storage), cache = Cache.new(capacity)
-  analysis = analyse(notebook, storage)
-  redo(analysis, edit cache, edit notebook, edit storage)
+  skims = if storage.volumes.is_empty() {
+    []
+  } else {
+    parallel.map(storage.volumes, it => it.skim())
+  }
+
+  analysis = analyse(notebook, storage, skims)
+  redo(analysis, skims, edit cache, edit notebook, edit storage)
 
   unfinished = analysis.under_way.keys()
   var mind = Mind {
@@ -51,12 +59,15 @@ type Analysis {
 }
 
 // Reads from the last whole checkpoint to the end.
-fn analyse(notebook: Notebook, storage: Storage) -> Analysis {
+fn analyse(notebook: Notebook, storage: Storage, skims: [Skim]) -> Analysis {
   Watcher.see(:analysis_began(storage.bookmark, notebook.last_lsn))
   var analysis = Analysis {}
+
+  // A volume has no checkpoint, and leaves no spell under way.
   if storage.bookmark == no_record {
-    for volume in storage.volumes {
-      for index, entry in volume.entries() { analysis.note(u32(volume.start.lsn + index), entry) }
+    for index, volume in storage.volumes {
+      analysis.next_spell = u32(volume.start.spell + volume.spell_count)
+      for touch in skims[index].touches { analysis.note_dirty(touch.cell.place, touch.lsn) }
     }
   }
 
@@ -99,44 +110,58 @@ fn Analysis.note_dirty(edit self, place: Place, lsn: Lsn) {
 
 // Repeats history, even for the spells that are about to be undone, so that undo finds the dungeon
 // just as the notebook left it.
-fn redo(analysis: Analysis, edit cache: Cache, edit notebook: Notebook, edit storage: Storage) {
+fn redo(
+  analysis: Analysis,
+  skims: [Skim],
+  edit cache: Cache,
+  edit notebook: Notebook,
+  edit storage: Storage,
+) {
   start = analysis.dirty_since.filter_map(since => since).min()
   Watcher.see(:redo_began(start))
   first = start else return
 
-  for shelf_index in 0..storage.volumes.size {
-    from = storage.volumes[shelf_index].start.lsn
-    for index, entry in storage.volumes[shelf_index].entries() {
-      lsn = u32(from + index)
-      if lsn >= first {
-        redo_entry(lsn, entry, analysis, edit cache, edit notebook, edit storage)
-      }
+  for index, skim in skims {
+    var touches = skim.touches
+    if is_enough(skim, analysis, cache, storage) {
+      Watcher.see(:overtaken(skim.overtaken_count))
+    } else {
+      touches = storage.volumes[index].touches().filter(touch => touch.lsn >= first)
+    }
+
+    for touch in touches {
+      redo_change(touch, analysis, edit cache, edit notebook, edit storage)
     }
   }
 
   for lsn in max(Int(first), storage.bound_count + 1)..=notebook.last_lsn {
-    entry = storage.entry(lsn)
-    redo_entry(u32(lsn), entry, analysis, edit cache, edit notebook, edit storage)
+    touch = record.touch_of(u32(lsn), storage.entry(lsn)) else continue
+    redo_change(touch, analysis, edit cache, edit notebook, edit storage)
   }
 }
 
-inline fn redo_entry(
-  lsn: Lsn,
-  entry: Entry,
+// Whether every change in a volume would be redone, with no page written between them.
+fn is_enough(skim: Skim, analysis: Analysis, cache: Cache, storage: Storage) -> Bool {
+  cache.capacity == place_count
+    and skim.touches.all(
+      touch => analysis.may_lack(touch) and storage.page(touch.cell.place).lsn < touch.lsn
+    )
+}
+
+// Analysis often shows that a page has a change, and saves fetching it.
+fn Analysis.may_lack(self, touch: Touch) -> Bool {
+  @dirty_since[Int(touch.cell.place)] is some(since) and since <= touch.lsn
+}
+
+inline fn redo_change(
+  touch: Touch,
   analysis: Analysis,
   edit cache: Cache,
   edit notebook: Notebook,
   edit storage: Storage,
 ) {
-  (cell, value) = match entry {
-    :change(change) => (change.cell, change.after)
-    :compensation(compensation) => (compensation.cell, compensation.restored)
-    else => return
-  }
-
-  // Analysis often shows that a page has the change, and saves fetching it.
-  may_lack = analysis.dirty_since[Int(cell.place)] is some(since) and since <= lsn
-  if may_lack and cache.fetch(edit notebook, edit storage, cell.place).lsn < lsn {
+  Touch { lsn, cell, value } = touch
+  if analysis.may_lack(touch) and cache.fetch(edit notebook, edit storage, cell.place).lsn < lsn {
     cache.apply(cell, value, lsn)
     Watcher.see(:redone(lsn, cell, value))
   } else {

@@ -11,7 +11,7 @@
 //   values    one for each change whose value was too large for its detail
 import crc
 import ./dungeon { Cell, Place, Slot, place_count, slot_count }
-import ./record { Change, Compensation, Entry, Lsn, SpellId, SpellName }
+import ./record { Change, Compensation, Entry, Lsn, SpellId, SpellName, Touch, touch_of }
 
 pub const cell_count = place_count * slot_count
 
@@ -171,4 +171,64 @@ fn Open.next_entry(
   change = Change { spell: @spell, previous, cell, before, after }
   @standing.push((lsn, change))
   :change(change)
+}
+
+pub fn Volume.touches(self) -> List<Touch> {
+  var touches = List<Touch>()
+  for index, entry in @entries() {
+    touches.push(touch_of(u32(@start.lsn + index), entry) else continue)
+  }
+
+  touches
+}
+
+// The first change to each page and the last to each cell, in order. Making just those leaves the
+// pages as making them all would, with the same LSNs and dirty since the same record.
+pub data Skim { touches: List<Touch>, overtaken_count: Int }
+
+// Reads every tag, but only works out the changes that last.
+pub fn Volume.skim(self) -> Skim {
+  (tags, details, values) = @parts()
+  if count_from(tags, begin_tag) != 2 * @spell_count
+      or count_from(tags, commit_tag) != @spell_count {
+    panic("every spell that begins in a volume ends there")
+  }
+
+  var touches = List<Touch>(), tag_at = 0, detail_at = 0, value_at = 0
+  for index in lasting_changes(tags) {
+    change_count = index - tag_at - count_from(tags[tag_at..index], begin_tag)
+    value_at += count_from(details[detail_at..detail_at + change_count], large << value_shift)
+    (tag_at, detail_at) = (index, detail_at + change_count)
+
+    small = details[detail_at] >> value_shift
+    value = if small == large { values[value_at] } else { small }
+    touches.push(Touch { lsn: u32(@start.lsn + index), cell: cell_at(tags[index]), value })
+  }
+
+  Skim { overtaken_count: @change_count - touches.size, touches }
+}
+
+// Returns the positions of the changes that a skim keeps.
+fn lasting_changes(tags: [u8]) -> List<Int> {
+  var last = [-1; 256]
+  for index, tag in tags { last[tag] = index }
+
+  var positions = last[..cell_count].filter(index => index >= 0), pages_to_find = 0
+  for index in positions { pages_to_find |= 1 << (tags[index] / slot_count) }
+  for index, tag in tags {
+    if pages_to_find == 0 { break }
+    page = 1 << (tag / slot_count)
+    if (pages_to_find & page) != 0 { positions.push(index) }
+    pages_to_find &= ~page
+  }
+
+  positions.sort()
+  positions.dedup()
+  positions
+}
+
+simd fn count_from(bytes: [u8], least: u8) -> Int {
+  var count = 0
+  for byte in bytes { count += Int(byte >= least) }
+  count
 }

@@ -47,3 +47,17 @@ test "a volume with a wrong byte is damaged" {
   volume.bytes[each(0..volume.bytes.size)] ^= 1
   expect volume.is_damaged()
 }
+
+test "a skim keeps the first change to each page, and the last to each cell" (
+  sets: List<(Cell, u8)>,
+) {
+  changed = sets.map(((cell, value)) => changes(cell) | to_value(value))
+  volume = from_record_ten([begins(:loot, :gate)] + changed + [commits])
+  all = volume.touches()
+  kept = all.filter(touch => {
+    all.all(other => other.cell.place != touch.cell.place or other.lsn >= touch.lsn)
+      or all.all(other => other.cell != touch.cell or other.lsn <= touch.lsn)
+  })
+
+  expect volume.skim() == Skim { touches: kept, overtaken_count: sets.size - kept.size }
+}
