@@ -60,15 +60,12 @@ pub fn is_step(roll: Roll, room_left: Int) -> Bool {
 // Fills `rolls` for the next numbers. Returns false if one is among the 7 in 2^64 that would be
 // drawn again as an amount, and then the rolls can't be used.
 pub fn roll_ahead(edit rng: random.Rng, edit rolls: [Roll]) -> Bool {
-  var draws = [u64(1); block_size + 3], faces = [u8(0); block_size + 3], is_usable = true
-  var stream = rng
+  var faces = [u8(0); block_size + 3], stream = rng, is_usable = true
   for at in 0..rolls.size by block_size {
     count = min(block_size, rolls.size - at)
-    for index in 0..count { draws[index] = stream.next() }
+    for index in 0..count { faces[index] = draw_face(edit stream, edit is_usable) }
     var ahead = copy stream
-    for index in count..count + 3 { draws[index] = ahead.next() }
-
-    is_usable = read_faces(draws, edit faces) and is_usable
+    for index in count..count + 3 { faces[index] = draw_face(edit ahead, edit is_usable) }
     combine(faces, edit rolls[at..at + count])
   }
 
@@ -83,17 +80,27 @@ const walk_limit = u64((walk_chance * F64(1 << 53)).ceil().to_int() else 0) << 1
 
 // A number's face is all that an order could ask of it: `below(8)` in the top 3 bits, whether it
 // means a walk in the next, and `below(9)` in the low 4.
-simd fn read_faces(draws: [u64; block_size + 3], edit faces: [u8; block_size + 3]) -> Bool {
-  var redraws = u64(0)
-  for index in 0..block_size + 3 {
-    draw = draws[index]
-    remainder = (draw <<% 3) +% draw
-    ninth = (draw >> 61) +% u64(Int(remainder < draw))
-    faces[index] = u8.wrap(((draw >> 61) <<% 5) | (u64(Int(draw < walk_limit)) <<% 4) | ninth)
-    redraws |= u64(Int(remainder < 7))
-  }
+fn face_of(draw: u64) -> u8? {
+  if draw *% 9 < 7 { return none }
+  u8(32 * Int(draw >> 61) + 16 * Int(draw < walk_limit) + Int(draw.mul_high(9)))
+}
 
-  redraws == 0
+// The top 12 bits nearly always settle a number's face.
+const unsettled = 255
+
+const faces_by_top = List.filled_by(1 << 12, top => {
+  (lowest, highest) = (u64(top) << 52, (u64(top) << 52) + ((1 << 52) - 1))
+  if face_of(lowest) is some(face) and face_of(highest) == face { face } else { u8(unsettled) }
+})
+
+inline fn draw_face(edit rng: random.Rng, edit is_usable: Bool) -> u8 {
+  draw = rng.next()
+  usual = faces_by_top[Int(draw >> 52)]
+  if usual != unsettled { return usual }
+  face_of(draw) else {
+    is_usable = false
+    0
+  }
 }
 
 simd fn combine(faces: [u8; block_size + 3], edit rolls: [Roll]) {

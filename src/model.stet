@@ -12,7 +12,7 @@ pub type Witness { pub readonly promised: Dungeon }
 pub fn Witness.new() -> Witness { Witness { promised: Dungeon.at_start() } }
 
 pub fn Witness.hear(edit self, committed: Spell) {
-  @promised = after(@promised, committed) else panic("{committed} committed against the rules")
+  if not cast(edit @promised, committed) { panic("{committed} committed against the rules") }
 }
 
 pub Witness is Watcher {
@@ -21,46 +21,48 @@ pub Witness is Watcher {
   }
 }
 
-// Returns none if the rules don't allow the spell.
-pub fn after(before: Dungeon, spell: Spell) -> Dungeon? {
-  var dungeon = before
+// Returns false, and changes nothing, if the rules don't allow the spell.
+pub fn cast(edit dungeon: Dungeon, spell: Spell) -> Bool {
   match spell {
     :walk(door) => {
-      if before.at(door.from, :wizard) == 0 or before.cell(door.near_side()) == 0 { return none }
+      if dungeon.at(door.from, :wizard) == 0 or dungeon.cell(door.near_side()) == 0 { return false }
       dungeon.at(door.from, :wizard) = 0
       dungeon.at(door.to, :wizard) = 1
       dungeon.at(door.to, :seen) = 1
     }
     :loot(room) => {
-      if before.at(room, :goblins) > 0 or before.at(room, :gold) == 0 { return none }
+      if dungeon.at(room, :goblins) > 0 or dungeon.at(room, :gold) == 0 { return false }
+      dungeon.at(:purse, :gold) += dungeon.at(room, :gold)
       dungeon.at(room, :gold) = 0
-      dungeon.at(:purse, :gold) += before.at(room, :gold)
     }
     :drop(room, amount) => {
-      if before.at(:purse, :gold) < amount { return none }
+      if dungeon.at(:purse, :gold) < amount { return false }
       dungeon.at(:purse, :gold) -= amount
       dungeon.at(room, :gold) += amount
     }
     :open(door) => {
-      if before.cell(door.near_side()) > 0 or before.at(door.from, :goblins) > 0 { return none }
+      if dungeon.cell(door.near_side()) > 0 or dungeon.at(door.from, :goblins) > 0 { return false }
       dungeon.cell(door.near_side()) = 1
       dungeon.cell(door.far_side()) = 1
     }
     :shut(door) => {
-      is_held = before.at(door.from, :goblins) > 0 or before.at(door.to, :goblins) > 0
-      if before.cell(door.near_side()) == 0 or is_held { return none }
+      is_held = dungeon.at(door.from, :goblins) > 0 or dungeon.at(door.to, :goblins) > 0
+      if dungeon.cell(door.near_side()) == 0 or is_held { return false }
       dungeon.cell(door.near_side()) = 0
       dungeon.cell(door.far_side()) = 0
     }
     :shoo(door) => {
-      if before.cell(door.near_side()) == 0 or before.at(door.from, :goblins) == 0 { return none }
+      if dungeon.cell(door.near_side()) == 0 or dungeon.at(door.from, :goblins) == 0 {
+        return false
+      }
+
+      dungeon.at(door.to, :goblins) += dungeon.at(door.from, :goblins)
       dungeon.at(door.from, :goblins) = 0
-      dungeon.at(door.to, :goblins) += before.at(door.from, :goblins)
-      snatched = before.at(door.from, :gold) / 2
+      snatched = dungeon.at(door.from, :gold) / 2
       dungeon.at(door.from, :gold) -= snatched
       dungeon.at(door.to, :gold) += snatched
     }
   }
 
-  dungeon
+  true
 }

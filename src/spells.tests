@@ -36,7 +36,9 @@ test "each spell's steps add up to what the model says, in every small world" {
       :shut(door),
       :shoo(door),
     ] {
-      expect take_steps(dungeon, spell) == model.after(dungeon, spell)
+      var modeled = copy dungeon
+      is_allowed = model.cast(edit modeled, spell)
+      expect take_steps(dungeon, spell) == if is_allowed { modeled } else { none }
     }
   }
 }

@@ -69,27 +69,46 @@ pub type Volume {
   checksum: u32,
 }
 
-pub fn Volume.bind(start: Start, jottings: [Jotting]) -> Volume {
+pub simd fn Volume.bind(start: Start, jottings: [Jotting]) -> Volume {
   var change_count = 0, large_count = 0, spell_count = 0
   for jotting in jottings {
     tag = u8.wrap(jotting)
     change_count += Int(tag < cell_count)
-    large_count += Int((tag < cell_count) & (u8.wrap(jotting >> 16) >= large))
+    large_count += Int((tag < cell_count) & (value(jotting) >= large))
     spell_count += Int(tag >= commit_tag)
   }
 
-  // Each record is written to every part, and only kept in those that it belongs to. So the last
-  // two need a spare byte.
-  values_at = jottings.size + change_count + 1
-  var bytes = List.filled(values_at + large_count + 1, u8(0))
-  var detail_at = jottings.size, value_at = values_at
-  for index, jotting in jottings {
-    (tag, rank, value) = (u8.wrap(jotting), u8.wrap(jotting >> 8), u8.wrap(jotting >> 16))
-    bytes[index] = tag | (rank * u8(Int(tag >= commit_tag)))
-    bytes[detail_at] = rank | (min(value, large) << value_shift)
-    bytes[value_at] = value
-    detail_at += Int(tag < cell_count)
-    value_at += Int((tag < cell_count) & (value >= large))
+  var bytes = List.filled(jottings.size + change_count + large_count, u8(0))
+  var detail_at = jottings.size, value_at = jottings.size + change_count
+  var picked = [Jotting(0); 1024], larger = [u8(0); 1024]
+  for at in 0..jottings.size by picked.size {
+    part = jottings[at..min(at + picked.size, jottings.size)]
+    edit tags = bytes[at..at + part.size]
+    for index, jotting in part {
+      (tag, rank) = (u8.wrap(jotting), u8.wrap(jotting >> 8))
+      tags[index] = if tag >= commit_tag { tag | rank } else { tag }
+    }
+
+    // Each is stored whether or not it's wanted, which saves a mispredicted branch.
+    var picked_count = 0, larger_count = 0
+    for jotting in part {
+      picked[picked_count] = jotting
+      picked_count += Int(u8.wrap(jotting) < cell_count)
+    }
+
+    edit details = bytes[detail_at..detail_at + picked_count]
+    for index, jotting in picked[..picked_count] {
+      details[index] = u8.wrap(jotting >> 8) | (min(value(jotting), large) << value_shift)
+    }
+
+    for jotting in picked[..picked_count] {
+      larger[larger_count] = value(jotting)
+      larger_count += Int(value(jotting) >= large)
+    }
+
+    bytes[value_at..value_at + larger_count].copy_from(larger[..larger_count])
+    detail_at += picked_count
+    value_at += larger_count
   }
 
   checksum = crc.crc32c(0, bytes)
@@ -105,11 +124,7 @@ fn Volume.parts(self) -> ([u8], [u8], [u8]) {
   }
 
   details_end = @record_count + @change_count
-  (
-    @bytes[..@record_count],
-    @bytes[@record_count..details_end],
-    @bytes[details_end + 1..@bytes.size - 1],
-  )
+  (@bytes[..@record_count], @bytes[@record_count..details_end], @bytes[details_end..])
 }
 
 // A spell that's under way as a volume is read.
