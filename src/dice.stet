@@ -53,8 +53,8 @@ pub fn draw_count(roll: Roll) -> Int { roll / choice_limit }
 
 // Whether the order is a step instead, as it's no walk and there's no room for another spell. One
 // comparison tests both, since walks have the lowest rolls.
-pub fn is_step(roll: Roll, room_left: Int) -> Bool {
-  roll >= (fewest_draws + 1) * choice_limit + 256 * room_left
+pub fn is_step(roll: Roll, room_left: u8) -> Bool {
+  Int(roll) >= (fewest_draws + 1) * choice_limit + 256 * Int(room_left)
 }
 
 // Fills `rolls` for the next numbers. Returns false if one is among the 7 in 2^64 that would be

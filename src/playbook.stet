@@ -21,7 +21,9 @@ pub data Move {
 // This isn't in the dungeon, so it's always zero.
 const spare_cell = cell_count
 
-const max_moves = 1024
+// A move's number fits in this many bits, and the table has a spare after the last.
+pub const move_bits = 10
+const max_moves = (1 << move_bits) + 1
 const max_actions = 32
 
 pub type Row = u16 where it <= (max_actions - 1) * 256
@@ -42,17 +44,14 @@ pub type Room = u32 where it <= (place_count - 1) * choice_limit
 pub fn to_room(place: Place) -> Room { u32(Int(place) * choice_limit) }
 pub fn to_place(room: Room) -> Place { Place.all[room / choice_limit] }
 
-pub type Few = u32 where it <= 4
-
 // What an order means in one room. The default does nothing, as for an order that meets a wall.
 pub data Aim {
-  door: Locks = 0,      // For a walk.
-  first_move: u64 = 0,  // For any other spell.
-  // The records that it makes at once, if he stays and if he gets through the door.
-  jottings: [[Jotting; 4]; 2] = [[0; 4]; 2],
-  record_counts: [Few; 2] = [0; 2],
-  spell_count: u32 where it <= 1 = 0,  // How many it leaves under way.
+  door: Locks = 0,                  // For a walk.
+  jottings: [Jotting; 4] = [0; 4],  // Its records, if he gets through the door.
   to: Room = 0,
+  record_count: u8 where it <= 2 = 0,  // How many it makes at once, if he doesn't.
+  spell_count: u8 where it <= 1 = 0,   // How many it leaves under way.
+  first_move: u16 = 0,
 }
 
 type Playbook {
@@ -106,15 +105,15 @@ fn Playbook.add_walk(edit self, door: Doorway) -> Aim {
   arrives = volume.changes(Cell { place: door.to, slot: :wizard }) | volume.to_value(1)
   Aim {
     door: @lock(door.near_side()),
-    jottings: [[begins, volume.ends, 0, 0], [begins, leaves, arrives, commits]],
-    record_counts: [2, 4],
+    jottings: [begins, leaves, arrives, commits],
+    record_count: 2,
     to: to_room(door.to),
   }
 }
 
 fn Playbook.add_spell(edit self, spell: Spell) -> Aim {
   (begins, commits) = @enlist(spell)
-  first_move = u64(@move_count)
+  first_move = u16(@move_count)
   var holds: Locks = 0, swings: Locks = 0, changed = List<Cell>()
   steps = spell.steps()
   for number, Step { cell, action } in steps {
@@ -140,7 +139,7 @@ fn Playbook.add_spell(edit self, spell: Spell) -> Aim {
   }
 
   @add_move(Move { holds, swings, jotting: commits })
-  Aim { first_move, jottings: [[begins, 0, 0, 0]; 2], record_counts: [1; 2], spell_count: 1 }
+  Aim { first_move, jottings: [begins, 0, 0, 0], record_count: 1, spell_count: 1 }
 }
 
 // Numbers a spell, and returns its first and last jottings.
@@ -151,6 +150,8 @@ fn Playbook.enlist(edit self, spell: Spell) -> (Jotting, Jotting) {
 }
 
 fn Playbook.add_move(edit self, move: Move) {
+  require @move_count < 1 << move_bits
+
   @moves[@move_count] = move
   @move_count += 1
 }

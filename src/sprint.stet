@@ -3,11 +3,13 @@
 // No page is then ever written, so all that matters is which records he makes. marathon.tests
 // checks that they're the very same as the wizard's own.
 //
-// What happens next is random, so a branch on it would be mispredicted. Instead, a record is jotted
-// whether or not it's wanted, and the count then moves past it or doesn't.
+// What happens next is random, so a branch on it would often be mispredicted. Instead, a record is
+// jotted whether or not it's wanted, and the count then moves past it or doesn't.
 import ./dice { Roll, most_under_way }
 import ./dungeon { Cell, Place }
-import ./playbook { Effect, Locks, Room, aims, effects, ends_spell, moves, to_place, to_room }
+import ./playbook {
+  Effect, Locks, Room, aims, effects, ends_spell, move_bits, moves, to_place, to_room,
+}
 import ./volume { Cells, Jotting, by_rank, cell_count, cell_index, to_value }
 
 // A point at which no spell is under way, and how far it is from the sprint's start.
@@ -16,10 +18,12 @@ pub data Rest { cells: Cells, roll_count: Int = 0, record_count: Int = 0 }
 // No order makes more records than this, since a spell has up to four changes to undo.
 pub const most_records_in_order = 5 * most_under_way
 
-// The next move of each spell that's under way, in 16 bits apiece, from the newest up.
+// The next move of each spell that's under way, from the newest up. They're 16 bits apart.
 type Castings = u64
 
-fn move_at(castings: Castings, rank: Int) -> Int { u16.wrap(castings >> (16 * rank)) }
+fn move_at(castings: Castings, rank: Int) -> Int {
+  Int((castings >> (16 * rank)) % (1 << move_bits))
+}
 
 // This has room for any byte as an index. Where the wizard stands is left out.
 type Board = [Effect; 256]
@@ -30,6 +34,7 @@ type Sprint {
   unexplored: Locks,  // The doors to rooms that he hasn't seen.
   castings: Castings = 0,
   locked: Locks = 0,
+  wanted: Locks = 0,  // What each spell that was stepped in the latest round needs next.
   roll_count: Int = 0,
   record_count: Int = 0,
 }
@@ -43,7 +48,7 @@ pub fn run(start: Cells, rolls: [Roll], max_records: Int, edit jottings: [Jottin
   for index, value in start { board[index] = value }
 
   loop {
-    var room_left = Int(sprint.castings.leading_zeros()) / 16
+    var room_left = u8(Int(sprint.castings.leading_zeros()) / 16)
     loop {
       if sprint.roll_count >= rolls.size or sprint.record_count > max_records { return rest }
       roll = rolls[sprint.roll_count]
@@ -97,14 +102,18 @@ inline fn Sprint.walk_or_begin(
   roll: Roll,
   edit board: Board,
   edit jottings: [Jotting],
-) -> Int {
+) -> u8 {
   aim = aims[@room + dice.choice(roll)]
   through = aim.door & (@open & ~@locked)
-  jottings[@record_count..@record_count + 4].copy_from(aim.jottings[Int(through != 0)])
-  @record_count += aim.record_counts[Int(through != 0)]
+  edit slots = jottings[@record_count..@record_count + 4]
+  slots.copy_from(aim.jottings)
+  slots[1] = if through != 0 { aim.jottings[1] } else { volume.ends }
+  @record_count += if through != 0 { 4 } else { aim.record_count }
   @roll_count += dice.draw_count(roll)
   @room = if through != 0 { aim.to } else { @room }
-  @castings = (@castings << (16 * aim.spell_count)) | aim.first_move
+
+  // This shifts or doesn't.
+  @castings = (@castings * (1 + 0xffff * u64(aim.spell_count))) | aim.first_move
 
   // His first walk into a room has one more change before its commit.
   if (through & @unexplored) != 0 {
@@ -123,51 +132,50 @@ inline fn Sprint.walk_or_begin(
 inline fn Sprint.step_all(edit self, edit board: Board, edit jottings: [Jotting]) {
   @roll_count += dice.fewest_draws
   due = replace(edit @castings, 0)
-  var wanted =
-    moves[move_at(due, 2)].needs | moves[move_at(due, 1)].needs | moves[move_at(due, 0)].needs
-  @step(due, 3, edit wanted, edit board, edit jottings)
-  @step(due, 2, edit wanted, edit board, edit jottings)
-  @step(due, 1, edit wanted, edit board, edit jottings)
-  @step(due, 0, edit wanted, edit board, edit jottings)
+  wanted = replace(edit @wanted, 0)
+  @step(due, 3, wanted, edit board, edit jottings)
+  @step(due, 2, wanted, edit board, edit jottings)
+  @step(due, 1, wanted, edit board, edit jottings)
+  @step(due, 0, wanted, edit board, edit jottings)
 }
 
 // Steps one of the spells that are due, and puts it back in `castings` unless it's over. `wanted`
-// includes every cell that another spell needs next.
+// is from the round before.
 inline fn Sprint.step(
   edit self,
   due: Castings,
   rank: Int,
-  edit wanted: Locks,
+  wanted: Locks,
   edit board: Board,
   edit jottings: [Jotting],
 ) {
   index = move_at(due, rank)
   move = moves[index]
-  awaited = @locked & move.needs
-
-  // A deadlock takes a spell that waits, and holds what another wants.
-  if ((if awaited != 0 { move.holds } else { 0 }) & wanted) != 0 {
+  if (@locked & move.needs) != 0 {
+    // A deadlock takes a spell that holds what another wants, which is quick to rule out.
     others = (@castings << (16 * rank)) | (due & ((u64(1) << (16 * rank)) - 1))
-    if is_deadlocked(index, others) {
+    if (move.holds & (wanted | @wanted)) != 0 and is_deadlocked(index, others) {
       @record_count += roll_back(index, rank, edit board, edit jottings[@record_count..])
       @locked &= ~move.holds
-      return
+    } else {
+      @castings = (@castings << 16) | u64(index)
+      @wanted |= move.needs
     }
+
+    return
   }
 
-  before = board[move.cell] & ~ends_spell
-  done = effects[Int(move.row) + playbook.value(before)] + playbook.lifted(board[move.source])
-  after = if awaited != 0 { before } else { done }
+  before = playbook.value(board[move.cell])
+  after = effects[Int(move.row) + before] + playbook.lifted(board[move.source])
   board[move.cell] = after
   jottings[@record_count] = move.jotting | by_rank(rank) | to_value(playbook.value(after))
-  @record_count += Int(u16.wrap(after) != u16.wrap(before))  // It changed, or the spell is over.
+  @record_count += Int(u16.wrap(after) != before)  // It changed, or the spell is over.
 
   is_over = (after & ends_spell) != 0
-  next = index + Int(awaited == 0)
-  @locked ^= if is_over { move.holds } else { move.needs ^ awaited }
+  @locked ^= if is_over { move.holds } else { move.needs }
   @open ^= move.swings
-  @castings = if is_over { @castings } else { (@castings << 16) | u64(next) }
-  wanted |= moves[next].needs
+  @castings = if is_over { @castings } else { (@castings << 16) | u64(index + 1) }
+  @wanted |= moves[index + 1].needs
 }
 
 // Whether following who waits for whom leads back to the spell that's due to make this move.
