@@ -18,23 +18,30 @@ pub data Frame {
   last_used: Int,
 }
 
-pub type Cache { pub readonly capacity: Capacity, pub readonly frames: List<Frame>, clock: Int }
+pub type Cache {
+  pub readonly capacity: Capacity,
+  pub readonly frames: List<Frame> = [],
+  positions: [u8?; place_count] = [none; place_count],  // Where each place is among the frames.
+  clock: Int = 0,
+}
 
-pub fn Cache.new(capacity: Capacity) -> Cache { Cache { capacity, frames: [], clock: 0 } }
+pub fn Cache.new(capacity: Capacity) -> Cache { Cache { capacity } }
 
-pub fn Cache.fetch(
+pub inline fn Cache.fetch(
   edit self,
   edit notebook: Notebook,
   edit storage: Storage,
   place: Place,
 ) -> Page {
-  index = @bring_in(edit notebook, edit storage, place)
+  index = @positions[Int(place)] else @bring_in(edit notebook, edit storage, place)
+  @clock += 1
+  @frames[index].last_used = @clock
   @frames[index].page
 }
 
 // Makes the change that the record at `lsn` describes. Its page must just have been fetched.
 pub fn Cache.apply(edit self, cell: Cell, value: u32, lsn: Lsn) {
-  edit frame = @frames.first_where(it => it.place == cell.place) else panic("it wasn't fetched")
+  edit frame = @frames[@positions[Int(cell.place)] else panic("it wasn't fetched")]
   frame.page.slots[Int(cell.slot)] = value
   frame.page.lsn = lsn
   frame.dirty_since = frame.dirty_since else lsn
@@ -51,23 +58,22 @@ pub fn Cache.peek(self, storage: Storage) -> Dungeon {
   dungeon
 }
 
-// Returns the position of the place's frame, after pushing out the least recently used if need be.
-fn Cache.bring_in(edit self, edit notebook: Notebook, edit storage: Storage, place: Place) -> Int {
-  @clock += 1
-  if @frames.find_where(frame => frame.place == place) is some(index) {
-    @frames[index].last_used = @clock
-    return index
-  }
-
+// Returns the position of a new frame, after pushing out the least recently used if need be.
+fn Cache.bring_in(edit self, edit notebook: Notebook, edit storage: Storage, place: Place) -> u8 {
+  if @frames.is_empty() { @frames.reserve(@capacity) }
   if @frames.size == @capacity and @frames.find_min_by(frame => frame.last_used) is some(oldest) {
     @frames[oldest].write_back(edit notebook, edit storage)
+    @positions[Int(@frames[@frames.size - 1].place)] = u8(oldest)
     evicted = @frames.swap_remove(oldest)
+    @positions[Int(evicted.place)] = none
     Watcher.see(:evicted(evicted.place))
   }
 
+  index = u8(@frames.size)
+  @positions[Int(place)] = index
   @frames.push(Frame { place, page: storage.page(place), dirty_since: none, last_used: @clock })
   Watcher.see(:loaded(place))
-  @frames.size - 1
+  index
 }
 
 fn Frame.write_back(edit self, edit notebook: Notebook, edit storage: Storage) {

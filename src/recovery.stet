@@ -52,6 +52,8 @@ fn discard_torn_record(edit storage: Storage) {
 // What was going on at the blackout.
 type Analysis {
   under_way: Map<SpellId, Lsn> = Map(),
+  // Most spells end before another writes a record, so the newest is kept out of the map till then.
+  newest: (SpellId, Lsn)? = none,
   // For each page, the first change that it may lack. The notebook doesn't say when a page was
   // written, so it may well have that one and more.
   dirty_since: [Lsn?; place_count] = [none; place_count],
@@ -75,6 +77,7 @@ fn analyse(notebook: Notebook, storage: Storage, skims: [Skim]) -> Analysis {
     analysis.note(u32(lsn), storage.entry(lsn))
   }
 
+  analysis.file_newest()
   for spell, last in analysis.under_way { Watcher.see(:found_unfinished(spell, last)) }
   for place in Place.all {
     if analysis.dirty_since[Int(place)] is some(since) { Watcher.see(:found_dirty(place, since)) }
@@ -86,21 +89,40 @@ fn analyse(notebook: Notebook, storage: Storage, skims: [Skim]) -> Analysis {
 inline fn Analysis.note(edit self, lsn: Lsn, entry: Entry) {
   match entry {
     :begin(spell, _, _) => {
-      @under_way[spell] = lsn
+      @file_newest()
+      @newest = (spell, lsn)
       @next_spell = spell + 1
     }
     :change(Change { spell, cell, .. }) | :compensation(Compensation { spell, cell, .. }) => {
-      @under_way[spell] = lsn
+      @note_latest(spell, lsn)
       @note_dirty(cell.place, lsn)
     }
-    :commit(spell) | :end(spell) => _ = @under_way.swap_remove(spell)
+    :commit(spell) | :end(spell) => if @newest?.0 == spell {
+      @newest = none
+    } else {
+      @file_newest()
+      _ = @under_way.swap_remove(spell)
+    }
 
     // A later checkpoint that was cut short does no harm, since what it says was true at the time.
     :checkpoint(next_spell) => @next_spell = next_spell
-    :under_way(spell, last) => @under_way[spell] = last
+    :under_way(spell, last) => @note_latest(spell, last)
     :dirty(place, since) => @note_dirty(place, since)
     :checkpoint_end => {}
   }
+}
+
+inline fn Analysis.note_latest(edit self, spell: SpellId, lsn: Lsn) {
+  if @newest?.0 != spell {
+    @file_newest()
+    @under_way[spell] = lsn
+  } else {
+    @newest = (spell, lsn)
+  }
+}
+
+inline fn Analysis.file_newest(edit self) {
+  if @newest.take() is some((spell, lsn)) { @under_way[spell] = lsn }
 }
 
 fn Analysis.note_dirty(edit self, place: Place, lsn: Lsn) {
