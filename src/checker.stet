@@ -20,9 +20,9 @@ import ./record { Record, record_size }
 import ./rehearsal { Rehearsal, Turn }
 import ./script { Line }
 import ./storage { Blackout, Fuse, Journal, NoJournal, Storage, Tear, Write }
-import ./tally { Tally }
+import ./tally { Tally, add_to }
 
-// Each level multiplies the trials by at least 16, so a deeper search could never finish.
+// Each level multiplies the trials by at least 16, so a deeper search could never be counted.
 const max_depth = 20
 
 pub type Depth = Int where 1 <= it <= max_depth
@@ -64,8 +64,8 @@ type Search {
 // The adventure's writes are dealt out in turn to this many searches, which can run on any core.
 const share_count = 8
 
-// Fails with a Flaw, or with a BadLine if the wizard refuses an order. `recover` is a parameter so
-// that tests can show that faulty ones are caught.
+// Fails with a Flaw, with TooManyToCount, or with a BadLine if the wizard refuses an order.
+// `recover` is a parameter so that tests can show that faulty ones are caught.
 pub fn check(
   lines: [Line],
   settings: Settings,
@@ -75,7 +75,7 @@ pub fn check(
   searches = parallel.filled_by(share_count, share => {
     var search = Search { settings, tears: tears(settings.every_byte) }
     with Journal = NoJournal {} {
-      search.try_share(adventure, share, recover) catch flaw { search.flaw = flaw }
+      search.try_share(adventure, share, recover) catch Flaw(flaw) { search.flaw = flaw }
     }
 
     search
@@ -84,12 +84,16 @@ pub fn check(
   flaws = searches.filter_map(search => search.flaw)
   if flaws.min_by(flaw => flaw.strikes[0].fuse.writes_left) is some(earliest) { fail earliest }
 
-  var report = Report { write_count: adventure.turns.size }
-  for level in 0..settings.depth {
-    report.trial_counts.push(searches.sum(search => search.trial_counts[level]))
+  var report = Report {
+    write_count: adventure.turns.size,
+    trial_counts: List.filled(settings.depth, 0),
   }
 
-  for search in searches { report.tally.add(search.tally) }
+  for search in searches {
+    for level, edit count in report.trial_counts { add_to(edit count, search.trial_counts[level]) }
+    report.tally.add(search.tally)
+  }
+
   report
 }
 
@@ -219,15 +223,16 @@ fn Search.count_trials(edit self, starts: Routes, tear_count: Size, recovery: Re
     // The last blackout stopped the run, or else this recovery: at its trim, which leaves the torn
     // record there, or at its first other write.
     (from_run, from_here) = (starts[blackouts - 1], arrivals[blackouts - 1])
-    torn += from_run * tear_count + from_here * @tear_count(recovery, 0)
-    arrivals[blackouts] = from_run + from_here + torn
+    add_to(edit torn, from_run, tear_count)
+    add_to(edit torn, from_here, @tear_count(recovery, 0))
+    for count in [from_run, from_here, torn] { add_to(edit arrivals[blackouts], count) }
 
-    @trial_counts[blackouts - 1] += arrivals[blackouts]
+    add_to(edit @trial_counts[blackouts - 1], arrivals[blackouts])
     @tally.add(recovery.tally, arrivals[blackouts])
-    @tally.torn += torn
+    add_to(edit @tally.torn, torn)
     if blackouts < @settings.depth {
       @tally.add(attempts, arrivals[blackouts])
-      @tally.torn += torn * (attempt_count + 1)  // One more attempt is stopped at the trim.
+      add_to(edit @tally.torn, torn, attempt_count + 1)  // One more attempt is stopped at the trim.
     }
   }
 

@@ -15,7 +15,7 @@ import ./marathon { RecordCount }
 import ./rehearsal
 import ./script { BadLine }
 import ./session
-import ./tally { Tally }
+import ./tally { Tally, TooManyToCount }
 import ./verdict
 
 // A dungeon game about how databases survive crashes.
@@ -62,6 +62,7 @@ fn main() -> u8 {
       }
       BadLine(bad) =>
         io.report(2, "wizard: line {bad.number}: {system.unquoted_line(bad.refusal.message)}")
+      TooManyToCount(_) => io.report(2, "wizard: that's too many trials to count, so lower --depth")
       io.Error(e) => io.report(2, "wizard: {e}")
     }
   }

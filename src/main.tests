@@ -61,3 +61,12 @@ test "on a terminal it prompts, and recovery takes its time" with scenarios {
     expect game.wait_for_exit(1s) == 0
   })
 }
+
+test "a search with too many trials to count exits with 2" with scenarios {
+  with_files(() => {
+    expect run_command("check short --depth 20") == CommandResult {
+      exit_code: 2,
+      stderr: "wizard: that's too many trials to count, so lower --depth\n",
+    }
+  })
+}

@@ -17,10 +17,13 @@ import ./volume
 // This leaves room below the largest LSN for what recovery writes.
 pub type RecordCount = Int where 1 <= it <= 4_000_000_000
 
+// The wizard writes fewer than this sooner than other cores can start.
+const fewest_for_relay = 2000
+
 // Casts random spells until storage has at least that many records, and then blacks out at the next
 // write. Returns the wizard out cold, and the dungeon that he ought to recover.
 pub fn run(record_count: RecordCount, capacity: Capacity, seed: Int) -> (Adventure, Dungeon) {
-  if capacity == place_count {
+  if capacity == place_count and record_count >= fewest_for_relay {
     return run_in_relay(record_count, seed, relay.pace_for(record_count))
   }
 

@@ -10,12 +10,19 @@ pub data Tally {
   already_undone: Int = 0,
 }
 
+// Shared recoveries let a deep search count more than an Int can hold.
+pub data TooManyToCount {}
+
+pub fn add_to(edit total: Int, count: Int, times: Int = 1) {
+  total = Int.of(i128(total) + i128(count) * times) else fail TooManyToCount {}
+}
+
 pub fn Tally.add(edit self, other: Tally, times: Int = 1) {
-  @torn += times * other.torn
-  @redone += times * other.redone
-  @already_done += times * other.already_done
-  @undone += times * other.undone
-  @already_undone += times * other.already_undone
+  add_to(edit @torn, other.torn, times)
+  add_to(edit @redone, other.redone, times)
+  add_to(edit @already_done, other.already_done, times)
+  add_to(edit @undone, other.undone, times)
+  add_to(edit @already_undone, other.already_undone, times)
 }
 
 pub fn Tally.count(edit self, event: Event) {

@@ -1,13 +1,15 @@
 // Puts the findings of the checker and the marathon into words.
 import ./audit { Problem }
 import ./checker { Flaw, Report }
-import ./tally { Tally }
+import ./tally { Tally, add_to }
 import ./wording { blackout_moment, cell_name }
 
 pub fn passed(order_count: Size, report: Report) -> List<Text> {
   orders = order_count.with_noun("order")
   writes = report.write_count.with_noun("write")
-  trials = report.trial_counts.sum().with_commas()
+  var trial_count = 0
+  for count in report.trial_counts { add_to(edit trial_count, count) }
+  trials = trial_count.with_commas()
   var lines: List<Text> = ["The adventure has {orders} and makes {writes}.", ""]
   for index, count in report.trial_counts {
     lines.push(row(count, "trials with {(index + 1).with_noun("blackout")}"))
