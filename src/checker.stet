@@ -12,12 +12,10 @@
 import parallel
 import ./audit { Audit, Problem, compare }
 import ./cache { Capacity }
-import ./dungeon { Dungeon }
-import ./events { Nobody, Watcher }
 import ./mind { Mind }
 import ./model { Witness }
-import ./record { Record, record_size }
-import ./rehearsal { Rehearsal, Turn }
+import ./record { record_size }
+import ./rehearsal { Rehearsal }
 import ./script { Line }
 import ./storage { Blackout, Fuse, Journal, NoJournal, Storage, Tear, Write }
 import ./tally { Tally, add_to }
@@ -208,8 +206,8 @@ fn Search.try_tears(
   }
 }
 
-// Counts all the trials that end at this storage, with or without a torn record, and
-// the interruptions of the recovery from it. Returns how many routes lead to that recovery.
+// Counts all the trials that end at this storage, with or without a torn record, and the
+// interruptions of the recovery from it. Returns how many routes lead to that recovery.
 fn Search.count_trials(edit self, starts: Routes, tear_count: Size, recovery: Rehearsal) -> Routes {
   // Interrupting a recovery means running it once for each write and tear, and once to its end.
   var attempt_count = 1, attempts = recovery.tally

@@ -9,7 +9,6 @@ import ./orders { Refusal }
 import ./recovery
 import ./script { BadLine, Line }
 import ./spells { Spell }
-import ./record { SpellId }
 import ./storage { Blackout, Journal, Storage, Written }
 import ./tally { Tally }
 

@@ -35,7 +35,7 @@ pub fn run(max_records: Int, seed: Int, pace: Pace) -> Handover {
   var jottings = List.filled(rolls.size + most_records_in_order, Jotting(0))
   var earlier_jottings = List.filled(jottings.size, Jotting(0))
 
-  // From the start of each leg's fresh rolls.
+  // `rngs` has the generator as it was before each leg's fresh rolls, for the handover.
   var rng = random.new(seed), rngs: List<random.Rng> = [rng]
   var is_going = dice.roll_ahead(edit rng, edit rolls[pace.overlap..])
   var rest = Rest { cells: next.cells }, at: Int = pace.overlap, roll_count = 0

@@ -25,7 +25,7 @@ fn move_at(castings: Castings, rank: Int) -> Int {
   Int((castings >> (16 * rank)) % (1 << move_bits))
 }
 
-// This has room for any byte as an index. Where the wizard stands is left out.
+// This has room for any byte as an index. Its `wizard` slots aren't kept up, as `room` says that.
 type Board = [Effect; 256]
 
 type Sprint {
@@ -112,7 +112,7 @@ inline fn Sprint.walk_or_begin(
   @roll_count += dice.draw_count(roll)
   @room = if through != 0 { aim.to } else { @room }
 
-  // This shifts or doesn't.
+  // The product moves them all up a rank if a spell begins, with no branch.
   @castings = (@castings * (1 + 0xffff * u64(aim.spell_count))) | aim.first_move
 
   // His first walk into a room has one more change before its commit.

@@ -134,6 +134,13 @@ pub fn Storage.append(edit self, record: Record) {
   require @notebook_size() == (Int(record.lsn) - 1) * record_size, @ending.size <= record_size
   claim if succeeds { @ending == encode(record) and @record_count() == record.lsn }
 
+  // It keeps every record that was there, even if the write is torn.
+  claim @volumes == old @volumes and @earlier[..old @earlier.size] == old @earlier
+  claim if fails { @ending[..old @ending.size] == old @ending }
+  claim if succeeds and old @ending.size > 0 {
+    @earlier.last() == old @read_record(@record_count())?.entry
+  }
+
   bytes = encode(record)
   if burn(edit @fuse) is some(tear) {
     add_torn(edit @ending, bytes, tear)
