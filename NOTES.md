@@ -5,6 +5,8 @@
   the trimming of a torn record each happen whole or not at all, as a disk sector's write does.
 - **Does a game outlive the program?** SPEC.md calls the storage simulated, so it's kept in the
   program's memory, and quitting ends the game.
+- **Does every trial need a recovery of its own?** Here trials that leave the same storage share one,
+  as do those that differ only by a torn record, once that's been seen to be trimmed.
 
 ## Rules that must always hold
 1. A spell that I was told is committed survives every blackout, whole.
@@ -32,4 +34,5 @@
   interrupted. `doom` replaces the next blackout, and `blackout` leaves it waiting.
 - A checkpoint is only taken when the player asks, and at the end of each recovery.
 - A damaged record anywhere but at the end can only come from a bug, so reading one stops the program.
-- `--depth` goes up to 20, and `--records` to four billion, if memory has 32 bytes for each.
+- `check` reports an order that the wizard refuses before it tries any blackout.
+- `--depth` goes up to 20, and `--records` to four billion, if memory has room for them.
