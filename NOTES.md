@@ -5,8 +5,6 @@
   the trimming of a torn record each happen whole or not at all, as a disk sector's write does.
 - **Does a game outlive the program?** SPEC.md calls the storage simulated, so it's kept in the
   program's memory, and quitting ends the game.
-- **Does every trial need a recovery of its own?** Here trials that leave the same storage share one,
-  as do those that differ only by a torn record, once that's been seen to be trimmed.
 
 ## Rules that must always hold
 1. A spell that I was told is committed survives every blackout, whole.
@@ -17,6 +15,8 @@
 6. Spells that are under way together act as if they were cast one at a time, in the order of
    their commits. No gold or goblin is made or lost, and no door is open from one side only.
 7. The checker tries every write, and never passes a recovery that reached the wrong dungeon.
+   Trials share a recovery only where it has seen, or it's proved, that they would make the same
+   writes and end alike.
 
 ## Other rules that a player would notice
 - A spell is aimed from the room where it's begun, and carries on there if the wizard leaves.
@@ -35,4 +35,6 @@
 - A checkpoint is only taken when the player asks, and at the end of each recovery.
 - A damaged record anywhere but at the end can only come from a bug, so reading one stops the program.
 - `check` reports an order that the wizard refuses before it tries any blackout.
+- `check` fails a recovery that does anything differently for a torn record than for a lost one,
+  apart from trimming it first, even if it reaches the right dungeon.
 - `--depth` goes up to 20, and `--records` to four billion, if memory has room for them.

@@ -49,10 +49,11 @@ last. A record is lost, cut short or smudged. It then interrupts each of those r
 way. Every trial has to end in the dungeon that a simple model gives for the spells that were
 announced as committed, and with no change undone twice.
 
-Most trials leave the same storage as some other, and those share one run of recovery. Every tear is
-still made, and recovery has to begin by trimming it, which has to leave storage as if the record
-had been lost. From there on it shares the lost record's recovery. The counts that `check` prints
-are what running each trial separately would give. If they'd pass 2^63, it exits with 2.
+Trials that leave the very same storage share one run of recovery. Every tear gets a run of its own,
+which has to begin by trimming the record. It then has to make the same writes, and end with the same
+mind, as the run for which that record was lost. Only then do the two share their interruptions. The
+counts that `check` prints are what running each trial separately would give. If they'd pass 2^63, it
+exits with 2.
 
 To check your own adventure, name its file, as in `./wizard check adventures/solution.txt`. It may
 use the game's commands for moving, spells, `flush` and `checkpoint`.

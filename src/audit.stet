@@ -7,6 +7,7 @@ pub type Problem =
   | wrong_cell(Cell, found: u32, promised: u32)
   | unreadable(Lsn)
   | not_discarded(Lsn)   // Recovery didn't begin by trimming this torn record, and no more.
+  | strayed(Lsn)         // After that, it didn't do just what it does if the record is lost.
   | wrongly_undone(Lsn)  // A change was undone twice, or belongs to a committed spell.
   | not_undone(SpellId)
 

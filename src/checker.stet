@@ -5,8 +5,9 @@
 //
 // Recovery depends on nothing but storage, so trials that leave the same storage share one run:
 // - A blackout at a recovery's first write leaves storage as that recovery found it.
-// - Once a torn record is trimmed, storage is as if the record had been lost. That's checked for
-//   every tear, and recovery is trusted to carry on from there as if it had found it so.
+// - Recovery is run to its end from every tear. It has to trim the record, and then make the same
+//   writes and end with the same mind as if the record had been lost. Only then do the two share
+//   their interruptions.
 //
 // plain_checker.tests runs every trial separately, and has to give the same report.
 import parallel
@@ -14,10 +15,10 @@ import ./audit { Audit, Problem, compare }
 import ./cache { Capacity }
 import ./mind { Mind }
 import ./model { Witness }
-import ./record { record_size }
+import ./record { Record, record_size }
 import ./rehearsal { Rehearsal }
 import ./script { Line }
-import ./storage { Blackout, Fuse, Journal, NoJournal, Storage, Tear, Write }
+import ./storage { Blackout, Fuse, Journal, Mark, NoJournal, Storage, Tear }
 import ./tally { Tally, add_to }
 
 // Each level multiplies the trials by at least 16, so a deeper search could never be counted.
@@ -47,6 +48,9 @@ pub data Report {
 
 // How many series of blackouts lead to some point: those of no blackouts, of one, and so on.
 type Routes = [Int; max_depth + 1]
+
+// A recovery that was left in peace, and what it ended with.
+data Waking { run: Rehearsal, mind: Mind, end: Mark }
 
 type Search {
   settings: Settings,
@@ -139,23 +143,16 @@ fn Search.follow(
   audit: Audit,
   recover: fn(edit Storage, Capacity, edit Rehearsal) -> Mind fails Blackout,
 ) {
-  blackout =
-    run.turns.get(index).map(turn => Blackout { write: turn.written.label(), tear: :nothing })
-  @strikes.push(Strike { fuse: Fuse { writes_left: index }, blackout })
-
   crashed = @storage.mark()
-  var recovery = Rehearsal {}
-  mind = recover(edit @storage, @settings.capacity, edit recovery) catch _ {
-    panic("a blackout needs a fuse")
-  }
-
-  problem = compare(mind.peek(@storage), @witness.promised) else (copy audit).verdict(@storage)
-  if problem is some(found) { fail Flaw { strikes: @strikes, problem: found } }
+  @strikes.push(strike_at(run, index, :nothing))
+  lost = wake(edit @storage, @settings.capacity, recover)
+  @judge(lost.mind, audit)
   @storage.rewind(crashed)
 
+  recovery = lost.run
   arrivals = @count_trials(starts, @tear_count(run, index), recovery)
   if @strikes.size < @settings.depth {
-    @try_tears(recovery, 0, recover)
+    @try_tears(recovery, 0, lost, audit, recover)
     var further = copy audit
     for next in 1..=recovery.turns.size {
       @advance(recovery, next - 1, edit further)
@@ -166,7 +163,31 @@ fn Search.follow(
   }
 
   _ = @strikes.pop()
-  @try_tears(run, index, recover)
+  @try_tears(run, index, lost, audit, recover)
+}
+
+fn strike_at(run: Rehearsal, index: Size, tear: Tear) -> Strike {
+  blackout = run.turns.get(index).map(turn => Blackout { write: turn.written.label(), tear })
+  Strike { fuse: Fuse { writes_left: index, tear }, blackout }
+}
+
+fn wake(
+  edit storage: Storage,
+  capacity: Capacity,
+  recover: fn(edit Storage, Capacity, edit Rehearsal) -> Mind fails Blackout,
+) -> Waking {
+  var run = Rehearsal {}
+  mind = recover(edit storage, capacity, edit run) catch _ { panic("a blackout needs a fuse") }
+
+  Waking { run, mind, end: storage.mark() }
+}
+
+// Fails unless the recovery that has just ended was right.
+fn Search.judge(self, mind: Mind, audit: Audit) {
+  claim if succeeds { mind.peek(@storage) == @witness.promised }
+
+  problem = compare(mind.peek(@storage), @witness.promised) else (copy audit).verdict(@storage)
+  if problem is some(found) { fail Flaw { strikes: @strikes, problem: found } }
 }
 
 // In how many ways a blackout can tear a run's next write.
@@ -174,36 +195,55 @@ fn Search.tear_count(self, run: Rehearsal, index: Size) -> Size {
   if run.turns.get(index)?.written is some(:record(_)) { @tears.size } else { 0 }
 }
 
-// If a run's next write is a record, tears it in every way. Recovery has to begin by trimming it,
-// and that has to leave storage as it is now.
+// If a run's next write is a record, tears it in every way, and recovers from each. `lost` is the
+// recovery from storage as it is now, without that record.
 fn Search.try_tears(
   edit self,
   run: Rehearsal,
   index: Size,
+  lost: Waking,
+  audit: Audit,
   recover: fn(edit Storage, Capacity, edit Rehearsal) -> Mind fails Blackout,
 ) {
   some(:record(record)) = run.turns.get(index)?.written else return
   whole = @storage.mark()
-  var ignored = Rehearsal {}
   for tear in @tears {
-    var first_write: Write? = none
-    @storage.fuse = Fuse { writes_left: 0, tear }
-    @storage.append(record) catch _ {}
-    @storage.fuse = Fuse { writes_left: 0 }
-    _ = recover(edit @storage, @settings.capacity, edit ignored) catch struck {
-      first_write = struck.write
+    @strikes.push(strike_at(run, index, tear))
+    append_torn(edit @storage, record, tear)
+    @storage.trim_torn_record() catch _ { panic("the fuse is spent") }
+    if @storage.mark() != whole {
+      fail Flaw { strikes: @strikes, problem: :not_discarded(record.lsn) }
     }
 
-    if first_write == :trim {
-      @storage.trim_torn_record() catch _ { panic("the fuse is spent") }
+    append_torn(edit @storage, record, tear)
+    torn = wake(edit @storage, @settings.capacity, recover)
+    if torn.run.turns.first()?.written != :trim {
+      fail Flaw { strikes: @strikes, problem: :not_discarded(record.lsn) }
     }
 
-    if first_write != :trim or @storage.mark() != whole {
-      blackout = Blackout { write: :record(record.lsn), tear }
-      strike = Strike { fuse: Fuse { writes_left: index, tear }, blackout }
-      fail Flaw { strikes: @strikes + [strike], problem: :not_discarded(record.lsn) }
+    if not is_alike(torn, lost) {
+      @judge(torn.mind, audit)
+      fail Flaw { strikes: @strikes, problem: :strayed(record.lsn) }
     }
+
+    @storage.rewind(whole)
+    _ = @strikes.pop()
   }
+}
+
+fn append_torn(edit storage: Storage, record: Record, tear: Tear) {
+  storage.fuse = Fuse { writes_left: 0, tear }
+  storage.append(record) catch _ {}
+}
+
+// Whether one recovery made the other's writes after its own first, and they ended the same.
+fn is_alike(torn: Waking, lost: Waking) -> Bool {
+  if torn.run.turns.size != lost.run.turns.size + 1 { return false }
+  for index, turn in lost.run.turns {
+    if torn.run.turns[index + 1].written != turn.written { return false }
+  }
+
+  torn.mind == lost.mind and torn.end == lost.end
 }
 
 // Counts all the trials that end at this storage, with or without a torn record, and the

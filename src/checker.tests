@@ -57,7 +57,9 @@ test "an order that the wizard refuses is reported by its line" {
 }
 
 // Lets the checker watch a faulty recovery.
-type Fault = trust_the_pages | juggle | trim_late
+type Fault = trust_the_pages | juggle | trim_late | if_torn(Slip)
+
+type Slip = skip_undo | forget_pages | write_more | skip_a_number
 
 fn recover_with(
   fault: Fault,
@@ -70,6 +72,7 @@ fn recover_with(
       :trust_the_pages => trust_the_pages(edit storage, capacity)
       :juggle => juggle(edit storage, capacity)
       :trim_late => trim_late(edit storage, capacity)
+      :if_torn(slip) => slip_if_torn(slip, edit storage, capacity)
     }
   }
 }
@@ -83,7 +86,7 @@ fn check_faulty(lines: [Line], settings: Settings, fault: Fault) -> Report {
 }
 
 fn trust_the_pages(edit storage: Storage, capacity: Capacity) -> Mind {
-  storage.trim_torn_record()
+  if storage.torn_size() > 0 { storage.trim_torn_record() }
   Mind {
     notebook: Notebook.resume(storage),
     cache: Cache.new(capacity),
@@ -133,6 +136,50 @@ test "trials only share a recovery that begins by trimming the torn record" {
   expect check_faulty(script.parse(short_script), to_depth(1), :trim_late) fails Flaw {
     strikes: [Strike { fuse: Fuse { writes_left: 0, tear: :cut(1) }, .. }],
     problem: :not_discarded(1),
+  }
+}
+
+// Trims as it should, and only goes wrong after that.
+fn slip_if_torn(slip: Slip, edit storage: Storage, capacity: Capacity) -> Mind {
+  if storage.torn_size() == 0 { return recover(edit storage, capacity) }
+
+  storage.trim_torn_record()
+  if slip is :skip_undo and Audit.new().verdict(storage) is some(:not_undone(_)) {
+    return trust_the_pages(edit storage, capacity)
+  }
+
+  var mind = recover(edit storage, capacity)
+  match slip {
+    :forget_pages => if mind.peek(storage) != storage.dungeon() { mind.cache = Cache.new(capacity) }
+    :write_more => mind.checkpoint(edit storage)
+    :skip_a_number => mind.next_spell += 1
+    :skip_undo => {}
+  }
+
+  mind
+}
+
+test "a recovery that goes wrong after the trim is caught" {
+  expect check_faulty(script.parse(short_script), to_depth(1), :if_torn(:skip_undo)) fails Flaw {
+    strikes: [Strike { fuse: Fuse { writes_left: 1, tear: :cut(1) }, .. }],
+    problem: :not_undone(1),
+  }
+
+  expect check_faulty(
+    script.parse("loot; loot; drop 1"),
+    to_depth(1),
+    :if_torn(:forget_pages),
+  ) fails Flaw {
+    strikes: [Strike { fuse: Fuse { tear: :cut(1), .. }, .. }],
+    problem: :wrong_cell(Cell { place: :gate, slot: :gold }, 5, 0),
+  }
+}
+
+test "trials don't share a recovery that a tear changes, even if it reaches the right dungeon" {
+  fault = Fault.if_torn(each(Slip.write_more, Slip.skip_a_number))
+  expect check_faulty(script.parse(short_script), to_depth(1), fault) fails Flaw {
+    strikes: [Strike { fuse: Fuse { writes_left: 0, tear: :cut(1) }, .. }],
+    problem: :strayed(1),
   }
 }
 

@@ -55,6 +55,7 @@ fn describe(problem: Problem) -> Text {
     :wrong_cell(cell, found, promised) => "{cell_name(cell)} was {found} and not {promised}"
     :unreadable(lsn) => "record #{lsn} couldn't be read"
     :not_discarded(lsn) => "torn record #{lsn} hadn't been crossed out first, and alone"
+    :strayed(lsn) => "it had mattered that record #{lsn} was torn, and not just lost"
     :wrongly_undone(lsn) => "change #{lsn} had been undone twice, or after its commit"
     :not_undone(spell) => "spell {spell} was neither committed nor wholly undone"
   }
