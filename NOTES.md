@@ -37,4 +37,5 @@
 - `check` reports an order that the wizard refuses before it tries any blackout.
 - `check` fails a recovery that does anything differently for a torn record than for a lost one,
   apart from trimming it first, even if it reaches the right dungeon.
+- A blackout in the sequel counts toward `--depth`, so at depth 1 the wizard doesn't play on.
 - `--depth` goes up to 20, and `--records` to four billion, if memory has room for them.

@@ -49,6 +49,10 @@ last. A record is lost, cut short or smudged. It then interrupts each of those r
 way. Every trial has to end in the dungeon that a simple model gives for the spells that were
 announced as committed, and with no change undone twice.
 
+After each recovery that leaves room for another blackout, the wizard plays on with
+adventures/sequel.txt. That's interrupted at every write too, and the recovery from it is left in
+peace. These trials are counted on a line of their own.
+
 Trials that leave the very same storage share one run of recovery. Every tear gets a run of its own,
 which has to begin by trimming the record. It then has to make the same writes, and end with the same
 mind, as the run for which that record was lost. Only then do the two share their interruptions. The

@@ -2,6 +2,8 @@
 //
 // A trial is a series of blackouts and then a recovery that's left in peace. It passes if that
 // reaches the dungeon which the model gives for the spells that were announced as committed.
+// After each recovery that leaves room for another blackout, the wizard also plays a short sequel,
+// which is stopped at every write in its turn.
 //
 // Recovery depends on nothing but storage, so trials that leave the same storage share one run:
 // - A blackout at a recovery's first write leaves storage as that recovery found it.
@@ -36,14 +38,15 @@ pub data Settings {
 const usual_tears = [1, record_size / 2, record_size - 1]
 
 // One blackout. If the run made no more writes than the fuse allowed, it came just after the end.
-pub data Strike { fuse: Fuse, blackout: Blackout? }
+pub data Strike { fuse: Fuse, blackout: Blackout?, is_in_sequel: Bool = false }
 
 pub data Flaw { strikes: List<Strike>, problem: Problem }
 
 pub data Report {
   write_count: Size = 0,         // In the adventure, if nothing interrupts it.
   trial_counts: List<Int> = [],  // For one blackout, for two in a row, and so on.
-  tally: Tally = Tally {},       // Of every trial's recoveries, including those that were shared.
+  tally: Tally = Tally {},       // Of those trials' recoveries, including any that were shared.
+  sequel_count: Int = 0,         // Further trials, whose last blackout is in the sequel.
 }
 
 // How many series of blackouts lead to some point: those of no blackouts, of one, and so on.
@@ -60,6 +63,7 @@ type Search {
   strikes: List<Strike> = [],  // The shortest series of blackouts that leaves storage as it is.
   trial_counts: [Int; max_depth] = [0; max_depth],
   tally: Tally = Tally {},
+  sequel_count: Int = 0,
   flaw: Flaw? = none,
 }
 
@@ -94,6 +98,7 @@ pub fn check(
   for search in searches {
     for level, edit count in report.trial_counts { add_to(edit count, search.trial_counts[level]) }
     report.tally.add(search.tally)
+    add_to(edit report.sequel_count, search.sequel_count)
   }
 
   report
@@ -105,13 +110,10 @@ fn Search.try_share(
   share: Int,
   recover: fn(edit Storage, Capacity, edit Rehearsal) -> Mind fails Blackout,
 ) {
-  var starts: Routes = [0; max_depth + 1], audit = Audit.new(), heard_count = 0
+  var starts: Routes = [0; max_depth + 1], audit = Audit.new()
   starts[0] = 1
   for index in 0..=adventure.turns.size {
-    commit_count = adventure.turns.get(index)?.commit_count else adventure.commits.size
-    for spell in adventure.commits[heard_count..commit_count] { @witness.hear(spell) }
-    heard_count = commit_count
-
+    for spell in adventure.commits_after(index) { @witness.hear(spell) }
     if index % share_count == share { @follow(adventure, index, starts, audit, recover) }
     @advance(adventure, index, edit audit)
   }
@@ -145,10 +147,7 @@ fn Search.follow(
 ) {
   crashed = @storage.mark()
   @strikes.push(strike_at(run, index, :nothing))
-  lost = wake(edit @storage, @settings.capacity, recover)
-  @judge(lost.mind, audit)
-  @storage.rewind(crashed)
-
+  lost = @try_recovery(audit, recover)
   recovery = lost.run
   arrivals = @count_trials(starts, @tear_count(run, index), recovery)
   if @strikes.size < @settings.depth {
@@ -159,6 +158,7 @@ fn Search.follow(
       @follow(recovery, next, arrivals, further, recover)
     }
 
+    @play_on(lost.mind, arrivals, further, recover)
     @storage.rewind(crashed)
   }
 
@@ -166,9 +166,50 @@ fn Search.follow(
   @try_tears(run, index, lost, audit, recover)
 }
 
+// Plays the sequel from the end of a recovery, and tries one more blackout at each of its writes.
+// `arrivals` counts the routes to that recovery.
+fn Search.play_on(
+  edit self,
+  mind: Mind,
+  arrivals: Routes,
+  audit: Audit,
+  recover: fn(edit Storage, Capacity, edit Rehearsal) -> Mind fails Blackout,
+) {
+  (recovered, witness) = (@storage.mark(), @witness)
+  sequel = rehearsal.of_sequel(edit @storage, mind)
+  @storage.rewind(recovered)
+
+  var further = copy audit, trial_count = 0
+  for index in 0..=sequel.turns.size {
+    for spell in sequel.commits_after(index) { @witness.hear(spell) }
+    @strikes.push(strike_at(sequel, index, :nothing))
+    lost = @try_recovery(further, recover)
+    _ = @strikes.pop()
+    @try_tears(sequel, index, lost, further, recover)
+    trial_count += 1 + @tear_count(sequel, index)
+    @advance(sequel, index, edit further)
+  }
+
+  for routes in arrivals[..@settings.depth] { add_to(edit @sequel_count, routes, trial_count) }
+  @witness = witness
+}
+
+// Recovers in peace, judges the outcome, and puts storage back as it was.
+fn Search.try_recovery(
+  edit self,
+  audit: Audit,
+  recover: fn(edit Storage, Capacity, edit Rehearsal) -> Mind fails Blackout,
+) -> Waking {
+  crashed = @storage.mark()
+  waking = wake(edit @storage, @settings.capacity, recover)
+  @judge(waking.mind, audit)
+  @storage.rewind(crashed)
+  waking
+}
+
 fn strike_at(run: Rehearsal, index: Size, tear: Tear) -> Strike {
   blackout = run.turns.get(index).map(turn => Blackout { write: turn.written.label(), tear })
-  Strike { fuse: Fuse { writes_left: index, tear }, blackout }
+  Strike { fuse: Fuse { writes_left: index, tear }, blackout, is_in_sequel: run.is_sequel }
 }
 
 fn wake(

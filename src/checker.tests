@@ -41,6 +41,11 @@ test "the number of trials, worked by hand" {
   report = check(script.parse("checkpoint"), to_depth(2), rehearsal.recover)
   expect report.write_count == 3 and report.trial_counts == [16, 16 * 16 + 12]
 
+  // In the sequel, two spells write 4 and 2 records, and then there are 2 pages, a checkpoint of 3
+  // records, and the bookmark. With the blackout after the end, that's 9 * 7 + 4 for each of
+  // the 16.
+  expect report.sequel_count == 16 * 67
+
   thorough = check(
     script.parse("checkpoint"),
     Settings { ..to_depth(1), every_byte: true },
@@ -57,7 +62,7 @@ test "an order that the wizard refuses is reported by its line" {
 }
 
 // Lets the checker watch a faulty recovery.
-type Fault = trust_the_pages | juggle | trim_late | if_torn(Slip)
+type Fault = trust_the_pages | juggle | trim_late | think_all_saved | if_torn(Slip)
 
 type Slip = skip_undo | forget_pages | write_more | skip_a_number
 
@@ -72,6 +77,7 @@ fn recover_with(
       :trust_the_pages => trust_the_pages(edit storage, capacity)
       :juggle => juggle(edit storage, capacity)
       :trim_late => trim_late(edit storage, capacity)
+      :think_all_saved => think_all_saved(edit storage, capacity)
       :if_torn(slip) => slip_if_torn(slip, edit storage, capacity)
     }
   }
@@ -183,9 +189,33 @@ test "trials don't share a recovery that a tear changes, even if it reaches the 
   }
 }
 
+// Forgets that its pages are dirty, just after the checkpoint that says so. The dungeon is right,
+// and stays right through any number of blackouts, until he plays on.
+fn think_all_saved(edit storage: Storage, capacity: Capacity) -> Mind {
+  var mind = recover(edit storage, capacity), scratch = copy storage
+  scratch.fuse = none
+  with Journal = NoJournal {} { mind.flush(edit scratch) }
+  mind
+}
+
+test "a recovery that's only wrong once he plays on is caught in the sequel" {
+  lines = script.parse("east")
+  expect check_faulty(lines, to_depth(1), :think_all_saved) succeeds
+  expect check_faulty(lines, to_depth(2), :think_all_saved) fails Flaw {
+    strikes: [_, Strike { is_in_sequel: true, .. }],
+    problem: :wrong_cell(Cell { place: :gate, slot: :wizard }, 1, 0),
+  }
+}
+
+fn recover_unwatched(edit storage: Storage, capacity: Capacity) -> Mind {
+  with Watcher = Nobody {} { recover(edit storage, capacity) }
+}
+
 fn expect_plain_report(lines: [Line], settings: Settings) {
   var tally = Tally {}
-  plain = with Watcher = edit tally { plain_checker.check(lines, settings, recover) }
+  plain = with Watcher = edit tally {
+    plain_checker.check(lines, settings, recover, recover_unwatched)
+  }
 
   expect check(lines, settings, rehearsal.recover) == Report { ..plain, tally }
 }
@@ -219,7 +249,7 @@ test "the report is the plain checker's, for random adventures" (seed: u32, capa
 test "a faulty recovery gets the plain checker's flaw" with Watcher = Nobody {} {
   lines = script.parse(short_script)
   var flaws = List<Flaw>()
-  _ = plain_checker.check(lines, to_depth(2), juggle) catch Flaw(flaw) { flaws.push(flaw) }
+  _ = plain_checker.check(lines, to_depth(2), juggle, juggle) catch Flaw(flaw) { flaws.push(flaw) }
   _ = check_faulty(lines, to_depth(2), :juggle) catch Flaw(flaw) { flaws.push(flaw) }
   expect flaws.size == 2 and flaws[0] == flaws[1]
 }

@@ -13,6 +13,7 @@ test "check counts the trials of a script that it's given" with scenarios {
     expect result.stdout.starts_with("The adventure has 1 order and makes 3 writes.\n")
     expect result.stdout.contains(" 268  trials with 2 blackouts\n")
     expect result.stdout.contains("All 284 trials kept")
+    expect result.stdout.contains("So did 1,072 more, in which he played on")
   })
 }
 

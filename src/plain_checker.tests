@@ -18,18 +18,25 @@ const usual_tears = [1, record_size / 2, record_size - 1]
 
 type Search { settings: Settings, strikes: List<Strike> = [], report: Report = Report {} }
 
-// It leaves the tally to its caller's Watcher.
+// It leaves the tally to its caller's Watcher, which mustn't count `recover_from_sequel`.
 pub fn check(
   lines: [Line],
   settings: Settings,
   recover: fn(edit Storage, Capacity) -> Mind fails Blackout,
+  recover_from_sequel: fn(edit Storage, Capacity) -> Mind fails Blackout,
 ) -> Report {
   var search = Search { settings }
   write_count = at_every_write(settings, fuse => {
     var adventure = Adventure.new(settings.capacity), witness = Witness.new()
     adventure.storage.fuse = fuse
     blackout = with Watcher = edit witness { play(edit adventure, lines) }
-    search.follow(Strike { fuse, blackout }, adventure.storage, witness.promised, recover)
+    search.follow(
+      Strike { fuse, blackout },
+      adventure.storage,
+      witness,
+      recover,
+      recover_from_sequel,
+    )
     blackout
   })
 
@@ -72,31 +79,63 @@ fn Search.follow(
   edit self,
   strike: Strike,
   crashed: Storage,
-  promised: Dungeon,
+  witness: Witness,
   recover: fn(edit Storage, Capacity) -> Mind fails Blackout,
+  recover_from_sequel: fn(edit Storage, Capacity) -> Mind fails Blackout,
 ) {
   settings = @settings
   @strikes.push(strike)
   @report.trial_counts.grow_to(@strikes.size, 0)
   @report.trial_counts[@strikes.size - 1] += 1
 
-  var storage = copy crashed
-  storage.fuse = none
-  mind = recover(edit storage, settings.capacity) catch _ { panic("a blackout needs a fuse") }
-  problem = compare(mind.peek(storage), promised) else audit(storage)
-  if problem is some(found) { fail Flaw { strikes: @strikes, problem: found } }
-
+  (recovered, mind) = @judge(crashed, witness.promised, recover)
   if @strikes.size < settings.depth {
     _ = at_every_write(settings, fuse => {
       var again = copy crashed, blackout: Blackout? = none
       again.fuse = fuse
       _ = recover(edit again, settings.capacity) catch struck { blackout = struck }
-      @follow(Strike { fuse, blackout }, again, promised, recover)
+      @follow(Strike { fuse, blackout }, again, witness, recover, recover_from_sequel)
+      blackout
+    })
+
+    _ = at_every_write(settings, fuse => {
+      var adventure = Adventure.resume(recovered, mind), heard = copy witness
+      adventure.storage.fuse = fuse
+      blackout = with Watcher = edit heard { play_sequel(edit adventure) }
+      @strikes.push(Strike { fuse, blackout, is_in_sequel: true })
+      _ = @judge(adventure.storage, heard.promised, recover_from_sequel)
+      _ = @strikes.pop()
+      @report.sequel_count += 1
       blackout
     })
   }
 
   _ = @strikes.pop()
+}
+
+fn play_sequel(edit adventure: Adventure) -> Blackout? {
+  for line in script.sequel {
+    adventure.obey(line.order) catch failure {
+      if failure is Blackout(blackout) { return blackout }
+    }
+  }
+
+  none
+}
+
+// Recovers in peace, and returns the outcome if it's right.
+fn Search.judge(
+  self,
+  crashed: Storage,
+  promised: Dungeon,
+  recover: fn(edit Storage, Capacity) -> Mind fails Blackout,
+) -> (Storage, Mind) {
+  var storage = copy crashed
+  storage.fuse = none
+  mind = recover(edit storage, @settings.capacity) catch _ { panic("a blackout needs a fuse") }
+  problem = compare(mind.peek(storage), promised) else audit(storage)
+  if problem is some(found) { fail Flaw { strikes: @strikes, problem: found } }
+  (storage, mind)
 }
 
 fn compare(found: Dungeon, promised: Dungeon) -> Problem? {

@@ -1,4 +1,4 @@
-// Runs an adventure or a recovery once, in peace, and keeps its writes.
+// Runs an adventure, a recovery or the sequel once, in peace, and keeps its writes.
 //
 // A blackout just stops a run, so storage then has the first few of those writes and no others.
 import ./adventure { Adventure }
@@ -11,14 +11,22 @@ import ./script { BadLine, Line }
 import ./spells { Spell }
 import ./storage { Blackout, Journal, Storage, Written }
 import ./tally { Tally }
+import ./wizard { Wizard }
 
 // A write, and what had happened by the time that it began.
 pub data Turn { written: Written, tally: Tally, commit_count: Size }
 
 pub data Rehearsal {
+  is_sequel: Bool = false,
   turns: List<Turn> = [],
   tally: Tally = Tally {},
   commits: List<Spell> = [],  // As they were announced.
+}
+
+// The spells that were announced after write number `index`, counting from 1, and before the next.
+pub fn Rehearsal.commits_after(self, index: Size) -> [Spell] {
+  from = @turns.get(index - 1)?.commit_count else 0
+  @commits[from..@turns.get(index)?.commit_count else @commits.size]
 }
 
 pub Rehearsal is Watcher {
@@ -44,6 +52,20 @@ pub fn of_adventure(lines: [Line], capacity: Capacity) -> Rehearsal {
           Blackout(_) => panic("a blackout needs a fuse")
           Refusal(refusal) => fail BadLine { number, refusal }
         }
+      }
+    }
+  }
+
+  rehearsal
+}
+
+// Plays on with the mind that a recovery gave back.
+pub fn of_sequel(edit storage: Storage, take mind: Mind) -> Rehearsal {
+  var rehearsal = Rehearsal { is_sequel: true }, wizard = Wizard.new(mind)
+  with Watcher, Journal = edit rehearsal {
+    for line in script.sequel {
+      orders.obey(edit wizard, edit storage, line.order) catch failure {
+        if failure is Blackout(_) { panic("a blackout needs a fuse") }
       }
     }
   }

@@ -3,6 +3,10 @@ import ./orders { Order, Refusal }
 
 pub const heist: [u8] = embed "../adventures/heist.txt"
 
+const sequel_text: [u8] = embed "../adventures/sequel.txt"
+
+pub const sequel: List<Line> = parse(sequel_text) catch _ { panic("the sequel is a valid script") }
+
 pub data Line { number: Int, order: Order }
 pub data BadLine { number: Int, refusal: Refusal }
 

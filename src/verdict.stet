@@ -16,7 +16,13 @@ pub fn passed(order_count: Size, report: Report) -> List<Text> {
   }
 
   conclusion = "All {trials} trials kept every committed spell, and no trace of any other."
-  lines + [""] + tally_rows(report.tally) + ["", conclusion]
+  lines.append([""] + tally_rows(report.tally) + ["", conclusion])
+  if report.sequel_count > 0 {
+    more = report.sequel_count.with_commas()
+    lines.push("So did {more} more, in which he played on after recovering and blacked out again.")
+  }
+
+  lines
 }
 
 pub fn recovered(tally: Tally, elapsed: Duration, is_right: Bool) -> List<Text> {
@@ -39,7 +45,14 @@ fn row(count: Int, label: Str) -> Text { "{count.with_commas().pad_start(12)}  {
 pub fn failed(flaw: Flaw) -> List<Text> {
   var lines: List<Text> = ["A trial FAILED. The wizard blacked out"]
   for index, strike in flaw.strikes {
-    run = if index == 0 { "the adventure" } else { "recovery {index}" }
+    run = if index == 0 {
+      "the adventure"
+    } else if strike.is_in_sequel {
+      "the sequel to recovery {index}"
+    } else {
+      "recovery {index}"
+    }
+
     lines.push(match strike.blackout {
       some(blackout) =>
         "  at write {strike.fuse.writes_left + 1} of {run}, {blackout_moment(blackout)}"

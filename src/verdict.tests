@@ -8,6 +8,7 @@ test "a failed trial is reported with each of its blackouts" {
     strikes: [
       Strike { fuse: Fuse { writes_left: 11, tear: torn.tear }, blackout: torn },
       Strike { fuse: Fuse { writes_left: 4 }, blackout: none },
+      Strike { fuse: Fuse { writes_left: 6 }, blackout: none, is_in_sequel: true },
     ],
     problem: :wrong_cell(Cell { place: :vault, slot: :gold }, 49, 50),
   }
@@ -16,6 +17,7 @@ test "a failed trial is reported with each of its blackouts" {
     "A trial FAILED. The wizard blacked out",
     "  at write 12 of the adventure, while writing record #9, after 16 of its 32 bytes",
     "  at the end of recovery 1",
+    "  at the end of the sequel to recovery 2",
     "and after the next recovery, vault.gold was 49 and not 50.",
   ]
 }

@@ -10,6 +10,7 @@ The adventure has 400 orders and makes 855 writes.
       40,481  undos resumed from a compensation record
 
 All 333,291 trials kept every committed spell, and no trace of any other.
+So did 337,185 more, in which he played on after recovering and blacked out again.
 The adventure has 400 orders and makes 812 writes.
 
        5,637  trials with 1 blackout
@@ -22,6 +23,7 @@ The adventure has 400 orders and makes 812 writes.
       38,744  undos resumed from a compensation record
 
 All 350,644 trials kept every committed spell, and no trace of any other.
+So did 330,462 more, in which he played on after recovering and blacked out again.
 The adventure has 42 orders and makes 85 writes.
 
          530  trials with 1 blackout
@@ -35,6 +37,7 @@ The adventure has 42 orders and makes 85 writes.
      772,958  undos resumed from a compensation record
 
 All 1,513,626 trials kept every committed spell, and no trace of any other.
+So did 2,000,513 more, in which he played on after recovering and blacked out again.
 The wizard wrote 50,000,003 records with no checkpoint, and blacked out.
 
            1  torn records found
