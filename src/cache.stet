@@ -7,7 +7,7 @@ import ./dungeon { Cell, Dungeon, Place, place_count }
 import ./events { Watcher }
 import ./notebook { Notebook }
 import ./record { Lsn }
-import ./storage { Page, Storage }
+import ./storage { Page, Storage, is_undisturbed }
 
 pub type Capacity = Int where 1 <= it <= place_count
 
@@ -48,6 +48,8 @@ pub fn Cache.apply(edit self, cell: Cell, value: u32, lsn: Lsn) {
 }
 
 pub fn Cache.flush(edit self, edit notebook: Notebook, edit storage: Storage) {
+  claim if succeeds { is_undisturbed() }
+
   for edit frame in @frames { frame.write_back(edit notebook, edit storage) }
 }
 

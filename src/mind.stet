@@ -7,7 +7,7 @@ import ./dungeon { Cell, Dungeon, Place }
 import ./events { Watcher }
 import ./notebook { Notebook }
 import ./record { Change, Compensation, Lsn, SpellId, SpellName }
-import ./storage { Storage }
+import ./storage { Storage, is_undisturbed }
 
 pub const first_spell: SpellId = 1
 
@@ -69,6 +69,8 @@ pub fn Mind.commit(edit self, edit storage: Storage, spell: SpellId) {
 
 // Undoes the spells' changes, newest first. It serves both a spell that fizzles and recovery.
 pub fn Mind.roll_back(edit self, edit storage: Storage, spells: [SpellId]) {
+  claim if succeeds { is_undisturbed() }
+
   var to_undo = Heap<Lsn>()
   for spell in spells { to_undo.push(@latest(spell), (a, b) => a > b) }
 

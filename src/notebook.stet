@@ -2,7 +2,7 @@
 // it, until something needs it to be written down.
 import ./events { Watcher }
 import ./record { Entry, Lsn, Record }
-import ./storage { Storage }
+import ./storage { Storage, is_undisturbed }
 
 pub type Notebook { pub readonly drafts: Deque<Record>, pub readonly last_lsn: Lsn }
 
@@ -24,6 +24,7 @@ pub fn Notebook.draft(edit self, entry: Entry) -> Lsn {
 // Writes the drafts up to and including `lsn`. Each one is a separate write.
 pub fn Notebook.force(edit self, edit storage: Storage, lsn: Lsn) {
   claim if succeeds { storage.record_count() >= lsn }
+  claim if succeeds { is_undisturbed() }
 
   while storage.record_count() < lsn {
     record = @drafts.pop_front() else panic("only a drafted record is forced")

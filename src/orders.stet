@@ -2,7 +2,7 @@
 import ./dungeon { Direction, Doorway, Place, doorway }
 import ./record { SpellId, SpellName }
 import ./spells { Spell }
-import ./storage { Storage }
+import ./storage { Storage, is_undisturbed }
 import ./wizard { Wizard }
 
 pub type Order =
@@ -82,6 +82,12 @@ fn parse_which(words: [Str]) -> Which {
 
 // Fails with a Refusal before it has done anything, or with a Blackout at any write.
 pub fn obey(edit wizard: Wizard, edit storage: Storage, order: Order) {
+  // A blackout ends it: nothing more is written, and the caller is told. The checker relies on
+  // that.
+  claim before Storage.append(_, _) { is_undisturbed() }
+  claim before Storage.attempt(_, _) { is_undisturbed() }
+  claim if succeeds { is_undisturbed() }
+
   match order {
     // A walk is never left under way, so every other spell is aimed from a committed position.
     :go(direction) => {

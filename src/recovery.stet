@@ -9,10 +9,16 @@ import ./events { Watcher }
 import ./mind { Mind, first_spell }
 import ./notebook { Notebook }
 import ./record { Change, Compensation, Entry, Lsn, SpellId, Touch, no_record }
-import ./storage { Storage }
+import ./storage { Storage, is_undisturbed }
 import ./volume { Skim }
 
 pub fn recover(edit storage: Storage, capacity: Capacity) -> Mind {
+  // A blackout ends it: nothing more is written, and the caller is told. The checker relies on
+  // that.
+  claim before Storage.append(_, _) { is_undisturbed() }
+  claim before Storage.attempt(_, _) { is_undisturbed() }
+  claim if succeeds { is_undisturbed() }
+
   discard_torn_record(edit storage)
   var notebook = Notebook.resume(storage), cache = Cache.new(capacity)
   skims = if storage.volumes.is_empty() {
@@ -139,6 +145,8 @@ fn redo(
   edit notebook: Notebook,
   edit storage: Storage,
 ) {
+  claim if succeeds { is_undisturbed() }
+
   start = analysis.dirty_since.filter_map(since => since).min()
   Watcher.see(:redo_began(start))
   first = start else return

@@ -53,6 +53,11 @@ pub NoJournal is Journal {
 
 default Journal = NoJournal {}
 
+// No write has been struck by a blackout so far.
+pub spec fn is_undisturbed() -> Bool {
+  Storage.append never failed and Storage.attempt never failed
+}
+
 // Enough to put storage back as it was, since records are only ever added.
 pub data Mark { notebook_size: Int, pages: [Page; place_count], bookmark: Lsn }
 

@@ -8,7 +8,7 @@ import ./events { Watcher }
 import ./mind { Mind }
 import ./record { SpellId }
 import ./spells { Hitch, Hold, Spell, Step }
-import ./storage { Storage }
+import ./storage { Storage, is_undisturbed }
 
 // A spell that's under way.
 pub data Casting { id: SpellId, spell: Spell, steps: List<Step>, done: Size = 0, carried: u32 = 0 }
@@ -76,6 +76,8 @@ pub fn Wizard.advance(edit self, edit storage: Storage, id: SpellId) -> Progress
 
 // Advances a spell until it's over or has to wait.
 pub fn Wizard.finish(edit self, edit storage: Storage, id: SpellId) -> Progress {
+  claim if succeeds { is_undisturbed() }
+
   loop {
     progress = @advance(edit storage, id)
     if progress is not :stepped { return progress }
