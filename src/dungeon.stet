@@ -54,6 +54,16 @@ pub data Doorway { from: Place, direction: Direction, to: Place }
 pub fn Doorway.near_side(self) -> Cell { Cell { place: @from, slot: @direction.door } }
 pub fn Doorway.far_side(self) -> Cell { Cell { place: @to, slot: opposite(@direction).door } }
 
+// It joins two places that are side by side on the map.
+pub spec fn Doorway.is_on_map(self) -> Bool {
+  Int(@to) - Int(@from) == match @direction {
+    :north => -columns
+    :east => 1
+    :south => columns
+    :west => -1
+  }
+}
+
 const doors: List<Doorway> = [
   Doorway { from: :gate, direction: :east, to: :hall },
   Doorway { from: :hall, direction: :south, to: :well },
@@ -75,6 +85,8 @@ const open_door_count = 3
 
 // Returns none if there's a wall that way.
 pub fn doorway(from: Place, direction: Direction) -> Doorway? {
+  claim if result is some(door) { door.is_on_map() }
+
   for door in doors {
     if door.from == from and door.direction == direction { return door }
     if door.to == from and door.direction == opposite(direction) {
@@ -92,6 +104,14 @@ pub fn Dungeon.at(self, place: Place, slot: Slot) -> edit u32 { @pages[Int(place
 pub fn Dungeon.cell(self, cell: Cell) -> edit u32 { @at(cell.place, cell.slot) }
 
 pub fn Dungeon.at_start() -> Dungeon {
+  claim result.is_intact()
+
+  start
+}
+
+const start = lay_out()
+
+fn lay_out() -> Dungeon {
   var dungeon = Dungeon { pages: [[u32(0); slot_count]; place_count] }
   for place in Place.all {
     dungeon.at(place, :gold) = place.gold
@@ -109,6 +129,59 @@ pub fn Dungeon.at_start() -> Dungeon {
 }
 
 pub fn Dungeon.total(self, slot: Slot) -> Int { @pages.sum(slots => Int(slots[Int(slot)])) }
+
+// No gold, goblin or wizard has been made or lost, and no door is open from one side only.
+pub spec fn Dungeon.is_intact(self) -> Bool {
+  @sum_of(:gold) == 150 and @sum_of(:goblins) == 9 and @sum_of(:wizard) == 1 and @has_whole_doors()
+}
+
+pub spec fn Dungeon.sum_of(self, slot: Slot) -> Int {
+  opaque
+
+  @pages.sum(slots => Int(slots[Int(slot)]))
+}
+
+pub spec fn Dungeon.has_whole_doors(self) -> Bool {
+  every door: Doorway {
+    if door.is_on_map() { @cell(door.near_side()) == @cell(door.far_side()) }
+  }
+}
+
+pub spec fn Dungeon.with_cell(self, cell: Cell, value: u32) -> Dungeon {
+  opaque
+
+  claim every other: Cell {
+    result.cell(other) == if other == cell { value } else { @cell(other) }
+  }
+
+  claim every slot: Slot {
+    result.sum_of(slot)
+      == @sum_of(slot) + if slot == cell.slot { Int(value) - @cell(cell) } else { 0 }
+  }
+
+  slots = @pages[Int(cell.place)].with_item_at(Int(cell.slot), value)
+  Dungeon { pages: @pages.with_item_at(Int(cell.place), slots) }
+}
+
+pub proof fn same_cells(a: Dungeon, b: Dungeon) {
+  require every cell: Cell { a.cell(cell) == b.cell(cell) }
+  claim a == b
+
+  prove every place in 0..place_count { a.pages[place] == b.pages[place] } by {
+    prove every slot in 0..slot_count { a.pages[place][slot] == b.pages[place][slot] } by {
+      cell = Cell { place: Place.all[place], slot: Slot.all[slot] }
+      prove a.cell(cell) == b.cell(cell)
+    }
+  }
+}
+
+pub proof fn two_places_fit(dungeon: Dungeon, a: Place, b: Place, slot: Slot) {
+  require a != b
+  claim Int(dungeon.at(a, slot)) + dungeon.at(b, slot) <= dungeon.sum_of(slot)
+
+  emptied = dungeon.with_cell(Cell { place: a, slot }, 0).with_cell(Cell { place: b, slot }, 0)
+  prove emptied.sum_of(slot) >= 0
+}
 
 // Returns none if he's halfway through a door.
 pub fn Dungeon.wizards_room(self) -> Place? {

@@ -21,6 +21,12 @@ pub Witness is Watcher {
   }
 }
 
+// Returns none if the rules don't allow the spell.
+pub fn after(before: Dungeon, spell: Spell) -> Dungeon? {
+  var dungeon = before
+  if cast(edit dungeon, spell) { dungeon } else { none }
+}
+
 // Returns false, and changes nothing, if the rules don't allow the spell.
 pub fn cast(edit dungeon: Dungeon, spell: Spell) -> Bool {
   match spell {

@@ -41,6 +41,8 @@ pub fn Action.perform(self, hold: Hold) -> Hold {
     result.value + result.carried == hold.value + hold.carried
   }
 
+  claim if succeeds { @outcome(hold) == result } else { @outcome(hold) is none }
+
   match self {
     :need_at_least(least, hitch) => if hold.value >= least { hold } else { fail hitch }
     :need_zero(hitch) => if hold.value == 0 { hold } else { fail hitch }
@@ -56,6 +58,26 @@ pub fn Action.perform(self, hold: Hold) -> Hold {
     }
     :put => Hold { value: hold.value + hold.carried, carried: 0 }
   }
+}
+
+// What `perform` gives, for proofs. It's none if the spell fizzles, or if a number would overflow.
+pub spec fn Action.outcome(self, hold: Hold) -> Hold? {
+  (value, carried) = match self {
+    :need_at_least(least, _) => if hold.value >= least {
+      (Int(hold.value), Int(hold.carried))
+    } else {
+      return none
+    }
+    :need_zero(_) => if hold.value == 0 { (0, Int(hold.carried)) } else { return none }
+    :set(wanted) => (Int(wanted), Int(hold.carried))
+    :lift(:all) => (0, Int(hold.carried) + hold.value)
+    :lift(:half) => (Int(hold.value) - hold.value / 2, Int(hold.carried) + hold.value / 2)
+    :lift(:exactly(amount)) => (Int(hold.value) - amount, Int(hold.carried) + amount)
+    :put => (Int(hold.value) + hold.carried, 0)
+  }
+
+  if not (0 <= value < 1 << 32 and 0 <= carried < 1 << 32) { return none }
+  Hold { value: u32(value), carried: u32(carried) }
 }
 
 pub fn Spell.steps(self) -> List<Step> {

@@ -1,0 +1,94 @@
+// What a spell's steps do if no other spell comes between them, and proofs that they do no harm.
+import ./dungeon { Cell, Dungeon }
+import ./model
+import ./spells { Hold, Spell, Step }
+
+pub spec data Midway { dungeon: Dungeon, carried: u32 }
+
+// Takes the first `count` steps. It's none if one of them fizzles.
+pub spec fn after_steps(start: Dungeon, steps: [Step], count: Int) -> Midway? {
+  decreases count
+
+  if count <= 0 { return Midway { dungeon: start, carried: 0 } }
+  step = try steps.get(count - 1)
+  before = try after_steps(start, steps, count - 1)
+  hold =
+    try step.action.outcome(Hold { value: before.dungeon.cell(step.cell), carried: before.carried })
+  Midway { dungeon: before.dungeon.with_cell(step.cell, hold.value), carried: hold.carried }
+}
+
+pub spec fn after_spell(start: Dungeon, spell: Spell) -> Midway? {
+  after_steps(start, spell.steps(), spell.steps().size)
+}
+
+pub spec fn is_on_map(spell: Spell) -> Bool {
+  match spell {
+    :walk(door) | :open(door) | :shut(door) | :shoo(door) => door.is_on_map()
+    :loot(_) | :drop(_, _) => true
+  }
+}
+
+// A spell puts down all that it lifted.
+pub proof fn ends_empty_handed(start: Dungeon, spell: Spell) {
+  claim if after_spell(start, spell) is some(end) { end.carried == 0 }
+}
+
+// No spell makes or loses gold or goblins, or leaves a door open from one side only.
+pub proof fn does_no_harm(start: Dungeon, spell: Spell) {
+  require start.is_intact(), is_on_map(spell)
+  claim if after_spell(start, spell) is some(end) { end.dungeon.is_intact() }
+
+  if after_spell(start, spell) is some(end) {
+    prove end.dungeon.sum_of(:gold) == 150 by {
+      cases spell
+      unfold after_steps(start, spell.steps(), spell.steps().size) 7
+    }
+
+    prove end.dungeon.sum_of(:goblins) == 9 by {
+      cases spell
+      unfold after_steps(start, spell.steps(), spell.steps().size) 7
+    }
+
+    prove end.dungeon.sum_of(:wizard) == 1 by {
+      cases spell
+      unfold after_steps(start, spell.steps(), spell.steps().size) 7
+    }
+
+    prove end.dungeon.has_whole_doors() by {
+      cases spell
+      unfold after_steps(start, spell.steps(), spell.steps().size) 7
+    }
+  }
+}
+
+// The steps fizzle when the model refuses the spell, and otherwise do just what it does.
+pub proof fn follows_the_model(start: Dungeon, spell: Spell) {
+  require start.is_intact(), is_on_map(spell), spell != :loot(:purse)
+  require if spell is :walk(door) { start.at(door.from, :wizard) == 1 }
+  claim after_spell(start, spell)?.dungeon == model.after(start, spell)
+
+  match spell {
+    :walk(door) => dungeon.two_places_fit(start, door.from, door.to, :wizard)
+    :loot(room) => dungeon.two_places_fit(start, room, :purse, :gold)
+    :drop(room, _) => if room != :purse { dungeon.two_places_fit(start, room, :purse, :gold) }
+    :shoo(door) => {
+      dungeon.two_places_fit(start, door.from, door.to, :gold)
+      dungeon.two_places_fit(start, door.from, door.to, :goblins)
+    }
+    else => {}
+  }
+
+  prove (after_spell(start, spell) is none) == (model.after(start, spell) is none) by {
+    cases spell
+    unfold after_steps(start, spell.steps(), spell.steps().size) 7
+  }
+
+  if after_spell(start, spell) is some(end) and model.after(start, spell) is some(modeled) {
+    prove every cell: Cell { end.dungeon.cell(cell) == modeled.cell(cell) } by {
+      cases spell
+      unfold after_steps(start, spell.steps(), spell.steps().size) 7
+    }
+
+    dungeon.same_cells(end.dungeon, modeled)
+  }
+}
