@@ -17,6 +17,8 @@ import ./dungeon { Cell, Place, Slot }
 // No bytes can crash the decoder, however they were torn.
 must not panic
 
+part proofs/record
+
 pub const record_size = 32
 const checksum_at = 28
 
@@ -153,6 +155,8 @@ pub fn encode(record: Record) -> [u8; record_size] {
 // Returns none unless the bytes are one whole record.
 pub fn decode(bytes: [u8]) -> Record? {
   claim if bytes.size != record_size { result is none }
+  claim never panics
+  claim terminates
 
   if bytes.size != record_size { return none }
   if crc.crc32c(0, bytes[..checksum_at]) != bytes.load_le32(checksum_at) { return none }
@@ -180,4 +184,30 @@ pub proof fn one_wrong_byte_is_refused(whole: [u8; record_size], at: Int, byte: 
   claim decode(whole.with_item_at(at, byte)) is none
 
   if at < checksum_at { crc.crc32c_shows_change(0, whole[..checksum_at], at, byte) }
+}
+
+// So is one in which only the first bytes are right, and the rest are inverted, as by a blackout.
+pub proof fn smudge_is_refused(record: Record, smudged: [u8], kept: Int) {
+  require 0 <= kept < record_size, is_smudge(encode(record), smudged, kept)
+  claim decode(smudged) is none
+
+  whole = encode(record)
+  if kept < checksum_at {
+    smudge_shifts_register(whole[..checksum_at], smudged[..checksum_at], kept, checksum_at)
+    no_smudge_inverts_register(checksum_at - kept)
+    prove smudged.load_le32(checksum_at) == ~whole.load_le32(checksum_at)
+    prove whole.load_le32(checksum_at) == ~register(whole[..checksum_at], checksum_at)
+    prove crc.crc32c(0, smudged[..checksum_at]) == ~register(smudged[..checksum_at], checksum_at)
+    prove ~register(smudged[..checksum_at], checksum_at)
+      != register(whole[..checksum_at], checksum_at)
+  } else {
+    prove smudged[..checksum_at] == whole[..checksum_at]
+    prove smudged[record_size - 1] != whole[record_size - 1]
+  }
+}
+
+pub spec fn is_smudge(whole: [u8], smudged: [u8], kept: Int) -> Bool {
+  smudged.size == whole.size and every i in 0..whole.size {
+    smudged[i] == if i < kept { whole[i] } else { ~whole[i] }
+  }
 }
