@@ -7,7 +7,9 @@
 // been written after it, a record is checked and decoded for good, and nothing can change it. A
 // very long notebook can also begin with bound volumes.
 import ./dungeon { Dungeon, Place, Slots, place_count, slot_count }
-import ./record { Entry, Lsn, Record, decode, encode, no_record, record_size }
+import ./record {
+  Entry, Lsn, Record, decode, encode, no_record, reads_back, record_size, smudge_is_refused,
+}
 import ./volume { Volume }
 
 // `lsn` is the last record whose change the page has.
@@ -72,7 +74,47 @@ pub type Storage {
   pub fuse: Fuse? = none,
 }
 
+// The whole records, in order. Record number n is at index n - 1.
+pub spec fn Storage.log(self) -> [Entry] { whole_entries(@earlier, @ending) }
+
+// It has no volumes, and is whole records followed by at most one that's torn.
+pub spec fn Storage.is_legible(self) -> Bool {
+  @volumes.size == 0 and @bound_count == 0 and ends_legibly(@earlier.size, @ending)
+}
+
+pub spec fn Storage.is_untorn(self) -> Bool {
+  @is_legible()
+    and @earlier.size * record_size + @ending.size == @log().size * record_size
+    and @ending.size <= record_size
+}
+
+spec fn last_whole(ending: List<u8>) -> Record? {
+  opaque
+
+  if ending.size >= record_size { decode(ending[..record_size]) } else { none }
+}
+
+spec fn whole_entries(earlier: List<Entry>, ending: List<u8>) -> [Entry] {
+  opaque
+
+  if last_whole(ending) is some(last) { earlier + [last.entry] } else { earlier }
+}
+
+spec fn ends_legibly(earlier_count: Int, ending: List<u8>) -> Bool {
+  opaque
+
+  last = last_whole(ending) else return earlier_count == 0 and ending.size <= record_size
+  last.lsn == earlier_count + 1
+    and ending.size <= 2 * record_size
+    and decode(ending[record_size..]) is none
+}
+
 pub fn Storage.new() -> Storage {
+  claim result.is_untorn() and result.log() == [] and result.bookmark == no_record
+  claim every place: Place {
+    result.page(place) == Page { lsn: no_record, slots: Dungeon.at_start().pages[Int(place)] }
+  }
+
   var pages = [Page { lsn: no_record, slots: [0; slot_count] }; place_count]
   for index, slots in Dungeon.at_start().pages { pages[index].slots = slots }
   Storage { pages }
@@ -96,6 +138,8 @@ pub fn Storage.record_count(self) -> Int { @decoded_count() + @ending.size / rec
 
 // Returns none if the record is missing or torn.
 pub fn Storage.read_record(self, lsn: Int) -> Record? {
+  claim if @is_legible() { result?.entry == @log().get(lsn - 1) }
+
   if not 1 <= lsn <= @record_count() { return none }
   if lsn <= @bound_count { return Record { lsn: u32(lsn), entry: @bound_entry(lsn) } }
   if @earlier.get(lsn - 1 - @bound_count) is some(entry) { return Record { lsn: u32(lsn), entry } }
@@ -111,6 +155,8 @@ fn Storage.bound_entry(self, lsn: Int) -> Entry {
 
 // Reads a record that has to be whole. This is recovery's inner loop.
 pub inline fn Storage.entry(self, lsn: Int) -> Entry {
+  claim if @is_legible() { @log().get(lsn - 1) == result }
+
   @earlier.get(lsn - 1 - @bound_count) else @entry_elsewhere(lsn)
 }
 
@@ -120,6 +166,9 @@ fn Storage.entry_elsewhere(self, lsn: Int) -> Entry {
 
 // Returns how many bytes a half-written final record has left, or 0 if there's none.
 pub fn Storage.torn_size(self) -> Size {
+  claim if @is_legible() { result == @notebook_size() - @log().size * record_size }
+  claim if @is_legible() { (result == 0) == @is_untorn() }
+
   if @ending.size % record_size > 0 { return @ending.size % record_size }
   if @ending.size > 0 and @read_record(@record_count()) is none { record_size } else { 0 }
 }
@@ -146,9 +195,20 @@ pub fn Storage.append(edit self, record: Record) {
     @earlier.last() == old @read_record(@record_count())?.entry
   }
 
-  bytes = encode(record)
+  // A whole record is added to the log, and a torn one never is.
+  claim if (old self).is_untorn() {
+    if succeeds {
+      @is_untorn() and @log() == (old self).log() + [record.entry]
+    } else {
+      @is_legible() and @log() == (old self).log()
+    }
+  }
+
+  claim @pages == old @pages and @bookmark == old @bookmark
+
+  proof reads_back(record)
   if burn(edit @fuse) is some(tear) {
-    add_torn(edit @ending, bytes, tear)
+    add_torn(edit @ending, record, tear)
     fail Blackout { write: :record(record.lsn), tear }
   }
 
@@ -158,7 +218,7 @@ pub fn Storage.append(edit self, record: Record) {
     @ending.clear()
   }
 
-  @ending.extend(bytes)
+  @ending.extend(encode(record))
   Journal.note(:record(record))
 }
 
@@ -178,6 +238,13 @@ pub fn Storage.write_bookmark(edit self, lsn: Lsn) {
 }
 
 pub fn Storage.trim_torn_record(edit self) {
+  // It discards the torn record, and no whole one.
+  claim if (old self).is_legible() {
+    @is_legible() and @log() == (old self).log() and (fails or @is_untorn())
+  }
+
+  claim @pages == old @pages and @bookmark == old @bookmark
+
   @attempt(:trim)
   @ending.truncate(@ending.size - @torn_size())
   Journal.note(:trim)
@@ -229,13 +296,18 @@ fn burn(edit fuse: Fuse?) -> Tear? {
   none
 }
 
-fn add_torn(edit ending: List<u8>, bytes: [u8; record_size], tear: Tear) {
+fn add_torn(edit ending: List<u8>, record: Record, tear: Tear) {
+  claim old ending.size <= ending.size <= old ending.size + record_size
+  claim ending[..old ending.size] == old ending and decode(ending[old ending.size..]) is none
+
+  bytes = encode(record)
   match tear {
     :nothing => {}
     :cut(kept) => ending.extend(bytes[..kept])
     :smudged(kept) => {
       ending.extend(bytes)
       for edit byte in ending[ending.size - record_size + kept..] { byte = ~byte }
+      proof smudge_is_refused(record, ending[old ending.size..], kept)
     }
   }
 }
