@@ -5,8 +5,9 @@
 // undo, and the second is why it has to redo.
 import ./dungeon { Cell, Dungeon, Place, place_count }
 import ./events { Watcher }
-import ./notebook { Notebook }
-import ./record { Lsn }
+import ./history { effect, is_true_to, leaves_alone }
+import ./notebook { Notebook, only_wrote }
+import ./record { Entry, Lsn }
 import ./storage { Page, Storage, is_undisturbed }
 
 pub type Capacity = Int where 1 <= it <= place_count
@@ -24,8 +25,37 @@ pub type Cache {
   positions: [u8?; place_count] = [none; place_count],  // Where each place is among the frames.
   clock: Int = 0,
 }
+  claim every index, frame in @frames { @positions[Int(frame.place)] == index }
+  claim every place: Place {
+    if @positions[Int(place)] is some(index) { @frames.get(index)?.place == place }
+  }
 
-pub fn Cache.new(capacity: Capacity) -> Cache { Cache { capacity } }
+pub spec fn Cache.frame(self, place: Place) -> Frame? { @frames.get(try @positions[Int(place)]) }
+
+// The page as the wizard would find it.
+pub spec fn Cache.page(self, storage: Storage, place: Place) -> Page {
+  if @frame(place) is some(frame) { frame.page } else { storage.page(place) }
+}
+
+// Its page is true to the log, and `dirty_since` is right about what the stored one lacks.
+pub spec fn Frame.is_sound(self, log: [Entry], stored: Page) -> Bool {
+  is_true_to(log, @place, @page) and stored.lsn <= @page.lsn and match @dirty_since {
+    some(since) => since <= log.size and leaves_alone(log, @place, stored.lsn, since - 1)
+    none => @page == stored
+  }
+}
+
+pub spec fn Cache.is_sound(self, notebook: Notebook, storage: Storage) -> Bool {
+  notebook.follows(storage) and every place: Place {
+    if @frame(place) is some(frame) { frame.is_sound(notebook.log(storage), storage.page(place)) }
+  }
+}
+
+pub fn Cache.new(capacity: Capacity) -> Cache {
+  claim every place: Place { result.frame(place) is none }
+
+  Cache { capacity }
+}
 
 pub inline fn Cache.fetch(
   edit self,
@@ -33,6 +63,17 @@ pub inline fn Cache.fetch(
   edit storage: Storage,
   place: Place,
 ) -> Page {
+  spec was_sound = old @is_sound(notebook, storage)
+  claim if was_sound { storage.is_sound() }
+  claim if was_sound and succeeds {
+    @is_sound(notebook, storage)
+      and only_wrote(old notebook, old storage, notebook, storage)
+      and every other: Place { @page(storage, other) == (old self).page(old storage, other) }
+  }
+
+  claim if succeeds { @frame(place)?.page == result }
+  claim if succeeds { is_undisturbed() }
+
   index = @positions[Int(place)] else @bring_in(edit notebook, edit storage, place)
   @clock += 1
   @frames[index].last_used = @clock
@@ -41,6 +82,17 @@ pub inline fn Cache.fetch(
 
 // Makes the change that the record at `lsn` describes. Its page must just have been fetched.
 pub fn Cache.apply(edit self, cell: Cell, value: u32, lsn: Lsn) {
+  claim every other: Place {
+    other == cell.place or @frame(other) == (old self).frame(other)
+  }
+
+  claim (old self).frame(cell.place) is some(before)
+    and @frame(cell.place) == Frame {
+      ..before,
+      page: Page { lsn, slots: before.page.slots.with_item_at(Int(cell.slot), value) },
+      dirty_since: before.dirty_since else lsn,
+    }
+
   edit frame = @frames[@positions[Int(cell.place)] else panic("it wasn't fetched")]
   frame.page.slots[Int(cell.slot)] = value
   frame.page.lsn = lsn
@@ -50,27 +102,69 @@ pub fn Cache.apply(edit self, cell: Cell, value: u32, lsn: Lsn) {
 pub fn Cache.flush(edit self, edit notebook: Notebook, edit storage: Storage) {
   claim if succeeds { is_undisturbed() }
 
-  for edit frame in @frames { frame.write_back(edit notebook, edit storage) }
+  spec was_sound = old @is_sound(notebook, storage)
+  claim if was_sound { storage.is_sound() }
+  claim if was_sound and succeeds {
+    @is_sound(notebook, storage)
+      and only_wrote(old notebook, old storage, notebook, storage)
+      and every place: Place { @page(storage, place) == (old self).page(old storage, place) }
+  }
+
+  for index in 0..@frames.size {
+    invariant @frames.size == old @frames.size
+    invariant if was_sound {
+      @is_sound(notebook, storage)
+        and only_wrote(old notebook, old storage, notebook, storage)
+        and every place: Place { @page(storage, place) == (old self).page(old storage, place) }
+    }
+
+    @write_back(edit notebook, edit storage, index)
+  }
 }
 
 // The dungeon as the wizard would find it. Unlike `fetch`, this disturbs nothing.
 pub fn Cache.peek(self, storage: Storage) -> Dungeon {
+  claim every place: Place { result.pages[Int(place)] == @page(storage, place).slots }
+
   var dungeon = storage.dungeon()
-  for frame in @frames { dungeon.pages[Int(frame.place)] = frame.page.slots }
+  for index, frame in @frames {
+    invariant every place: Place {
+      is_done = @positions[Int(place)] is some(position) and position < index
+      dungeon.pages[Int(place)]
+        == if is_done { @page(storage, place).slots } else { storage.page(place).slots }
+    }
+
+    dungeon.pages[Int(frame.place)] = frame.page.slots
+  }
+
   dungeon
 }
 
 // Returns the position of a new frame, after pushing out the least recently used if need be.
 fn Cache.bring_in(edit self, edit notebook: Notebook, edit storage: Storage, place: Place) -> u8 {
+  proved require @frame(place) is none
+
+  spec was_sound = old @is_sound(notebook, storage)
+  claim if was_sound { storage.is_sound() }
+  claim if was_sound and succeeds {
+    @is_sound(notebook, storage)
+      and only_wrote(old notebook, old storage, notebook, storage)
+      and every other: Place { @page(storage, other) == (old self).page(old storage, other) }
+  }
+
+  claim if succeeds { @positions[Int(place)] == result }
+  claim if succeeds { is_undisturbed() }
+
   if @frames.is_empty() { @frames.reserve(@capacity) }
   if @frames.size == @capacity and @frames.find_min_by(frame => frame.last_used) is some(oldest) {
-    @frames[oldest].write_back(edit notebook, edit storage)
+    @write_back(edit notebook, edit storage, oldest)
     @positions[Int(@frames[@frames.size - 1].place)] = u8(oldest)
     evicted = @frames.swap_remove(oldest)
     @positions[Int(evicted.place)] = none
     Watcher.see(:evicted(evicted.place))
   }
 
+  proof history.pages_stay_true(storage.log(), notebook.log(storage))
   index = u8(@frames.size)
   @positions[Int(place)] = index
   @frames.push(Frame { place, page: storage.page(place), dirty_since: none, last_used: @clock })
@@ -78,10 +172,28 @@ fn Cache.bring_in(edit self, edit notebook: Notebook, edit storage: Storage, pla
   index
 }
 
-fn Frame.write_back(edit self, edit notebook: Notebook, edit storage: Storage) {
-  if @dirty_since is none { return }
-  notebook.force(edit storage, @page.lsn)
-  storage.write_page(@place, @page)
-  Watcher.see(:wrote(:page(@place, @page.lsn)))
-  @dirty_since = none
+fn Cache.write_back(edit self, edit notebook: Notebook, edit storage: Storage, index: Size) {
+  claim if succeeds { is_undisturbed() }
+  claim if succeeds {
+    @positions == old @positions
+      and @frames
+        == (old @frames).with_item_at(index, Frame { ..(old @frames)[index], dirty_since: none })
+  }
+
+  spec was_sound = old @is_sound(notebook, storage)
+  claim if was_sound { storage.is_sound() }
+  claim if was_sound and succeeds {
+    @is_sound(notebook, storage)
+      and only_wrote(old notebook, old storage, notebook, storage)
+      and every place: Place { @page(storage, place) == (old self).page(old storage, place) }
+  }
+
+  Frame { place, page, dirty_since, .. } = @frames[index]
+  if dirty_since is none { return }
+  prove @frame(place) == @frames[index]
+  notebook.force(edit storage, page.lsn)
+  proof history.pages_stay_true(storage.log(), notebook.log(storage))
+  storage.write_page(place, page)
+  Watcher.see(:wrote(:page(place, page.lsn)))
+  @frames[index].dirty_since = none
 }

@@ -7,6 +7,7 @@
 // been written after it, a record is checked and decoded for good, and nothing can change it. A
 // very long notebook can also begin with bound volumes.
 import ./dungeon { Dungeon, Place, Slots, place_count, slot_count }
+import ./history { is_true_to }
 import ./record {
   Entry, Lsn, Record, decode, encode, no_record, reads_back, record_size, smudge_is_refused,
 }
@@ -88,6 +89,12 @@ pub spec fn Storage.is_untorn(self) -> Bool {
     and @ending.size <= record_size
 }
 
+// What has to be true of storage at every moment, since a blackout can strike at any.
+pub spec fn Storage.is_sound(self) -> Bool {
+  // This is the write-ahead rule in full: a page has no change that the notebook lacks.
+  @is_legible() and every place: Place { is_true_to(@log(), place, @page(place)) }
+}
+
 spec fn last_whole(ending: List<u8>) -> Record? {
   opaque
 
@@ -110,7 +117,7 @@ spec fn ends_legibly(earlier_count: Int, ending: List<u8>) -> Bool {
 }
 
 pub fn Storage.new() -> Storage {
-  claim result.is_untorn() and result.log() == [] and result.bookmark == no_record
+  claim result.is_sound() and result.is_untorn() and result.log() == []
   claim every place: Place {
     result.page(place) == Page { lsn: no_record, slots: Dungeon.at_start().pages[Int(place)] }
   }
@@ -179,6 +186,8 @@ pub fn Storage.page(self, place: Place) -> Page { @pages[Int(place)] }
 
 // The pages as they are, which may be behind the notebook or hold half of a spell.
 pub fn Storage.dungeon(self) -> Dungeon {
+  claim every place: Place { result.pages[Int(place)] == @page(place).slots }
+
   var pages = [[u32(0); slot_count]; place_count]
   for index, page in @pages { pages[index] = page.slots }
   Dungeon { pages }

@@ -42,6 +42,8 @@ pub fn Wizard.begin(edit self, spell: Spell) -> SpellId {
 
 // Takes a spell's next step, or commits it if it has taken them all.
 pub fn Wizard.advance(edit self, edit storage: Storage, id: SpellId) -> Progress {
+  claim if succeeds { is_undisturbed() }
+
   // The player is only told of a commit that has reached storage.
   claim before Watcher.see(event) {
     if event is :committed(announced, _) { Mind.commit(spell: announced) returned _ }
