@@ -1,0 +1,155 @@
+// What follows from the rules for adding a record.
+part of ledger
+
+spec fn settle_cells(log: [Entry], count: Int) -> Dungeon {
+  require count <= place_count * slot_count
+  decreases count
+  claim every cell: Cell {
+    is_done = Int(cell.place) * slot_count + Int(cell.slot) < count
+    result.cell(cell)
+      == if is_done and loan(log, cell) is some(held) {
+        held.before
+      } else {
+        replay(log).cell(cell)
+      }
+  }
+
+  if count <= 0 { return replay(log) }
+  cell = Cell {
+    place: Place.all[(count - 1) / slot_count],
+    slot: Slot.all[(count - 1) % slot_count],
+  }
+
+  before = settle_cells(log, count - 1)
+  if loan(log, cell) is some(held) { before.with_cell(cell, held.before) } else { before }
+}
+
+pub proof fn beginnings_are_lawful(log: [Entry], count: Int) {
+  require is_lawful(log), 0 <= count <= log.size
+  decreases log.size
+  claim is_lawful(log[..count])
+  claim if count < log.size { allows(log[..count], log[count]) }
+
+  if count < log.size {
+    earlier = log[..log.size - 1]
+    beginnings_are_lawful(earlier, count)
+    prove earlier[..count] == log[..count]
+  } else {
+    prove log[..count] == log
+  }
+}
+
+pub proof fn links_hold(log: [Entry]) {
+  require is_lawful(log)
+  decreases log.size
+  claim every spell: SpellId { is_linked(log, spell) }
+  claim every cell: Cell { is_accounted_for(log, cell) }
+
+  if log.size > 0 {
+    earlier = log[..log.size - 1]
+    links_hold(earlier)
+    prove every spell: SpellId { is_linked(log, spell) } by { stays_linked(log, earlier, spell) }
+    prove every cell: Cell { is_accounted_for(log, cell) } by {
+      stays_accounted_for(log, earlier, cell)
+    }
+  }
+}
+
+proof fn stays_linked(log: [Entry], earlier: [Entry], spell: SpellId) {
+  require log.size > 0, earlier == log[..log.size - 1], allows(earlier, log[log.size - 1])
+  require is_linked(earlier, spell), every cell: Cell { is_accounted_for(earlier, cell) }
+  claim is_linked(log, spell)
+
+  entry = log[log.size - 1]
+  if entry is :change(change) { prove is_accounted_for(earlier, change.cell) }
+  prove every depth in 0..standing(log, spell).size { stands_at(log, spell, depth) } by {
+    if depth < standing(earlier, spell).size { prove stands_at(earlier, spell, depth) }
+    if standing(earlier, spell).size > 0 {
+      prove stands_at(earlier, spell, standing(earlier, spell).size - 1)
+    }
+
+    cases entry
+  }
+
+  if standing(earlier, spell).size > 0 {
+    prove stands_at(earlier, spell, standing(earlier, spell).size - 1)
+  }
+}
+
+proof fn stays_accounted_for(log: [Entry], earlier: [Entry], cell: Cell) {
+  require log.size > 0, earlier == log[..log.size - 1], allows(earlier, log[log.size - 1])
+  require is_accounted_for(earlier, cell), every spell: SpellId { is_linked(earlier, spell) }
+  claim is_accounted_for(log, cell) by { cases log[log.size - 1] }
+
+  if loan(earlier, cell) is some(held) {
+    prove is_linked(earlier, held.spell)
+    prove stands_at(earlier, held.spell, held.depth)
+  }
+}
+
+// Only a commit changes what's settled.
+pub proof fn stays_settled(log: [Entry], count: Int) {
+  require is_lawful(log), 0 <= count <= log.size, has_no_commit(log, count)
+  decreases log.size
+  claim settled(log) == settled(log[..count])
+
+  if count < log.size {
+    earlier = log[..log.size - 1]
+    stays_settled(earlier, count)
+    prove earlier[..count] == log[..count]
+    links_hold(earlier)
+    prove every cell: Cell { settled(log).cell(cell) == settled(earlier).cell(cell) } by {
+      prove is_accounted_for(earlier, cell)
+      if log[log.size - 1] is :compensation(undo) {
+        prove is_linked(earlier, undo.spell)
+        prove stands_at(earlier, undo.spell, standing(earlier, undo.spell).size - 1)
+      }
+    }
+
+    same_cells(settled(log), settled(earlier))
+  } else {
+    prove log[..count] == log
+  }
+}
+
+// With no spell unfinished, the pages hold just what's settled.
+pub proof fn all_is_settled(log: [Entry]) {
+  require is_lawful(log), every spell: SpellId { latest(log, spell) == 0 }
+  claim every cell: Cell { loan(log, cell) is none }
+  claim settled(log) == replay(log)
+
+  links_hold(log)
+  prove every cell: Cell { loan(log, cell) is none } by {
+    prove is_accounted_for(log, cell)
+    if loan(log, cell) is some(held) { prove is_linked(log, held.spell) }
+  }
+
+  same_cells(settled(log), replay(log))
+}
+
+proof fn standing_is_in_order(log: [Entry], spell: SpellId) {
+  decreases log.size
+  claim every later, lsn in standing(log, spell) {
+    0 < lsn <= log.size
+      and author(log[lsn - 1]) == spell
+      and every earlier in 0..later { standing(log, spell)[earlier] < lsn }
+  }
+
+  if log.size > 0 { standing_is_in_order(log[..log.size - 1], spell) }
+}
+
+proof fn undone_never_stands(log: [Entry], index: Int, spell: SpellId) {
+  require is_lawful(log), 0 <= index < log.size
+  decreases log.size
+  claim if log[index] is :compensation(undo) {
+    undo.undone <= index and every lsn in standing(log, spell) { lsn != undo.undone }
+  }
+
+  earlier = log[..log.size - 1]
+  if index < earlier.size {
+    undone_never_stands(earlier, index, spell)
+  } else if log[index] is :compensation(undo) {
+    standing_is_in_order(earlier, spell)
+    standing_is_in_order(earlier, undo.spell)
+  }
+}
