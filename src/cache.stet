@@ -6,6 +6,7 @@
 import ./dungeon { Cell, Dungeon, Place, place_count }
 import ./events { Watcher }
 import ./history { effect, is_true_to, leaves_alone }
+import ./ledger { has_no_commit }
 import ./notebook { Notebook, only_wrote }
 import ./record { Entry, Lsn }
 import ./storage { Page, Storage, is_undisturbed }
@@ -46,9 +47,16 @@ pub spec fn Frame.is_sound(self, log: [Entry], stored: Page) -> Bool {
 }
 
 pub spec fn Cache.is_sound(self, notebook: Notebook, storage: Storage) -> Bool {
-  notebook.follows(storage) and every place: Place {
-    if @frame(place) is some(frame) { frame.is_sound(notebook.log(storage), storage.page(place)) }
-  }
+  has_no_commit(notebook.log(storage), storage.log().size)
+    and notebook.follows(storage)
+    and every place: Place {
+      if @frame(place) is some(frame) { frame.is_sound(notebook.log(storage), storage.page(place)) }
+    }
+}
+
+// No page lacks a change from the first `count` records.
+pub spec fn Cache.is_current(self, log: [Entry], storage: Storage, count: Int) -> Bool {
+  every place: Place { leaves_alone(log, place, @page(storage, place).lsn, count) }
 }
 
 pub fn Cache.new(capacity: Capacity) -> Cache {
@@ -64,7 +72,7 @@ pub inline fn Cache.fetch(
   place: Place,
 ) -> Page {
   spec was_sound = old @is_sound(notebook, storage)
-  claim if was_sound { storage.is_sound() }
+  claim if was_sound { storage.keeps_promise(old storage) }
   claim if was_sound and succeeds {
     @is_sound(notebook, storage)
       and only_wrote(old notebook, old storage, notebook, storage)
@@ -82,16 +90,7 @@ pub inline fn Cache.fetch(
 
 // Makes the change that the record at `lsn` describes. Its page must just have been fetched.
 pub fn Cache.apply(edit self, cell: Cell, value: u32, lsn: Lsn) {
-  claim every other: Place {
-    other == cell.place or @frame(other) == (old self).frame(other)
-  }
-
-  claim (old self).frame(cell.place) is some(before)
-    and @frame(cell.place) == Frame {
-      ..before,
-      page: Page { lsn, slots: before.page.slots.with_item_at(Int(cell.slot), value) },
-      dirty_since: before.dirty_since else lsn,
-    }
+  claim @has_applied(old self, cell, value, lsn)
 
   edit frame = @frames[@positions[Int(cell.place)] else panic("it wasn't fetched")]
   frame.page.slots[Int(cell.slot)] = value
@@ -99,11 +98,43 @@ pub fn Cache.apply(edit self, cell: Cell, value: u32, lsn: Lsn) {
   frame.dirty_since = frame.dirty_since else lsn
 }
 
+pub spec fn Cache.has_applied(self, before: Cache, cell: Cell, value: u32, lsn: Lsn) -> Bool {
+  frame = before.frame(cell.place) else return false
+  page = Page { lsn, slots: frame.page.slots.with_item_at(Int(cell.slot), value) }
+  @frame(cell.place) == Frame { ..frame, page, dirty_since: frame.dirty_since else lsn }
+    and every other: Place { other == cell.place or @frame(other) == before.frame(other) }
+}
+
+// Making the first change that any page lacks stamps that page, and keeps it true to the log.
+pub proof fn applying_is_sound(
+  before: Cache,
+  after: Cache,
+  notebook: Notebook,
+  storage: Storage,
+  cell: Cell,
+  value: u32,
+  lsn: Lsn,
+) {
+  require before.is_sound(notebook, storage), after.has_applied(before, cell, value, lsn)
+  require before.page(storage, cell.place).lsn < lsn <= notebook.log(storage).size
+  require before.is_current(notebook.log(storage), storage, lsn - 1)
+  require effect(notebook.log(storage)[lsn - 1]) == (cell, value)
+  claim after.is_sound(notebook, storage) and after.is_current(notebook.log(storage), storage, lsn)
+
+  history.change_keeps_true(
+    notebook.log(storage),
+    before.page(storage, cell.place),
+    cell,
+    value,
+    lsn,
+  )
+}
+
 pub fn Cache.flush(edit self, edit notebook: Notebook, edit storage: Storage) {
   claim if succeeds { is_undisturbed() }
 
   spec was_sound = old @is_sound(notebook, storage)
-  claim if was_sound { storage.is_sound() }
+  claim if was_sound { storage.keeps_promise(old storage) }
   claim if was_sound and succeeds {
     @is_sound(notebook, storage)
       and only_wrote(old notebook, old storage, notebook, storage)
@@ -112,6 +143,7 @@ pub fn Cache.flush(edit self, edit notebook: Notebook, edit storage: Storage) {
 
   for index in 0..@frames.size {
     invariant @frames.size == old @frames.size
+    invariant if was_sound { storage.keeps_promise(old storage) }
     invariant if was_sound {
       @is_sound(notebook, storage)
         and only_wrote(old notebook, old storage, notebook, storage)
@@ -145,7 +177,7 @@ fn Cache.bring_in(edit self, edit notebook: Notebook, edit storage: Storage, pla
   proved require @frame(place) is none
 
   spec was_sound = old @is_sound(notebook, storage)
-  claim if was_sound { storage.is_sound() }
+  claim if was_sound { storage.keeps_promise(old storage) }
   claim if was_sound and succeeds {
     @is_sound(notebook, storage)
       and only_wrote(old notebook, old storage, notebook, storage)
@@ -181,7 +213,7 @@ fn Cache.write_back(edit self, edit notebook: Notebook, edit storage: Storage, i
   }
 
   spec was_sound = old @is_sound(notebook, storage)
-  claim if was_sound { storage.is_sound() }
+  claim if was_sound { storage.keeps_promise(old storage) }
   claim if was_sound and succeeds {
     @is_sound(notebook, storage)
       and only_wrote(old notebook, old storage, notebook, storage)

@@ -140,6 +140,55 @@ pub spec fn is_accounted_for(log: [Entry], cell: Cell) -> Bool {
     and change.before == held.before
 }
 
+// Nothing has changed, as far as any spell or cell is concerned.
+pub spec fn is_as_it_was(before: [Entry], log: [Entry]) -> Bool {
+  replay(log) == replay(before)
+    and (every cell: Cell { loan(log, cell) == loan(before, cell) })
+    and every spell: SpellId { is_untouched(before, log, spell) }
+}
+
+// The spell has set the cell, and nothing else has happened.
+pub spec fn only_changed(
+  before: [Entry],
+  log: [Entry],
+  spell: SpellId,
+  cell: Cell,
+  value: u32,
+) -> Bool {
+  is_going_forward(log, spell)
+    and (every other: SpellId { other == spell or is_untouched(before, log, other) })
+    and every other: Cell {
+      if other == cell {
+        replay(log).cell(cell) == value and (loan(log, cell)?.spell else spell) == spell
+      } else {
+        replay(log).cell(other) == replay(before).cell(other)
+          and loan(log, other) == loan(before, other)
+      }
+    }
+}
+
+// Some of these spells' changes may have been undone, and nothing else has happened.
+pub spec fn only_undid(before: [Entry], log: [Entry], spells: [SpellId]) -> Bool {
+  (every spell: SpellId { spells.has(spell) or is_untouched(before, log, spell) })
+    and every cell: Cell {
+      if loan(before, cell) is some(held) and spells.has(held.spell) {
+        loan(log, cell) is none or loan(log, cell) == held
+      } else {
+        loan(log, cell) == loan(before, cell)
+          and replay(log).cell(cell) == replay(before).cell(cell)
+      }
+    }
+}
+
+pub spec fn is_untouched(before: [Entry], log: [Entry], spell: SpellId) -> Bool {
+  standing(log, spell) == standing(before, spell) and latest(log, spell) == latest(before, spell)
+}
+
+// It's unfinished, and its undo hasn't begun.
+pub spec fn is_going_forward(log: [Entry], spell: SpellId) -> Bool {
+  latest(log, spell) > 0 and standing(log, spell).last() == latest(log, spell)
+}
+
 // No change is undone twice.
 pub proof fn is_undone_once(log: [Entry], first: Int, second: Int) {
   require is_lawful(log), 0 <= first < second < log.size

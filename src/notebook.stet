@@ -2,6 +2,7 @@
 // it, until something needs it to be written down.
 import ./events { Watcher }
 import ./history
+import ./ledger { has_no_commit, is_lawful }
 import ./record { Entry, Lsn, Record }
 import ./storage { Storage, is_undisturbed }
 
@@ -24,6 +25,7 @@ spec fn joined(written: [Entry], drafts: [Record]) -> [Entry] {
 pub spec fn Notebook.follows(self, storage: Storage) -> Bool {
   storage.is_sound()
     and storage.is_untorn()
+    and is_lawful(@log(storage))
     and @last_lsn == @log(storage).size
     and every index, draft in @drafts.items() { draft.lsn == storage.log().size + index + 1 }
 }
@@ -64,6 +66,11 @@ pub fn Notebook.force(edit self, edit storage: Storage, lsn: Lsn) {
   spec log = old @log(storage)
   spec was_sound = old @follows(storage)
   claim if was_sound { storage.is_sound() and storage.log().is_prefix_of(log) }
+  claim if was_sound and fails { (old storage).log().size <= storage.log().size < lsn }
+  claim if was_sound and has_no_commit(storage.log(), (old storage).log().size) {
+    storage.keeps_promise(old storage)
+  }
+
   claim if was_sound and succeeds {
     @follows(storage)
       and @log(storage) == log
@@ -79,10 +86,29 @@ pub fn Notebook.force(edit self, edit storage: Storage, lsn: Lsn) {
     }
 
     spec written = storage.log()
+    prove if was_sound { is_lawful(log[..min(written.size + 1, log.size)]) } by {
+      ledger.beginnings_are_lawful(log, min(written.size + 1, log.size))
+    }
+
+    prove if was_sound and has_no_commit(written, (old storage).log().size) {
+      storage.keeps_promise(old storage)
+    } by {
+      prove written[..(old storage).log().size] == (old storage).log()
+      ledger.stays_settled(written, (old storage).log().size)
+    }
+
     record = @drafts.pop_front() else panic("only a drafted record is forced")
     proof history.pages_stay_true(written, written + [record.entry])
+    prove if was_sound { log[..written.size + 1] == written + [record.entry] }
     storage.append(record)
     Watcher.see(:wrote(:record(record.lsn)))
+  }
+
+  prove if was_sound and has_no_commit(storage.log(), (old storage).log().size) {
+    storage.keeps_promise(old storage)
+  } by {
+    prove storage.log()[..(old storage).log().size] == (old storage).log()
+    ledger.stays_settled(storage.log(), (old storage).log().size)
   }
 }
 

@@ -8,6 +8,7 @@
 // very long notebook can also begin with bound volumes.
 import ./dungeon { Dungeon, Place, Slots, place_count, slot_count }
 import ./history { is_true_to }
+import ./ledger { is_lawful, settled }
 import ./record {
   Entry, Lsn, Record, decode, encode, no_record, reads_back, record_size, smudge_is_refused,
 }
@@ -92,7 +93,16 @@ pub spec fn Storage.is_untorn(self) -> Bool {
 // What has to be true of storage at every moment, since a blackout can strike at any.
 pub spec fn Storage.is_sound(self) -> Bool {
   // This is the write-ahead rule in full: a page has no change that the notebook lacks.
-  @is_legible() and every place: Place { is_true_to(@log(), place, @page(place)) }
+  (every place: Place { is_true_to(@log(), place, @page(place)) })
+    and @is_legible()
+    and is_lawful(@log())
+}
+
+// The dungeon that the spells whose commits are in storage have made.
+pub spec fn Storage.promised(self) -> Dungeon { settled(@log()) }
+
+pub spec fn Storage.keeps_promise(self, before: Storage) -> Bool {
+  @is_sound() and @promised() == before.promised()
 }
 
 spec fn last_whole(ending: List<u8>) -> Record? {

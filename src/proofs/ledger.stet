@@ -153,3 +153,10 @@ proof fn undone_never_stands(log: [Entry], index: Int, spell: SpellId) {
     standing_is_in_order(earlier, undo.spell)
   }
 }
+
+pub proof fn latest_is_own(log: [Entry], spell: SpellId) {
+  decreases log.size
+  claim if latest(log, spell) > 0 { author(log[latest(log, spell) - 1]) == spell }
+
+  if log.size > 0 { latest_is_own(log[..log.size - 1], spell) }
+}
