@@ -3,6 +3,7 @@
 // A page can be pushed out while it holds half of a spell, and needn't be written when a spell
 // commits. Databases call those policies "steal" and "no-force". The first is why recovery has to
 // undo, and the second is why it has to redo.
+import ./bookmark
 import ./dungeon { Cell, Dungeon, Place, place_count }
 import ./events { Watcher }
 import ./history { effect, is_true_to, leaves_alone }
@@ -225,6 +226,13 @@ fn Cache.write_back(edit self, edit notebook: Notebook, edit storage: Storage, i
   prove @frame(place) == @frames[index]
   notebook.force(edit storage, page.lsn)
   proof history.pages_stay_true(storage.log(), notebook.log(storage))
+  proof bookmark.stays_safe_as_page_is_written(
+    storage.bookmark,
+    storage.log(),
+    storage.pages,
+    place,
+    page,
+  )
   storage.write_page(place, page)
   Watcher.see(:wrote(:page(place, page.lsn)))
   @frames[index].dirty_since = none

@@ -2,7 +2,8 @@
 //
 // A database would call this the transaction manager. It takes no locks, so its caller has to keep
 // two spells that are under way from changing the same cell.
-import ./cache { Cache, Capacity }
+import ./bookmark { lists_page, lists_spell }
+import ./cache { Cache, Capacity, Frame }
 import ./dungeon { Cell, Dungeon, Place }
 import ./events { Watcher }
 import ./history { effect, leaves_alone, replay }
@@ -310,17 +311,74 @@ pub fn Mind.flush(edit self, edit storage: Storage) {
 
 // Notes which spells are under way and which pages are dirty. It writes no page and stops no spell.
 pub fn Mind.checkpoint(edit self, edit storage: Storage) {
-  start = @notebook.draft(:checkpoint(@next_spell))
-  for spell, last in @under_way { _ = @notebook.draft(:under_way(spell, last)) }
-  for frame in @cache.frames {
-    if frame.dirty_since is some(since) { _ = @notebook.draft(:dirty(frame.place, since)) }
-  }
+  spec log = old @log(storage)
+  spec was_sound = old @is_sound(storage)
+  claim if was_sound { storage.keeps_promise(old storage) }
+  claim if was_sound and succeeds { @is_sound(storage) and is_as_it_was(log, @log(storage)) }
+  claim identical(@under_way, old @under_way) and @next_spell == old @next_spell
+  claim if succeeds { is_undisturbed() }
+
+  start = @draft_checkpoint(storage)
 
   // The bookmark moves last, so it never marks a checkpoint that was cut short.
-  end = @notebook.draft(:checkpoint_end)
-  @notebook.force(edit storage, end)
+  @notebook.force(edit storage, @notebook.last_lsn)
+  prove if was_sound { bookmark.is_safe(start, storage.log(), storage.pages) } by {
+    prove storage.log() == @log(storage)
+  }
+
   storage.write_bookmark(start)
   Watcher.see(:wrote(:bookmark(start)))
+}
+
+// Returns the number of its first record.
+fn Mind.draft_checkpoint(edit self, storage: Storage) -> Lsn {
+  spec log = (old self).log(storage)
+  spec was_sound = (old self).is_sound(storage)
+  claim identical(self, Mind { ..old self, notebook: @notebook })
+  claim if was_sound {
+    has_only_listed(log, self, storage) and bookmark.is_safe(result, @log(storage), storage.pages)
+  }
+
+  start = @notebook.draft(:checkpoint(@next_spell))
+  proof listing_is_sound(log, old self, self, storage, :checkpoint(@next_spell))
+  for spell, last in @under_way {
+    invariant if was_sound {
+      has_only_listed(log, self, storage) and every other: SpellId {
+        _rest.has(other)
+          or not @under_way.has(other)
+          or lists_spell(@log(storage), log.size, @log(storage).size, other)
+      }
+    }
+
+    spec before = self
+    _ = @notebook.draft(:under_way(spell, last))
+    proof listing_is_sound(log, before, self, storage, :under_way(spell, last))
+  }
+
+  for index, frame in @cache.frames {
+    invariant if was_sound {
+      has_only_listed(log, self, storage) and lists_spells(log, self, storage)
+    }
+
+    invariant if was_sound {
+      every done in 0..index { lists_frame(log, self, storage, @cache.frames[done]) }
+    }
+
+    since = frame.dirty_since else continue
+    spec before = self
+    prove @cache.frame(frame.place) == frame
+    _ = @notebook.draft(:dirty(frame.place, since))
+    proof listing_is_sound(log, before, self, storage, :dirty(frame.place, since))
+  }
+
+  spec listed = self
+  _ = @notebook.draft(:checkpoint_end)
+  proof listing_is_sound(log, listed, self, storage, :checkpoint_end)
+  prove if was_sound { bookmark.is_safe(start, @log(storage), storage.pages) } by {
+    checkpoint_is_safe(log, self, storage, start)
+  }
+
+  start
 }
 
 fn Mind.latest(self, spell: SpellId) -> Lsn {

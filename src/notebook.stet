@@ -1,5 +1,6 @@
 // The end of the notebook. A new record is only a draft in the wizard's head, and a blackout loses
 // it, until something needs it to be written down.
+import ./bookmark
 import ./events { Watcher }
 import ./history
 import ./ledger { has_no_commit, is_lawful }
@@ -100,6 +101,12 @@ pub fn Notebook.force(edit self, edit storage: Storage, lsn: Lsn) {
     record = @drafts.pop_front() else panic("only a drafted record is forced")
     proof history.pages_stay_true(written, written + [record.entry])
     prove if was_sound { log[..written.size + 1] == written + [record.entry] }
+    proof bookmark.stays_safe_as_log_grows(
+      storage.bookmark,
+      written,
+      written + [record.entry],
+      storage.pages,
+    )
     storage.append(record)
     Watcher.see(:wrote(:record(record.lsn)))
   }

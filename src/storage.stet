@@ -6,6 +6,7 @@
 // Only the end of the notebook can be torn, so only that is kept as bytes. Once a whole record has
 // been written after it, a record is checked and decoded for good, and nothing can change it. A
 // very long notebook can also begin with bound volumes.
+import ./bookmark
 import ./dungeon { Dungeon, Place, Slots, place_count, slot_count }
 import ./history { is_true_to }
 import ./ledger { is_lawful, settled }
@@ -96,6 +97,7 @@ pub spec fn Storage.is_sound(self) -> Bool {
   (every place: Place { is_true_to(@log(), place, @page(place)) })
     and @is_legible()
     and is_lawful(@log())
+    and bookmark.is_safe(@bookmark, @log(), @pages)
 }
 
 // The dungeon that the spells whose commits are in storage have made.

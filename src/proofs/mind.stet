@@ -123,3 +123,66 @@ proof fn resuming_follows_links(log: [Entry], spell: SpellId, lsn: Int) {
   prove ledger.is_linked(log, spell) and ledger.stands_at(log, spell, count - 1)
   if count > 1 { prove ledger.stands_at(log, spell, count - 2) }
 }
+
+// Since the notebook was `log`, it has only gained a checkpoint's records.
+spec fn has_only_listed(log: [Entry], mind: Mind, storage: Storage) -> Bool {
+  mind.is_sound(storage)
+    and log.is_prefix_of(mind.log(storage))
+    and is_as_it_was(log, mind.log(storage))
+}
+
+spec fn lists_spells(log: [Entry], mind: Mind, storage: Storage) -> Bool {
+  every spell: SpellId {
+    if mind.under_way.has(spell) {
+      lists_spell(mind.log(storage), log.size, mind.log(storage).size, spell)
+    }
+  }
+}
+
+spec fn lists_frame(log: [Entry], mind: Mind, storage: Storage, frame: Frame) -> Bool {
+  frame.dirty_since is none
+    or lists_page(mind.log(storage), log.size, frame.place, storage.page(frame.place).lsn)
+}
+
+proof fn listing_is_sound(log: [Entry], before: Mind, after: Mind, storage: Storage, entry: Entry) {
+  require has_drafted(before.notebook, after.notebook, storage, entry), author(entry) is none
+  require identical(after.cache, before.cache), identical(after.under_way, before.under_way)
+
+  spec (earlier, later) = (before.log(storage), after.log(storage))
+  claim if has_only_listed(log, before, storage) and allows(earlier, entry) {
+    has_only_listed(log, after, storage)
+  }
+
+  claim every spell: SpellId {
+    if lists_spell(earlier, log.size, earlier.size, spell) {
+      lists_spell(later, log.size, later.size, spell)
+    }
+  }
+
+  claim every place: Place {
+    every stamp: Lsn {
+      if lists_page(earlier, log.size, place, stamp) { lists_page(later, log.size, place, stamp) }
+    }
+  }
+
+  bookmark.lists_last(earlier, later, log.size)
+  if before.is_sound(storage) and allows(earlier, entry) {
+    noting_is_sound(before, after, storage, entry)
+  }
+}
+
+proof fn checkpoint_is_safe(log: [Entry], mind: Mind, storage: Storage, start: Lsn) {
+  require has_only_listed(log, mind, storage),
+    start == log.size + 1,
+    start <= mind.log(storage).size
+  require lists_spells(log, mind, storage)
+  require every frame in mind.cache.frames { lists_frame(log, mind, storage, frame) }
+  claim bookmark.is_safe(start, mind.log(storage), storage.pages)
+
+  prove mind.log(storage)[..log.size] == log
+  prove every place: Place {
+    stamp = storage.page(place).lsn
+    leaves_alone(mind.log(storage), place, stamp, log.size)
+      or lists_page(mind.log(storage), log.size, place, stamp)
+  }
+}
