@@ -3,16 +3,33 @@
 // Any of its writes can be interrupted, and then it just starts again. Redo is safe to repeat
 // because each page knows the last record that it has, and undo because it leaves compensations.
 import parallel
-import ./cache { Cache, Capacity }
+import ./bookmark { lists_page, lists_spell, skipped_by }
+import ./cache { Cache, Capacity, applying_is_sound }
 import ./dungeon { Place, place_count }
 import ./events { Watcher }
-import ./mind { Mind, first_spell }
+import ./history { effect, leaves_alone, replay }
+import ./ledger { latest }
+import ./mind { Mind, first_spell, has_no_repeats, lists_unfinished, nothing_is_left }
 import ./notebook { Notebook }
 import ./record { Change, Compensation, Entry, Lsn, SpellId, Touch, no_record }
 import ./storage { Storage, is_undisturbed }
 import ./volume { Skim }
 
+part proofs/recovery
+
 pub fn recover(edit storage: Storage, capacity: Capacity) -> Mind {
+  spec was_sound = old storage.is_sound()
+
+  // Wherever it's interrupted, storage is left fit for another attempt at the same dungeon.
+  claim if was_sound { storage.keeps_promise(old storage) }
+
+  // It ends with every committed spell, and no trace of any other.
+  claim if was_sound and succeeds {
+    result.is_sound(storage)
+      and result.under_way.is_empty()
+      and result.peek(storage) == old storage.promised()
+  }
+
   // A blackout ends it: nothing more is written, and the caller is told. The checker relies on
   // that.
   claim before Storage.append(_, _) { is_undisturbed() }
@@ -20,6 +37,43 @@ pub fn recover(edit storage: Storage, capacity: Capacity) -> Mind {
   claim if succeeds { is_undisturbed() }
 
   discard_torn_record(edit storage)
+  var mind = repeat_history(edit storage, capacity)
+
+  unfinished = mind.under_way.keys()
+  prove if was_sound { has_no_repeats(unfinished) }
+  prove if was_sound {
+    every spell: SpellId {
+      unfinished.has(spell) or latest(mind.log(storage), spell) == 0
+    }
+  }
+
+  Watcher.see(:undo_began(unfinished.size))
+  mind.roll_back(edit storage, unfinished)
+  Watcher.see(:undo_ended)
+  prove if was_sound {
+    every spell: SpellId { latest(mind.log(storage), spell) == 0 }
+  }
+
+  mind.checkpoint(edit storage)
+  prove if was_sound {
+    mind.under_way.is_empty() and replay(mind.log(storage)) == storage.promised()
+  } by {
+    nothing_is_left(mind, storage)
+  }
+
+  mind
+}
+
+// Analysis and redo: gets back the mind that the notebook describes, unfinished spells and all.
+fn repeat_history(edit storage: Storage, capacity: Capacity) -> Mind {
+  spec was_sound = old storage.is_sound()
+  claim if was_sound { storage.keeps_promise(old storage) }
+  claim if was_sound and succeeds {
+    result.is_sound(storage) and result.log(storage) == old storage.log()
+  }
+
+  claim if succeeds { is_undisturbed() }
+
   var notebook = Notebook.resume(storage), cache = Cache.new(capacity)
   skims = if storage.volumes.is_empty() {
     []
@@ -28,25 +82,17 @@ pub fn recover(edit storage: Storage, capacity: Capacity) -> Mind {
   }
 
   analysis = analyse(notebook, storage, skims)
-  redo(analysis, skims, edit cache, edit notebook, edit storage)
-
-  unfinished = analysis.under_way.keys()
-  var mind = Mind {
-    notebook,
-    cache,
-    under_way: analysis.under_way,
-    next_spell: analysis.next_spell,
+  prove if was_sound {
+    analysis.can_redo(cache, notebook, storage, 0) and skims.size == 0
   }
 
-  Watcher.see(:undo_began(unfinished.size))
-  mind.roll_back(edit storage, unfinished)
-  Watcher.see(:undo_ended)
-
-  mind.checkpoint(edit storage)
-  mind
+  redo(analysis, skims, edit cache, edit notebook, edit storage)
+  Mind { notebook, cache, under_way: analysis.under_way, next_spell: analysis.next_spell }
 }
 
 fn discard_torn_record(edit storage: Storage) {
+  claim if old storage.is_sound() { storage.keeps_promise(old storage) }
+
   torn_size = storage.torn_size()
   if torn_size == 0 { return }
 
@@ -68,22 +114,53 @@ type Analysis {
 
 // Reads from the last whole checkpoint to the end.
 fn analyse(notebook: Notebook, storage: Storage, skims: [Skim]) -> Analysis {
+  spec log = storage.log()
+  spec skipped = skipped_by(storage.bookmark)
+  spec is_sound = notebook.follows(storage) and notebook.log(storage) == log
+
+  // It finds just the unfinished spells, and every change that a page in storage lacks.
+  claim if is_sound {
+    lists_unfinished(result.under_way, log)
+      and every place: Place { result.covers(log, place, storage.page(place).lsn) }
+  }
+
   Watcher.see(:analysis_began(storage.bookmark, notebook.last_lsn))
   var analysis = Analysis {}
 
   // A volume has no checkpoint, and leaves no spell under way.
   if storage.bookmark == no_record {
     for index, volume in storage.volumes {
+      invariant if is_sound { identical(analysis, Analysis {}) }
+
       analysis.next_spell = u32(volume.start.spell + volume.spell_count)
       for touch in skims[index].touches { analysis.note_dirty(touch.cell.place, touch.lsn) }
     }
   }
 
-  for lsn in max(Int(storage.bookmark), storage.bound_count + 1)..=notebook.last_lsn {
-    analysis.note(u32(lsn), storage.entry(lsn))
+  prove if is_sound { analysis.has_read(log, skipped, skipped) } by {
+    reading_begins(storage, analysis)
   }
 
+  for lsn in max(Int(storage.bookmark), storage.bound_count + 1)..notebook.last_lsn + 1 {
+    invariant if is_sound { analysis.has_read(log, skipped, lsn - 1) }
+
+    spec before = analysis
+    analysis.note(u32(lsn), storage.entry(lsn))
+    prove if is_sound { analysis.has_read(log, skipped, lsn) } by {
+      reading_goes_on(log, skipped, lsn, before, analysis)
+    }
+  }
+
+  prove if is_sound { analysis.has_read(log, skipped, log.size) }
+  spec read = analysis
   analysis.file_newest()
+  prove if is_sound {
+    lists_unfinished(analysis.under_way, log)
+      and every place: Place { analysis.covers(log, place, storage.page(place).lsn) }
+  } by {
+    reading_ends(storage, read)
+  }
+
   for spell, last in analysis.under_way { Watcher.see(:found_unfinished(spell, last)) }
   for place in Place.all {
     if analysis.dirty_since[Int(place)] is some(since) { Watcher.see(:found_dirty(place, since)) }
@@ -93,6 +170,8 @@ fn analyse(notebook: Notebook, storage: Storage, skims: [Skim]) -> Analysis {
 }
 
 inline fn Analysis.note(edit self, lsn: Lsn, entry: Entry) {
+  claim if (old self).can_note(entry) { @has_noted(old self, lsn, entry) }
+
   match entry {
     :begin(spell, _, _) => {
       @file_newest()
@@ -145,13 +224,30 @@ fn redo(
   edit notebook: Notebook,
   edit storage: Storage,
 ) {
+  spec log = old notebook.log(storage)
+  spec was_sound = old analysis.can_redo(cache, notebook, storage, 0) and skims.size == 0
+  claim if was_sound { storage.keeps_promise(old storage) }
+
+  // No page is left lacking a change.
+  claim if was_sound and succeeds {
+    analysis.can_redo(cache, notebook, storage, log.size) and notebook.log(storage) == log
+  }
+
   claim if succeeds { is_undisturbed() }
 
   start = analysis.dirty_since.filter_map(since => since).min()
   Watcher.see(:redo_began(start))
+  prove every place: Place {
+    if analysis.dirty_since[Int(place)] is some(since) { start is some(least) and least <= since }
+  }
+
   first = start else return
 
   for index, skim in skims {
+    invariant if was_sound {
+      identical((cache, notebook, storage), old (cache, notebook, storage))
+    }
+
     var touches = skim.touches
     if is_enough(skim, analysis, cache, storage) {
       Watcher.see(:overtaken(skim.overtaken_count))
@@ -164,7 +260,13 @@ fn redo(
     }
   }
 
-  for lsn in max(Int(first), storage.bound_count + 1)..=notebook.last_lsn {
+  for lsn in max(Int(first), storage.bound_count + 1)..notebook.last_lsn + 1 {
+    invariant if was_sound {
+      analysis.can_redo(cache, notebook, storage, lsn - 1)
+        and notebook.log(storage) == log
+        and storage.keeps_promise(old storage)
+    }
+
     touch = record.touch_of(u32(lsn), storage.entry(lsn)) else continue
     redo_change(touch, analysis, edit cache, edit notebook, edit storage)
   }
@@ -190,9 +292,27 @@ inline fn redo_change(
   edit notebook: Notebook,
   edit storage: Storage,
 ) {
+  spec log = old notebook.log(storage)
+  spec was_sound = old analysis.can_redo(cache, notebook, storage, touch.lsn - 1)
+    and log.get(touch.lsn - 1) is some(entry)
+    and effect(entry) == (touch.cell, touch.value)
+  claim if was_sound { storage.keeps_promise(old storage) }
+  claim if was_sound and succeeds {
+    analysis.can_redo(cache, notebook, storage, touch.lsn) and notebook.log(storage) == log
+  }
+
+  claim if succeeds { is_undisturbed() }
+
   Touch { lsn, cell, value } = touch
   if analysis.may_lack(touch) and cache.fetch(edit notebook, edit storage, cell.place).lsn < lsn {
+    spec fetched = cache
     cache.apply(cell, value, lsn)
+    prove if was_sound {
+      cache.is_sound(notebook, storage) and cache.is_current(log, storage, lsn)
+    } by {
+      applying_is_sound(fetched, cache, notebook, storage, cell, value, lsn)
+    }
+
     Watcher.see(:redone(lsn, cell, value))
   } else {
     Watcher.see(:already_done(lsn, cell, value))

@@ -186,3 +186,21 @@ proof fn checkpoint_is_safe(log: [Entry], mind: Mind, storage: Storage, start: L
       or lists_page(mind.log(storage), log.size, place, stamp)
   }
 }
+
+pub proof fn memory_is_promised(mind: Mind, storage: Storage) {
+  require mind.is_sound(storage)
+  claim ledger.settled(mind.log(storage)) == storage.promised()
+
+  prove mind.log(storage)[..storage.log().size] == storage.log()
+
+  ledger.stays_settled(mind.log(storage), storage.log().size)
+}
+
+pub proof fn nothing_is_left(mind: Mind, storage: Storage) {
+  require mind.is_sound(storage), every spell: SpellId { latest(mind.log(storage), spell) == 0 }
+  claim mind.under_way.is_empty() and replay(mind.log(storage)) == storage.promised()
+
+  memory_is_promised(mind, storage)
+  ledger.all_is_settled(mind.log(storage))
+  if mind.under_way.entry_list().first() is some(entry) { prove mind.under_way.has(entry.key) }
+}
