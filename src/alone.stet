@@ -92,3 +92,36 @@ pub proof fn follows_the_model(start: Dungeon, spell: Spell) {
     dungeon.same_cells(end.dungeon, modeled)
   }
 }
+
+pub spec fn has_touched(steps: [Step], count: Int, cell: Cell) -> Bool {
+  any index in 0..steps.size { index < count and steps[index].cell == cell }
+}
+
+pub proof fn leaves_other_cells(start: Dungeon, steps: [Step], count: Int) {
+  decreases count
+  claim if after_steps(start, steps, count) is some(midway) {
+    every cell: Cell {
+      has_touched(steps, count, cell) or midway.dungeon.cell(cell) == start.cell(cell)
+    }
+  }
+
+  if count > 0 { leaves_other_cells(start, steps, count - 1) }
+}
+
+// Steps go the same way in two dungeons that agree on the cells which they touch.
+pub proof fn ignores_other_cells(a: Dungeon, b: Dungeon, steps: [Step], count: Int) {
+  require every index in 0..steps.size {
+    index >= count or a.cell(steps[index].cell) == b.cell(steps[index].cell)
+  }
+
+  decreases count
+  claim if after_steps(a, steps, count) is some(in_a) {
+    after_steps(b, steps, count) is some(in_b)
+      and in_b.carried == in_a.carried
+      and every cell: Cell {
+        if a.cell(cell) == b.cell(cell) { in_a.dungeon.cell(cell) == in_b.dungeon.cell(cell) }
+      }
+  }
+
+  if count > 0 { ignores_other_cells(a, b, steps, count - 1) }
+}

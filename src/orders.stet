@@ -1,8 +1,9 @@
 // What a player or a script can tell the wizard to do.
+import ./alone { is_on_map }
 import ./dungeon { Direction, Doorway, Place, doorway }
 import ./record { SpellId, SpellName }
 import ./spells { Spell }
-import ./storage { Storage, is_undisturbed }
+import ./storage { Blackout, Storage, is_undisturbed }
 import ./wizard { Wizard }
 
 pub type Order =
@@ -82,6 +83,11 @@ fn parse_which(words: [Str]) -> Which {
 
 // Fails with a Refusal before it has done anything, or with a Blackout at any write.
 pub fn obey(edit wizard: Wizard, edit storage: Storage, order: Order) {
+  spec was_sound = old wizard.is_sound(storage)
+  claim if was_sound {
+    storage.is_unharmed() and (fails Blackout or wizard.is_sound(storage))
+  }
+
   // A blackout ends it: nothing more is written, and the caller is told. The checker relies on
   // that.
   claim before Storage.append(_, _) { is_undisturbed() }
@@ -99,15 +105,30 @@ pub fn obey(edit wizard: Wizard, edit storage: Storage, order: Order) {
       _ = wizard.finish(edit storage, id)
     }
     :begin(wish) => _ = wizard.begin(wish.aim(room(wizard, storage)))
-    :step(which) => for id in which.pick(wizard) { _ = wizard.advance(edit storage, id) }
+    :step(which) => for id in which.pick(wizard) {
+      invariant if was_sound { wizard.is_sound(storage) }
+
+      _ = wizard.advance(edit storage, id)
+    }
     :finish(which) => loop {
+      invariant if was_sound { wizard.is_sound(storage) }
+
       // Every round ends a spell, since each chain of waits leads to a free one or a deadlock.
-      for id in which.pick(wizard) { _ = wizard.finish(edit storage, id) }
+      for id in which.pick(wizard) {
+        invariant if was_sound { wizard.is_sound(storage) }
+
+        _ = wizard.finish(edit storage, id)
+      }
+
       if which is not :all or wizard.castings.is_empty() { break }
     }
-    :cancel(which) => for id in which.pick(wizard) { wizard.cancel(edit storage, id, :canceled) }
-    :flush => wizard.mind.flush(edit storage)
-    :checkpoint => wizard.mind.checkpoint(edit storage)
+    :cancel(which) => for id in which.pick(wizard) {
+      invariant if was_sound { wizard.is_sound(storage) }
+
+      wizard.cancel(edit storage, id, :canceled)
+    }
+    :flush => wizard.flush(edit storage)
+    :checkpoint => wizard.checkpoint(edit storage)
   }
 }
 
@@ -120,6 +141,8 @@ fn door(from: Place, direction: Direction) -> Doorway {
 }
 
 pub fn Wish.aim(self, from: Place) -> Spell {
+  claim if succeeds { is_on_map(result) }
+
   match self {
     :loot => :loot(from)
     :drop(amount) => :drop(from, amount)

@@ -103,6 +103,8 @@ pub spec fn Storage.is_sound(self) -> Bool {
 // The dungeon that the spells whose commits are in storage have made.
 pub spec fn Storage.promised(self) -> Dungeon { settled(@log()) }
 
+pub spec fn Storage.is_unharmed(self) -> Bool { @is_sound() and @promised().is_intact() }
+
 pub spec fn Storage.keeps_promise(self, before: Storage) -> Bool {
   @is_sound() and @promised() == before.promised()
 }
