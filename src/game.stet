@@ -32,6 +32,8 @@ pub type Game {
   is_quiet: Bool = false,
   pub readonly is_over: Bool = false,
 }
+  // Whatever the player types, the claims about the wizard and his recovery apply.
+  claim @adventure.is_sound()
 
 pub fn Game.new(capacity: Capacity, fate: Fate? = none) -> Game {
   Game { adventure: Adventure.new(capacity), fate }

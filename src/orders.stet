@@ -1,6 +1,8 @@
 // What a player or a script can tell the wizard to do.
 import ./alone { is_on_map }
 import ./dungeon { Direction, Doorway, Place, doorway }
+import ./events { Watcher }
+import ./mind { Mind }
 import ./record { SpellId, SpellName }
 import ./spells { Spell }
 import ./storage { Blackout, Storage, is_undisturbed }
@@ -86,6 +88,11 @@ pub fn obey(edit wizard: Wizard, edit storage: Storage, order: Order) {
   spec was_sound = old wizard.is_sound(storage)
   claim if was_sound {
     storage.is_unharmed() and (fails Blackout or wizard.is_sound(storage))
+  }
+
+  // The player is only told of a commit that has reached storage.
+  claim before Watcher.see(event) {
+    if event is :committed(announced, _) { Mind.commit(spell: announced) returned _ }
   }
 
   // A blackout ends it: nothing more is written, and the caller is told. The checker relies on

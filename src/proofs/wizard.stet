@@ -239,3 +239,10 @@ proof fn committing_isolates(before: Wizard, after: Wizard, log: [Entry], index:
     dungeon.same_cells(end.dungeon, settled(later))
   }
 }
+
+pub proof fn idle_wizard_sees_promise(wizard: Wizard, storage: Storage) {
+  require wizard.is_sound(storage), wizard.castings.is_empty()
+  claim wizard.mind.peek(storage) == storage.promised()
+
+  mind.nothing_is_left(wizard.mind, storage)
+}
