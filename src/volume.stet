@@ -11,7 +11,10 @@
 //   values    one for each change whose value was too large for its detail
 import crc
 import ./dungeon { Cell, Place, Slot, place_count, slot_count }
+import ./history { effect }
 import ./record { Change, Compensation, Entry, Lsn, SpellId, SpellName, Touch, touch_of }
+
+part proofs/volume
 
 pub const cell_count = place_count * slot_count
 
@@ -68,6 +71,34 @@ pub type Volume {
   bytes: List<u8>,
   checksum: u32,
 }
+  claim @record_count + @change_count <= @bytes.size
+
+// The cell that a record sets, and its new value, as the format at the top gives them.
+pub spec fn Volume.effect_at(self, index: Int) -> (Cell, u32)? {
+  opaque
+
+  claim if result is not none { 0 <= index < @record_count }
+
+  details_end = @record_count + @change_count
+  read_effect(
+    @bytes[..@record_count],
+    @bytes[@record_count..details_end],
+    @bytes[details_end..],
+    index,
+  )
+}
+
+spec fn read_effect(tags: [u8], details: [u8], values: [u8], index: Int) -> (Cell, u32)? {
+  tag = try tags.get(index)
+  if tag >= cell_count { return none }
+  detail_at = changes_in(tags[..index])
+  small = (try details.get(detail_at)) >> value_shift
+  value = if small == large { try values.get(large_in(details[..detail_at])) } else { small }
+  (cell_at(tag), u32(value))
+}
+
+spec fn changes_in(tags: [u8]) -> Int { tags.count(tag => tag < cell_count) }
+spec fn large_in(details: [u8]) -> Int { details.count(detail => detail >= large << value_shift) }
 
 pub simd fn Volume.bind(start: Start, jottings: [Jotting]) -> Volume {
   var change_count = 0, large_count = 0, spell_count = 0
@@ -132,10 +163,19 @@ data Open { spell: SpellId, last: Lsn, standing: List<(Lsn, Change)> = [] }
 
 // Works out every record in full, in order from `start.lsn`.
 pub fn Volume.entries(self) -> List<Entry> {
+  claim result.size == @record_count
+  claim every index, entry in result { effect(entry) == @effect_at(index) }
+
   (tags, details, values) = @parts()
   var entries = List<Entry>(), open = List<Open>(), cells = @start.cells, next_spell = @start.spell
   var detail_at = 0, value_at = 0
   for index, tag in tags {
+    invariant entries.size == index and detail_at == changes_in(tags[..index])
+    invariant 0 <= detail_at <= details.size and value_at == large_in(details[..detail_at])
+    invariant every done, entry in entries {
+      effect(entry) == read_effect(tags, details, values, done)
+    }
+
     lsn = u32(@start.lsn + index)
     if tag >= commit_tag {
       spell = open.remove(open.size - 1 - tag % 4).spell
@@ -171,6 +211,8 @@ fn Open.next_entry(
   after: u32,
   is_undo: Bool,
 ) -> Entry {
+  claim effect(result) == (cell, after)
+
   previous = replace(edit @last, lsn)
   if is_undo {
     (undone, change) = @standing.pop() else panic("only a standing change is undone")
@@ -189,8 +231,13 @@ fn Open.next_entry(
 }
 
 pub fn Volume.touches(self) -> List<Touch> {
+  claim @has_in_order(result) and every index in 0..@record_count { @is_listed(result, index) }
+
   var touches = List<Touch>()
   for index, entry in @entries() {
+    invariant @has_in_order(touches) and every touch in touches { touch.lsn < @start.lsn + index }
+    invariant every done in 0..index { @is_listed(touches, done) }
+
     touches.push(touch_of(u32(@start.lsn + index), entry) else continue)
   }
 
@@ -201,8 +248,33 @@ pub fn Volume.touches(self) -> List<Touch> {
 // pages as making them all would, with the same LSNs and dirty since the same record.
 pub data Skim { touches: List<Touch>, overtaken_count: Int }
 
+// These are some of the volume's changes, in order.
+pub spec fn Volume.has_in_order(self, touches: [Touch]) -> Bool {
+  every later, touch in touches {
+    @effect_at(touch.lsn - @start.lsn) == (touch.cell, touch.value)
+      and every earlier in 0..later { touches[earlier].lsn < touch.lsn }
+  }
+}
+
+pub spec fn Volume.is_listed(self, touches: [Touch], index: Int) -> Bool {
+  @effect_at(index) is none or any touch in touches { touch.lsn == @start.lsn + index }
+}
+
+// No change comes before the first that's kept for its page, or after the last for its cell.
+pub spec fn Volume.is_skimmed_by(self, touches: [Touch]) -> Bool {
+  @has_in_order(touches) and every index in 0..@record_count {
+    if @effect_at(index) is some((cell, _)) {
+      (any touch in touches {
+        touch.cell.place == cell.place and touch.lsn <= @start.lsn + index
+      }) and any touch in touches { touch.cell == cell and touch.lsn >= @start.lsn + index }
+    }
+  }
+}
+
 // Reads every tag, but only works out the changes that last.
 pub fn Volume.skim(self) -> Skim {
+  claim @is_skimmed_by(result.touches)
+
   (tags, details, values) = @parts()
   if count_from(tags, begin_tag) != 2 * @spell_count
       or count_from(tags, commit_tag) != @spell_count {
@@ -210,7 +282,17 @@ pub fn Volume.skim(self) -> Skim {
   }
 
   var touches = List<Touch>(), tag_at = 0, detail_at = 0, value_at = 0
-  for index in lasting_changes(tags) {
+  positions = lasting_changes(tags)
+  for done, index in positions {
+    invariant touches.size == done and tag_at == if done == 0 { 0 } else { positions[done - 1] }
+    invariant 0 <= tag_at <= tags.size and detail_at == changes_in(tags[..tag_at])
+    invariant 0 <= detail_at <= details.size and value_at == large_in(details[..detail_at])
+    invariant every at, touch in touches {
+      touch.lsn == @start.lsn + positions[at]
+        and read_effect(tags, details, values, positions[at]) == (touch.cell, touch.value)
+    }
+
+    prove changes_in(tags[..index]) == detail_at + changes_in(tags[tag_at..index])
     change_count = index - tag_at - count_from(tags[tag_at..index], begin_tag)
     value_at += count_from(details[detail_at..detail_at + change_count], large << value_shift)
     (tag_at, detail_at) = (index, detail_at + change_count)
@@ -220,29 +302,70 @@ pub fn Volume.skim(self) -> Skim {
     touches.push(Touch { lsn: u32(@start.lsn + index), cell: cell_at(tags[index]), value })
   }
 
+  proof positions_skim(self, tags, positions, touches)
   Skim { overtaken_count: @change_count - touches.size, touches }
 }
 
 // Returns the positions of the changes that a skim keeps.
 fn lasting_changes(tags: [u8]) -> List<Int> {
-  var last = [-1; 256]
-  for index, tag in tags { last[tag] = index }
+  claim are_changes(tags, result) and is_rising(result)
+  claim every index in 0..tags.size {
+    has_first(tags, result, index) and has_last(tags, result, index)
+  }
 
-  var positions = last[..cell_count].filter(index => index >= 0), pages_to_find = 0
-  for index in positions { pages_to_find |= 1 << (tags[index] / slot_count) }
+  var last = [-1; 256]
   for index, tag in tags {
+    invariant every other, at in last { at == -1 or (0 <= at < index and tags[at] == other) }
+    invariant every done in 0..index { last[tags[done]] >= done }
+
+    last[tag] = index
+  }
+
+  var positions = last[..cell_count].filter(index => index >= 0), pages_to_find = u32(0)
+  prove every index in 0..tags.size { has_last(tags, positions, index) } by {
+    if tags[index] < cell_count { prove positions.has(last[..cell_count][tags[index]]) }
+  }
+
+  for done, index in positions {
+    invariant every page in 0..32 {
+      has_bit(pages_to_find, page) == any at in 0..done { tags[positions[at]] / slot_count == page }
+    }
+
+    proof bit_facts(pages_to_find, tags[index] / slot_count)
+    pages_to_find |= u32(1) << (tags[index] / slot_count)
+  }
+
+  for index, tag in tags {
+    invariant are_changes(tags, positions)
+      and every at in 0..tags.size { has_last(tags, positions, at) }
+    invariant every page in place_count..32 { not has_bit(pages_to_find, page) }
+    invariant every at in 0..tags.size {
+      has_first(tags, positions, at)
+        or (at >= index and has_bit(pages_to_find, tags[at] / slot_count))
+    }
+
+    proof bit_facts(pages_to_find, tag / slot_count)
     if pages_to_find == 0 { break }
-    page = 1 << (tag / slot_count)
+    page = u32(1) << (tag / slot_count)
     if (pages_to_find & page) != 0 { positions.push(index) }
     pages_to_find &= ~page
   }
 
+  spec found = positions
+  prove every index in 0..tags.size {
+    has_first(tags, found, index) and has_last(tags, found, index)
+  }
+
   positions.sort()
   positions.dedup()
+  prove every at in found { positions.has(at) }
+  prove every at in positions { found.has(at) }
   positions
 }
 
 simd fn count_from(bytes: [u8], least: u8) -> Int {
+  claim result == bytes.count(byte => byte >= least)
+
   var count = 0
   for byte in bytes { count += Int(byte >= least) }
   count
