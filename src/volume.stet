@@ -14,7 +14,7 @@ import ./dungeon { Cell, Place, Slot, place_count, slot_count }
 import ./history { effect }
 import ./record { Change, Compensation, Entry, Lsn, SpellId, SpellName, Touch, touch_of }
 
-part proofs/volume
+part proofs/binding, proofs/volume
 
 pub const cell_count = place_count * slot_count
 
@@ -101,49 +101,113 @@ spec fn changes_in(tags: [u8]) -> Int { tags.count(tag => tag < cell_count) }
 spec fn large_in(details: [u8]) -> Int { details.count(detail => detail >= large << value_shift) }
 
 pub simd fn Volume.bind(start: Start, jottings: [Jotting]) -> Volume {
+  claim result.start == start and result.record_count == jottings.size
+  claim result.bytes == tags_of(jottings) + details_of(jottings) + values_of(jottings)
+
+  // Each change reads back with its cell and its value, and no other record reads as a change.
+  claim if every jotting in jottings { is_well_formed(jotting) } {
+    every index, jotting in jottings { result.effect_at(index) == jotted_effect(jotting) }
+  }
+
   var change_count = 0, large_count = 0, spell_count = 0
-  for jotting in jottings {
+  for index, jotting in jottings {
+    invariant change_count == details_of(jottings[..index]).size
+    invariant large_count == values_of(jottings[..index]).size
+
+    proof parts_join(jottings, index, index + 1)
     tag = u8.wrap(jotting)
     change_count += Int(tag < cell_count)
     large_count += Int((tag < cell_count) & (value(jotting) >= large))
     spell_count += Int(tag >= commit_tag)
   }
 
+  prove jottings[..jottings.size] == jottings
   var bytes = List.filled(jottings.size + change_count + large_count, u8(0))
   var detail_at = jottings.size, value_at = jottings.size + change_count
   var picked = [Jotting(0); 1024], larger = [u8(0); 1024]
   for at in 0..jottings.size by picked.size {
+    invariant bytes.size == jottings.size + change_count + large_count
+    invariant is_bound_up_to(bytes, jottings, min(at, jottings.size), detail_at, value_at)
+
+    spec before = bytes
     part = jottings[at..min(at + picked.size, jottings.size)]
-    edit tags = bytes[at..at + part.size]
-    for index, jotting in part {
-      (tag, rank) = (u8.wrap(jotting), u8.wrap(jotting >> 8))
-      tags[index] = if tag >= commit_tag { tag | rank } else { tag }
-    }
+    proof parts_join(jottings, at, at + part.size)
+    proof parts_join(jottings, at + part.size, jottings.size)
+    put_tags(part, edit bytes[at..at + part.size])
 
-    // Each is stored whether or not it's wanted, which saves a mispredicted branch.
-    var picked_count = 0, larger_count = 0
-    for jotting in part {
-      picked[picked_count] = jotting
-      picked_count += Int(u8.wrap(jotting) < cell_count)
-    }
+    picked_count = pick_changes(part, edit picked)
+    put_details(picked[..picked_count], edit bytes[detail_at..detail_at + picked_count])
 
-    edit details = bytes[detail_at..detail_at + picked_count]
-    for index, jotting in picked[..picked_count] {
-      details[index] = u8.wrap(jotting >> 8) | (min(value(jotting), large) << value_shift)
-    }
-
-    for jotting in picked[..picked_count] {
-      larger[larger_count] = value(jotting)
-      larger_count += Int(value(jotting) >= large)
-    }
-
+    larger_count = pick_large_values(picked[..picked_count], edit larger)
     bytes[value_at..value_at + larger_count].copy_from(larger[..larger_count])
+    proof binding_goes_on(before, bytes, jottings, at, at + part.size, detail_at, value_at)
     detail_at += picked_count
     value_at += larger_count
   }
 
+  prove is_bound_up_to(bytes, jottings, jottings.size, detail_at, value_at)
+  prove bytes == tags_of(jottings) + details_of(jottings) + values_of(jottings)
   checksum = crc.crc32c(0, bytes)
-  Volume { start, record_count: jottings.size, spell_count, change_count, bytes, checksum }
+  volume = Volume { start, record_count: jottings.size, spell_count, change_count, bytes, checksum }
+  prove if every jotting in jottings { is_well_formed(jotting) } {
+    every index, jotting in jottings { volume.effect_at(index) == jotted_effect(jotting) }
+  } by {
+    changes_read_back(volume, jottings)
+  }
+
+  volume
+}
+
+inline fn put_tags(jottings: [Jotting], edit tags: [u8]) {
+  proved require tags.size == jottings.size
+  claim tags == tags_of(jottings)
+
+  for index, jotting in jottings {
+    invariant every done in 0..index { tags[done] == tag_of(jottings[done]) }
+
+    (tag, rank) = (u8.wrap(jotting), u8.wrap(jotting >> 8))
+    tags[index] = if tag >= commit_tag { tag | rank } else { tag }
+  }
+}
+
+inline fn put_details(changes: [Jotting], edit details: [u8]) {
+  proved require details.size == changes.size
+  claim details == changes.map(jotting => detail_of(jotting))
+
+  for index, jotting in changes {
+    invariant every done in 0..index { details[done] == detail_of(changes[done]) }
+
+    details[index] = u8.wrap(jotting >> 8) | (min(value(jotting), large) << value_shift)
+  }
+}
+
+// Each is stored whether or not it's wanted, which saves a mispredicted branch.
+inline fn pick_changes(jottings: [Jotting], edit picked: [Jotting; 1024]) -> Int {
+  claim 0 <= result <= picked.size and picked[..result] == changes_among(jottings)
+
+  var count = 0
+  for index, jotting in jottings {
+    invariant 0 <= count <= picked.size and picked[..count] == changes_among(jottings[..index])
+
+    picked[count] = jotting
+    count += Int(u8.wrap(jotting) < cell_count)
+  }
+
+  count
+}
+
+inline fn pick_large_values(changes: [Jotting], edit larger: [u8; 1024]) -> Int {
+  claim 0 <= result <= larger.size and larger[..result] == large_values(changes)
+
+  var count = 0
+  for index, jotting in changes {
+    invariant 0 <= count <= larger.size and larger[..count] == large_values(changes[..index])
+
+    larger[count] = value(jotting)
+    count += Int(value(jotting) >= large)
+  }
+
+  count
 }
 
 fn Volume.is_damaged(self) -> Bool { crc.crc32c(0, @bytes) != @checksum }
