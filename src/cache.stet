@@ -39,6 +39,8 @@ pub spec fn Cache.page(self, storage: Storage, place: Place) -> Page {
   if @frame(place) is some(frame) { frame.page } else { storage.page(place) }
 }
 
+pub spec fn Cache.dirty_since(self, place: Place) -> Lsn? { try @frame(place)?.dirty_since }
+
 // Its page is true to the log, and `dirty_since` is right about what the stored one lacks.
 pub spec fn Frame.is_sound(self, log: [Entry], stored: Page) -> Bool {
   is_true_to(log, @place, @page) and stored.lsn <= @page.lsn and match @dirty_since {
@@ -58,6 +60,13 @@ pub spec fn Cache.is_sound(self, notebook: Notebook, storage: Storage) -> Bool {
 // No page lacks a change from the first `count` records.
 pub spec fn Cache.is_current(self, log: [Entry], storage: Storage, count: Int) -> Bool {
   every place: Place { leaves_alone(log, place, @page(storage, place).lsn, count) }
+}
+
+pub spec fn Cache.looks_like(self, other: Cache, storage: Storage) -> Bool {
+  every place: Place {
+    @page(storage, place) == other.page(storage, place)
+      and @dirty_since(place) == other.dirty_since(place)
+  }
 }
 
 pub fn Cache.new(capacity: Capacity) -> Cache {
@@ -81,6 +90,15 @@ pub inline fn Cache.fetch(
   }
 
   claim if succeeds { @frame(place)?.page == result }
+
+  // With room for every page, none is ever written.
+  claim if @capacity == place_count {
+    succeeds
+      and identical(notebook, old notebook)
+      and identical(storage, old storage)
+      and @looks_like(old self, storage)
+  }
+
   claim if succeeds { is_undisturbed() }
 
   index = @positions[Int(place)] else @bring_in(edit notebook, edit storage, place)
@@ -155,6 +173,17 @@ pub fn Cache.flush(edit self, edit notebook: Notebook, edit storage: Storage) {
   }
 }
 
+// The last record whose change the page has, whether it's in memory or only in storage.
+pub fn Cache.stamp(self, storage: Storage, place: Place) -> Lsn {
+  claim result == @page(storage, place).lsn
+
+  if @positions[Int(place)] is some(index) {
+    @frames[index].page.lsn
+  } else {
+    storage.page(place).lsn
+  }
+}
+
 // The dungeon as the wizard would find it. Unlike `fetch`, this disturbs nothing.
 pub fn Cache.peek(self, storage: Storage) -> Dungeon {
   claim every place: Place { result.pages[Int(place)] == @page(storage, place).slots }
@@ -186,8 +215,21 @@ fn Cache.bring_in(edit self, edit notebook: Notebook, edit storage: Storage, pla
   }
 
   claim if succeeds { @positions[Int(place)] == result }
+  claim if @capacity == place_count {
+    succeeds
+      and identical(notebook, old notebook)
+      and identical(storage, old storage)
+      and @looks_like(old self, storage)
+  }
+
   claim if succeeds { is_undisturbed() }
 
+  proof pigeonhole_in_range(
+    @frames.map(frame => frame.place) + [place],
+    it => Int(it),
+    0,
+    place_count,
+  )
   if @frames.is_empty() { @frames.reserve(@capacity) }
   if @frames.size == @capacity and @frames.find_min_by(frame => frame.last_used) is some(oldest) {
     @write_back(edit notebook, edit storage, oldest)

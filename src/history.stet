@@ -60,13 +60,9 @@ pub proof fn pages_stay_true(log: [Entry], longer: [Entry]) {
 pub proof fn page_is_current(log: [Entry], place: Place, page: Page, count: Int) {
   require is_true_to(log, place, page), page.lsn <= count <= log.size
   require leaves_alone(log, place, page.lsn, count)
-  decreases count
   claim page.slots == replay(log[..count]).pages[Int(place)]
 
-  if count > page.lsn {
-    page_is_current(log, place, page, count - 1)
-    prove log[..count][..count - 1] == log[..count - 1]
-  }
+  page_is_kept(log, place, page.lsn, count)
 }
 
 // Making the next change that a page lacks keeps it true to the log.
@@ -80,4 +76,32 @@ pub proof fn change_keeps_true(log: [Entry], page: Page, cell: Cell, value: u32,
 
   page_is_current(log, cell.place, page, lsn - 1)
   prove log[..lsn][..lsn - 1] == log[..lsn - 1]
+}
+
+pub spec fn spares_cell(log: [Entry], cell: Cell, from: Int, to: Int) -> Bool {
+  every index in 0..log.size {
+    if from <= index < to { effect(log[index])?.0 != cell }
+  }
+}
+
+pub proof fn cell_is_kept(log: [Entry], cell: Cell, from: Int, to: Int) {
+  require 0 <= from <= to <= log.size, spares_cell(log, cell, from, to)
+  decreases to
+  claim replay(log[..to]).cell(cell) == replay(log[..from]).cell(cell)
+
+  if to > from {
+    cell_is_kept(log, cell, from, to - 1)
+    prove log[..to][..to - 1] == log[..to - 1]
+  }
+}
+
+pub proof fn page_is_kept(log: [Entry], place: Place, from: Int, to: Int) {
+  require 0 <= from <= to <= log.size, leaves_alone(log, place, from, to)
+  decreases to
+  claim replay(log[..to]).pages[Int(place)] == replay(log[..from]).pages[Int(place)]
+
+  if to > from {
+    page_is_kept(log, place, from, to - 1)
+    prove log[..to][..to - 1] == log[..to - 1]
+  }
 }

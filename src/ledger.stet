@@ -140,6 +140,13 @@ pub spec fn is_accounted_for(log: [Entry], cell: Cell) -> Bool {
     and change.before == held.before
 }
 
+// No spell is unfinished.
+pub spec fn is_at_rest(log: [Entry]) -> Bool {
+  opaque
+
+  every spell: SpellId { latest(log, spell) == 0 }
+}
+
 // Nothing has changed, as far as any spell or cell is concerned.
 pub spec fn is_as_it_was(before: [Entry], log: [Entry]) -> Bool {
   replay(log) == replay(before)

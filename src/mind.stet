@@ -336,7 +336,9 @@ fn Mind.draft_checkpoint(edit self, storage: Storage) -> Lsn {
   spec was_sound = (old self).is_sound(storage)
   claim identical(self, Mind { ..old self, notebook: @notebook })
   claim if was_sound {
-    has_only_listed(log, self, storage) and bookmark.is_safe(result, @log(storage), storage.pages)
+    has_only_listed(log, self, storage)
+      and result > storage.bound_count
+      and bookmark.is_safe(result, @log(storage), storage.pages)
   }
 
   start = @notebook.draft(:checkpoint(@next_spell))

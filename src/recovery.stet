@@ -5,17 +5,17 @@
 import parallel
 import ./bookmark { lists_page, lists_spell, skipped_by }
 import ./cache { Cache, Capacity, applying_is_sound }
-import ./dungeon { Place, place_count }
+import ./dungeon { Cell, Place, Slot, place_count }
 import ./events { Watcher }
-import ./history { effect, leaves_alone, replay }
+import ./history { effect, is_true_to, leaves_alone, replay, spares_cell }
 import ./ledger { latest }
 import ./mind { Mind, first_spell, has_no_repeats, lists_unfinished, nothing_is_left }
 import ./notebook { Notebook }
 import ./record { Change, Compensation, Entry, Lsn, SpellId, Touch, no_record }
-import ./storage { Storage, is_undisturbed }
-import ./volume { Skim }
+import ./storage { Page, Storage, bound_by, bound_entries, is_undisturbed, volume_is_in_log }
+import ./volume { Skim, Volume }
 
-part proofs/recovery
+part proofs/recovery, proofs/skimming
 
 pub fn recover(edit storage: Storage, capacity: Capacity) -> Mind {
   spec was_sound = old storage.is_sound()
@@ -81,10 +81,9 @@ fn repeat_history(edit storage: Storage, capacity: Capacity) -> Mind {
     parallel.map(storage.volumes, it => it.skim())
   }
 
+  prove are_skims(storage.volumes, skims)
   analysis = analyse(notebook, storage, skims)
-  prove if was_sound {
-    analysis.can_redo(cache, notebook, storage, 0) and skims.size == 0
-  }
+  prove if was_sound { analysis.can_redo(cache, notebook, storage, 0) }
 
   redo(analysis, skims, edit cache, edit notebook, edit storage)
   Mind { notebook, cache, under_way: analysis.under_way, next_spell: analysis.next_spell }
@@ -116,7 +115,8 @@ type Analysis {
 fn analyse(notebook: Notebook, storage: Storage, skims: [Skim]) -> Analysis {
   spec log = storage.log()
   spec skipped = skipped_by(storage.bookmark)
-  spec is_sound = notebook.follows(storage) and notebook.log(storage) == log
+  spec is_sound =
+    notebook.follows(storage) and notebook.log(storage) == log and are_skims(storage.volumes, skims)
 
   // It finds just the unfinished spells, and every change that a page in storage lacks.
   claim if is_sound {
@@ -130,14 +130,24 @@ fn analyse(notebook: Notebook, storage: Storage, skims: [Skim]) -> Analysis {
   // A volume has no checkpoint, and leaves no spell under way.
   if storage.bookmark == no_record {
     for index, volume in storage.volumes {
-      invariant if is_sound { identical(analysis, Analysis {}) }
+      invariant analysis.under_way.is_empty() and analysis.newest is none
+      invariant if is_sound {
+        analysis.doubts_changes(log, 0, bound_by(storage.volumes, index))
+      }
+
+      spec (from, to) = (bound_by(storage.volumes, index), bound_by(storage.volumes, index + 1))
+      prove if is_sound { is_skim(log, from, to, skims[index].touches) } by {
+        skim_is_of_log(storage, index, skims[index].touches)
+      }
 
       analysis.next_spell = u32(volume.start.spell + volume.spell_count)
-      for touch in skims[index].touches { analysis.note_dirty(touch.cell.place, touch.lsn) }
+      analysis.note_skim(skims[index])
     }
   }
 
-  prove if is_sound { analysis.has_read(log, skipped, skipped) } by {
+  prove if is_sound {
+    analysis.has_read(log, skipped, max(skipped, storage.bound_count))
+  } by {
     reading_begins(storage, analysis)
   }
 
@@ -167,6 +177,18 @@ fn analyse(notebook: Notebook, storage: Storage, skims: [Skim]) -> Analysis {
   }
 
   analysis
+}
+
+inline fn Analysis.note_skim(edit self, skim: Skim) {
+  claim @still_doubts(old self)
+    and every touch in skim.touches { @doubts(touch.cell.place, touch.lsn) }
+
+  for index, touch in skim.touches {
+    invariant @still_doubts(old self)
+    invariant every done in skim.touches[..index] { @doubts(done.cell.place, done.lsn) }
+
+    @note_dirty(touch.cell.place, touch.lsn)
+  }
 }
 
 inline fn Analysis.note(edit self, lsn: Lsn, entry: Entry) {
@@ -225,7 +247,8 @@ fn redo(
   edit storage: Storage,
 ) {
   spec log = old notebook.log(storage)
-  spec was_sound = old analysis.can_redo(cache, notebook, storage, 0) and skims.size == 0
+  spec was_sound =
+    old analysis.can_redo(cache, notebook, storage, 0) and are_skims(old storage.volumes, skims)
   claim if was_sound { storage.keeps_promise(old storage) }
 
   // No page is left lacking a change.
@@ -245,18 +268,16 @@ fn redo(
 
   for index, skim in skims {
     invariant if was_sound {
-      identical((cache, notebook, storage), old (cache, notebook, storage))
+      analysis.can_redo(cache, notebook, storage, bound_by(storage.volumes, index))
+        and notebook.log(storage) == log
+        and storage.keeps_promise(old storage)
     }
 
-    var touches = skim.touches
     if is_enough(skim, analysis, cache, storage) {
       Watcher.see(:overtaken(skim.overtaken_count))
+      redo_skim(index, skim, analysis, edit cache, edit notebook, edit storage)
     } else {
-      touches = storage.volumes[index].touches().filter(touch => touch.lsn >= first)
-    }
-
-    for touch in touches {
-      redo_change(touch, analysis, edit cache, edit notebook, edit storage)
+      redo_volume(index, first, analysis, edit cache, edit notebook, edit storage)
     }
   }
 
@@ -272,12 +293,119 @@ fn redo(
   }
 }
 
+// Redoes a volume's changes one by one, from record `first` on.
+fn redo_volume(
+  index: Size,
+  first: Lsn,
+  analysis: Analysis,
+  edit cache: Cache,
+  edit notebook: Notebook,
+  edit storage: Storage,
+) {
+  spec log = old notebook.log(storage)
+  spec from = old bound_by(storage.volumes, index)
+  spec to = old bound_by(storage.volumes, index + 1)
+  spec was_sound = old analysis.can_redo(cache, notebook, storage, from)
+    and every place: Place { not analysis.doubts(place, first - 1) }
+  claim if was_sound { storage.keeps_promise(old storage) }
+  claim if was_sound and succeeds {
+    analysis.can_redo(cache, notebook, storage, to) and notebook.log(storage) == log
+  }
+
+  claim if succeeds { is_undisturbed() }
+
+  touches = storage.volumes[index].touches()
+  prove if was_sound { are_all_changes(log, from, to, touches) } by {
+    touches_are_of_log(storage, index, touches)
+  }
+
+  for done, touch in touches {
+    invariant if was_sound {
+      analysis.can_redo(
+        cache,
+        notebook,
+        storage,
+        if done < touches.size { touches[done].lsn - 1 } else { to },
+      )
+        and notebook.log(storage) == log
+        and storage.keeps_promise(old storage)
+    }
+
+    if touch.lsn >= first {
+      redo_change(touch, analysis, edit cache, edit notebook, edit storage)
+    }
+  }
+}
+
 // Whether every change in a volume would be redone, with no page written between them.
 fn is_enough(skim: Skim, analysis: Analysis, cache: Cache, storage: Storage) -> Bool {
   cache.capacity == place_count
     and skim.touches.all(
-      touch => analysis.may_lack(touch) and storage.page(touch.cell.place).lsn < touch.lsn
+      touch => analysis.may_lack(touch) and cache.stamp(storage, touch.cell.place) < touch.lsn
     )
+}
+
+// Makes only the changes that last. No page may be written until it has made them all.
+fn redo_skim(
+  index: Size,
+  skim: Skim,
+  analysis: Analysis,
+  edit cache: Cache,
+  edit notebook: Notebook,
+  edit storage: Storage,
+) {
+  proved require cache.capacity == place_count
+  spec log = old notebook.log(storage)
+  spec from = old bound_by(storage.volumes, index)
+  spec to = old bound_by(storage.volumes, index + 1)
+  spec was_sound = old (analysis.can_redo(cache, notebook, storage, from)
+    and storage.volumes.get(index) is some(volume)
+    and volume.is_skimmed_by(skim.touches)
+    and lacks_all(cache, storage, skim.touches))
+  claim succeeds and identical(notebook, old notebook) and identical(storage, old storage)
+  claim if was_sound { analysis.can_redo(cache, notebook, storage, to) }
+  claim is_undisturbed()
+
+  prove if was_sound {
+    is_skim(log, from, to, skim.touches)
+      and is_midway(cache, cache, storage, log, to, skim.touches, 0)
+  } by {
+    skim_is_of_log(storage, index, skim.touches)
+    skimming_begins(cache, notebook, storage, from, to, skim.touches)
+  }
+
+  for done, Touch { lsn, cell, value } in skim.touches {
+    invariant identical(notebook, old notebook) and identical(storage, old storage)
+    invariant if was_sound {
+      is_midway(old cache, cache, storage, log, to, skim.touches, done)
+    }
+
+    spec before = cache
+    _ = cache.fetch(edit notebook, edit storage, cell.place)
+    spec fetched = cache
+    cache.apply(cell, value, lsn)
+    Watcher.see(:redone(lsn, cell, value))
+    prove if was_sound {
+      is_midway(old cache, cache, storage, log, to, skim.touches, done + 1)
+    } by {
+      skimming_goes_on(
+        old cache,
+        before,
+        fetched,
+        cache,
+        storage,
+        log,
+        from,
+        to,
+        skim.touches,
+        done,
+      )
+    }
+  }
+
+  prove if was_sound { analysis.can_redo(cache, notebook, storage, to) } by {
+    skimming_ends(analysis, old cache, cache, notebook, storage, from, to, skim.touches)
+  }
 }
 
 // Analysis often shows that a page has a change, and saves fetching it.

@@ -15,6 +15,8 @@ import ./record {
 }
 import ./volume { Volume }
 
+part proofs/storage
+
 // `lsn` is the last record whose change the page has.
 pub data Page { lsn: Lsn, slots: Slots }
 
@@ -78,16 +80,18 @@ pub type Storage {
 }
 
 // The whole records, in order. Record number n is at index n - 1.
-pub spec fn Storage.log(self) -> [Entry] { whole_entries(@earlier, @ending) }
+pub spec fn Storage.log(self) -> [Entry] { whole_entries(@volumes, @earlier, @ending) }
 
-// It has no volumes, and is whole records followed by at most one that's torn.
+// It's readable volumes and whole records, followed by at most one that's torn.
 pub spec fn Storage.is_legible(self) -> Bool {
-  @volumes.size == 0 and @bound_count == 0 and ends_legibly(@earlier.size, @ending)
+  claim if result { @bound_count <= @log().size }
+
+  is_shelved(@volumes, @bound_count) and ends_legibly(@bound_count, @earlier.size, @ending)
 }
 
 pub spec fn Storage.is_untorn(self) -> Bool {
   @is_legible()
-    and @earlier.size * record_size + @ending.size == @log().size * record_size
+    and (@bound_count + @earlier.size) * record_size + @ending.size == @log().size * record_size
     and @ending.size <= record_size
 }
 
@@ -98,6 +102,8 @@ pub spec fn Storage.is_sound(self) -> Bool {
     and @is_legible()
     and is_lawful(@log())
     and bookmark.is_safe(@bookmark, @log(), @pages)
+    and (@bookmark == no_record or @bookmark > @bound_count)
+    and ledger.is_at_rest(bound_entries(@volumes))
 }
 
 // The dungeon that the spells whose commits are in storage have made.
@@ -107,27 +113,6 @@ pub spec fn Storage.is_unharmed(self) -> Bool { @is_sound() and @promised().is_i
 
 pub spec fn Storage.keeps_promise(self, before: Storage) -> Bool {
   @is_sound() and @promised() == before.promised()
-}
-
-spec fn last_whole(ending: List<u8>) -> Record? {
-  opaque
-
-  if ending.size >= record_size { decode(ending[..record_size]) } else { none }
-}
-
-spec fn whole_entries(earlier: List<Entry>, ending: List<u8>) -> [Entry] {
-  opaque
-
-  if last_whole(ending) is some(last) { earlier + [last.entry] } else { earlier }
-}
-
-spec fn ends_legibly(earlier_count: Int, ending: List<u8>) -> Bool {
-  opaque
-
-  last = last_whole(ending) else return earlier_count == 0 and ending.size <= record_size
-  last.lsn == earlier_count + 1
-    and ending.size <= 2 * record_size
-    and decode(ending[record_size..]) is none
 }
 
 pub fn Storage.new() -> Storage {
@@ -144,8 +129,12 @@ pub fn Storage.new() -> Storage {
 // Adds records that were written elsewhere, with no blackout among them.
 pub fn Storage.shelve(edit self, take volume: Volume) {
   require @notebook_size() == @bound_count * record_size, volume.start.lsn == @bound_count + 1
+  claim if (old self).is_untorn() and volume.is_readable() {
+    @is_untorn() and @log() == (old self).log() + volume.log()
+  }
 
   @bound_count += volume.record_count
+  proof shelving_adds_records(@volumes, old @bound_count, volume)
   @volumes.push(volume)
 }
 
@@ -170,7 +159,14 @@ pub fn Storage.read_record(self, lsn: Int) -> Record? {
 
 // This unpacks a whole volume, so read runs of records from `volumes`.
 fn Storage.bound_entry(self, lsn: Int) -> Entry {
-  volume = @volumes[@volumes.partition_point(volume => volume.start.lsn <= lsn) - 1]
+  claim if @is_legible() { @log().get(lsn - 1) == result }
+
+  index = @volumes.partition_point(volume => volume.start.lsn <= lsn) - 1
+  volume = @volumes[index]
+  prove if @is_legible() { is_in_place(@volumes, index, @log()) } by {
+    volume_is_in_log(self, index)
+  }
+
   volume.entries()[lsn - volume.start.lsn]
 }
 

@@ -214,22 +214,51 @@ fn Volume.is_damaged(self) -> Bool { crc.crc32c(0, @bytes) != @checksum }
 
 // Returns the tags, the details and the values.
 fn Volume.parts(self) -> ([u8], [u8], [u8]) {
-  if @is_damaged() {
-    panic("the volume from record {@start.lsn} is damaged, but only the last record can be torn")
-  }
-
   details_end = @record_count + @change_count
   (@bytes[..@record_count], @bytes[@record_count..details_end], @bytes[details_end..])
+}
+
+fn Volume.report_damage(self) -> never {
+  panic("the volume from record {@start.lsn} is damaged, but only the last record can be torn")
 }
 
 // A spell that's under way as a volume is read.
 data Open { spell: SpellId, last: Lsn, standing: List<(Lsn, Change)> = [] }
 
+pub spec fn Volume.is_readable(self) -> Bool {
+  opaque
+
+  @unpack() is not none
+}
+
+pub spec fn Volume.log(self) -> [Entry] {
+  opaque
+
+  claim if @is_readable() {
+    result.size == @record_count
+      and every index, entry in result { effect(entry) == @effect_at(index) }
+  }
+
+  @unpack() else []
+}
+
 // Works out every record in full, in order from `start.lsn`.
 pub fn Volume.entries(self) -> List<Entry> {
-  claim result.size == @record_count
-  claim every index, entry in result { effect(entry) == @effect_at(index) }
+  claim @is_readable() and result == @log()
 
+  @unpack() else @report_damage()
+}
+
+// Returns none if the volume is damaged.
+fn Volume.unpack(self) -> List<Entry>? {
+  claim never panics
+  claim terminates
+  claim if result is some(entries) {
+    entries.size == @record_count
+      and every index, entry in entries { effect(entry) == @effect_at(index) }
+  }
+
+  if @is_damaged() { return none }
   (tags, details, values) = @parts()
   var entries = List<Entry>(), open = List<Open>(), cells = @start.cells, next_spell = @start.spell
   var detail_at = 0, value_at = 0
@@ -240,33 +269,37 @@ pub fn Volume.entries(self) -> List<Entry> {
       effect(entry) == read_effect(tags, details, values, done)
     }
 
-    lsn = u32(@start.lsn + index)
+    invariant open.size <= index and every spell in open { spell.standing.size <= index }
+
+    lsn = try u32.of(@start.lsn + index)
     if tag >= commit_tag {
-      spell = open.remove(open.size - 1 - tag % 4).spell
+      spell = open.remove(try Size.of(open.size - 1 - tag % 4)).spell
       entries.push(if tag >= end_tag { :end(spell) } else { :commit(spell) })
     } else if tag >= begin_tag {
-      name = SpellName.all[(tag - begin_tag) / place_count]
+      name = try SpellName.all.get((tag - begin_tag) / place_count)
       entries.push(:begin(next_spell, name, Place.all[(tag - begin_tag) % place_count]))
       open.push(Open { spell: next_spell, last: lsn })
-      next_spell += 1
+      next_spell = try next_spell.checked_add(1)
     } else {
-      detail = details[detail_at]
+      detail = try details.get(detail_at)
       detail_at += 1
       var value = detail >> value_shift
       if value == large {
-        value = values[value_at]
+        value = try values.get(value_at)
         value_at += 1
       }
 
       before = replace(edit cells[tag], value)
-      edit owner = open[open.size - 1 - detail % 4]
-      entries.push(owner.next_entry(lsn, cell_at(tag), before, value, (detail & undoes_bit) != 0))
+      edit owner = open[try Size.of(open.size - 1 - detail % 4)]
+      is_undo = (detail & undoes_bit) != 0
+      entries.push(try owner.next_entry(lsn, cell_at(tag), before, value, is_undo))
     }
   }
 
   entries
 }
 
+// Returns none for an undo that has no standing change.
 fn Open.next_entry(
   edit self,
   lsn: Lsn,
@@ -274,12 +307,10 @@ fn Open.next_entry(
   before: u32,
   after: u32,
   is_undo: Bool,
-) -> Entry {
-  claim effect(result) == (cell, after)
-
+) -> Entry? {
   previous = replace(edit @last, lsn)
   if is_undo {
-    (undone, change) = @standing.pop() else panic("only a standing change is undone")
+    (undone, change) = try @standing.pop()
     return :compensation(Compensation {
       spell: @spell,
       undone,
@@ -339,6 +370,7 @@ pub spec fn Volume.is_skimmed_by(self, touches: [Touch]) -> Bool {
 pub fn Volume.skim(self) -> Skim {
   claim @is_skimmed_by(result.touches)
 
+  if @is_damaged() { @report_damage() }
   (tags, details, values) = @parts()
   if count_from(tags, begin_tag) != 2 * @spell_count
       or count_from(tags, commit_tag) != @spell_count {

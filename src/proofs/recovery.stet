@@ -23,9 +23,22 @@ spec fn Analysis.covers(self, log: [Entry], place: Place, stamp: Lsn) -> Bool {
   }
 }
 
-spec fn Analysis.allows_for(self, lsn: Int, entry: Entry) -> Bool {
-  (if effect(entry) is some((cell, _)) { @doubts(cell.place, lsn) })
-    and (if entry is :dirty(place, since) { @doubts(place, since) })
+spec fn Analysis.still_doubts(self, before: Analysis) -> Bool {
+  every place: Place {
+    if before.dirty_since[Int(place)] is some(since) { @doubts(place, since) }
+  }
+}
+
+spec fn Analysis.doubts_changes(self, log: [Entry], from: Int, to: Int) -> Bool {
+  every index in 0..log.size {
+    if from <= index < to and effect(log[index]) is some((cell, _)) {
+      @doubts(cell.place, index + 1)
+    }
+  }
+}
+
+spec fn Analysis.heeds(self, entry: Entry) -> Bool {
+  if entry is :dirty(place, since) { @doubts(place, since) }
 }
 
 spec fn Analysis.can_note(self, entry: Entry) -> Bool {
@@ -34,10 +47,9 @@ spec fn Analysis.can_note(self, entry: Entry) -> Bool {
 
 spec fn Analysis.has_noted(self, before: Analysis, lsn: Lsn, entry: Entry) -> Bool {
   @is_tidy()
-    and @allows_for(lsn, entry)
-    and (every place: Place {
-      if before.dirty_since[Int(place)] is some(since) { @doubts(place, since) }
-    })
+    and @still_doubts(before)
+    and @heeds(entry)
+    and (if effect(entry) is some((cell, _)) { @doubts(cell.place, lsn) })
     and every spell: SpellId {
       if ledger.author(entry) == spell {
         if entry is :commit(_) | :end(_) { @last_of(spell) is none } else { @last_of(spell) == lsn }
@@ -55,7 +67,8 @@ spec fn Analysis.has_read(self, log: [Entry], skipped: Int, count: Int) -> Bool 
 
   0 <= skipped <= count <= log.size
     and @is_tidy()
-    and (every index in skipped..count { @allows_for(index + 1, log[index]) })
+    and @doubts_changes(log, skipped, count)
+    and (skipped == 0 or every index in skipped..count { @heeds(log[index]) })
     and every spell: SpellId {
       if @last_of(spell) is some(last) {
         last > 0 and latest(log[..count], spell) == last
@@ -67,8 +80,15 @@ spec fn Analysis.has_read(self, log: [Entry], skipped: Int, count: Int) -> Bool 
 }
 
 proof fn reading_begins(storage: Storage, analysis: Analysis) {
-  require storage.is_sound(), identical(analysis, Analysis {})
-  claim analysis.has_read(storage.log(), skipped_by(storage.bookmark), skipped_by(storage.bookmark))
+  spec skipped = skipped_by(storage.bookmark)
+
+  require storage.is_sound(), analysis.under_way.is_empty(), analysis.newest is none
+  require storage.bookmark != no_record
+    or analysis.doubts_changes(storage.log(), 0, storage.bound_count)
+
+  claim analysis.has_read(storage.log(), skipped, max(skipped, storage.bound_count))
+
+  prove storage.log()[..storage.bound_count] == bound_entries(storage.volumes)
 }
 
 proof fn reading_goes_on(log: [Entry], skipped: Int, lsn: Int, before: Analysis, after: Analysis) {
