@@ -40,24 +40,14 @@ pub proof fn does_no_harm(start: Dungeon, spell: Spell) {
 
   if after_spell(start, spell) is some(end) {
     prove end.dungeon.sum_of(:gold) == 150 by {
-      cases spell
       unfold after_steps(start, spell.steps(), spell.steps().size) 7
     }
 
-    prove end.dungeon.sum_of(:goblins) == 9 by {
-      cases spell
-      unfold after_steps(start, spell.steps(), spell.steps().size) 7
-    }
+    prove end.dungeon.sum_of(:goblins) == 9
 
-    prove end.dungeon.sum_of(:wizard) == 1 by {
-      cases spell
-      unfold after_steps(start, spell.steps(), spell.steps().size) 7
-    }
+    prove end.dungeon.sum_of(:wizard) == 1
 
-    prove end.dungeon.has_whole_doors() by {
-      cases spell
-      unfold after_steps(start, spell.steps(), spell.steps().size) 7
-    }
+    prove end.dungeon.has_whole_doors()
   }
 }
 
@@ -70,25 +60,15 @@ pub proof fn follows_the_model(start: Dungeon, spell: Spell) {
   match spell {
     :walk(door) => dungeon.two_places_fit(start, door.from, door.to, :wizard)
     :loot(room) => dungeon.two_places_fit(start, room, :purse, :gold)
-    :drop(room, _) => if room != :purse { dungeon.two_places_fit(start, room, :purse, :gold) }
-    :shoo(door) => {
-      dungeon.two_places_fit(start, door.from, door.to, :gold)
-      dungeon.two_places_fit(start, door.from, door.to, :goblins)
-    }
+    :shoo(door) => dungeon.two_places_fit(start, door.from, door.to, :gold)
     else => {}
   }
 
   prove (after_spell(start, spell) is none) == (model.after(start, spell) is none) by {
-    cases spell
     unfold after_steps(start, spell.steps(), spell.steps().size) 7
   }
 
   if after_spell(start, spell) is some(end) and model.after(start, spell) is some(modeled) {
-    prove every cell: Cell { end.dungeon.cell(cell) == modeled.cell(cell) } by {
-      cases spell
-      unfold after_steps(start, spell.steps(), spell.steps().size) 7
-    }
-
     dungeon.same_cells(end.dungeon, modeled)
   }
 }

@@ -51,24 +51,6 @@ pub proof fn stays_safe_as_log_grows(
 ) {
   require log.is_prefix_of(longer)
   claim if is_safe(bookmark, log, pages) { is_safe(bookmark, longer, pages) }
-
-  lists_last(log, longer, skipped_by(bookmark))
-  if bookmark <= log.size {
-    prove longer[..skipped_by(bookmark)] == log[..skipped_by(bookmark)]
-  }
-}
-
-pub proof fn lists_last(log: [Entry], longer: [Entry], from: Int) {
-  require log.is_prefix_of(longer)
-  claim every spell: SpellId {
-    if lists_spell(log, from, log.size, spell) { lists_spell(longer, from, longer.size, spell) }
-  }
-
-  claim every place: Place {
-    every stamp: Lsn {
-      if lists_page(log, from, place, stamp) { lists_page(longer, from, place, stamp) }
-    }
-  }
 }
 
 pub proof fn stays_safe_as_page_is_written(

@@ -161,8 +161,6 @@ pub fn Cache.flush(edit self, edit notebook: Notebook, edit storage: Storage) {
   }
 
   for index in 0..@frames.size {
-    invariant @frames.size == old @frames.size
-    invariant if was_sound { storage.keeps_promise(old storage) }
     invariant if was_sound {
       @is_sound(notebook, storage)
         and only_wrote(old notebook, old storage, notebook, storage)

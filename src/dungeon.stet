@@ -178,9 +178,6 @@ pub proof fn same_cells(a: Dungeon, b: Dungeon) {
 pub proof fn two_places_fit(dungeon: Dungeon, a: Place, b: Place, slot: Slot) {
   require a != b
   claim Int(dungeon.at(a, slot)) + dungeon.at(b, slot) <= dungeon.sum_of(slot)
-
-  emptied = dungeon.with_cell(Cell { place: a, slot }, 0).with_cell(Cell { place: b, slot }, 0)
-  prove emptied.sum_of(slot) >= 0
 }
 
 // Returns none if he's halfway through a door.

@@ -52,8 +52,6 @@ pub proof fn pages_stay_true(log: [Entry], longer: [Entry]) {
       }
     }
   }
-
-  prove every count in 0..=log.size { log[..count] == longer[..count] }
 }
 
 // A page that lacks none of the first `count` records has what they made it.
@@ -61,8 +59,6 @@ pub proof fn page_is_current(log: [Entry], place: Place, page: Page, count: Int)
   require is_true_to(log, place, page), page.lsn <= count <= log.size
   require leaves_alone(log, place, page.lsn, count)
   claim page.slots == replay(log[..count]).pages[Int(place)]
-
-  page_is_kept(log, place, page.lsn, count)
 }
 
 // Making the next change that a page lacks keeps it true to the log.
@@ -75,7 +71,6 @@ pub proof fn change_keeps_true(log: [Entry], page: Page, cell: Cell, value: u32,
   })
 
   page_is_current(log, cell.place, page, lsn - 1)
-  prove log[..lsn][..lsn - 1] == log[..lsn - 1]
 }
 
 pub spec fn spares_cell(log: [Entry], cell: Cell, from: Int, to: Int) -> Bool {
@@ -89,10 +84,7 @@ pub proof fn cell_is_kept(log: [Entry], cell: Cell, from: Int, to: Int) {
   decreases to
   claim replay(log[..to]).cell(cell) == replay(log[..from]).cell(cell)
 
-  if to > from {
-    cell_is_kept(log, cell, from, to - 1)
-    prove log[..to][..to - 1] == log[..to - 1]
-  }
+  if to > from { cell_is_kept(log, cell, from, to - 1) }
 }
 
 pub proof fn page_is_kept(log: [Entry], place: Place, from: Int, to: Int) {
@@ -100,8 +92,5 @@ pub proof fn page_is_kept(log: [Entry], place: Place, from: Int, to: Int) {
   decreases to
   claim replay(log[..to]).pages[Int(place)] == replay(log[..from]).pages[Int(place)]
 
-  if to > from {
-    page_is_kept(log, place, from, to - 1)
-    prove log[..to][..to - 1] == log[..to - 1]
-  }
+  if to > from { page_is_kept(log, place, from, to - 1) }
 }

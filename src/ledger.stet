@@ -203,6 +203,5 @@ pub proof fn is_undone_once(log: [Entry], first: Int, second: Int) {
     a.undone != b.undone
   }
 
-  beginnings_are_lawful(log, second)
   if log[second] is :compensation(undo) { undone_never_stands(log[..second], first, undo.spell) }
 }

@@ -322,9 +322,6 @@ pub fn Mind.checkpoint(edit self, edit storage: Storage) {
 
   // The bookmark moves last, so it never marks a checkpoint that was cut short.
   @notebook.force(edit storage, @notebook.last_lsn)
-  prove if was_sound { bookmark.is_safe(start, storage.log(), storage.pages) } by {
-    prove storage.log() == @log(storage)
-  }
 
   storage.write_bookmark(start)
   Watcher.see(:wrote(:bookmark(start)))

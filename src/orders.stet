@@ -112,20 +112,10 @@ pub fn obey(edit wizard: Wizard, edit storage: Storage, order: Order) {
       _ = wizard.finish(edit storage, id)
     }
     :begin(wish) => _ = wizard.begin(wish.aim(room(wizard, storage)))
-    :step(which) => for id in which.pick(wizard) {
-      invariant if was_sound { wizard.is_sound(storage) }
-
-      _ = wizard.advance(edit storage, id)
-    }
+    :step(which) => for id in which.pick(wizard) { _ = wizard.advance(edit storage, id) }
     :finish(which) => loop {
-      invariant if was_sound { wizard.is_sound(storage) }
-
       // Every round ends a spell, since each chain of waits leads to a free one or a deadlock.
-      for id in which.pick(wizard) {
-        invariant if was_sound { wizard.is_sound(storage) }
-
-        _ = wizard.finish(edit storage, id)
-      }
+      for id in which.pick(wizard) { _ = wizard.finish(edit storage, id) }
 
       if which is not :all or wizard.castings.is_empty() { break }
     }

@@ -195,14 +195,9 @@ pub proof fn smudge_is_refused(record: Record, smudged: [u8], kept: Int) {
   if kept < checksum_at {
     smudge_shifts_register(whole[..checksum_at], smudged[..checksum_at], kept, checksum_at)
     no_smudge_inverts_register(checksum_at - kept)
-    prove smudged.load_le32(checksum_at) == ~whole.load_le32(checksum_at)
     prove whole.load_le32(checksum_at) == ~register(whole[..checksum_at], checksum_at)
-    prove crc.crc32c(0, smudged[..checksum_at]) == ~register(smudged[..checksum_at], checksum_at)
     prove ~register(smudged[..checksum_at], checksum_at)
       != register(whole[..checksum_at], checksum_at)
-  } else {
-    prove smudged[..checksum_at] == whole[..checksum_at]
-    prove smudged[record_size - 1] != whole[record_size - 1]
   }
 }
 

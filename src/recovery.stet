@@ -81,9 +81,7 @@ fn repeat_history(edit storage: Storage, capacity: Capacity) -> Mind {
     parallel.map(storage.volumes, it => it.skim())
   }
 
-  prove are_skims(storage.volumes, skims)
   analysis = analyse(notebook, storage, skims)
-  prove if was_sound { analysis.can_redo(cache, notebook, storage, 0) }
 
   redo(analysis, skims, edit cache, edit notebook, edit storage)
   Mind { notebook, cache, under_way: analysis.under_way, next_spell: analysis.next_spell }
@@ -130,7 +128,6 @@ fn analyse(notebook: Notebook, storage: Storage, skims: [Skim]) -> Analysis {
   // A volume has no checkpoint, and leaves no spell under way.
   if storage.bookmark == no_record {
     for index, volume in storage.volumes {
-      invariant analysis.under_way.is_empty() and analysis.newest is none
       invariant if is_sound {
         analysis.doubts_changes(log, 0, bound_by(storage.volumes, index))
       }
@@ -152,6 +149,7 @@ fn analyse(notebook: Notebook, storage: Storage, skims: [Skim]) -> Analysis {
   }
 
   for lsn in max(Int(storage.bookmark), storage.bound_count + 1)..notebook.last_lsn + 1 {
+    // What it knows agrees with the records so far.
     invariant if is_sound { analysis.has_read(log, skipped, lsn - 1) }
 
     spec before = analysis
@@ -161,7 +159,6 @@ fn analyse(notebook: Notebook, storage: Storage, skims: [Skim]) -> Analysis {
     }
   }
 
-  prove if is_sound { analysis.has_read(log, skipped, log.size) }
   spec read = analysis
   analysis.file_newest()
   prove if is_sound {
@@ -183,12 +180,7 @@ inline fn Analysis.note_skim(edit self, skim: Skim) {
   claim @still_doubts(old self)
     and every touch in skim.touches { @doubts(touch.cell.place, touch.lsn) }
 
-  for index, touch in skim.touches {
-    invariant @still_doubts(old self)
-    invariant every done in skim.touches[..index] { @doubts(done.cell.place, done.lsn) }
-
-    @note_dirty(touch.cell.place, touch.lsn)
-  }
+  for touch in skim.touches { @note_dirty(touch.cell.place, touch.lsn) }
 }
 
 inline fn Analysis.note(edit self, lsn: Lsn, entry: Entry) {
@@ -376,6 +368,8 @@ fn redo_skim(
 
   for done, Touch { lsn, cell, value } in skim.touches {
     invariant identical(notebook, old notebook) and identical(storage, old storage)
+
+    // Each cell has its final value, or a touch that's yet to come gives it that.
     invariant if was_sound {
       is_midway(old cache, cache, storage, log, to, skim.touches, done)
     }

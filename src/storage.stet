@@ -163,9 +163,6 @@ fn Storage.bound_entry(self, lsn: Int) -> Entry {
 
   index = @volumes.partition_point(volume => volume.start.lsn <= lsn) - 1
   volume = @volumes[index]
-  prove if @is_legible() { is_in_place(@volumes, index, @log()) } by {
-    volume_is_in_log(self, index)
-  }
 
   volume.entries()[lsn - volume.start.lsn]
 }

@@ -114,25 +114,23 @@ pub simd fn Volume.bind(start: Start, jottings: [Jotting]) -> Volume {
     invariant change_count == details_of(jottings[..index]).size
     invariant large_count == values_of(jottings[..index]).size
 
-    proof parts_join(jottings, index, index + 1)
     tag = u8.wrap(jotting)
     change_count += Int(tag < cell_count)
     large_count += Int((tag < cell_count) & (value(jotting) >= large))
     spell_count += Int(tag >= commit_tag)
   }
 
-  prove jottings[..jottings.size] == jottings
   var bytes = List.filled(jottings.size + change_count + large_count, u8(0))
   var detail_at = jottings.size, value_at = jottings.size + change_count
   var picked = [Jotting(0); 1024], larger = [u8(0); 1024]
   for at in 0..jottings.size by picked.size {
     invariant bytes.size == jottings.size + change_count + large_count
+
+    // Each of the three parts has been filled as far as the jottings that are done.
     invariant is_bound_up_to(bytes, jottings, min(at, jottings.size), detail_at, value_at)
 
-    spec before = bytes
     part = jottings[at..min(at + picked.size, jottings.size)]
     proof parts_join(jottings, at, at + part.size)
-    proof parts_join(jottings, at + part.size, jottings.size)
     put_tags(part, edit bytes[at..at + part.size])
 
     picked_count = pick_changes(part, edit picked)
@@ -140,7 +138,6 @@ pub simd fn Volume.bind(start: Start, jottings: [Jotting]) -> Volume {
 
     larger_count = pick_large_values(picked[..picked_count], edit larger)
     bytes[value_at..value_at + larger_count].copy_from(larger[..larger_count])
-    proof binding_goes_on(before, bytes, jottings, at, at + part.size, detail_at, value_at)
     detail_at += picked_count
     value_at += larger_count
   }
@@ -163,8 +160,6 @@ inline fn put_tags(jottings: [Jotting], edit tags: [u8]) {
   claim tags == tags_of(jottings)
 
   for index, jotting in jottings {
-    invariant every done in 0..index { tags[done] == tag_of(jottings[done]) }
-
     (tag, rank) = (u8.wrap(jotting), u8.wrap(jotting >> 8))
     tags[index] = if tag >= commit_tag { tag | rank } else { tag }
   }
@@ -175,8 +170,6 @@ inline fn put_details(changes: [Jotting], edit details: [u8]) {
   claim details == changes.map(jotting => detail_of(jotting))
 
   for index, jotting in changes {
-    invariant every done in 0..index { details[done] == detail_of(changes[done]) }
-
     details[index] = u8.wrap(jotting >> 8) | (min(value(jotting), large) << value_shift)
   }
 }
@@ -186,9 +179,7 @@ inline fn pick_changes(jottings: [Jotting], edit picked: [Jotting; 1024]) -> Int
   claim 0 <= result <= picked.size and picked[..result] == changes_among(jottings)
 
   var count = 0
-  for index, jotting in jottings {
-    invariant 0 <= count <= picked.size and picked[..count] == changes_among(jottings[..index])
-
+  for jotting in jottings {
     picked[count] = jotting
     count += Int(u8.wrap(jotting) < cell_count)
   }
@@ -200,9 +191,7 @@ inline fn pick_large_values(changes: [Jotting], edit larger: [u8; 1024]) -> Int 
   claim 0 <= result <= larger.size and larger[..result] == large_values(changes)
 
   var count = 0
-  for index, jotting in changes {
-    invariant 0 <= count <= larger.size and larger[..count] == large_values(changes[..index])
-
+  for jotting in changes {
     larger[count] = value(jotting)
     count += Int(value(jotting) >= large)
   }
@@ -265,11 +254,6 @@ fn Volume.unpack(self) -> List<Entry>? {
   for index, tag in tags {
     invariant entries.size == index and detail_at == changes_in(tags[..index])
     invariant 0 <= detail_at <= details.size and value_at == large_in(details[..detail_at])
-    invariant every done, entry in entries {
-      effect(entry) == read_effect(tags, details, values, done)
-    }
-
-    invariant open.size <= index and every spell in open { spell.standing.size <= index }
 
     lsn = try u32.of(@start.lsn + index)
     if tag >= commit_tag {
@@ -331,7 +315,6 @@ pub fn Volume.touches(self) -> List<Touch> {
   var touches = List<Touch>()
   for index, entry in @entries() {
     invariant @has_in_order(touches) and every touch in touches { touch.lsn < @start.lsn + index }
-    invariant every done in 0..index { @is_listed(touches, done) }
 
     touches.push(touch_of(u32(@start.lsn + index), entry) else continue)
   }
@@ -418,9 +401,6 @@ fn lasting_changes(tags: [u8]) -> List<Int> {
   }
 
   var positions = last[..cell_count].filter(index => index >= 0), pages_to_find = u32(0)
-  prove every index in 0..tags.size { has_last(tags, positions, index) } by {
-    if tags[index] < cell_count { prove positions.has(last[..cell_count][tags[index]]) }
-  }
 
   for done, index in positions {
     invariant every page in 0..32 {
@@ -455,7 +435,6 @@ fn lasting_changes(tags: [u8]) -> List<Int> {
   positions.sort()
   positions.dedup()
   prove every at in found { positions.has(at) }
-  prove every at in positions { found.has(at) }
   positions
 }
 

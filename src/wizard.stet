@@ -113,7 +113,6 @@ pub fn Wizard.begin(edit self, spell: Spell) -> SpellId {
   prove every storage: Storage {
     if (old self).is_sound(storage) and is_on_map(spell) { @is_sound(storage) }
   } by {
-    next_number_is_free(old self, storage)
     beginning_isolates(old self, self, (old self).mind.log(storage), spell, :begin(id, name, place))
   }
 
@@ -145,9 +144,6 @@ pub fn Wizard.advance(edit self, edit storage: Storage, id: SpellId) -> Progress
   claim if succeeds { is_undisturbed() }
 
   index = @position(id)
-  prove if was_sound {
-    every earlier in 0..index { @castings[earlier].id != id }
-  }
 
   Step { cell, action } = @castings[index].next_step() else {
     @commit(edit storage, index)
@@ -190,8 +186,6 @@ inline fn Wizard.take_step(edit self, edit storage: Storage, index: Size, step: 
   if hold.value == value { Watcher.see(:checked(id, cell, value)) }
   prove if was_sound {
     is_going_forward(log, id) and (loan(log, cell)?.spell else id) == id
-  } by {
-    may_change(old self, log, index, step)
   }
 
   @mind.change(edit storage, id, cell, hold.value)
@@ -199,7 +193,6 @@ inline fn Wizard.take_step(edit self, edit storage: Storage, index: Size, step: 
   @castings[index].done += 1
   prove if was_sound { @is_isolated(@mind.log(storage)) } by {
     memory_is_promised(old @mind, old storage)
-    memory_is_promised(@mind, storage)
     stepping_isolates(old self, self, log, @mind.log(storage), index, step, hold)
   }
 
@@ -232,8 +225,6 @@ pub fn Wizard.cancel(edit self, edit storage: Storage, id: SpellId, hitch: Hitch
   index = @position(id)
   @release(index)
   prove if was_sound { @is_isolated(@mind.log(storage)) } by {
-    memory_is_promised(old @mind, old storage)
-    memory_is_promised(@mind, storage)
     ledger.links_hold(@mind.log(storage))
     undoing_isolates(old self, self, old @mind.log(storage), @mind.log(storage), index)
   }
@@ -264,7 +255,6 @@ fn Wizard.commit(edit self, edit storage: Storage, index: Size) {
     @is_sound(storage) and after_spell(old storage.promised(), spell)?.dungeon == storage.promised()
   } by {
     memory_is_promised(old @mind, old storage)
-    memory_is_promised(@mind, storage)
     committing_isolates(old self, self, old @mind.log(storage), index)
   }
 
@@ -276,12 +266,7 @@ fn Wizard.release(edit self, index: Size) {
   claim @has_released(old self, index) and identical(@mind, old @mind)
 
   Casting { id, steps, .. } = @castings.remove(index)
-  for done, Step { cell, .. } in steps {
-    invariant every other: Cell {
-      is_freed = (old self).holder(other) == id and has_touched(steps, done, other)
-      @holder(other) == if is_freed { none } else { (old self).holder(other) }
-    }
-
+  for Step { cell, .. } in steps {
     if @holder(cell) == id { @locks[Int(cell.place)][Int(cell.slot)] = none }
   }
 }

@@ -58,37 +58,6 @@ proof fn parts_join(jottings: [Jotting], from: Int, to: Int) {
   claim tags_of(jottings[..to]) == tags_of(first) + tags_of(second)
   claim details_of(jottings[..to]) == details_of(first) + details_of(second)
   claim values_of(jottings[..to]) == values_of(first) + values_of(second)
-
-  prove jottings[..to] == first + second
-  prove changes_among(jottings[..to]) == changes_among(first) + changes_among(second)
-}
-
-proof fn binding_goes_on(
-  before: [u8],
-  after: [u8],
-  jottings: [Jotting],
-  from: Int,
-  to: Int,
-  detail_at: Int,
-  value_at: Int,
-) {
-  require is_bound_up_to(before, jottings, from, detail_at, value_at), from <= to <= jottings.size
-
-  spec part = jottings[from..to]
-  spec (detail_end, value_end) =
-    (detail_at + details_of(part).size, value_at + values_of(part).size)
-  spec values_from = jottings.size + details_of(jottings).size
-
-  require detail_end <= values_from, value_end <= after.size
-  require after[..from] == before[..from], after[from..to] == tags_of(part)
-  require after[jottings.size..detail_at] == before[jottings.size..detail_at],
-    after[detail_at..detail_end] == details_of(part)
-  require after[values_from..value_at] == before[values_from..value_at],
-    after[value_at..value_end] == values_of(part)
-
-  claim is_bound_up_to(after, jottings, to, detail_end, value_end)
-
-  parts_join(jottings, from, to)
 }
 
 proof fn counts_agree(jottings: [Jotting]) {
@@ -101,8 +70,6 @@ proof fn counts_agree(jottings: [Jotting]) {
     counts_agree(jottings[..jottings.size - 1])
     parts_join(jottings, jottings.size - 1, jottings.size)
     one_is_bound(jottings[jottings.size - 1])
-    prove jottings[..jottings.size] == jottings
-      and jottings[jottings.size - 1..jottings.size] == [jottings[jottings.size - 1]]
   }
 }
 
@@ -128,9 +95,6 @@ proof fn change_reads_back(jottings: [Jotting], index: Int) {
   one_is_bound(jottings[index])
   parts_join(jottings, index, index + 1)
   parts_join(jottings, index + 1, jottings.size)
-  prove jottings[..jottings.size] == jottings and jottings[index..index + 1] == [jottings[index]]
-  prove tags_of(jottings)[..index] == tags_of(earlier)
-  prove details_of(jottings)[..details_of(earlier).size] == details_of(earlier)
 }
 
 proof fn changes_read_back(volume: Volume, jottings: [Jotting]) {
@@ -139,10 +103,6 @@ proof fn changes_read_back(volume: Volume, jottings: [Jotting]) {
   require volume.bytes == tags_of(jottings) + details_of(jottings) + values_of(jottings)
   claim every index, jotting in jottings { volume.effect_at(index) == jotted_effect(jotting) }
 
-  details_end = volume.record_count + volume.change_count
-  prove volume.bytes[..volume.record_count] == tags_of(jottings)
-  prove volume.bytes[volume.record_count..details_end] == details_of(jottings)
-  prove volume.bytes[details_end..] == values_of(jottings)
   prove every index, jotting in jottings { volume.effect_at(index) == jotted_effect(jotting) } by {
     change_reads_back(jottings, index)
   }

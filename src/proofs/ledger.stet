@@ -33,9 +33,6 @@ pub proof fn beginnings_are_lawful(log: [Entry], count: Int) {
   if count < log.size {
     earlier = log[..log.size - 1]
     beginnings_are_lawful(earlier, count)
-    prove earlier[..count] == log[..count]
-  } else {
-    prove log[..count] == log
   }
 }
 
@@ -48,42 +45,6 @@ pub proof fn links_hold(log: [Entry]) {
   if log.size > 0 {
     earlier = log[..log.size - 1]
     links_hold(earlier)
-    prove every spell: SpellId { is_linked(log, spell) } by { stays_linked(log, earlier, spell) }
-    prove every cell: Cell { is_accounted_for(log, cell) } by {
-      stays_accounted_for(log, earlier, cell)
-    }
-  }
-}
-
-proof fn stays_linked(log: [Entry], earlier: [Entry], spell: SpellId) {
-  require log.size > 0, earlier == log[..log.size - 1], allows(earlier, log[log.size - 1])
-  require is_linked(earlier, spell), every cell: Cell { is_accounted_for(earlier, cell) }
-  claim is_linked(log, spell)
-
-  entry = log[log.size - 1]
-  if entry is :change(change) { prove is_accounted_for(earlier, change.cell) }
-  prove every depth in 0..standing(log, spell).size { stands_at(log, spell, depth) } by {
-    if depth < standing(earlier, spell).size { prove stands_at(earlier, spell, depth) }
-    if standing(earlier, spell).size > 0 {
-      prove stands_at(earlier, spell, standing(earlier, spell).size - 1)
-    }
-
-    cases entry
-  }
-
-  if standing(earlier, spell).size > 0 {
-    prove stands_at(earlier, spell, standing(earlier, spell).size - 1)
-  }
-}
-
-proof fn stays_accounted_for(log: [Entry], earlier: [Entry], cell: Cell) {
-  require log.size > 0, earlier == log[..log.size - 1], allows(earlier, log[log.size - 1])
-  require is_accounted_for(earlier, cell), every spell: SpellId { is_linked(earlier, spell) }
-  claim is_accounted_for(log, cell) by { cases log[log.size - 1] }
-
-  if loan(earlier, cell) is some(held) {
-    prove is_linked(earlier, held.spell)
-    prove stands_at(earlier, held.spell, held.depth)
   }
 }
 
@@ -96,19 +57,14 @@ pub proof fn stays_settled(log: [Entry], count: Int) {
   if count < log.size {
     earlier = log[..log.size - 1]
     stays_settled(earlier, count)
-    prove earlier[..count] == log[..count]
     links_hold(earlier)
     prove every cell: Cell { settled(log).cell(cell) == settled(earlier).cell(cell) } by {
-      prove is_accounted_for(earlier, cell)
       if log[log.size - 1] is :compensation(undo) {
-        prove is_linked(earlier, undo.spell)
         prove stands_at(earlier, undo.spell, standing(earlier, undo.spell).size - 1)
       }
     }
 
     same_cells(settled(log), settled(earlier))
-  } else {
-    prove log[..count] == log
   }
 }
 
@@ -119,10 +75,6 @@ pub proof fn all_is_settled(log: [Entry]) {
   claim settled(log) == replay(log)
 
   links_hold(log)
-  prove every cell: Cell { loan(log, cell) is none } by {
-    prove is_accounted_for(log, cell)
-    if loan(log, cell) is some(held) { prove is_linked(log, held.spell) }
-  }
 
   same_cells(settled(log), replay(log))
 }
@@ -150,7 +102,6 @@ proof fn undone_never_stands(log: [Entry], index: Int, spell: SpellId) {
     undone_never_stands(earlier, index, spell)
   } else if log[index] is :compensation(undo) {
     standing_is_in_order(earlier, spell)
-    standing_is_in_order(earlier, undo.spell)
   }
 }
 

@@ -11,14 +11,11 @@ proof fn pages_are_replayed(mind: Mind, storage: Storage) {
 
   log = mind.log(storage)
   history.pages_stay_true(storage.log(), log)
-  prove log[..log.size] == log
   prove every place: Place {
     mind.cache.page(storage, place).slots == replay(log).pages[Int(place)]
   } by {
     history.page_is_current(log, place, mind.cache.page(storage, place), log.size)
   }
-
-  dungeon.same_cells(mind.cache.peek(storage), replay(log))
 }
 
 spec fn has_drafted(before: Notebook, after: Notebook, storage: Storage, entry: Entry) -> Bool {
@@ -32,9 +29,6 @@ proof fn drafting_is_sound(before: Mind, notebook: Notebook, storage: Storage, e
   require has_drafted(before.notebook, notebook, storage, entry)
   claim notebook.follows(storage)
   claim entry is :commit(_) or before.cache.is_sound(notebook, storage)
-
-  history.pages_stay_true(before.log(storage), notebook.log(storage))
-  prove notebook.log(storage)[..before.log(storage).size] == before.log(storage)
 }
 
 // For a record that changes no cell.
@@ -46,8 +40,6 @@ proof fn noting_is_sound(before: Mind, after: Mind, storage: Storage, entry: Ent
     entry is not :commit(_),
     lists_unfinished(after.under_way, after.log(storage))
   claim after.is_sound(storage)
-
-  drafting_is_sound(before, after.notebook, storage, entry)
 }
 
 proof fn making_is_sound(
@@ -119,9 +111,6 @@ proof fn resuming_follows_links(log: [Entry], spell: SpellId, lsn: Int) {
   claim is_next_to_undo(log, spell, lsn)
 
   ledger.links_hold(log)
-  count = standing(log, spell).size
-  prove ledger.is_linked(log, spell) and ledger.stands_at(log, spell, count - 1)
-  if count > 1 { prove ledger.stands_at(log, spell, count - 2) }
 }
 
 // Since the notebook was `log`, it has only gained a checkpoint's records.
@@ -165,7 +154,6 @@ proof fn listing_is_sound(log: [Entry], before: Mind, after: Mind, storage: Stor
     }
   }
 
-  bookmark.lists_last(earlier, later, log.size)
   if before.is_sound(storage) and allows(earlier, entry) {
     noting_is_sound(before, after, storage, entry)
   }
@@ -179,7 +167,6 @@ proof fn checkpoint_is_safe(log: [Entry], mind: Mind, storage: Storage, start: L
   require every frame in mind.cache.frames { lists_frame(log, mind, storage, frame) }
   claim bookmark.is_safe(start, mind.log(storage), storage.pages)
 
-  prove mind.log(storage)[..log.size] == log
   prove every place: Place {
     stamp = storage.page(place).lsn
     leaves_alone(mind.log(storage), place, stamp, log.size)
@@ -191,8 +178,6 @@ pub proof fn memory_is_promised(mind: Mind, storage: Storage) {
   require mind.is_sound(storage)
   claim ledger.settled(mind.log(storage)) == storage.promised()
 
-  prove mind.log(storage)[..storage.log().size] == storage.log()
-
   ledger.stays_settled(mind.log(storage), storage.log().size)
 }
 
@@ -202,5 +187,4 @@ pub proof fn nothing_is_left(mind: Mind, storage: Storage) {
 
   memory_is_promised(mind, storage)
   ledger.all_is_settled(mind.log(storage))
-  if mind.under_way.entry_list().first() is some(entry) { prove mind.under_way.has(entry.key) }
 }

@@ -35,5 +35,5 @@ proof fn smudge_shifts_register(whole: [u8], smudged: [u8], kept: Int, count: In
 
 proof fn no_smudge_inverts_register(count: Int) {
   require 0 < count <= checksum_at
-  claim difference(count) != 0xffff_ffff by { cases count }
+  claim difference(count) != 0xffff_ffff
 }

@@ -87,8 +87,6 @@ proof fn reading_begins(storage: Storage, analysis: Analysis) {
     or analysis.doubts_changes(storage.log(), 0, storage.bound_count)
 
   claim analysis.has_read(storage.log(), skipped, max(skipped, storage.bound_count))
-
-  prove storage.log()[..storage.bound_count] == bound_entries(storage.volumes)
 }
 
 proof fn reading_goes_on(log: [Entry], skipped: Int, lsn: Int, before: Analysis, after: Analysis) {
@@ -98,10 +96,6 @@ proof fn reading_goes_on(log: [Entry], skipped: Int, lsn: Int, before: Analysis,
     before.has_read(log, skipped, lsn - 1)
   require if before.can_note(log[lsn - 1]) { after.has_noted(before, u32(lsn), log[lsn - 1]) }
   claim after.has_read(log, skipped, lsn)
-
-  ledger.beginnings_are_lawful(log, lsn - 1)
-  prove log[..lsn][..lsn - 1] == log[..lsn - 1]
-  prove before.can_note(log[lsn - 1])
 }
 
 proof fn reading_ends(storage: Storage, analysis: Analysis) {
@@ -118,8 +112,6 @@ proof fn reading_ends(storage: Storage, analysis: Analysis) {
   }
 
   claim every place: Place { analysis.covers(log, place, storage.page(place).lsn) }
-
-  prove log[..log.size] == log
 }
 
 // The first `count` records have been redone, and none is drafted.

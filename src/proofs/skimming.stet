@@ -38,9 +38,6 @@ proof fn volume_has_effects(storage: Storage, index: Int) {
   claim every at in from..to {
     effect(storage.log()[at]) == storage.volumes[index].effect_at(at - from)
   }
-
-  volume_is_in_log(storage, index)
-  prove every at in from..to { storage.log()[at] == storage.volumes[index].log()[at - from] }
 }
 
 proof fn touches_are_of_log(storage: Storage, index: Int, touches: [Touch]) {
@@ -162,13 +159,11 @@ proof fn skimming_begins(
 
   claim is_midway(cache, cache, storage, log, to, touches, 0)
 
-  history.pages_stay_true(storage.log(), log)
   prove every cell: Cell { is_right_or_due(cache, storage, log, to, touches, 0, cell) } by {
     page = cache.page(storage, cell.place)
     prove is_true_to(log, cell.place, page)
     if has_page(touches, 0, touches.size, cell.place)
         and not touches.any(touch => touch.cell == cell) {
-      prove spares_cell(log, cell, page.lsn, to)
       history.cell_is_kept(log, cell, page.lsn, to)
     }
   }
@@ -201,15 +196,6 @@ proof fn skimming_goes_on(
     has_fair_stamp(start, after, storage, log, to, touches, done + 1, place)
   } by {
     prove has_fair_stamp(start, before, storage, log, to, touches, done, place)
-    if place == touch.cell.place {
-      prove has_page(touches, 0, done + 1, place)
-      prove has_page(touches, done + 1, touches.size, place)
-        or leaves_alone(log, place, touch.lsn, to)
-      prove has_page(touches, 0, done, place) or leaves_alone(log, place, from, touch.lsn - 1)
-    } else {
-      prove after.page(storage, place) == before.page(storage, place)
-        and after.dirty_since(place) == before.dirty_since(place)
-    }
   }
 
   prove every cell: Cell {
@@ -217,9 +203,7 @@ proof fn skimming_goes_on(
   } by {
     prove is_right_or_due(before, storage, log, to, touches, done, cell)
     if cell == touch.cell and every at in done + 1..touches.size { touches[at].cell != cell } {
-      prove spares_cell(log, cell, touch.lsn, to)
       history.cell_is_kept(log, cell, touch.lsn, to)
-      prove replay(log[..touch.lsn]).cell(cell) == touch.value
     }
   }
 }
@@ -241,7 +225,6 @@ proof fn skimming_ends(
 
   claim analysis.can_redo(cache, notebook, storage, to)
 
-  history.pages_stay_true(storage.log(), log)
   prove every place: Place {
     page = cache.page(storage, place)
     is_true_to(log, place, page)
@@ -260,16 +243,11 @@ proof fn skimming_ends(
         })
       }
 
-      prove page.slots == replay(log[..to]).pages[Int(place)]
       history.page_is_kept(log, place, page.lsn, to)
-    } else {
-      prove leaves_alone(log, place, from, to)
     }
   }
 
   prove every place: Place {
     if cache.frame(place) is some(frame) { frame.is_sound(log, storage.page(place)) }
-  } by {
-    prove has_fair_stamp(start, cache, storage, log, to, touches, touches.size, place)
   }
 }

@@ -64,19 +64,10 @@ proof fn shelving_adds_records(volumes: [Volume], bound_count: Int, volume: Volu
     and volume.start.lsn == bound_count + 1
   claim if fits { is_shelved(more, bound_count + volume.record_count) }
   claim bound_entries(more) == bound_entries(volumes) + volume.log()
-
-  prove bound_entries(more) == bound_entries(volumes) + volume.log()
-  if fits {
-    prove every index in 0..more.size { is_in_place(more, index, bound_entries(more)) } by {
-      if index < volumes.size { prove is_in_place(volumes, index, bound_entries(volumes)) }
-    }
-  }
 }
 
 pub proof fn volume_is_in_log(storage: Storage, index: Int) {
   require storage.is_legible(), 0 <= index < storage.volumes.size
   claim is_in_place(storage.volumes, index, storage.log())
     and bound_by(storage.volumes, index + 1) <= storage.bound_count
-
-  prove is_in_place(storage.volumes, index, bound_entries(storage.volumes))
 }

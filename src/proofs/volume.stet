@@ -62,12 +62,4 @@ proof fn positions_skim(volume: Volume, tags: [u8], positions: [Int], touches: [
   }
 
   claim volume.is_skimmed_by(touches)
-
-  prove every index in 0..tags.size {
-    if volume.effect_at(index) is some((cell, _)) {
-      tags[index] < cell_count and cell == cell_at(tags[index])
-    }
-  }
-
-  prove every at in 0..positions.size { touches[at].cell == cell_at(tags[positions[at]]) }
 }

@@ -50,13 +50,6 @@ proof fn begins_isolated(wizard: Wizard, storage: Storage) {
   ledger.all_is_settled(wizard.mind.log(storage))
 }
 
-proof fn next_number_is_free(wizard: Wizard, storage: Storage) {
-  require wizard.is_sound(storage)
-  claim not wizard.mind.under_way.has(wizard.mind.next_spell)
-
-  prove latest(wizard.mind.log(storage), wizard.mind.next_spell) == 0
-}
-
 // Reading, flushing and taking a checkpoint make no difference to a spell.
 proof fn stays_isolated(before: Wizard, after: Wizard, log: [Entry], later: [Entry]) {
   require before.is_isolated(log), is_as_it_was(log, later)
@@ -86,10 +79,6 @@ proof fn beginning_isolates(
   claim after.is_isolated(log + [entry])
 
   later = log + [entry]
-  prove latest(log, id) == 0
-  prove every cell: Cell { loan(later, cell) == loan(log, cell) }
-  prove after.has_own_spells(later) and after.has_own_locks(later)
-  prove after.is_as_if_alone(after.castings[before.castings.size], later)
   prove every casting in before.castings { after.is_as_if_alone(casting, later) } by {
     bystander_is_unaffected(before, after, log, later, casting)
   }
@@ -108,22 +97,8 @@ proof fn locking_isolates(before: Wizard, after: Wizard, log: [Entry], index: In
 
   claim after.is_isolated(log)
 
-  prove before.is_as_if_alone(casting, log)
   alone.leaves_other_cells(settled(log), casting.steps, casting.done)
-  prove after.is_as_if_alone(casting, log)
   prove after.has_own_spells(log) and after.has_own_locks(log)
-  prove every at, other in before.castings { after.is_as_if_alone(other, log) } by {
-    if at != index { bystander_is_unaffected(before, after, log, log, other) }
-  }
-}
-
-proof fn may_change(wizard: Wizard, log: [Entry], index: Int, step: Step) {
-  require wizard.is_isolated(log), wizard.is_ready(index, step)
-
-  spec id = wizard.castings[index].id
-  claim is_going_forward(log, id) and (loan(log, step.cell)?.spell else id) == id
-
-  prove wizard.is_as_if_alone(wizard.castings[index], log)
 }
 
 proof fn stepping_isolates(
@@ -153,7 +128,6 @@ proof fn stepping_isolates(
 
   claim after.is_isolated(later)
 
-  prove before.is_as_if_alone(casting, log)
   prove after.is_as_if_alone(after.castings[index], later)
   prove after.has_own_spells(later) and after.has_own_locks(later)
   prove every at, other in after.castings { after.is_as_if_alone(other, later) } by {
@@ -181,13 +155,6 @@ proof fn leaving_isolates(before: Wizard, after: Wizard, log: [Entry], later: [E
 
   claim after.is_isolated(later)
 
-  prove before.is_as_if_alone(before.castings[index], log)
-  prove every cell: Cell {
-    after.holder(cell) == if before.holder(cell) == id { none } else { before.holder(cell) }
-  }
-
-  prove after.has_own_spells(later)
-  prove after.has_own_locks(later)
   prove every at, other in after.castings { after.is_as_if_alone(other, later) } by {
     prove other == before.castings[if at < index { at } else { at + 1 }]
     bystander_is_unaffected(before, after, log, later, other)
@@ -206,10 +173,6 @@ proof fn undoing_isolates(before: Wizard, after: Wizard, log: [Entry], later: [E
 
   claim after.is_isolated(later)
 
-  prove every cell: Cell { loan(later, cell)?.spell != id } by {
-    prove ledger.is_accounted_for(later, cell)
-  }
-
   leaving_isolates(before, after, log, later, index)
 }
 
@@ -227,10 +190,6 @@ proof fn committing_isolates(before: Wizard, after: Wizard, log: [Entry], index:
   claim after_spell(settled(log), casting.spell)?.dungeon == settled(later)
 
   prove before.is_as_if_alone(casting, log)
-  prove replay(later) == replay(log)
-  prove every cell: Cell {
-    loan(later, cell) == if before.holder(cell) == casting.id { none } else { loan(log, cell) }
-  }
 
   leaving_isolates(before, after, log, later, index)
   alone.leaves_other_cells(settled(log), casting.steps, casting.done)
