@@ -129,13 +129,14 @@ pub fn Wizard.advance(edit self, edit storage: Storage, id: SpellId) -> Progress
   spec was_sound = old @is_sound(storage)
   claim if was_sound { storage.is_unharmed() and (fails or @is_sound(storage)) }
 
-  // A commit adds the whole spell to what's promised, as if it had been cast alone just then. No
-  // other step, wait, fizzle or blackout adds anything.
+  // A commit is announced, and adds the whole spell to what's promised, as if it had been cast
+  // alone just then. No other step, wait, fizzle or blackout adds anything.
   claim if was_sound {
     if succeeds
         and old @castings.first_where(it => it.id == id) is some(casting)
         and casting.next_step() is none {
       after_spell(old storage.promised(), casting.spell)?.dungeon == storage.promised()
+        and Wizard.commit returned _
     } else {
       storage.promised() == old storage.promised()
     }
@@ -241,7 +242,7 @@ fn Wizard.commit(edit self, edit storage: Storage, index: Size) {
       and after_spell(old storage.promised(), casting.spell)?.dungeon == storage.promised()
   }
 
-  // The player is told of it, and of no other spell.
+  // The player is told of it.
   claim if succeeds {
     last Watcher.see(event) returned _ and event == :committed(casting.id, casting.spell)
   }
