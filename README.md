@@ -72,36 +72,69 @@ wizard writes every record himself, at about 0.2 s and 24 MB for each million.
 ## Speed
 | Command | Work | Four cores | One core | Memory |
 |-|-|-|-|-|
-| `check` | 32,631 trials | 2 ms | 3 ms | 3 MB |
-| `check --depth 3` | 1.5 million, with up to three blackouts each | 4 ms | 10 ms | 3 MB |
-| `check adventures/long.txt` | 333,291, for 400 orders | 7 ms | 18 ms | 3 MB |
-| `check adventures/long_unsaved.txt` | 350,644, with no flush or checkpoint | 12 ms | 30 ms | 3 MB |
+| `check` | 32,631 trials, and 31,992 that play on | 8 ms | 22 ms | 3 MB |
+| `check --depth 3` | 1.5 and 2 million, with up to three blackouts each | 42 ms | 160 ms | 3 MB |
+| `check adventures/long.txt` | 333,291 and 337,185, for 400 orders | 65 ms | 260 ms | 3 MB |
+| `check adventures/long_unsaved.txt` | 350,644 and 330,462, with no flush or checkpoint | 120 ms | 460 ms | 3 MB |
 | `marathon` | a million records, written and recovered | 18 ms | 25 ms | 5 MB |
 | `marathon --records 50000000` | 50 million, recovered in 11 ms | 0.7 s | 1.1 s | 75 MB |
 
 ## What's proved
-- Every record reads back as it was written. One that's cut short, or has one wrong byte, is refused,
-  and no bytes can crash the decoder. Wider smudges are left to the 32-bit checksum, and only tested.
-- Adding a record to the notebook keeps the records that were there, even if it's torn.
-- A page is never written until the notebook in storage reaches the LSN that's stamped on that page.
-  That the stamp is its latest change's is only tested. Where the checker repeats a run's writes, the
-  rule is checked on every call.
-- A step only announces a commit after drafting the spell's commit record, and writing the notebook
-  as far as that record's LSN.
-- A step that lifts gold or goblins, or puts them down, makes and loses none. That a spell puts down
-  all that it lifted is only tested.
+These hold in every game, whatever the player types, with any size of memory and a blackout at any
+write. *The promised dungeon* is the one made by the spells whose commit records are in storage.
 
-None of that covers the marathon's faster copy of the wizard, or its volumes.
+- **Committed spells survive whole, and others leave no trace.** The promised dungeon changes only
+  when a spell commits. The player is then told, and is never told before the commit is in storage.
+  A recovery that gets to its end finds just that dungeon, with no spell under way.
+- **Interruptions make no difference.** A recovery that's stopped at any write leaves the same
+  dungeon promised, and storage fit for the next attempt. No change is undone twice.
+- **Spells act as if cast one at a time.** However their steps were interleaved, a commit changes the
+  promised dungeon just as that spell would if it were cast alone at that moment. A spell keeps a lock
+  on each cell that it has touched, and no lock outlives its spell.
+- **Nothing is made or lost.** A spell puts down all that it lifted. The promised dungeon always has
+  150 gold, 9 goblins and one wizard, and no door that's open from one side only.
+- **The notebook comes first.** Each page in storage holds just what the notebook's records up to its
+  stamp made it, and those are all in storage. A page in memory is stamped with its latest change.
+- **A torn record is discarded, and a whole one never is.** That covers a record that a blackout cuts
+  short or smudges at any byte. Every record reads back as it was written, one with a single wrong
+  byte is refused, and no bytes can crash the decoder.
+- **A blackout ends an order or a recovery,** with nothing more written. So the checker can stand in
+  for an interrupted run by repeating its first few writes.
+- **A spell's steps do what the checker's model does,** and fizzle just when it refuses. That takes
+  it as given that a walk begins in the wizard's room, and that nobody loots the purse.
+- **Volumes keep their changes.** Each change that's bound from a well-formed jotting reads back with
+  its cell and its value. A skim has the first change to each page and the last to each cell.
+
+The claims are on `recover`, `Wizard.advance` and `Game`, and in alone.stet, record.stet and
+volume.stet. history.stet, ledger.stet and bookmark.stet say what a sound notebook is, and
+src/proofs/ has the lemmas.
+
+### Where the proofs stop
+- They're about calls that return or black out. That an order or a recovery never panics, loops for
+  ever, or blacks out with no fuse is only tested.
+- Recovery is proved for any sound storage, even with volumes, whether redo skims them or not. That
+  the marathon and the checker give it sound storage is only tested.
+- Nothing is proved of the marathon's faster copy of the wizard (dice.stet, playbook.stet, sprint.stet
+  and relay.stet). Nor is it that the rest of a record, such as its kind, its spell or its links,
+  reads back from a volume.
+- The checker's search, its audit and its counts aren't proved. Its verdict on a recovery is proved
+  to pass no dungeon but the model's.
 
 ## What's only tested
-Recovery as a whole isn't proved. That committed spells survive, that others leave no trace, and that
-interruptions make no difference are tested by the checker, and by random adventures with repeated
-blackouts. Those also test the locks, by comparing interleaved spells with the model's one at a time.
-The checker is itself tested on recoveries with planted faults, and against a plain one that runs
-every trial separately. The marathon's relay is compared with the wizard record by record, and so is
-recovery from its volumes. The scripts in test/ hold the built program to the sizes and times in
-SPEC.md, and to the answers that it gave on a heavy load before it was tuned.
+- That a deadlock is found, that a spell waits or fizzles only when it should, that an order is aimed
+  at the right room, and all that the game prints.
+- The checker is tested on recoveries with planted faults, including ones that only go wrong after a
+  trim or in the sequel. It's also compared with a plain checker, which lights a real fuse for every
+  trial. That's all that shows that recovery pays no heed to the fuse before it strikes.
+- The faster wizard is compared with the real one record by record: on the marathon's own dice, and
+  on loaded dice in random dungeons. Its search for deadlocks is tried on every chain of waits.
+- Random adventures with repeated blackouts are compared with the model.
+- The scripts in test/ hold the built program to the sizes and times in SPEC.md, and to the answers
+  that it gave on a heavy load before it was tuned.
 
-At run time, it's checked that each record is appended at the position that its LSN gives, and that
-it has the right checksum before it's used. That's checked at every read of the last record or of a
-volume. Any other record is checked once, as the next is written, and can't change after that.
+## What's checked at run time
+Each record has to be appended at the position that its LSN gives, and to have the right checksum
+before it's used. That's checked at every read of the last record or of a volume. Any other record is
+checked once, as the next is written, and can't change after that. Where the checker repeats a run's
+writes, it checks on every call that the notebook reaches the page's stamp. Every marathon compares
+its recovered dungeon with the model's.
