@@ -67,6 +67,13 @@ test "quiet hides a spell's machinery, but not recovery's" {
   expect game.type_in("verbose; flush").contains("you WRITE the purse page")
 }
 
+test "quiet still hides records once their numbers fill the margin" {
+  var game = Game.new(4)
+  _ = game.type_in("quiet;" + "drop 0;".repeat(4999))
+  expect game.adventure.storage.record_count() == 9998
+  expect game.type_in("loot") == "The gate's gold flies into your purse. Spell 5000 is committed."
+}
+
 const vocabulary: List<Text> = [
   "n", "e", "s", "w", "loot", "drop 0", "drop 4294967295", "open s", "shut e", "shoo n",
   "begin loot", "begin drop 3", "begin shut e", "step", "step 2", "finish", "cancel", "flush",

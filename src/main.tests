@@ -63,6 +63,22 @@ test "on a terminal it prompts, and recovery takes its time" with scenarios {
   })
 }
 
+// Returns the lines that a calm game shows on a terminal, with their styles.
+fn watch(commands: Str) -> List<Text> {
+  game = start_command("play --calm", piped_input: commands.bytes, has_terminal: true)
+  expect game.wait_for_exit(1h) == 0
+  game.terminal_output().lines().map(line => "{line}")
+}
+
+test "a terminal dims a spell's records, but no part of the map or the help" with scenarios {
+  with_files(() => {
+    shown = watch("e; s; help")
+    expect shown.has("\u{1b}[2m    #1  spell 1 begins: walk, from the gate\u{1b}[0m")
+    expect shown.has("              | well        |")
+    expect shown.has("           drop N           leave N gold here")
+  })
+}
+
 test "a search with too many trials to count exits with 2" with scenarios {
   with_files(() => {
     expect run_command("check short --depth 20") == CommandResult {
