@@ -1,4 +1,7 @@
+import ./dungeon { place_count }
+import ./marathon
 import ./script
+import ./transcript { is_order, pick_commands, reads_as_machinery }
 
 const solution: [u8] = embed "../adventures/solution.txt"
 
@@ -74,16 +77,26 @@ test "quiet still hides records once their numbers fill the margin" {
   expect game.type_in("loot") == "The gate's gold flies into your purse. Spell 5000 is committed."
 }
 
-const vocabulary: List<Text> = [
-  "n", "e", "s", "w", "loot", "drop 0", "drop 4294967295", "open s", "shut e", "shoo n",
-  "begin loot", "begin drop 3", "begin shut e", "step", "step 2", "finish", "cancel", "flush",
-  "checkpoint", "look", "notebook all", "notebook 0", "memory", "storage", "spells", "blackout",
-  "doom 1", "doom 3 smudged", "wake", "quiet", "help", "xyzzy",
-]
+type Digits = Int where 1 <= it <= 5
+
+test "quiet hides just an order's machinery, however long the notebook" (
+  picks: List<u8>,
+  digits: Digits,
+  seed: Int,
+) {
+  set_time_limit(120s)
+  var adventure = marathon.run(10.pow(digits) - 9, place_count, seed).0
+  adventure.wake()
+
+  var verbose = Game { adventure, fate: none }
+  var quiet = Game { ..verbose, is_quiet: true }
+  for order in pick_commands(picks).filter(typed => is_order(typed)) {
+    story = verbose.type_in(order).lines().filter(line => not reads_as_machinery(line)).join("\n")
+    expect quiet.type_in(order) == if story.is_empty() { "Done." } else { story }
+  }
+}
 
 test "every command gets an answer in every state" (picks: List<u8>, capacity: Capacity) {
   var game = Game.new(capacity)
-  for pick in picks {
-    expect not game.respond(vocabulary[Int(pick) % vocabulary.size]).is_empty()
-  }
+  for typed in pick_commands(picks) { expect not game.respond(typed).is_empty() }
 }

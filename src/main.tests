@@ -1,5 +1,6 @@
 // These tests run the real main on a simulated machine.
 import server/scenarios { CommandResult, becomes_true, run_command, start_command }
+import ./transcript { is_order, pick_commands, reads_as_machinery }
 
 fn with_files(scene: fn()) {
   files = [("short", "checkpoint\n"), ("typo", "loot\nlot\n"), ("wall", "# Oops.\nnorth\n")]
@@ -76,6 +77,30 @@ test "a terminal dims a spell's records, but no part of the map or the help" wit
     expect shown.has("\u{1b}[2m    #1  spell 1 begins: walk, from the gate\u{1b}[0m")
     expect shown.has("              | well        |")
     expect shown.has("           drop N           leave N gold here")
+  })
+}
+
+test "a terminal dims just the machinery of orders and recoveries, and makes blackouts bold" (
+  picks: List<u8>,
+) with scenarios {
+  set_time_limit(120s)
+  commands = pick_commands(picks).join(";")
+  with_files(() => {
+    var styled = List<Text>(), is_narrated = false
+    for line in run_command("play --calm", input: commands).stdout.lines() {
+      if line.strip_prefix("> ") is some(typed) { is_narrated = typed == "wake" or is_order(typed) }
+      styled.push(
+        if is_narrated and reads_as_machinery(line) {
+          "\u{1b}[2m{line}\u{1b}[0m"
+        } else if line.contains("BLACK OUT") {
+          "\u{1b}[1m{line}\u{1b}[0m"
+        } else {
+          "{line}"
+        }
+      )
+    }
+
+    expect watch(commands) == styled
   })
 }
 
