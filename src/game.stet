@@ -5,8 +5,9 @@ import ./command { BadDoom, Command }
 import ./dungeon { Cell }
 import ./events { Watcher }
 import ./fate { Fate }
-import ./narrator { Narrator, is_machinery }
+import ./narrator { Narrator }
 import ./orders { Order, Refusal }
+import ./passage { Passage, story }
 import ./storage { Blackout }
 import ./views
 import ./wording { blackout_moment }
@@ -39,46 +40,49 @@ pub fn Game.new(capacity: Capacity, fate: Fate? = none) -> Game {
   Game { adventure: Adventure.new(capacity), fate }
 }
 
-pub fn Game.opening(self) -> List<Text> { lines_of(introduction) + [""] + views.look(@adventure) }
+pub fn Game.opening(self) -> List<Passage> {
+  story(lines_of(introduction) + [""] + views.look(@adventure))
+}
 
-pub fn Game.respond(edit self, text: Str) -> List<Text> {
+pub fn Game.respond(edit self, text: Str) -> List<Passage> {
   parsed = command.parse(text) catch failure {
-    return match failure {
+    return story(match failure {
       Refusal(:unknown) => ["{Refusal.unknown.message} Try \"help\"."]
       Refusal(refusal) => [refusal.message]
       BadDoom(_) => ["Say which write, from 1, as in \"doom 3\" or \"doom 3 smudged\"."]
-    }
+    })
   }
 
   var lines = @carry_out(parsed)
   if @has_won() {
     @is_over = true
     blackouts = @blackout_count.with_noun("blackout")
-    lines.extend(["", "You step into the daylight, rich. After {blackouts}, not a coin was lost."])
+    ending = "You step into the daylight, rich. After {blackouts}, not a coin was lost."
+    lines.append(story(["", ending]))
   }
 
   lines
 }
 
-fn Game.carry_out(edit self, parsed: Command) -> List<Text> {
+fn Game.carry_out(edit self, parsed: Command) -> List<Passage> {
   is_awake = @adventure.wizard is not none
-  match parsed {
-    :order(order) => if is_awake { @obey(order) } else { [out_cold] }
+  story(match parsed {
+    :order(order) => if is_awake { return @obey(order) } else { [out_cold] }
     :look => views.look(@adventure)
     :notebook(count) => views.notebook(@adventure, count else @adventure.storage.record_count())
     :memory => if @adventure.wizard is some(wizard) { views.memory(wizard) } else { [out_cold] }
     :spells => if @adventure.wizard is some(wizard) { views.spells(wizard) } else { [out_cold] }
     :storage => views.pages(@adventure.storage)
     :blackout => {
-      if not is_awake { return [out_cold] }
+      if not is_awake { return story([out_cold]) }
       @adventure.black_out()
-      @note_blackout("on purpose")
+      return @note_blackout("on purpose")
     }
     :doom(fuse) => {
       @adventure.storage.fuse = fuse
       ["Your head swims. You have {fuse.writes_left.with_noun("good write")} left in you."]
     }
-    :wake => if is_awake { ["You're awake already."] } else { @wake() }
+    :wake => if is_awake { ["You're awake already."] } else { return @wake() }
     :quiet | :verbose => {
       @is_quiet = parsed is :quiet
       ["Spells' records and writes will be {if @is_quiet { "hidden" } else { "shown" }}."]
@@ -88,10 +92,10 @@ fn Game.carry_out(edit self, parsed: Command) -> List<Text> {
       @is_over = true
       ["You close the notebook."]
     }
-  }
+  })
 }
 
-fn Game.obey(edit self, order: Order) -> List<Text> {
+fn Game.obey(edit self, order: Order) -> List<Passage> {
   if @adventure.storage.fuse is none and edit @fate is some(fate) {
     @adventure.storage.fuse = fate.fuse_for_spells()
   }
@@ -101,20 +105,23 @@ fn Game.obey(edit self, order: Order) -> List<Text> {
   with Watcher = edit narrator {
     @adventure.obey(order) catch failure {
       match failure {
-        Refusal(refusal) => return [refusal.message]
+        Refusal(refusal) => return story([refusal.message])
         Blackout(struck) => blackout = struck
       }
     }
   }
 
   var lines = narrator.lines()
-  if @is_quiet { lines.retain(line => not is_machinery(line)) }
+  if @is_quiet { lines.retain(line => line.voice is not :machinery) }
   if blackout is some(struck) { return lines + @note_blackout(blackout_moment(struck)) }
-  if @adventure.dungeon().wizards_room() != room_before { lines.append(views.look(@adventure)) }
-  if lines.is_empty() { ["Done."] } else { lines }
+  if @adventure.dungeon().wizards_room() != room_before {
+    lines.append(story(views.look(@adventure)))
+  }
+
+  if lines.is_empty() { story(["Done."]) } else { lines }
 }
 
-fn Game.wake(edit self) -> List<Text> {
+fn Game.wake(edit self) -> List<Passage> {
   if @adventure.storage.fuse is none and edit @fate is some(fate) {
     @adventure.storage.fuse = fate.fuse_for_recovery()
   }
@@ -124,15 +131,15 @@ fn Game.wake(edit self) -> List<Text> {
     @adventure.wake() catch struck { blackout = struck }
   }
 
-  lines = ["You wake on a cold floor, with no idea how you got there. There's a notebook."]
+  lines = story(["You wake on a cold floor, with no idea how you got there. There's a notebook."])
     + narrator.lines()
   if blackout is some(struck) { return lines + @note_blackout(blackout_moment(struck)) }
-  lines + ["It all comes back to you."] + views.look(@adventure)
+  lines + story(["It all comes back to you."] + views.look(@adventure))
 }
 
-fn Game.note_blackout(edit self, moment: Str) -> List<Text> {
+fn Game.note_blackout(edit self, moment: Str) -> List<Passage> {
   @blackout_count += 1
-  ["*** You BLACK OUT, {moment}. ***", out_cold]
+  [Passage { voice: :alarm, text: "*** You BLACK OUT, {moment}. ***" }] + story([out_cold])
 }
 
 // Gold that an unfinished spell has put in the purse doesn't count, since it could still be undone.

@@ -8,7 +8,7 @@ const solution: [u8] = embed "../adventures/solution.txt"
 fn Game.type_in(edit self, typed: [u8]) -> Text {
   var shown = List<Text>()
   for line in typed.lines() {
-    for text in script.commands(line) { shown.append(@respond(text)) }
+    for text in script.commands(line) { shown.append(@respond(text).map(it => it.text)) }
   }
 
   shown.join("\n")

@@ -2,6 +2,7 @@
 //
 // The story is at the left margin. The machinery is indented, and records have their LSN there.
 import ./events { Event, Watcher }
+import ./passage { Passage }
 import ./record { Compensation, no_record }
 import ./spells { Spell }
 import ./wording { cell_name, numbered, record_line }
@@ -14,14 +15,12 @@ pub Narrator is Watcher {
   fn see(edit self, event: Event) { @events.push(event) }
 }
 
-pub fn is_machinery(line: Str) -> Bool { line.starts_with(" ") }
-
-pub fn Narrator.lines(self) -> List<Text> {
-  var lines = List<Text>(), run_size = 0
+pub fn Narrator.lines(self) -> List<Passage> {
+  var lines = List<Passage>(), run_size = 0
   for index, event in @events {
     run_size += 1
     if @events.get(index + 1) is some(next) and is_same_run(event, next) { continue }
-    lines.extend(describe(event, run_size))
+    lines.push(describe(event, run_size))
     run_size = 0
   }
 
@@ -34,15 +33,14 @@ fn is_same_run(event: Event, next: Event) -> Bool {
 }
 
 // Describes the last event in a run.
-fn describe(event: Event, run_size: Int) -> List<Text> {
+fn describe(event: Event, run_size: Int) -> Passage {
   match event {
     :checked(spell, cell, value) => aside("spell {spell} finds that {cell_name(cell)} is {value}")
-    :waiting(spell, cell, holder) => [
-      "Spell {spell} has to wait for {cell_name(cell)}, which spell {holder} has locked.",
-    ]
-    :fizzled(spell, hitch) => ["Spell {spell} fizzles: {hitch.message}."]
-    :committed(id, spell) => ["{outcome(spell)} Spell {id} is committed."]
-    :drafted(record) => [record_line(record)]
+    :waiting(spell, cell, holder) =>
+      told("Spell {spell} has to wait for {cell_name(cell)}, which spell {holder} has locked.")
+    :fizzled(spell, hitch) => told("Spell {spell} fizzles: {hitch.message}.")
+    :committed(id, spell) => told("{outcome(spell)} Spell {id} is committed.")
+    :drafted(record) => machinery(record_line(record))
     :wrote(:record(lsn)) => {
       records = if run_size == 1 { "#{lsn}" } else { "#{Int(lsn) - run_size + 1} to #{lsn}" }
       aside("you WRITE {records} in the notebook")
@@ -54,37 +52,34 @@ fn describe(event: Event, run_size: Int) -> List<Text> {
     :evicted(place) => aside("you forget the {place.name} page, to make room")
     :already_undone(Compensation { spell, undone, undo_next, .. }) =>
       aside("#{undone} was undone before the blackout, so spell {spell} skips to #{undo_next}")
-    :found_torn(lsn, size) => [
-      "Record #{lsn} is half-written: its {size.with_noun("byte")} can't pass the checksum.",
-    ]
-    :analysis_began(bookmark, last) => [
-      if last == 0 {
-        "ANALYSIS. The notebook is blank."
-      } else if bookmark == no_record {
-        "ANALYSIS. There's no bookmark, so you read it all, from #1 to #{last}."
-      } else {
-        "ANALYSIS. You read from the bookmarked checkpoint, #{bookmark}, to #{last}."
-      },
-    ]
+    :found_torn(lsn, size) =>
+      told("Record #{lsn} is half-written: its {size.with_noun("byte")} can't pass the checksum.")
+    :analysis_began(bookmark, last) => if last == 0 {
+      told("ANALYSIS. The notebook is blank.")
+    } else if bookmark == no_record {
+      told("ANALYSIS. There's no bookmark, so you read it all, from #1 to #{last}.")
+    } else {
+      told("ANALYSIS. You read from the bookmarked checkpoint, #{bookmark}, to #{last}.")
+    }
     :found_unfinished(spell, last) =>
       aside("spell {spell} never committed, and got as far as #{last}")
     :found_dirty(place, since) => aside("the {place.name} page may lack changes from #{since} on")
-    :redo_began(none) => ["REDO. Every page is up to date."]
-    :redo_began(some(lsn)) => ["REDO. You repeat history from #{lsn}, committed or not."]
-    :redone(lsn, cell, value) => [numbered(lsn, "redone: {cell_name(cell)} is {value}")]
-    :already_done(lsn, cell, value) => [
-      numbered(lsn, "already on its page: {cell_name(cell)} became {value}"),
-    ]
+    :redo_began(none) => told("REDO. Every page is up to date.")
+    :redo_began(some(lsn)) => told("REDO. You repeat history from #{lsn}, committed or not.")
+    :redone(lsn, cell, value) => machinery(numbered(lsn, "redone: {cell_name(cell)} is {value}"))
+    :already_done(lsn, cell, value) =>
+      machinery(numbered(lsn, "already on its page: {cell_name(cell)} became {value}"))
     :overtaken(count) => aside("those overwrite {count.with_noun("earlier change")}")
-    :undo_began(0) => ["UNDO. No spell was left unfinished."]
-    :undo_began(count) => [
-      "UNDO. You take back {count.with_noun("unfinished spell")}, newest change first.",
-    ]
-    :undo_ended => ["CHECKPOINT. You note where things stand, to have less to read next time."]
+    :undo_began(0) => told("UNDO. No spell was left unfinished.")
+    :undo_began(count) =>
+      told("UNDO. You take back {count.with_noun("unfinished spell")}, newest change first.")
+    :undo_ended => told("CHECKPOINT. You note where things stand, to have less to read next time.")
   }
 }
 
-fn aside(text: Str) -> List<Text> { ["        {text}"] }
+fn told(text: Str) -> Passage { Passage { voice: :story, text } }
+fn machinery(text: Str) -> Passage { Passage { voice: :machinery, text } }
+fn aside(text: Str) -> Passage { machinery("        {text}") }
 
 fn outcome(spell: Spell) -> Text {
   match spell {

@@ -8,13 +8,13 @@ fn tell(edit adventure: Adventure, orders: Str) -> List<Text> {
     with Watcher = edit narrator { adventure.obey(line.order) }
   }
 
-  narrator.lines()
+  narrator.lines().map(line => line.text)
 }
 
 fn tell_waking(edit adventure: Adventure) -> List<Text> {
   var narrator = Narrator.new()
   with Watcher = edit narrator { adventure.wake() }
-  narrator.lines()
+  narrator.lines().map(line => line.text)
 }
 
 test "a spell is told step by step" {

@@ -4,7 +4,7 @@ import printf
 import tasks
 import terminal
 import ./game { Game }
-import ./narrator { is_machinery }
+import ./passage { Passage }
 import ./script
 
 // On a terminal, recovery's lines appear one at a time, so that the player can watch it.
@@ -34,16 +34,19 @@ pub fn play(edit game: Game) {
   }
 }
 
-fn show(lines: [Text], is_paced: Bool) {
+fn show(lines: [Passage], is_paced: Bool) {
   has_styles = terminal.palette(:output) is not :plain
   for line in lines {
-    Console.print(if has_styles { styled(line) } else { line })
+    Console.print(if has_styles { styled(line) } else { line.text })
     if is_paced and Terminal.is_terminal(:output) { _ = tasks.sleep(recovery_pace) }
   }
 }
 
 // Dims the machinery, and makes a blackout bold.
-fn styled(line: Str) -> Text {
-  if is_machinery(line) { return "\u{1b}[2m{line}\u{1b}[0m" }
-  if line.starts_with("***") { "\u{1b}[1m{line}\u{1b}[0m" } else { line }
+fn styled(line: Passage) -> Text {
+  match line.voice {
+    :story => line.text
+    :machinery => "\u{1b}[2m{line.text}\u{1b}[0m"
+    :alarm => "\u{1b}[1m{line.text}\u{1b}[0m"
+  }
 }
