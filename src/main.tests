@@ -1,5 +1,5 @@
 // These tests run the real main on a simulated machine.
-import server/scenarios { CommandResult, becomes_true, run_command, start_command }
+import server/scenarios { CommandResult, becomes_true, run_command, start_command, write_file }
 import ./transcript { is_order, pick_commands, reads_as_machinery }
 
 fn with_files(scene: fn()) {
@@ -15,6 +15,13 @@ test "check counts the trials of a script that it's given" with scenarios {
     expect result.stdout.contains(" 268  trials with 2 blackouts\n")
     expect result.stdout.contains("All 284 trials kept")
     expect result.stdout.contains("So did 1,072 more, in which he played on")
+  })
+}
+
+test "check reads a script that begins with a byte-order mark" with scenarios {
+  with_files(() => {
+    write_file("marked", "\u{feff}checkpoint\r\n")
+    expect run_command("check marked") == run_command("check short")
   })
 }
 
