@@ -25,6 +25,42 @@ test "check reads a script that begins with a byte-order mark" with scenarios {
   })
 }
 
+// An order that's never refused, and how it was typed.
+data Typed { order: u8, is_shouted: Bool, is_padded: Bool, ending: Ending }
+
+type Ending = semicolon | lf | crlf | blank_line | comment(List<u8>)
+
+test "check and play find the same orders in a file, however it was typed and saved" (
+  typed: List<Typed>,
+  is_marked: Bool,
+  last_is_ended: Bool,
+) with scenarios {
+  set_time_limit(120s)
+  var plain = "", saved = concat([if is_marked { "\u{feff}" } else { "" }])
+  for index, Typed { order, is_shouted, is_padded, ending } in typed {
+    words = ["loot", "drop 1", "begin loot", "flush"][order % 4]
+    plain.add("{words}\n")
+    padding = if is_padded { " \t" } else { "" }
+    saved.extend("{padding}{if is_shouted { words.upper_ascii() } else { words }}{padding}")
+    if index == typed.size - 1 and not last_is_ended { break }
+    saved.extend(match ending {
+      :semicolon => concat([";"])
+      :lf => concat(["\n"])
+      :crlf => concat(["\r\n"])
+      :blank_line => concat(["\n\n"])
+      :comment(bytes) => concat(["#", bytes.filter(byte => byte != '\n'), "\n"])
+    })
+  }
+
+  with_files(() => {
+    write_file("plain", plain)
+    write_file("saved", saved)
+    checked = run_command("check --depth 1 saved")
+    expect checked.exit_code == 0 and checked == run_command("check --depth 1 plain")
+    expect run_command("play --calm", input: saved) == run_command("play --calm", input: plain)
+  })
+}
+
 test "a bad script or option exits with 2" with scenarios {
   with_files(() => {
     expect run_command("check wall")
