@@ -7,6 +7,9 @@ const sequel_text: [u8] = embed "../adventures/sequel.txt"
 
 pub const sequel: List<Line> = parse(sequel_text) catch _ { panic("the sequel is a valid script") }
 
+// Some editors begin a file with this. The game's reader of standard input drops it too.
+const byte_order_mark = "\u{feff}"
+
 pub data Line { number: Int, order: Order }
 pub data BadLine { number: Int, refusal: Refusal }
 
@@ -18,7 +21,7 @@ pub fn commands(line: [u8]) -> List<Text> {
 
 pub fn parse(script: [u8]) -> List<Line> {
   var lines = List<Line>()
-  for index, text in script.lines() {
+  for index, text in (script.strip_prefix(byte_order_mark) else script).lines() {
     number = index + 1
     for command in commands(text) {
       order = orders.parse(command.words().list()) catch refusal {
