@@ -65,6 +65,9 @@ pub fn Game.respond(edit self, text: Str) -> List<Passage> {
 }
 
 fn Game.carry_out(edit self, parsed: Command) -> List<Passage> {
+  // Only an order can change what's promised. Blacking out, waking and looking can't.
+  claim parsed is :order(_) or @adventure.storage.promised() == old @adventure.storage.promised()
+
   is_awake = @adventure.wizard is not none
   story(match parsed {
     :order(order) => if is_awake { return @obey(order) } else { [out_cold] }
@@ -122,6 +125,11 @@ fn Game.obey(edit self, order: Order) -> List<Passage> {
 }
 
 fn Game.wake(edit self) -> List<Passage> {
+  claim @adventure.storage.promised() == old @adventure.storage.promised()
+
+  // If he's awake at the end, the player has every committed spell, and no trace of any other.
+  claim @adventure.wizard is none or @adventure.dungeon() == old @adventure.storage.promised()
+
   if @adventure.storage.fuse is none and edit @fate is some(fate) {
     @adventure.storage.fuse = fate.fuse_for_recovery()
   }
