@@ -6,7 +6,7 @@ import ./mind { Mind }
 import ./orders { Order }
 import ./recovery
 import ./storage { Blackout, Storage }
-import ./wizard { Wizard, idle_wizard_sees_promise }
+import ./wizard { Wizard, has_committed, idle_wizard_sees_promise }
 
 pub type Adventure {
   pub storage: Storage,
@@ -34,6 +34,9 @@ pub fn Adventure.resume(take storage: Storage, take mind: Mind) -> Adventure {
 
 pub fn Adventure.obey(edit self, order: Order) {
   claim if old @is_sound() { @is_sound() }
+  claim if old @is_sound() {
+    @storage.promised() == old @storage.promised() or has_committed()
+  }
 
   edit wizard = @wizard else panic("only a wizard who is awake is given orders")
   orders.obey(edit wizard, edit @storage, order) catch Blackout(blackout) {

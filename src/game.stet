@@ -10,6 +10,7 @@ import ./orders { Order, Refusal }
 import ./passage { Passage, story }
 import ./storage { Blackout }
 import ./views
+import ./wizard { has_committed }
 import ./wording { blackout_moment }
 
 const goal = 120
@@ -45,6 +46,9 @@ pub fn Game.opening(self) -> List<Passage> {
 }
 
 pub fn Game.respond(edit self, text: Str) -> List<Passage> {
+  // Whatever the player types, the promised dungeon stays as it was unless a spell commits.
+  claim @adventure.storage.promised() == old @adventure.storage.promised() or has_committed()
+
   parsed = command.parse(text) catch failure {
     return story(match failure {
       Refusal(:unknown) => ["{Refusal.unknown.message} Try \"help\"."]
@@ -66,7 +70,8 @@ pub fn Game.respond(edit self, text: Str) -> List<Passage> {
 
 fn Game.carry_out(edit self, parsed: Command) -> List<Passage> {
   // Only an order can change what's promised. Blacking out, waking and looking can't.
-  claim parsed is :order(_) or @adventure.storage.promised() == old @adventure.storage.promised()
+  claim @adventure.storage.promised() == old @adventure.storage.promised()
+    or (parsed is :order(_) and has_committed())
 
   is_awake = @adventure.wizard is not none
   story(match parsed {
@@ -99,6 +104,8 @@ fn Game.carry_out(edit self, parsed: Command) -> List<Passage> {
 }
 
 fn Game.obey(edit self, order: Order) -> List<Passage> {
+  claim @adventure.storage.promised() == old @adventure.storage.promised() or has_committed()
+
   if @adventure.storage.fuse is none and edit @fate is some(fate) {
     @adventure.storage.fuse = fate.fuse_for_spells()
   }

@@ -6,7 +6,7 @@ import ./mind { Mind }
 import ./record { SpellId, SpellName }
 import ./spells { Spell }
 import ./storage { Blackout, Storage, is_undisturbed }
-import ./wizard { Wizard }
+import ./wizard { Wizard, has_committed }
 
 pub type Order =
   | go(Direction)
@@ -88,6 +88,10 @@ pub fn obey(edit wizard: Wizard, edit storage: Storage, order: Order) {
   spec was_sound = old wizard.is_sound(storage)
   claim if was_sound {
     storage.is_unharmed() and (fails Blackout or wizard.is_sound(storage))
+  }
+
+  claim if was_sound {
+    storage.promised() == old storage.promised() or has_committed()
   }
 
   // The player is only told of a commit that has reached storage.

@@ -34,6 +34,9 @@ pub spec fn Wizard.is_sound(self, storage: Storage) -> Bool {
   @mind.is_sound(storage) and storage.is_unharmed() and @is_isolated(@mind.log(storage))
 }
 
+// Some spell has been committed so far, and the player has been told.
+pub spec fn has_committed() -> Bool { Wizard.commit returned _ }
+
 // The locks keep the spells that are under way from seeing or disturbing each other's work.
 spec fn Wizard.is_isolated(self, log: [Entry]) -> Bool {
   opaque
@@ -203,10 +206,17 @@ inline fn Wizard.take_step(edit self, edit storage: Storage, index: Size, step: 
 // Advances a spell until it's over or has to wait.
 pub fn Wizard.finish(edit self, edit storage: Storage, id: SpellId) -> Progress {
   claim if old @is_sound(storage) { storage.is_unharmed() and (fails or @is_sound(storage)) }
+  claim if old @is_sound(storage) {
+    storage.promised() == old storage.promised() or has_committed()
+  }
+
   claim if succeeds { is_undisturbed() }
 
   loop {
     invariant if old @is_sound(storage) { @is_sound(storage) }
+    invariant if old @is_sound(storage) {
+      storage.promised() == old storage.promised() or has_committed()
+    }
 
     progress = @advance(edit storage, id)
     if progress is not :stepped { return progress }
