@@ -1,4 +1,5 @@
-import ./dungeon { Dungeon, doorway }
+import random
+import ./dungeon { Direction, Dungeon, Place, doorway }
 import ./events { Event }
 
 type Rig { wizard: Wizard, storage: Storage }
@@ -61,4 +62,65 @@ test "the spell that runs into a deadlock is rolled back, but not one that only 
   expect rig.finish(dropping) == :over and saw(:fizzled(dropping, :deadlock))
   expect rig.finish(looting) == :over and rig.finish(bystander) == :over
   expect rig.dungeon().at(:purse, :gold) == 14 and rig.dungeon().total(:gold) == 150
+}
+
+// Who waits for whom, going only by the steps that each spell has taken and not by the locks.
+fn awaited_by(castings: [Casting], id: SpellId) -> SpellId? {
+  needed = (try (try castings.first_where(it => it.id == id)).next_step()).cell
+  castings.first_where(
+    it => it.id != id and it.steps[..it.done].any(step => step.cell == needed)
+  )?.id
+}
+
+fn waits_for_itself(castings: [Casting], id: SpellId) -> Bool {
+  var seen = List<SpellId>(), waiter = id
+  while not seen.has(waiter) {
+    seen.push(waiter)
+    waiter = awaited_by(castings, waiter) else return false
+  }
+
+  waiter == id
+}
+
+type Listener { hitch: Hitch? = none }
+
+Listener is Watcher {
+  fn see(edit self, event: Event) {
+    if event is :fizzled(_, hitch) { @hitch = hitch }
+  }
+}
+
+// Steps a crowd of spells that want the same few cells, and returns how many deadlocks there were.
+fn expect_right_waits(seed: Int) -> Int {
+  var rng = random.new(seed), rig = Rig.new(), deadlock_count = 0
+  var spells: List<Spell> = []
+  for room in [Place.gate, :hall, :well] {
+    spells.extend([Spell.loot(room), :drop(room, 1), :drop(room, 2)])
+    for door in Direction.all.filter_map(direction => doorway(room, direction)) {
+      spells.extend([Spell.open(door), :shut(door), :shoo(door)])
+    }
+  }
+
+  crowd = rng.between(2, 20)
+  for _ in 0..300 {
+    while rig.wizard.castings.size < crowd { _ = rig.wizard.begin(spells[rng.below(spells.size)]) }
+    id = rig.wizard.castings[rng.below(crowd)].id
+    is_blocked = awaited_by(rig.wizard.castings, id) is not none
+    is_deadlock = waits_for_itself(rig.wizard.castings, id)
+
+    var listener = Listener {}
+    progress = with Watcher = edit listener { rig.wizard.advance(edit rig.storage, id) }
+    expect (progress == :waiting) == (is_blocked and not is_deadlock)
+    expect (listener.hitch == :deadlock) == is_deadlock
+    deadlock_count += Int(is_deadlock)
+  }
+
+  deadlock_count
+}
+
+test "in a crowd, a spell waits just when it has to, and fizzles if it's waiting for itself" {
+  set_time_limit(120s)
+  var deadlock_count = 0
+  for seed in 0..200 { deadlock_count += expect_right_waits(seed) }
+  expect deadlock_count > 200
 }
