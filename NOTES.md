@@ -20,7 +20,8 @@
 
 ## Other rules that a player would notice
 - A spell is aimed from the room where it's begun, and carries on there if the wizard leaves.
-- A walk is a spell too, but is never left under way. It fizzles if another spell has locked the door.
+- A walk is a spell too, but is never left under way. It fizzles if another spell has locked the
+  wizard's own side of the door. If a `shut` has only reached the far side, he gets through first.
 - Locks are exclusive, even for a step that only reads, and each covers one number on a page.
 - A spell that has to wait stays under way until it's stepped again. In a deadlock, whichever of the
   spells is stepped first fizzles.

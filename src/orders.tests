@@ -42,6 +42,12 @@ test "the wizard can't walk through a door whose opening hasn't committed" {
   expect dungeon.wizards_room() == :gate and wizard.castings.size == 1
 }
 
+test "a walk heeds only the wizard's own side of a door that's being shut" {
+  half_shut = "begin shut e; e; step; step; step; step"
+  expect play("{half_shut}; w; finish").1 == play("e; w; shut e").1
+  expect play("{half_shut}; step; w").1.wizards_room() == :hall
+}
+
 test "a name picks the oldest spell, and finishing all of them outlasts waits" {
   (wizard, _) = play("begin loot; e; begin loot; cancel loot")
   expect wizard.castings.map(casting => casting.spell) == [Spell.loot(:hall)]
