@@ -41,7 +41,7 @@ data Check {
 }
 
 data Marathon {
-  records: RecordCount = 1_000_000,  // how many to write, at 32 bytes each
+  records: RecordCount = 1_000_000,  // how many to write
   // how many pages he can remember. With all 13, none is ever saved
   memory: Capacity = place_count,
   seed: Int = 1,  // chooses the spells
