@@ -5,6 +5,13 @@
   the trimming of a torn record each happen whole or not at all, as a disk sector's write does.
 - **Does a game outlive the program?** SPEC.md calls the storage simulated, so it's kept in the
   program's memory, and quitting ends the game.
+- **Should `#2` name a spell?** A `#` always begins a comment, so `cancel #2` is read as `cancel`, and
+  cancels every spell under way. A `#` before a digit could be refused, or taken as a number.
+- **Should `--depth` stop below 20?** Each level takes about six times as long, and the heist takes
+  9 s at depth 6. From about 11 to 15 it has too many trials to count, but would run for a very long
+  time before it said so. A lower limit would also refuse short scripts that can go deeper.
+- **Should a long recovery hurry?** On a terminal, `wake` shows a line every 60 ms, and can't be
+  skipped. That's 18 s after 400 orders with no flush or checkpoint. The pauses could have a limit.
 
 ## Rules that must always hold
 1. A spell that I was told is committed survives every blackout, whole.
@@ -31,6 +38,7 @@
 - Goblins snatch half of a room's gold, rounded down, and drop it in the room that they're shooed to.
 - The game is won at the gate once the purse holds 120 gold and no spell has it locked.
 - Looking at anything reads no page into memory and writes nothing. `look` shows unfinished spells' work.
+- A terminal dims the records, reads and writes of spells and recoveries, and nothing else.
 - Unless the game is calm, a blackout comes after 30 to 75 writes, and one recovery in four is
   interrupted. `doom` replaces the next blackout, and `blackout` leaves it waiting.
 - A checkpoint is only taken when the player asks, and at the end of each recovery.

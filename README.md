@@ -56,8 +56,8 @@ peace. These trials are counted on a line of their own.
 Trials that leave the very same storage share one run of recovery. Every tear gets a run of its own,
 which has to begin by trimming the record. It then has to make the same writes, and end with the same
 mind, as the run for which that record was lost. Only then do the two share their interruptions. The
-counts that `check` prints are what running each trial separately would give. If they'd pass 2^63, it
-exits with 2.
+counts that `check` prints are what running each trial separately would give. It exits with 2 once
+they pass 2^63. Each level of `--depth` takes about six times as long as the one before.
 
 To check your own adventure, name its file, as in `./wizard check adventures/solution.txt`. It may
 use the game's commands for moving, spells, `flush` and `checkpoint`.
@@ -95,15 +95,17 @@ write. *The promised dungeon* is the one made by the spells whose commit records
   150 gold, 9 goblins and one wizard, and no door that's open from one side only.
 - **The notebook comes first.** Each page in storage holds just what the notebook's records up to its
   stamp made it, and those are all in storage. A page in memory is stamped with its latest change.
-- **A torn record is discarded, and a whole one never is.** That covers a record that a blackout cuts
-  short or smudges at any byte. Every record reads back as it was written, one with a single wrong
-  byte is refused, and no bytes can crash the decoder.
+- **A torn record is discarded, and a whole one never is.** That covers a record that's cut short at
+  any byte, or smudged, which inverts every bit from some byte on. Every record reads back as it was
+  written, one with a single wrong byte is refused, and no bytes can crash the decoder. Other damage
+  is left to the 32-bit checksum.
 - **A blackout ends an order or a recovery,** with nothing more written. So the checker can stand in
   for an interrupted run by repeating its first few writes.
 - **A spell's steps do what the checker's model does,** and fizzle just when it refuses. That takes
   it as given that a walk begins in the wizard's room, and that nobody loots the purse.
-- **Volumes keep their changes.** Each change that's bound from a well-formed jotting reads back with
-  its cell and its value. A skim has the first change to each page and the last to each cell.
+- **Volumes keep their changes.** If a volume can be read at all, each change in it has the cell and
+  the value that it was given. Recovery's shortcut through a volume keeps the first change to each
+  page and the last to each cell.
 
 The claims are on `recover`, `Wizard.advance` and `Game`, and in alone.stet, record.stet and
 volume.stet. history.stet, ledger.stet and bookmark.stet say what a sound notebook is, and
@@ -112,17 +114,21 @@ src/proofs/ has the lemmas.
 ### Where the proofs stop
 - They're about calls that return or black out. That an order or a recovery never panics, loops for
   ever, or blacks out with no fuse is only tested.
+- Each step, commit and undo is proved, and so is that a command with no commit leaves the promised
+  dungeon alone. That a command which does commit changes it by nothing else is only tested.
 - Recovery is proved for any sound storage, even with volumes, whether redo skims them or not. That
   the marathon and the checker give it sound storage is only tested.
 - Nothing is proved of the marathon's faster copy of the wizard (dice.stet, playbook.stet, sprint.stet
-  and relay.stet). Nor is it that the rest of a record, such as its kind, its spell or its links,
-  reads back from a volume.
+  and relay.stet). That it gives volumes well-formed records, that they can be read, and that a
+  record's kind, spell and links read back from one, are only tested.
 - The checker's search, its audit and its counts aren't proved. Its verdict on a recovery is proved
   to pass no dungeon but the model's.
 
 ## What's only tested
 - That a deadlock is found, that a spell waits or fizzles only when it should, that an order is aimed
   at the right room, and all that the game prints.
+- That recovery reads no further back than it has to, keeps the size of his memory, and carries on
+  numbering spells from the right one.
 - The checker is tested on recoveries with planted faults, including ones that only go wrong after a
   trim or in the sequel. It's also compared with a plain checker, which lights a real fuse for every
   trial. That's all that shows that recovery pays no heed to the fuse before it strikes.
