@@ -124,6 +124,7 @@ pub simd fn Volume.bind(start: Start, jottings: [Jotting]) -> Volume {
   var detail_at = jottings.size, value_at = jottings.size + change_count
   var picked = [Jotting(0); 1024], larger = [u8(0); 1024]
   for at in 0..jottings.size by picked.size {
+    // The bytes were sized in advance, and are only filled in.
     invariant bytes.size == jottings.size + change_count + large_count
 
     // Each of the three parts has been filled as far as the jottings that are done.

@@ -161,7 +161,6 @@ proof fn skimming_begins(
 
   prove every cell: Cell { is_right_or_due(cache, storage, log, to, touches, 0, cell) } by {
     page = cache.page(storage, cell.place)
-    prove is_true_to(log, cell.place, page)
     if has_page(touches, 0, touches.size, cell.place)
         and not touches.any(touch => touch.cell == cell) {
       history.cell_is_kept(log, cell, page.lsn, to)
