@@ -38,7 +38,7 @@
 - Goblins snatch half of a room's gold, rounded down, and drop it in the room that they're shooed to.
 - The game is won at the gate once the purse holds 120 gold and no spell has it locked.
 - Looking at anything reads no page into memory and writes nothing. `look` shows unfinished spells' work.
-- A terminal dims the records, reads and writes of spells and recoveries, and nothing else.
+- A terminal dims the details of spells and recoveries, but nothing that the player asks to see.
 - Unless the game is calm, a blackout comes after 30 to 75 writes, and one recovery in four is
   interrupted. `doom` replaces the next blackout, and `blackout` leaves it waiting.
 - A checkpoint is only taken when the player asks, and at the end of each recovery.
