@@ -61,6 +61,95 @@ test "check and play find the same orders in a file, however it was typed and sa
   })
 }
 
+// Returns what a game prints after its opening.
+fn answers(input: Str, options: Str = "--calm") -> Text {
+  opening = run_command("play {options}", input: "").stdout
+  result = run_command("play {options}", input: input)
+  expect result.exit_code == 0 and result.stdout.starts_with(opening)
+  result.stdout[opening.size..]
+}
+
+test "cancel #2 is refused, and cancels nothing" with scenarios {
+  with_files(() => {
+    shown = answers("begin loot; begin open south; step\ncancel #2\nspells\ncancel 2\n")
+    expect shown.ends_with("""
+      > cancel #2
+      Write the number without a #.
+
+      > spells
+      Spell 1 (loot, from the gate) has taken 1 of its 4 steps.
+        It has locked gate.goblins.
+        Next it needs gate.gold.
+      Spell 2 (open, from the gate) has taken 1 of its 4 steps.
+        It has locked gate.south.
+        It's waiting for spell 1 to free gate.goblins.
+
+      > cancel 2
+      Spell 2 fizzles: you let it go.
+          #3  spell 2 ends, wholly undone
+
+      """)
+  })
+}
+
+test "a # before a digit spoils just its own command, awake or not, and any other is a comment"
+    with scenarios {
+  input = """
+    quiet; begin loot
+    finish#1; step 1 # see #1; cancel
+    spells #all
+    blackout; notebook #3; wake #4 # now
+    """
+  with_files(() => {
+    expect answers(input).ends_with("""
+      > finish#1
+      Write the number without a #.
+
+      > step 1
+      Done.
+
+      > spells
+      Spell 1 (loot, from the gate) has taken 1 of its 4 steps.
+        It has locked gate.goblins.
+        Next it needs gate.gold.
+
+      > blackout
+      *** You BLACK OUT, on purpose. ***
+      You're out cold. Type "wake", or first "look" at what's in "storage".
+
+      > notebook #3
+      Write the number without a #.
+
+      > wake #4
+      Write the number without a #.
+
+      """)
+  })
+}
+
+test "check refuses cancel #2, but not a #2 in a comment" with scenarios {
+  with_files(() => {
+    write_file("bad", "# Record #1 comes first\nbegin loot; begin drop 1\ncancel #2\n")
+    expect run_command("check bad")
+      == CommandResult { exit_code: 2, stderr: "wizard: line 3: Write the number without a #.\n" }
+
+    write_file(
+      "good",
+      """
+        # Record #1 comes first
+        begin loot; begin drop 1 #slowly, as in #2
+        cancel 2 # not #1
+        finish #
+        """,
+    )
+    result = run_command("check good")
+    expect result.exit_code == 0
+    expect result.stdout.starts_with("The adventure has 4 orders and makes 6 writes.\n")
+    expect result.stdout.contains("All 1,369 trials kept")
+    expect result.stdout.contains("So did 2,867 more")
+  })
+}
+
 test "a bad script or option exits with 2" with scenarios {
   with_files(() => {
     expect run_command("check wall")
