@@ -28,7 +28,21 @@ test "check reads a script that begins with a byte-order mark" with scenarios {
 // An order that's never refused, and how it was typed.
 data Typed { order: u8, is_shouted: Bool, is_padded: Bool, ending: Ending }
 
-type Ending = semicolon | lf | crlf | blank_line | comment(List<u8>)
+type Ending = semicolon | lf | crlf | blank_line | comment(List<u8>) | comment_with_number
+
+fn Ending.bytes(self) -> List<u8> {
+  match self {
+    :semicolon => concat([";"])
+    :lf => concat(["\n"])
+    :crlf => concat(["\r\n"])
+    :blank_line => concat(["\n\n"])
+    :comment(bytes) => {
+      remark = bytes.filter(byte => byte != '\n')
+      concat([if remark is ['0'..='9', ..] { "# " } else { "#" }, remark, "\n"])
+    }
+    :comment_with_number => concat([" # see #2; cancel\n"])
+  }
+}
 
 test "check and play find the same orders in a file, however it was typed and saved" (
   typed: List<Typed>,
@@ -43,13 +57,7 @@ test "check and play find the same orders in a file, however it was typed and sa
     padding = if is_padded { " \t" } else { "" }
     saved.extend("{padding}{if is_shouted { words.upper_ascii() } else { words }}{padding}")
     if index == typed.size - 1 and not last_is_ended { break }
-    saved.extend(match ending {
-      :semicolon => concat([";"])
-      :lf => concat(["\n"])
-      :crlf => concat(["\r\n"])
-      :blank_line => concat(["\n\n"])
-      :comment(bytes) => concat(["#", bytes.filter(byte => byte != '\n'), "\n"])
-    })
+    saved.extend(ending.bytes())
   }
 
   with_files(() => {
@@ -147,6 +155,67 @@ test "check refuses cancel #2, but not a #2 in a comment" with scenarios {
     expect result.stdout.starts_with("The adventure has 4 orders and makes 6 writes.\n")
     expect result.stdout.contains("All 1,369 trials kept")
     expect result.stdout.contains("So did 2,867 more")
+  })
+}
+
+// A # and a number, to be put anywhere in a command.
+data Hashed { at: u8, number: u8, is_spaced: Bool }
+
+fn Hashed.put_in(self, command: Str) -> Text {
+  at = command.size - Int(@at) % (command.size + 1)
+  space = if @is_spaced { " " } else { "" }
+  "{command[..at]}{space}#{@number}{space}{command[at..]}"
+}
+
+test "any command with a # before a digit is refused, and the game goes on as after nonsense" (
+  typed: List<(u8, Hashed?, Ending)>,
+  seed: u8,
+) with scenarios {
+  set_time_limit(120s)
+  var saved = List<u8>(), plain = "", refused = List<Text>()
+  for (pick, hashed, ending) in typed {
+    command = pick_commands([pick])[0]
+    if hashed?.put_in(command) is some(spoiled) {
+      saved.extend(spoiled)
+      plain.add("nonsense {refused.size}\n")
+      refused.push(spoiled.trim())
+    } else {
+      saved.extend(command)
+      plain.add("{command}\n")
+    }
+
+    saved.extend(ending.bytes())
+  }
+
+  with_files(() => {
+    var expected = run_command("play --seed {seed}", input: plain)
+    for index, command in refused {
+      expected.stdout = expected.stdout.replace(
+        "> nonsense {index}\nThat isn't something that you know how to do. Try \"help\".\n",
+        "> {command}\nWrite the number without a #.\n",
+      )
+    }
+
+    expect run_command("play --seed {seed}", input: saved) == expected
+  })
+}
+
+test "check refuses any command with a # before a digit, and gives its line" (
+  earlier: List<Ending>,
+  pick: u8,
+  hashed: Hashed,
+  ending: Ending,
+) with scenarios {
+  set_time_limit(120s)
+  start = earlier.flat_map(it => concat(["loot", it.bytes()]))
+  number = start.count(byte => byte == '\n') + 1
+  spoiled = hashed.put_in(pick_commands([pick])[0])
+  with_files(() => {
+    write_file("saved", concat([start, spoiled, ending.bytes(), "flush"]))
+    expect run_command("check saved") == CommandResult {
+      exit_code: 2,
+      stderr: "wizard: line {number}: Write the number without a #.\n",
+    }
   })
 }
 
