@@ -5,8 +5,6 @@
   the trimming of a torn record each happen whole or not at all, as a disk sector's write does.
 - **Does a game outlive the program?** SPEC.md calls the storage simulated, so it's kept in the
   program's memory, and quitting ends the game.
-- **Should `#2` name a spell?** A `#` always begins a comment, so `cancel #2` is read as `cancel`, and
-  cancels every spell under way. A `#` before a digit could be refused, or taken as a number.
 - **Should `--depth` stop below 20?** Each level takes about six times as long, and the heist takes
   9 s at depth 6. From about 11 to 15 it has too many trials to count, but would run for a very long
   time before it said so. A lower limit would also refuse short scripts that can go deeper.
@@ -24,6 +22,8 @@
 7. The checker tries every write, and never passes a recovery that reached the wrong dungeon.
    Trials share a recovery only where it has seen, or it's proved, that they would make the same
    writes and end alike.
+8. No command is carried out with its number dropped, in the game or in `check`: one with a `#`
+   directly before a digit is refused.
 
 ## Other rules that a player would notice
 - A spell is aimed from the room where it's begun, and carries on there if the wizard leaves.
@@ -33,6 +33,7 @@
 - A spell that has to wait stays under way until it's stepped again. In a deadlock, whichever of the
   spells is stepped first fizzles.
 - `step`, `finish` and `cancel` apply to every spell under way, oldest first, unless one is named.
+- `cancel # 2` and `cancel ##2` are a plain `cancel` and a comment, so they name no spell.
 - A spell that changes nothing, such as `drop 0`, still begins and commits.
 - If a blackout loses a spell's first record, its number is used again.
 - Goblins snatch half of a room's gold, rounded down, and drop it in the room that they're shooed to.

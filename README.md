@@ -13,6 +13,11 @@ Carry 120 gold to the gate to win.
 
 Each command has a `--help`. The exit code is 1 if a recovery went wrong, and 2 for bad input.
 
+In the game and in an adventure, `;` separates commands, and `#` begins a comment unless a digit
+comes directly after it. `#2` is how the game names a record, so a command such as `cancel #2` does
+nothing but answer `Write the number without a #.` The rest of its line still runs, though `check`
+refuses the whole adventure. A comment may hold anything, so `loot # see #2` loots.
+
 ## A first lesson
 Type these lines into `./wizard play --calm`.
 

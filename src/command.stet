@@ -1,6 +1,7 @@
 // Everything that the player can type.
 import ./orders { Order }
 import ./record { record_size }
+import ./script
 import ./storage { Fuse, Tear }
 
 pub type Command =
@@ -48,6 +49,7 @@ pub const help = """
   """
 
 pub fn parse(text: Str) -> Command {
+  script.refuse_hashed_number(text)
   words = text.words().list()
   match words {
     ["look" | "l" | "map"] => :look
@@ -92,4 +94,6 @@ test parse {
   "doom 0"                    => fails BadDoom {}
   "doom 99999999999999999999" => fails BadDoom {}
   "notebook -1"               => fails orders.Refusal.unknown
+  "doom #3"                   => fails orders.Refusal.hashed_number
+  "quit #1"                   => fails orders.Refusal.hashed_number
 }

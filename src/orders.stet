@@ -29,6 +29,7 @@ pub table Refusal | message: Str {
   unknown         | "That isn't something that you know how to do."
   no_direction    | "Which way? Say north, east, south or west."
   no_amount       | "How much? Say a number, as in \"drop 5\"."
+  hashed_number   | "Write the number without a #."
   wall            | "There's only a wall that way."
   not_under_way   | "No such spell is under way."
 }

@@ -15,25 +15,53 @@ pub data BadLine { number: Int, refusal: Refusal }
 
 // Splits a line of a script, or one that the player typed, into commands in lower case.
 pub fn commands(line: [u8]) -> List<Text> {
-  text = line.cut('#').0.utf8_lossy().lower_ascii()
+  text = line[..comment_start(line)].utf8_lossy().lower_ascii()
   text.split(';').filter(command => not command.is_blank()).map(command => "{command}")
 }
+
+// Returns the line's size if it has no comment.
+fn comment_start(line: [u8]) -> Size {
+  for at, byte in line {
+    if byte == '#' and not begins_with_hashed_number(line[at..]) { return at }
+  }
+
+  line.size
+}
+
+// The game prints "#2" for a record, so it's taken neither for a comment nor for spell 2. Call this
+// before reading a command, since it comes before any other refusal.
+pub fn refuse_hashed_number(command: [u8]) {
+  for at in 0..command.size {
+    if begins_with_hashed_number(command[at..]) { fail Refusal.hashed_number }
+  }
+}
+
+fn begins_with_hashed_number(text: [u8]) -> Bool { text is ['#', '0'..='9', ..] }
 
 pub fn parse(script: [u8]) -> List<Line> {
   var lines = List<Line>()
   for index, text in (script.strip_prefix(byte_order_mark) else script).lines() {
     number = index + 1
     for command in commands(text) {
-      order = orders.parse(command.words().list()) catch refusal {
-        fail BadLine { number, refusal }
-      }
-
+      order = parse_order(command) catch refusal { fail BadLine { number, refusal } }
       lines.push(Line { number, order })
     }
   }
 
   lines
 }
+
+fn parse_order(command: Str) -> Order {
+  refuse_hashed_number(command)
+  orders.parse(command.words().list())
+}
+
+// Only an ASCII digit counts, and only directly after the first #.
+test "any other # begins a comment" {
+  expect commands("cancel#{each("", " 2", "#2", "-2", "/", ":", "\u{663}")}; loot") == ["cancel"]
+}
+
+expect commands("step #0; step #9#; loot") == ["step #0", " step #9"]
 
 expect parse("# A comment; flush\n\nFlush ;; N # go\r\n")
   == [Line { number: 3, order: :flush }, Line { number: 3, order: :go(:north) }]
