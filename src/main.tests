@@ -1,5 +1,7 @@
 // These tests run the real main on a simulated machine.
-import server/scenarios { CommandResult, becomes_true, run_command, start_command, write_file }
+import server/scenarios {
+  CommandResult, becomes_true, run_command, start_command, wait, write_file,
+}
 import ./transcript { is_order, pick_commands, reads_as_machinery }
 
 fn with_files(scene: fn()) {
@@ -262,6 +264,20 @@ test "on a terminal it prompts, and recovery takes its time" with scenarios {
     expect becomes_true(5s, () => game.terminal_output().ends_with("> "))
     game.type_text("quit\n")
     expect game.wait_for_exit(1s) == 0
+  })
+}
+
+const long_unsaved: [u8] = embed "../adventures/long_unsaved.txt"
+
+test "waking from 400 unsaved orders is over in 3 seconds on a terminal" with scenarios {
+  with_files(() => {
+    game = start_command("play --calm", has_terminal: true)
+    game.type_bytes(long_unsaved)
+    wait(1s)
+    game.type_text("blackout; wake\n")
+    wait(3s)
+    expect game.terminal_output().contains("It all comes back")
+    expect game.terminal_output().ends_with("> ")
   })
 }
 
