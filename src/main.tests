@@ -2,6 +2,7 @@
 import server/scenarios {
   CommandResult, becomes_true, run_command, start_command, wait, write_file,
 }
+import sim
 import ./transcript { is_order, pick_commands, reads_as_machinery }
 
 fn with_files(scene: fn()) {
@@ -267,10 +268,16 @@ test "on a terminal it prompts, and recovery takes its time" with scenarios {
   })
 }
 
+// Runs a scene in which nothing takes any time but the game's own pauses.
+fn with_exact_times(scene: fn()) {
+  sim.set_max_delay(0ms)
+  with_files(scene)
+}
+
 const long_unsaved: [u8] = embed "../adventures/long_unsaved.txt"
 
 test "waking from 400 unsaved orders is over in 3 seconds on a terminal" with scenarios {
-  with_files(() => {
+  with_exact_times(() => {
     game = start_command("play --calm", has_terminal: true)
     game.type_bytes(long_unsaved)
     wait(1s)
@@ -278,6 +285,65 @@ test "waking from 400 unsaved orders is over in 3 seconds on a terminal" with sc
     wait(3s)
     expect game.terminal_output().contains("It all comes back")
     expect game.terminal_output().ends_with("> ")
+  })
+}
+
+fn unstyled(shown: Str) -> Text {
+  shown.replace("\u{1b}[2m", "").replace("\u{1b}[1m", "").replace("\u{1b}[0m", "").replace("\r", "")
+}
+
+// Watches a wake on a terminal after these commands, and returns how many lines it has.
+fn expect_paced_wake(commands: Str) -> Size {
+  expected = copy answers("{commands}\nwake")[answers(commands).size + "\n> wake\n".size..]
+  line_count = expected.count("\n")
+  total = if line_count <= 50 { line_count * 60ms } else { 3s }
+
+  game = start_command("play --calm", has_terminal: true)
+  game.type_text("{commands}\n")
+  wait(1m)
+  start = game.terminal_output().size
+  game.type_text("wake\n")
+
+  // Just short of half the time, he's halfway, less the lines of the millisecond that's left.
+  wait(total / 2 - 1ms)
+  lines_behind = line_count.ceil_div(2) - game.terminal_output()[start..].count("\n")
+  expect 0 <= lines_behind <= line_count / 1500
+  wait(total / 2)
+  expect not game.terminal_output().ends_with("> ")
+  wait(1ms)
+  expect unstyled(game.terminal_output()[start..]) == "{expected}\n> "
+  line_count
+}
+
+type SpellCount = Int where 0 <= it <= 200
+
+test "any wake shows every line in order, at 60 ms each or sharing 3 seconds" (
+  picks: List<u8>,
+  unfinished: SpellCount,
+) with scenarios {
+  set_time_limit(120s)
+  commands = pick_commands(picks).join(";") + ";begin loot".repeat(unfinished)
+  with_exact_times(() => { _ = expect_paced_wake("{commands}; drop 0; blackout") })
+}
+
+test "the pauses are right on both sides of 50 lines, and with more lines than milliseconds"
+    with scenarios {
+  set_time_limit(120s)
+  with_exact_times(() => {
+    expect expect_paced_wake("begin loot;".repeat(11) + "loot; blackout") == 49
+    expect expect_paced_wake("begin loot;".repeat(11) + "east; blackout") == 50
+    expect expect_paced_wake("begin loot;".repeat(12) + "loot; blackout") == 51
+    expect expect_paced_wake("begin loot;".repeat(2000) + "drop 0; blackout") > 4000
+  })
+}
+
+test "a wake has no pauses if its output is piped" with scenarios {
+  with_exact_times(() => {
+    game = start_command("play --calm", has_piped_output: true, has_terminal: true)
+    wait(1s)
+    game.type_text("loot; blackout; wake\n")
+    wait(1ms)
+    expect game.stdout().ends_with("Your purse holds 5 gold.\n\n> ")
   })
 }
 
