@@ -8,8 +8,6 @@
 - **Should `--depth` stop below 20?** Each level takes about six times as long, and the heist takes
   9 s at depth 6. From about 11 to 15 it has too many trials to count, but would run for a very long
   time before it said so. A lower limit would also refuse short scripts that can go deeper.
-- **Should a long recovery hurry?** On a terminal, `wake` shows a line every 60 ms, and can't be
-  skipped. That's 18 s after 400 orders with no flush or checkpoint. The pauses could have a limit.
 
 ## Rules that must always hold
 1. A spell that I was told is committed survives every blackout, whole.
@@ -24,6 +22,7 @@
    writes and end alike.
 8. No command is carried out with its number dropped, in the game or in `check`: one with a `#`
    directly before a digit is refused.
+9. However long a recovery is, I see all of it, and its pauses cost me 3 seconds at most.
 
 ## Other rules that a player would notice
 - A spell is aimed from the room where it's begun, and carries on there if the wizard leaves.
@@ -40,6 +39,7 @@
 - The game is won at the gate once the purse holds 120 gold and no spell has it locked.
 - Looking at anything reads no page into memory and writes nothing. `look` shows unfinished spells' work.
 - A terminal dims the details of spells and recoveries, but nothing that the player asks to see.
+- If the system ends one of `wake`'s pauses late, that comes off the next. Only the last can overrun.
 - Unless the game is calm, a blackout comes after 30 to 75 writes, and one recovery in four is
   interrupted. `doom` replaces the next blackout, and `blackout` leaves it waiting.
 - A checkpoint is only taken when the player asks, and at the end of each recovery.

@@ -38,6 +38,9 @@ The last `wake` prints, among other lines:
             #12 was undone before the blackout, so spell 3 skips to #11
        #14  spell 3 compensates for #11: hall.gold back to 10 (next #10)
 
+On a terminal, `wake` pauses for 60 ms after each line, and more than 50 lines share 3 seconds.
+Output to a file or a pipe has no pauses.
+
 | In the game | In a database | In src/ |
 |-|-|-|
 | a room, or the purse | a page | dungeon.stet |

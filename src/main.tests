@@ -3,6 +3,7 @@ import server/scenarios {
   CommandResult, becomes_true, run_command, start_command, wait, write_file,
 }
 import sim
+import tasks
 import ./transcript { is_order, pick_commands, reads_as_machinery }
 
 fn with_files(scene: fn()) {
@@ -274,6 +275,12 @@ fn with_exact_times(scene: fn()) {
   with_files(scene)
 }
 
+// Waits, and then lets the game do whatever is due at that very moment.
+fn wait_through(time: Duration) {
+  wait(time)
+  _ = tasks.sleep(0s)
+}
+
 const long_unsaved: [u8] = embed "../adventures/long_unsaved.txt"
 
 test "waking from 400 unsaved orders is over in 3 seconds on a terminal" with scenarios {
@@ -282,7 +289,7 @@ test "waking from 400 unsaved orders is over in 3 seconds on a terminal" with sc
     game.type_bytes(long_unsaved)
     wait(1s)
     game.type_text("blackout; wake\n")
-    wait(3s)
+    wait_through(3s)
     expect game.terminal_output().contains("It all comes back")
     expect game.terminal_output().ends_with("> ")
   })
@@ -300,17 +307,19 @@ fn expect_paced_wake(commands: Str) -> Size {
 
   game = start_command("play --calm", has_terminal: true)
   game.type_text("{commands}\n")
-  wait(1m)
+  wait(1s + 3s * commands.count("wake"))
   start = game.terminal_output().size
   game.type_text("wake\n")
 
-  // Just short of half the time, he's halfway, less the lines of the millisecond that's left.
-  wait(total / 2 - 1ms)
-  lines_behind = line_count.ceil_div(2) - game.terminal_output()[start..].count("\n")
-  expect 0 <= lines_behind <= line_count / 1500
-  wait(total / 2)
+  // The simulator takes a millisecond over a very large recovery, before its first line.
+  wait_through(0s)
+  if game.terminal_output().size == start { wait_through(1ms) }
+
+  wait_through(total / 2)
+  expect game.terminal_output()[start..].count("\n") == line_count / 2 + 1
+  wait_through(total / 2 - 1ms)
   expect not game.terminal_output().ends_with("> ")
-  wait(1ms)
+  wait_through(1ms)
   expect unstyled(game.terminal_output()[start..]) == "{expected}\n> "
   line_count
 }

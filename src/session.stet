@@ -1,7 +1,7 @@
 // Connects a game to standard input and output.
+import clock { Timer }
 import io
 import printf
-import tasks
 import terminal
 import ./game { Game }
 import ./passage { Passage }
@@ -9,6 +9,9 @@ import ./script
 
 // On a terminal, recovery's lines appear one at a time, so that the player can watch it.
 const recovery_pace = 60ms
+
+// If that would take longer than this, the lines share it.
+const longest_recovery = 3s
 
 pub fn play(edit game: Game) {
   is_typed = Terminal.is_terminal(:input)
@@ -36,10 +39,32 @@ pub fn play(edit game: Game) {
 
 fn show(lines: [Passage], is_paced: Bool) {
   has_styles = terminal.palette(:output) is not :plain
-  for line in lines {
+  has_pauses = is_paced and Terminal.is_terminal(:output)
+  var paused = 0s
+  for index, line in lines {
     Console.print(if has_styles { styled(line) } else { line.text })
-    if is_paced and Terminal.is_terminal(:output) { _ = tasks.sleep(recovery_pace) }
+
+    // Every sleep runs a little late, which over many lines would add up to seconds. So each pause
+    // is only for what's still due.
+    if has_pauses { paused += pause(pauses_due(index + 1, lines.size) - paused) }
   }
+}
+
+// What the pauses should add up to, once this many of a recovery's lines have been shown.
+fn pauses_due(shown: Size, line_count: Size) -> Duration {
+  require 1 <= shown <= line_count
+  claim result <= 3s
+  claim if line_count <= 50 { result == 60ms * shown }
+
+  min(recovery_pace * shown, longest_recovery * shown / line_count)
+}
+
+// Returns how long the pause really took.
+fn pause(time: Duration) -> Duration {
+  if time <= 0s { return 0s }
+  start = Clock.monotonic()
+  _ = Timer.sleep(time)
+  Clock.monotonic() - start
 }
 
 // Dims the machinery, and makes a blackout bold.
