@@ -35,6 +35,27 @@ test "a player who repeats each interrupted command wins, whatever fate does" (s
   expect game.adventure.dungeon().at(:purse, :gold) == 124
 }
 
+// Casts spells that write nothing but records until fate strikes, and counts the whole ones.
+fn Game.writes_until_blackout(edit self) -> Int {
+  before = @adventure.storage.whole_record_count()
+  while @adventure.wizard is not none { _ = @respond("drop 0") }
+  @adventure.storage.whole_record_count() - before
+}
+
+test "a blackout comes after any number of writes from 30 to 75, and after no other" {
+  set_time_limit(120s)
+  var first = Set<Int>(), second = Set<Int>()
+  for seed in 0..500 {
+    var game = Game.new(4, Fate.new(seed))
+    first.add(game.writes_until_blackout())
+    while game.adventure.wizard is none { _ = game.respond("wake") }
+    second.add(game.writes_until_blackout())
+  }
+
+  expect first.keys().sorted() == List.filled_by(75 - 30 + 1, index => 30 + index)
+  expect second == first
+}
+
 test "gold only counts once it's committed" {
   var game = Game.new(4)
   _ = game.type_in(solution[..solution.size - "north\n".size])

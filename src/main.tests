@@ -257,6 +257,15 @@ test "a seed repeats the blackouts, and a calm game has none" with scenarios {
   })
 }
 
+test "seed 16 blacks out as early as fate may, and seed 36 as late" with scenarios {
+  with_files(() => {
+    expect answers("quiet\n" + "drop 0\n".repeat(16), "--seed 16")
+      .contains("*** You BLACK OUT, while writing record #31, smudging 3 of its 32 bytes. ***")
+    expect answers("quiet\n" + "drop 0\n".repeat(38), "--seed 36")
+      .contains("*** You BLACK OUT, while writing record #76, after 22 of its 32 bytes. ***")
+  })
+}
+
 test "on a terminal it prompts, and recovery takes its time" with scenarios {
   with_files(() => {
     game = start_command("play --calm", has_terminal: true)
