@@ -33,6 +33,7 @@
   spells is stepped first fizzles.
 - `step`, `finish` and `cancel` apply to every spell under way, oldest first, unless one is named.
 - `cancel # 2` and `cancel ##2` are a plain `cancel` and a comment, so they name no spell.
+- A spell with several reasons to fizzle gives one: the door before goblins, and goblins before gold.
 - A spell that changes nothing, such as `drop 0`, still begins and commits.
 - If a blackout loses a spell's first record, its number is used again.
 - Goblins snatch half of a room's gold, rounded down, and drop it in the room that they're shooed to.

@@ -65,6 +65,44 @@ test "gold only counts once it's committed" {
   expect game.is_over
 }
 
+// Returns the reason that the player is given for each spell that fizzles.
+fn reasons(typed: Str) -> List<Text> {
+  var game = Game.new(4)
+  game.type_in(typed).lines().filter_map(line => "{try line.cut_text(" fizzles: ").1}")
+}
+
+test reasons {
+  "south"                       => ["the door is shut."]
+  "begin shut east; step; east" => ["you can't stand waiting in a doorway."]
+  "east; south; loot"           => ["goblins are in the way."]
+  "loot; loot"                  => ["there's no gold to take."]
+  "loot; drop 6"                => ["your purse doesn't hold that much."]
+  "open east"                   => ["the door is already open."]
+  "east; south; open east"      => ["goblins are in the way."]
+  "shut south"                  => ["the door is shut."]
+  "east; south; shut north"     => ["goblins are in the way."]
+  "quiet; east; shut south"     => ["goblins are in the way."]
+  "east; south; shoo east"      => ["the door is shut."]
+  "shoo east"                   => ["there are no goblins to shoo."]
+}
+
+test "any spell that's canceled says so" {
+  spell = each("loot", "drop 0", "open south", "shut east", "shoo east")
+  expect reasons("begin {spell}; step; cancel") == ["you let it go."]
+}
+
+// A walk can't be in one, since it's over before another spell could wait for it.
+test "any spell that meets a deadlock says so" {
+  typed = each(
+    "loot; e; begin loot; begin drop 1; step; step; finish loot",
+    "loot; e; begin loot; begin drop 1; step; step; step loot; finish drop",
+    "begin open e; e; shut w; begin open w; step; finish",
+    "begin shut e; e; begin shut w; step; finish",
+    "e; begin shut s; s; begin shoo n; step; step; finish shoo",
+  )
+  expect reasons(typed) == ["it and another spell are waiting for each other, which is a deadlock."]
+}
+
 test "a blackout leaves half a spell in storage, and waking takes it back" {
   var game = Game.new(4)
   _ = game.type_in("begin open south; step; step; step; flush; blackout")

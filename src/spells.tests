@@ -1,17 +1,33 @@
 import ./dungeon { Direction, Dungeon, doorway }
 import ./model
 
-// Returns none if the spell fizzles.
-fn take_steps(before: Dungeon, spell: Spell) -> Dungeon? {
+// Fails with a Hitch if the spell fizzles.
+fn take_steps(before: Dungeon, spell: Spell) -> Dungeon {
   var dungeon = before, carried = u32(0)
   for Step { cell, action } in spell.steps() {
-    hold = action.perform(Hold { value: dungeon.cell(cell), carried }) catch _ { return none }
+    hold = action.perform(Hold { value: dungeon.cell(cell), carried })
     dungeon.cell(cell) = hold.value
     carried = hold.carried
   }
 
   expect carried == 0
   dungeon
+}
+
+// Why the rules refuse a spell, worked out without its steps. A door comes before goblins, and
+// goblins before gold.
+fn true_reason(dungeon: Dungeon, spell: Spell) -> Hitch? {
+  match spell {
+    :walk(door) | :shut(door) | :shoo(door) if dungeon.cell(door.near_side()) == 0 => :door_shut
+    :open(door) if dungeon.cell(door.near_side()) > 0 => :door_open
+    :open(door) | :shut(door) if dungeon.at(door.from, :goblins) > 0 => :guarded
+    :shut(door) if dungeon.at(door.to, :goblins) > 0 => :guarded
+    :shoo(door) if dungeon.at(door.from, :goblins) == 0 => :no_goblins
+    :loot(room) if dungeon.at(room, :goblins) > 0 => :guarded
+    :loot(room) if dungeon.at(room, :gold) == 0 => :no_gold
+    :drop(_, amount) if dungeon.at(:purse, :gold) < amount => :too_poor
+    else => none
+  }
 }
 
 test "each spell's steps add up to what the model says, in every small world" {
@@ -38,7 +54,14 @@ test "each spell's steps add up to what the model says, in every small world" {
     ] {
       var modeled = copy dungeon
       is_allowed = model.cast(edit modeled, spell)
-      expect take_steps(dungeon, spell) == if is_allowed { modeled } else { none }
+      var reason: Hitch? = none
+      after = take_steps(dungeon, spell) catch hitch {
+        reason = hitch
+        dungeon
+      }
+
+      expect (reason is none) == is_allowed and after == modeled
+      expect reason == true_reason(dungeon, spell)
     }
   }
 }
@@ -46,7 +69,7 @@ test "each spell's steps add up to what the model says, in every small world" {
 test "shooed goblins snatch half of the gold, rounded down" {
   var dungeon = Dungeon.at_start()
   dungeon.at(:well, :gold) = 9
-  after = try take_steps(dungeon, :shoo(try doorway(:well, :north)))
+  after = take_steps(dungeon, :shoo(try doorway(:well, :north)))
   expect (after.at(:well, :gold), after.at(:hall, :gold)) == (5, 14)
   expect (after.at(:well, :goblins), after.at(:hall, :goblins)) == (0, 1)
 }
