@@ -1,13 +1,7 @@
 # Notes
 
 ## Open questions
-- **Can a page be half-written?** SPEC.md only tears the final record. Here a page, the bookmark and
-  the trimming of a torn record each happen whole or not at all, as a disk sector's write does.
-- **Does a game outlive the program?** SPEC.md calls the storage simulated, so it's kept in the
-  program's memory, and quitting ends the game.
-- **Should `--depth` stop below 20?** Each level takes about six times as long, and the heist takes
-  9 s at depth 6. From about 11 to 15 it has too many trials to count, but would run for a very long
-  time before it said so. A lower limit would also refuse short scripts that can go deeper.
+None.
 
 ## Rules that must always hold
 1. A spell that I was told is committed survives every blackout, whole.
@@ -49,4 +43,4 @@
 - `check` fails a recovery that does anything differently for a torn record than for a lost one,
   apart from trimming it first, even if it reaches the right dungeon.
 - A blackout in the sequel counts toward `--depth`, so at depth 1 the wizard doesn't play on.
-- `--depth` goes up to 20, and `--records` to four billion, if memory has room for them.
+- `--records` goes up to four billion, if memory has room for them.

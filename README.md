@@ -77,6 +77,15 @@ into volumes, at about 1.4 bytes each. Recovery checks each volume's checksum an
 but where several changes overwrite one cell, it only makes the last. With a smaller `--memory`, the
 wizard writes every record himself, at about 0.2 s and 24 MB for each million.
 
+The marathon measures analysis and redo, and undoes very little. Its "changes redone" includes those
+that it skips as overwritten.
+
+## Limits
+- Only a record can be half-written. A page, the bookmark and the trim of a torn record are written
+  whole or not at all.
+- A game ends with the program, since the storage is simulated in its memory.
+- `--depth` goes up to 20, though deep runs take very long: the heist takes about 9 s at depth 6.
+
 ## Speed
 | Command | Work | Four cores | One core | Memory |
 |-|-|-|-|-|
@@ -133,8 +142,11 @@ src/proofs/ has the lemmas.
   to pass no dungeon but the model's.
 
 ## What's only tested
-- That a deadlock is found, that a spell waits or fizzles only when it should, that an order is aimed
-  at the right room, and all that the game prints.
+- That a deadlock is found, that a spell waits or fizzles only when it should, that it gives the true
+  reason, that an order is aimed at the right room, and all that the game prints.
+- That a command with a `#` before a digit is refused, and that a blackout comes after 30 to 75 writes.
+- That `wake` shows every line and keeps to its schedule of pauses. The schedule itself is proved
+  never to pass 3 seconds, and to give 60 ms each to as many as 50 lines.
 - That recovery reads no further back than it has to, keeps the size of his memory, and carries on
   numbering spells from the right one.
 - The checker is tested on recoveries with planted faults, including ones that only go wrong after a

@@ -1,4 +1,5 @@
-// A written adventure: orders, one to a line or separated by semicolons, and comments after a #.
+// A written adventure: orders, one to a line or separated by semicolons, and comments after a #
+// that isn't directly before a digit.
 import ./orders { Order, Refusal }
 
 pub const heist: [u8] = embed "../adventures/heist.txt"
