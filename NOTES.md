@@ -1,9 +1,13 @@
 # Notes
 
 ## Open questions
-None.
+- `check --skip` has to print orders as the game would echo them, and they have to ruin the game. But
+  the game echoes a tab, form feed or carriage return between words as U+FFFD, which it can't read
+  back. `check` prints each as a space, so that the order still works. Should the game's echo too?
 
 ## Rules that must always hold
+With `--skip`, whatever in rules 1, 2, 3, 5 and 6 rests on the skipped rule is meant to break.
+
 1. A spell that I was told is committed survives every blackout, whole.
 2. Any other spell leaves no trace in the dungeon.
 3. Recovery reaches the same dungeon however often it's interrupted, and undoes no change twice.
@@ -17,6 +21,11 @@ None.
 8. No command is carried out with its number dropped, in the game or in `check`: one with a `#`
    directly before a digit is refused.
 9. However long a recovery is, I see all of it, and its pauses cost me 3 seconds at most.
+10. `--skip` drops the one rule that it names, and nothing else. Without it, none is ever dropped.
+11. With a rule skipped, every wrong dungeon after a `wake` is called ruined, no right one is, and no
+    damage crashes the game or `check`.
+12. The commands that `check --skip` prints always ruin that game at their last `wake`, and no
+    sooner, with the same first wrong number.
 
 ## Other rules that a player would notice
 - A spell is aimed from the room where it's begun, and carries on there if the wizard leaves.
@@ -31,7 +40,8 @@ None.
 - A spell that changes nothing, such as `drop 0`, still begins and commits.
 - If a blackout loses a spell's first record, its number is used again.
 - Goblins snatch half of a room's gold, rounded down, and drop it in the room that they're shooed to.
-- The game is won at the gate once the purse holds 120 gold and no spell has it locked.
+- Unless a rule is skipped, the game is won at the gate once the purse holds 120 gold and no spell has
+  it locked.
 - Looking at anything reads no page into memory and writes nothing. `look` shows unfinished spells' work.
 - A terminal dims the details of spells and recoveries, but nothing that the player asks to see.
 - If the system ends one of `wake`'s pauses late, that comes off the next. Only the last can overrun.
@@ -43,4 +53,8 @@ None.
 - `check` fails a recovery that does anything differently for a torn record than for a lost one,
   apart from trimming it first, even if it reaches the right dungeon.
 - A blackout in the sequel counts toward `--depth`, so at depth 1 the wizard doesn't play on.
+- `REDO. You skip it.` and `UNDO. You skip it.` are shown even if there was nothing to redo or undo.
+- A ruined game gives a malformed command its usual refusal, and exits with 1 at the end of its input
+  as well as at `quit`.
+- The commands that `check --skip` prints include any of the sequel's that the wizard refuses.
 - `--records` goes up to four billion, if memory has room for them.
