@@ -5,6 +5,7 @@ import ./ledger
 import ./mind { Mind }
 import ./orders { Order }
 import ./recovery
+import ./rule { Rule }
 import ./storage { Blackout, Storage }
 import ./wizard { Wizard, has_committed, idle_wizard_sees_promise }
 
@@ -18,10 +19,11 @@ pub spec fn Adventure.is_sound(self) -> Bool {
   @storage.is_unharmed() and (if @wizard is some(wizard) { wizard.is_sound(@storage) })
 }
 
-pub fn Adventure.new(capacity: Capacity) -> Adventure {
-  claim result.is_sound() and result.storage.promised() == Dungeon.at_start()
+pub fn Adventure.new(capacity: Capacity, skipped: Rule? = none) -> Adventure {
+  claim if skipped is none { result.is_sound() }
+  claim result.storage.skipped == skipped and result.storage.promised() == Dungeon.at_start()
 
-  storage = Storage.new()
+  storage = Storage.new(skipped)
   proof ledger.all_is_settled(storage.log())
   Adventure { wizard: Wizard.new(Mind.new(storage, capacity)), storage, capacity }
 }

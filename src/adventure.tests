@@ -3,6 +3,7 @@ import ./dungeon { Direction, Place, doorway }
 import ./events { Watcher }
 import ./model { Witness }
 import ./random_orders { random_order }
+import ./script
 import ./storage { Fuse, Tear }
 
 fn random_fuse(edit rng: random.Rng, most_writes: Int) -> Fuse {
@@ -44,4 +45,50 @@ test "through many blackouts, the dungeon is what the committed spells made it" 
     expect adventure.dungeon() == witness.promised
     expect_no_harm(adventure.dungeon())
   }
+}
+
+fn after_orders(typed: Str, skipped: Rule?, capacity: Capacity = 4) -> Adventure {
+  var adventure = Adventure.new(capacity, skipped)
+  for line in script.parse(typed) { adventure.obey(line.order) }
+  adventure
+}
+
+test "only skipping write-ahead writes a page before its drafts, whether flushed or pushed out" {
+  skipped = each(Rule.all)
+  adventure = after_orders("begin loot; step; step; step; {each("flush", "step")}", skipped, 1)
+  expect adventure.storage.page(:gate).lsn == 2
+  expect adventure.storage.record_count() == if skipped is :write_ahead { 0 } else { 2 }
+}
+
+test "only skipping commit leaves a commit drafted, and its locks are still freed" {
+  skipped = each(Rule.all)
+  adventure = after_orders("loot; drop 2", skipped)
+  expect adventure.dungeon().at(:purse, :gold) == 3
+  expect adventure.storage.record_count() == if skipped is :commit { 0 } else { 8 }
+}
+
+test "with commit skipped, a page still has its own drafts written, and no later ones" {
+  expect after_orders("loot; flush", :commit).storage.record_count() == 3
+}
+
+test "a checkpoint has its drafts written, and a cancel undoes, whatever is skipped" {
+  adventure = after_orders("begin loot; step; step; step; cancel; checkpoint", each(Rule.all))
+  expect adventure.storage.record_count() == 7 and adventure.dungeon() == Dungeon.at_start()
+}
+
+test "waking leaves out just the pass that's skipped" {
+  skipped = each(Rule.all)
+  var adventure =
+    after_orders("begin open s; step; step; step; flush; e; loot; checkpoint", skipped)
+  adventure.black_out()
+  adventure.wake()
+  expect adventure.dungeon().at(:purse, :gold) == if skipped is :redo { 0 } else { 10 }
+  expect adventure.dungeon().at(:gate, :south) == if skipped is :undo { 1 } else { 0 }
+  expect adventure.wizard?.mind.under_way.size == 0
+
+  undo_records = Watcher.see.calls.count(call => {
+    call.args.event is :drafted(record) and record.entry is :compensation(_) | :end(_)
+  })
+
+  expect undo_records == if skipped is :undo { 0 } else { 2 }
 }

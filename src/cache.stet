@@ -264,7 +264,7 @@ fn Cache.write_back(edit self, edit notebook: Notebook, edit storage: Storage, i
   Frame { place, page, dirty_since, .. } = @frames[index]
   if dirty_since is none { return }
   prove @frame(place) == @frames[index]
-  notebook.force(edit storage, page.lsn)
+  if storage.skipped != :write_ahead { notebook.force(edit storage, page.lsn) }
   proof history.pages_stay_true(storage.log(), notebook.log(storage))
   proof bookmark.stays_safe_as_page_is_written(
     storage.bookmark,

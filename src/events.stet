@@ -19,10 +19,12 @@ pub type Event =
   | analysis_began(bookmark: Lsn, last: Lsn)
   | found_unfinished(spell: SpellId, last: Lsn)
   | found_dirty(place: Place, since: Lsn)
+  | redo_skipped
   | redo_began(from: Lsn?)
   | redone(lsn: Lsn, cell: Cell, value: u32)
   | already_done(lsn: Lsn, cell: Cell, value: u32)
   | overtaken(count: Int)  // It redid these as well, by making the later changes to their cells.
+  | undo_skipped
   | undo_began(spell_count: Size)
   | undo_ended
 

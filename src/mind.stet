@@ -162,7 +162,7 @@ pub fn Mind.commit(edit self, edit storage: Storage, spell: SpellId) {
   require @under_way.has(spell)
 
   // It drafts the commit record, and returns only once storage reaches as far as that.
-  claim if succeeds {
+  claim if succeeds and old storage.skipped != :commit {
     any Notebook.draft(_, entry) returned lsn {
       entry == :commit(spell) and storage.record_count() >= lsn
     }
@@ -183,7 +183,7 @@ pub fn Mind.commit(edit self, edit storage: Storage, spell: SpellId) {
   }
 
   proof history.pages_stay_true(old @log(storage), @log(storage))
-  @notebook.force(edit storage, lsn)
+  if storage.skipped != :commit { @notebook.force(edit storage, lsn) }
   _ = @under_way.swap_remove(spell)
 }
 

@@ -64,12 +64,14 @@ fn describe(event: Event, run_size: Int) -> Passage {
     :found_unfinished(spell, last) =>
       aside("spell {spell} never committed, and got as far as #{last}")
     :found_dirty(place, since) => aside("the {place.name} page may lack changes from #{since} on")
+    :redo_skipped => told("REDO. You skip it.")
     :redo_began(none) => told("REDO. Every page is up to date.")
     :redo_began(some(lsn)) => told("REDO. You repeat history from #{lsn}, committed or not.")
     :redone(lsn, cell, value) => machinery(numbered(lsn, "redone: {cell_name(cell)} is {value}"))
     :already_done(lsn, cell, value) =>
       machinery(numbered(lsn, "already on its page: {cell_name(cell)} became {value}"))
     :overtaken(count) => aside("those overwrite {count.with_noun("earlier change")}")
+    :undo_skipped => told("UNDO. You skip it.")
     :undo_began(0) => told("UNDO. No spell was left unfinished.")
     :undo_began(count) =>
       told("UNDO. You take back {count.with_noun("unfinished spell")}, newest change first.")

@@ -47,8 +47,14 @@ pub fn recover(edit storage: Storage, capacity: Capacity) -> Mind {
     }
   }
 
-  Watcher.see(:undo_began(unfinished.size))
-  mind.roll_back(edit storage, unfinished)
+  if storage.skipped == :undo {
+    Watcher.see(:undo_skipped)
+    mind.under_way.clear()
+  } else {
+    Watcher.see(:undo_began(unfinished.size))
+    mind.roll_back(edit storage, unfinished)
+  }
+
   Watcher.see(:undo_ended)
   prove if was_sound {
     every spell: SpellId { latest(mind.log(storage), spell) == 0 }
@@ -83,7 +89,12 @@ fn repeat_history(edit storage: Storage, capacity: Capacity) -> Mind {
 
   analysis = analyse(notebook, storage, skims)
 
-  redo(analysis, skims, edit cache, edit notebook, edit storage)
+  if storage.skipped == :redo {
+    Watcher.see(:redo_skipped)
+  } else {
+    redo(analysis, skims, edit cache, edit notebook, edit storage)
+  }
+
   Mind { notebook, cache, under_way: analysis.under_way, next_spell: analysis.next_spell }
 }
 

@@ -13,6 +13,7 @@ import ./ledger { is_lawful, settled }
 import ./record {
   Entry, Lsn, Record, decode, encode, no_record, reads_back, record_size, smudge_is_refused,
 }
+import ./rule { Rule }
 import ./volume { Volume }
 
 part proofs/storage
@@ -77,6 +78,8 @@ pub type Storage {
   pub readonly pages: [Page; place_count],
   pub readonly bookmark: Lsn = no_record,
   pub fuse: Fuse? = none,
+  // The rule that the wizard skips, in a lesson. It's kept here since it outlasts every blackout.
+  pub readonly skipped: Rule?,
 }
 
 // The whole records, in order. Record number n is at index n - 1.
@@ -95,7 +98,8 @@ pub spec fn Storage.is_untorn(self) -> Bool {
     and @ending.size <= record_size
 }
 
-// What has to be true of storage at every moment, since a blackout can strike at any.
+// What has to be true of storage at every moment, since a blackout can strike at any. A lesson's
+// storage never counts as sound, so the claims that rest on this promise nothing of it.
 pub spec fn Storage.is_sound(self) -> Bool {
   // This is the write-ahead rule in full: a page has no change that the notebook lacks.
   (every place: Place { is_true_to(@log(), place, @page(place)) })
@@ -104,6 +108,7 @@ pub spec fn Storage.is_sound(self) -> Bool {
     and bookmark.is_safe(@bookmark, @log(), @pages)
     and (@bookmark == no_record or @bookmark > @bound_count)
     and ledger.is_at_rest(bound_entries(@volumes))
+    and @skipped is none
 }
 
 // The dungeon that the spells whose commits are in storage have made.
@@ -115,15 +120,16 @@ pub spec fn Storage.keeps_promise(self, before: Storage) -> Bool {
   @is_sound() and @promised() == before.promised()
 }
 
-pub fn Storage.new() -> Storage {
-  claim result.is_sound() and result.is_untorn() and result.log() == []
+pub fn Storage.new(skipped: Rule? = none) -> Storage {
+  claim if skipped is none { result.is_sound() }
+  claim result.skipped == skipped and result.is_untorn() and result.log() == []
   claim every place: Place {
     result.page(place) == Page { lsn: no_record, slots: Dungeon.at_start().pages[Int(place)] }
   }
 
   var pages = [Page { lsn: no_record, slots: [0; slot_count] }; place_count]
   for index, slots in Dungeon.at_start().pages { pages[index].slots = slots }
-  Storage { pages }
+  Storage { pages, skipped }
 }
 
 // Adds records that were written elsewhere, with no blackout among them.
@@ -240,7 +246,7 @@ pub fn Storage.append(edit self, record: Record) {
 
 pub fn Storage.write_page(edit self, place: Place, page: Page) {
   // This is the write-ahead rule: the notebook first, and then the page.
-  proved require page.lsn <= @record_count()
+  proved require page.lsn <= @record_count() or @skipped == :write_ahead
 
   @attempt(:page(place, page.lsn))
   @pages[Int(place)] = page
@@ -270,7 +276,10 @@ pub fn Storage.repeat(edit self, written: Written) {
   match written {
     :record(record) => @append(record)
     :page(place, page) => {
-      if page.lsn > @record_count() { panic("writes are repeated in their order") }
+      if page.lsn > @record_count() and @skipped != :write_ahead {
+        panic("writes are repeated in their order")
+      }
+
       @write_page(place, page)
     }
     :bookmark(lsn) => @write_bookmark(lsn)

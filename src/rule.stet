@@ -1,0 +1,7 @@
+// The rules that a learner can have the wizard skip, to see what each is for.
+
+pub type Rule =
+  | write_ahead  // A page is written only after the records of its changes.
+  | commit       // A commit is announced only once its record is in storage.
+  | redo         // Waking repeats the changes that the pages lack.
+  | undo         // Waking takes back the changes of unfinished spells.
