@@ -15,16 +15,14 @@ pub fn compare(found: Dungeon, promised: Dungeon) -> Problem? {
   claim (result is none) == (found == promised)
 
   if found == promised { return none }
-  for place in Place.all {
-    for slot in Slot.all {
-      cell = Cell { place, slot }
-      if found.cell(cell) != promised.cell(cell) {
-        return :wrong_cell(cell, found.cell(cell), promised.cell(cell))
-      }
-    }
-  }
+  cell = wrong_cells(found, promised).first() else panic("unequal dungeons differ in a cell")
+  :wrong_cell(cell, found.cell(cell), promised.cell(cell))
+}
 
-  panic("unequal dungeons differ in a cell")
+// They're in the order that the game's `storage` shows them.
+pub fn wrong_cells(found: Dungeon, promised: Dungeon) -> List<Cell> {
+  cells = Place.all.flat_map(place => Slot.all.map(slot => Cell { place, slot }))
+  cells.filter(cell => found.cell(cell) != promised.cell(cell))
 }
 
 // Reads the notebook, to see that every spell either committed with all of its changes, or ended

@@ -5,9 +5,11 @@ import ./command { BadDoom, Command }
 import ./dungeon { Cell }
 import ./events { Watcher }
 import ./fate { Fate }
+import ./model { Witness }
 import ./narrator { Narrator }
 import ./orders { Order, Refusal }
 import ./passage { Passage, story }
+import ./rule { Rule }
 import ./storage { Blackout }
 import ./views
 import ./wizard { has_committed }
@@ -29,25 +31,43 @@ const out_cold = "You're out cold. Type \"wake\", or first \"look\" at what's in
 
 pub type Game {
   adventure: Adventure,
-  fate: Fate?,  // Without one, he only blacks out when the player says so.
+  fate: Fate?,                       // Without one, he only blacks out when the player says so.
+  witness: Witness = Witness.new(),  // It only listens in a lesson, to judge each recovery.
   blackout_count: Int = 0,
   is_quiet: Bool = false,
   pub readonly is_over: Bool = false,
+  pub readonly is_ruined: Bool = false,
 }
-  // Whatever the player types, the claims about the wizard and his recovery apply.
-  claim @adventure.is_sound()
+  // Outside a lesson, the claims about the wizard and his recovery apply, whatever the player
+  // types.
+  claim @is_lesson() or (@adventure.is_sound() and not @is_ruined)
 
-pub fn Game.new(capacity: Capacity, fate: Fate? = none) -> Game {
-  Game { adventure: Adventure.new(capacity), fate }
+pub fn Game.new(capacity: Capacity, fate: Fate? = none, skipped: Rule? = none) -> Game {
+  claim result.is_lesson() == (skipped is not none)
+
+  Game { adventure: Adventure.new(capacity, skipped), fate }
 }
+
+// A lesson is a game in which the wizard skips a rule.
+fn Game.is_lesson(self) -> Bool { @adventure.storage.skipped is not none }
 
 pub fn Game.opening(self) -> List<Passage> {
-  story(lines_of(introduction) + [""] + views.look(@adventure))
+  var lines = lines_of(introduction) + [""] + views.look(@adventure)
+  if @adventure.storage.skipped is some(rule) {
+    lines.push("This is a lesson, and can't be won: you skip {rule}.")
+  }
+
+  story(lines)
 }
 
 pub fn Game.respond(edit self, text: Str) -> List<Passage> {
   // Whatever the player types, the promised dungeon stays as it was unless a spell commits.
-  claim @adventure.storage.promised() == old @adventure.storage.promised() or has_committed()
+  claim if not @is_lesson() {
+    @adventure.storage.promised() == old @adventure.storage.promised() or has_committed()
+  }
+
+  // Nothing that the player types can turn a game into a lesson, or change the rule that's skipped.
+  claim @adventure.storage.skipped == old @adventure.storage.skipped
 
   parsed = command.parse(text) catch failure {
     return story(match failure {
@@ -57,8 +77,12 @@ pub fn Game.respond(edit self, text: Str) -> List<Passage> {
     })
   }
 
+  if @is_ruined and parsed is not :notebook(_) | :storage | :memory | :help | :quit {
+    return story(["It's too late for that."])
+  }
+
   var lines = @carry_out(parsed)
-  if @has_won() {
+  if not @is_lesson() and @has_won() {
     @is_over = true
     blackouts = @blackout_count.with_noun("blackout")
     ending = "You step into the daylight, rich. After {blackouts}, not a coin was lost."
@@ -70,8 +94,10 @@ pub fn Game.respond(edit self, text: Str) -> List<Passage> {
 
 fn Game.carry_out(edit self, parsed: Command) -> List<Passage> {
   // Only an order can change what's promised. Blacking out, waking and looking can't.
-  claim @adventure.storage.promised() == old @adventure.storage.promised()
-    or (parsed is :order(_) and has_committed())
+  claim if not @is_lesson() {
+    @adventure.storage.promised() == old @adventure.storage.promised()
+      or (parsed is :order(_) and has_committed())
+  }
 
   is_awake = @adventure.wizard is not none
   story(match parsed {
@@ -104,7 +130,9 @@ fn Game.carry_out(edit self, parsed: Command) -> List<Passage> {
 }
 
 fn Game.obey(edit self, order: Order) -> List<Passage> {
-  claim @adventure.storage.promised() == old @adventure.storage.promised() or has_committed()
+  claim if not @is_lesson() {
+    @adventure.storage.promised() == old @adventure.storage.promised() or has_committed()
+  }
 
   if @adventure.storage.fuse is none and edit @fate is some(fate) {
     @adventure.storage.fuse = fate.fuse_for_spells()
@@ -121,6 +149,10 @@ fn Game.obey(edit self, order: Order) -> List<Passage> {
     }
   }
 
+  if @is_lesson() {
+    for spell in narrator.commits() { @witness.hear(spell) }
+  }
+
   var lines = narrator.lines()
   if @is_quiet { lines.retain(line => line.voice is not :machinery) }
   if blackout is some(struck) { return lines + @note_blackout(blackout_moment(struck)) }
@@ -132,10 +164,14 @@ fn Game.obey(edit self, order: Order) -> List<Passage> {
 }
 
 fn Game.wake(edit self) -> List<Passage> {
-  claim @adventure.storage.promised() == old @adventure.storage.promised()
+  claim if not @is_lesson() {
+    @adventure.storage.promised() == old @adventure.storage.promised()
+  }
 
   // If he's awake at the end, the player has every committed spell, and no trace of any other.
-  claim @adventure.wizard is none or @adventure.dungeon() == old @adventure.storage.promised()
+  claim if not @is_lesson() {
+    @adventure.wizard is none or @adventure.dungeon() == old @adventure.storage.promised()
+  }
 
   if @adventure.storage.fuse is none and edit @fate is some(fate) {
     @adventure.storage.fuse = fate.fuse_for_recovery()
@@ -149,6 +185,11 @@ fn Game.wake(edit self) -> List<Passage> {
   lines = story(["You wake on a cold floor, with no idea how you got there. There's a notebook."])
     + narrator.lines()
   if blackout is some(struck) { return lines + @note_blackout(blackout_moment(struck)) }
+  if @is_lesson() and @adventure.dungeon() != @witness.promised {
+    @is_ruined = true
+    return lines + story(views.ruin(@adventure.dungeon(), @witness.promised))
+  }
+
   lines + story(["It all comes back to you."] + views.look(@adventure))
 }
 

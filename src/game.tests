@@ -159,3 +159,28 @@ test "every command gets an answer in every state" (picks: List<u8>, capacity: C
   var game = Game.new(capacity)
   for typed in pick_commands(picks) { expect not game.respond(typed).is_empty() }
 }
+
+test "a lesson can't be won" {
+  var game = Game.new(4, skipped: each(Rule.all))
+  expect not game.type_in(solution).contains("daylight, rich") and not game.is_over
+  expect game.type_in("look").ends_with("Your purse holds 124 gold.")
+}
+
+test "a ruined game only lets the player find out why" {
+  var game = Game.new(4, skipped: :redo)
+  _ = game.type_in("loot; blackout; wake")
+  ruined = copy game
+  for typed in pick_commands(List.filled_by(256, pick => u8(pick))) + ["verbose", "?"] {
+    if typed.cut(' ').0 is "notebook" | "storage" | "memory" | "help" | "?" | "xyzzy" {
+      var unruined = Game { ..ruined, is_ruined: false }
+      expect game.type_in(typed) == unruined.type_in(typed)
+    } else {
+      expect game.type_in(typed) == "It's too late for that."
+    }
+
+    expect game.adventure == ruined.adventure and game.is_ruined
+  }
+
+  expect game.type_in("doom 0").starts_with("Say which write")
+  expect game.type_in(each("quit", "exit")) == "You close the notebook." and game.is_over
+}

@@ -13,6 +13,7 @@ import ./fate { Fate }
 import ./game { Game }
 import ./marathon { RecordCount }
 import ./rehearsal
+import ./rule { Rule }
 import ./script { BadLine }
 import ./session
 import ./tally { Tally, TooManyToCount }
@@ -32,6 +33,7 @@ data Play {
   calm: Bool = false,               // black out only when told to
   seed: Int? = none,                // repeat the same blackouts
   memory: Capacity = usual_memory,  // how many pages the wizard can remember
+  skip: Rule? = none,               // see what breaks without write-ahead, commit, redo or undo
 }
 
 data Check {
@@ -48,7 +50,7 @@ data Marathon {
 }
 
 Options is cli.Cli { command as "COMMAND" }
-Play is cli.Cli
+Play is cli.Cli { skip as "--skip RULE" }
 Check is cli.Cli
 Marathon is cli.Cli
 
@@ -78,9 +80,9 @@ fn run(command: Command) -> u8 {
 
 fn run_game(options: Play) -> u8 {
   fate = if options.calm { none } else { Fate.new(options.seed else Random.below(1 << 32)) }
-  var game = Game.new(options.memory, fate)
+  var game = Game.new(options.memory, fate, options.skip)
   session.play(edit game)
-  0
+  if game.is_ruined { 1 } else { 0 }
 }
 
 fn run_check(file: cli.File?, options: Check) -> u8 {

@@ -413,3 +413,20 @@ test "a search with too many trials to count exits with 2" with scenarios {
     }
   })
 }
+
+test "--skip names its four rules in the help, and when it refuses any other" with scenarios {
+  with_files(() => {
+    for command in ["play"] {
+      help = run_command("{command} --help").stdout
+      expect help.contains("--skip RULE") and Rule.all.all(rule => help.contains("{rule}"))
+      for other in ["locks", "write_ahead", "UNDO", "re", ""] {
+        expect run_command("{command} --skip={other}") == CommandResult {
+          exit_code: 2,
+          stderr: "wizard: --skip has to be one of write-ahead, commit, redo, undo (see --help)\n",
+        }
+      }
+    }
+
+    expect run_command("marathon --skip undo").exit_code == 2
+  })
+}

@@ -15,6 +15,11 @@ pub Narrator is Watcher {
   fn see(edit self, event: Event) { @events.push(event) }
 }
 
+// The spells that it tells the player are committed.
+pub fn Narrator.commits(self) -> List<Spell> {
+  @events.filter_map(event => if event is :committed(_, spell) { spell } else { none })
+}
+
 pub fn Narrator.lines(self) -> List<Passage> {
   var lines = List<Passage>(), run_size = 0
   for index, event in @events {

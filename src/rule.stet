@@ -5,3 +5,14 @@ pub type Rule =
   | commit       // A commit is announced only once its record is in storage.
   | redo         // Waking repeats the changes that the pages lack.
   | undo         // Waking takes back the changes of unfinished spells.
+
+pub Rule is Shown {
+  fn text(self) -> Text { @name.replace("_", "-") }
+}
+
+// If it were a plain choice, the command line would accept "write_ahead" too.
+pub Rule is FromText {
+  misfit = "has to be one of write-ahead, commit, redo, undo"
+
+  fn read(text: Str) -> Rule? { Rule.all.first_where(rule => "{rule}" == text) }
+}

@@ -1,8 +1,9 @@
 // What the player can look at. Looking writes nothing, so it can't bring on a blackout.
 import codec
 import ./adventure { Adventure }
+import ./audit { wrong_cells }
 import ./chart
-import ./dungeon { Direction, Place, Slot, doorway }
+import ./dungeon { Direction, Dungeon, Place, Slot, doorway }
 import ./storage { Page, Storage }
 import ./wizard { Casting, Wizard }
 import ./wording { cell_name, numbered, record_line }
@@ -28,6 +29,12 @@ pub fn look(adventure: Adventure) -> List<Text> {
   }
 
   lines
+}
+
+pub fn ruin(found: Dungeon, promised: Dungeon) -> List<Text> {
+  ["The dungeon is RUINED."] + wrong_cells(found, promised).map(cell => {
+    "  {cell_name(cell)} is {found.cell(cell)} and should be {promised.cell(cell)}"
+  })
 }
 
 // Shows the last `count` whole records, and whatever comes after them.
