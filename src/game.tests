@@ -1,4 +1,5 @@
-import ./dungeon { place_count }
+import random
+import ./dungeon { Place, Slot, place_count }
 import ./marathon
 import ./script
 import ./transcript { is_order, pick_commands, reads_as_machinery }
@@ -183,4 +184,66 @@ test "a ruined game only lets the player find out why" {
 
   expect game.type_in("doom 0").starts_with("Say which write")
   expect game.type_in(each("quit", "exit")) == "You close the notebook." and game.is_over
+}
+
+// Follows a lesson without the game, so that it can say what the verdict on a wake should be.
+data Twin { adventure: Adventure, witness: Witness = Witness.new() }
+
+// Returns whether that was a wake which got to its end.
+fn Twin.follow(edit self, typed: Str) -> Bool {
+  is_awake = @adventure.wizard is not none
+  match (command.parse(typed) catch _ { return false }) {
+    :order(order) if is_awake => with Watcher = edit @witness {
+      @adventure.obey(order) catch _ {}
+    }
+    :blackout => @adventure.black_out()
+    :doom(fuse) => @adventure.storage.fuse = fuse
+    :wake if not is_awake => @adventure.wake() catch _ {}
+    else => {}
+  }
+
+  not is_awake and @adventure.wizard is not none
+}
+
+fn Twin.wrong_numbers(self) -> Text {
+  (dungeon, promised) = (@adventure.dungeon(), @witness.promised)
+  var lines = ""
+  for place in Place.all {
+    for slot in Slot.all {
+      (found, due) = (dungeon.at(place, slot), promised.at(place, slot))
+      if found != due {
+        lines.add("\n  {place.name}.{slot.name} is {found} and should be {due}")
+      }
+    }
+  }
+
+  lines
+}
+
+// After a ruin it goes back to the last good wake, so that hidden harm has time to pile up.
+test "a lesson is ruined by every wrong dungeon and no right one, and never crashes" (
+  skipped: Rule,
+  capacity: Capacity,
+  seed: u32,
+) {
+  set_time_limit(120s)
+  var game = Game.new(capacity, skipped: skipped), rng = random.new(seed)
+  var twin = Twin { adventure: Adventure.new(capacity, skipped) }
+  var last_good = (game, twin)
+  for picked in pick_commands(List.filled_by(600, _ => u8(rng.below(256)))) {
+    typed = if game.adventure.wizard is none and rng.chance(0.25) { "wake" } else { picked }
+    shown = game.type_in(typed)
+    has_woken = twin.follow(typed)
+    wrong = if has_woken { twin.wrong_numbers() } else { "" }
+    expect game.is_ruined == (wrong != "") and shown.contains("RUINED") == game.is_ruined
+    expect shown.contains("It all comes back") == (has_woken and wrong == "")
+    if game.is_ruined {
+      expect shown.ends_with("\nThe dungeon is RUINED.{wrong}")
+      expect game.type_in("notebook all; storage; memory; look; e").count("too late") == 2
+      game = copy last_good.0
+      twin = copy last_good.1
+    } else if has_woken {
+      last_good = (game, twin)
+    }
+  }
 }

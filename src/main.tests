@@ -430,3 +430,425 @@ test "--skip names its four rules in the help, and when it refuses any other" wi
     expect run_command("marathon --skip undo").exit_code == 2
   })
 }
+
+// Returns what a calm lesson prints after its opening.
+fn lesson_answers(rule: Str, input: Str, exit_code: Int) -> Text {
+  opening = run_command("play --calm", input: "").stdout
+    + "This is a lesson, and can't be won: you skip {rule}.\n"
+  result = run_command("play --calm --skip {rule}", input: input)
+  expect result.exit_code == exit_code and result.stdout.starts_with(opening)
+  result.stdout[opening.size..]
+}
+
+test "without write-ahead, a page's stamp can hide harm until a later wake" with scenarios {
+  input = """
+    begin loot; step; step; step; step; cancel; flush
+    blackout; wake
+    loot; blackout; wake
+    storage; loot
+    """
+  with_files(() => {
+    expect lesson_answers("write-ahead", input, exit_code: 1) == """
+
+      > begin loot
+          #1  spell 1 begins: loot, from the gate
+
+      > step
+              you read the gate page
+              spell 1 finds that gate.goblins is 0
+
+      > step
+              spell 1 finds that gate.gold is 5
+
+      > step
+          #2  spell 1 changes gate.gold 5 -> 0 (previous #1)
+
+      > step
+              you read the purse page
+          #3  spell 1 changes purse.gold 0 -> 5 (previous #2)
+
+      > cancel
+      Spell 1 fizzles: you let it go.
+          #4  spell 1 compensates for #3: purse.gold back to 0 (next #2)
+          #5  spell 1 compensates for #2: gate.gold back to 5 (next #1)
+          #6  spell 1 ends, wholly undone
+
+      > flush
+              you WRITE the gate page, as of #5
+              you WRITE the purse page, as of #4
+
+      > blackout
+      *** You BLACK OUT, on purpose. ***
+      You're out cold. Type "wake", or first "look" at what's in "storage".
+
+      > wake
+      You wake on a cold floor, with no idea how you got there. There's a notebook.
+      ANALYSIS. The notebook is blank.
+      REDO. Every page is up to date.
+      UNDO. No spell was left unfinished.
+      CHECKPOINT. You note where things stand, to have less to read next time.
+          #1  checkpoint begins (the next spell will be 1)
+          #2  checkpoint ends
+              you WRITE #1 to #2 in the notebook
+              you WRITE the bookmark, at #1
+      It all comes back to you.
+      +-------------+
+      | gate        |
+      | @ $5
+      |             |
+      +-----###-----+
+      @ you   $ gold   g goblin   # shut door   ? door open from one side only
+      You're at the gate. Daylight falls through a rusted portcullis.
+      Here: 5 gold, 0 goblins. Doors: east (open), south (shut).
+      Your purse holds 0 gold.
+
+      > loot
+          #3  spell 1 begins: loot, from the gate
+              you read the gate page
+              spell 1 finds that gate.goblins is 0
+              spell 1 finds that gate.gold is 5
+          #4  spell 1 changes gate.gold 5 -> 0 (previous #3)
+              you read the purse page
+          #5  spell 1 changes purse.gold 0 -> 5 (previous #4)
+          #6  spell 1 commits
+              you WRITE #3 to #6 in the notebook
+      The gate's gold flies into your purse. Spell 1 is committed.
+
+      > blackout
+      *** You BLACK OUT, on purpose. ***
+      You're out cold. Type "wake", or first "look" at what's in "storage".
+
+      > wake
+      You wake on a cold floor, with no idea how you got there. There's a notebook.
+      ANALYSIS. You read from the bookmarked checkpoint, #1, to #6.
+              the gate page may lack changes from #4 on
+              the purse page may lack changes from #5 on
+      REDO. You repeat history from #4, committed or not.
+              you read the gate page
+          #4  already on its page: gate.gold became 0
+              you read the purse page
+          #5  redone: purse.gold is 5
+      UNDO. No spell was left unfinished.
+      CHECKPOINT. You note where things stand, to have less to read next time.
+          #7  checkpoint begins (the next spell will be 2)
+          #8  checkpoint: the purse page is dirty, since #5
+          #9  checkpoint ends
+              you WRITE #7 to #9 in the notebook
+              you WRITE the bookmark, at #7
+      The dungeon is RUINED.
+        gate.gold is 5 and should be 0
+
+      > storage
+      Storage has these pages, each as of the last record that it took in.
+        gate        #5  gold=5 east=1 wizard=1 seen=1
+        hall        #0  gold=10 south=1 west=1
+        library     #0  gold=5
+        tower       #0  gold=15
+        cellar      #0  gold=10 south=1
+        well        #0  gold=8 goblins=1 north=1
+        crypt       #0  gold=16 goblins=2
+        armory      #0  gold=12 goblins=1
+        kennel      #0  gold=4 goblins=2 north=1
+        forge       #0  gold=10
+        grotto      #0  gold=5
+        vault       #0  gold=50 goblins=3
+        purse       #4  gold=0
+
+      > loot
+      It's too late for that.
+
+      """
+  })
+}
+
+test "without commit, a spell survives only if something else wrote its record" with scenarios {
+  input = """
+    loot; checkpoint; blackout; wake
+    east; notebook 1; blackout; wake
+    notebook 3; quit
+    """
+  with_files(() => {
+    expect lesson_answers("commit", input, exit_code: 1) == """
+
+      > loot
+          #1  spell 1 begins: loot, from the gate
+              you read the gate page
+              spell 1 finds that gate.goblins is 0
+              spell 1 finds that gate.gold is 5
+          #2  spell 1 changes gate.gold 5 -> 0 (previous #1)
+              you read the purse page
+          #3  spell 1 changes purse.gold 0 -> 5 (previous #2)
+          #4  spell 1 commits
+      The gate's gold flies into your purse. Spell 1 is committed.
+
+      > checkpoint
+          #5  checkpoint begins (the next spell will be 2)
+          #6  checkpoint: the gate page is dirty, since #2
+          #7  checkpoint: the purse page is dirty, since #3
+          #8  checkpoint ends
+              you WRITE #1 to #8 in the notebook
+              you WRITE the bookmark, at #5
+
+      > blackout
+      *** You BLACK OUT, on purpose. ***
+      You're out cold. Type "wake", or first "look" at what's in "storage".
+
+      > wake
+      You wake on a cold floor, with no idea how you got there. There's a notebook.
+      ANALYSIS. You read from the bookmarked checkpoint, #5, to #8.
+              the gate page may lack changes from #2 on
+              the purse page may lack changes from #3 on
+      REDO. You repeat history from #2, committed or not.
+              you read the gate page
+          #2  redone: gate.gold is 0
+              you read the purse page
+          #3  redone: purse.gold is 5
+      UNDO. No spell was left unfinished.
+      CHECKPOINT. You note where things stand, to have less to read next time.
+          #9  checkpoint begins (the next spell will be 2)
+         #10  checkpoint: the gate page is dirty, since #2
+         #11  checkpoint: the purse page is dirty, since #3
+         #12  checkpoint ends
+              you WRITE #9 to #12 in the notebook
+              you WRITE the bookmark, at #9
+      It all comes back to you.
+      +-------------+
+      | gate        |
+      | @
+      |             |
+      +-----###-----+
+      @ you   $ gold   g goblin   # shut door   ? door open from one side only
+      You're at the gate. Daylight falls through a rusted portcullis.
+      Here: 0 gold, 0 goblins. Doors: east (open), south (shut).
+      Your purse holds 5 gold.
+
+      > east
+         #13  spell 2 begins: walk, from the gate
+              spell 2 finds that gate.east is 1
+         #14  spell 2 changes gate.wizard 1 -> 0 (previous #13)
+              you read the hall page
+         #15  spell 2 changes hall.wizard 0 -> 1 (previous #14)
+         #16  spell 2 changes hall.seen 0 -> 1 (previous #15)
+         #17  spell 2 commits
+      You walk east. Spell 2 is committed.
+      +-------------+-------------+
+      | gate        | hall        |
+      |               @ $10       #
+      |             |             |
+      +-----###-----+-----   -----+
+      @ you   $ gold   g goblin   # shut door   ? door open from one side only
+      You're at the hall. A long table is laid for a feast that everyone forgot.
+      Here: 10 gold, 0 goblins. Doors: east (shut), south (open), west (open).
+      Your purse holds 5 gold.
+
+      > notebook 1
+      The notebook has 12 whole records in storage.
+         #12  checkpoint ends
+      These are only drafts in your head, and a blackout would lose them:
+         #13  spell 2 begins: walk, from the gate
+         #14  spell 2 changes gate.wizard 1 -> 0 (previous #13)
+         #15  spell 2 changes hall.wizard 0 -> 1 (previous #14)
+         #16  spell 2 changes hall.seen 0 -> 1 (previous #15)
+         #17  spell 2 commits
+
+      > blackout
+      *** You BLACK OUT, on purpose. ***
+      You're out cold. Type "wake", or first "look" at what's in "storage".
+
+      > wake
+      You wake on a cold floor, with no idea how you got there. There's a notebook.
+      ANALYSIS. You read from the bookmarked checkpoint, #9, to #12.
+              the gate page may lack changes from #2 on
+              the purse page may lack changes from #3 on
+      REDO. You repeat history from #2, committed or not.
+              you read the gate page
+          #2  redone: gate.gold is 0
+              you read the purse page
+          #3  redone: purse.gold is 5
+      UNDO. No spell was left unfinished.
+      CHECKPOINT. You note where things stand, to have less to read next time.
+         #13  checkpoint begins (the next spell will be 2)
+         #14  checkpoint: the gate page is dirty, since #2
+         #15  checkpoint: the purse page is dirty, since #3
+         #16  checkpoint ends
+              you WRITE #13 to #16 in the notebook
+              you WRITE the bookmark, at #13
+      The dungeon is RUINED.
+        gate.wizard is 1 and should be 0
+        hall.wizard is 0 and should be 1
+        hall.seen is 0 and should be 1
+
+      > notebook 3
+      The notebook has 16 whole records in storage.
+         #14  checkpoint: the gate page is dirty, since #2
+         #15  checkpoint: the purse page is dirty, since #3
+         #16  checkpoint ends
+
+      > quit
+      You close the notebook.
+
+      """
+  })
+}
+
+test "without redo, play goes on if the pages had every change" with scenarios {
+  input = """
+    loot; begin drop 2; step; step; flush
+    blackout; wake
+    drop 1
+    """
+  with_files(() => {
+    expect lesson_answers("redo", input, exit_code: 0) == """
+
+      > loot
+          #1  spell 1 begins: loot, from the gate
+              you read the gate page
+              spell 1 finds that gate.goblins is 0
+              spell 1 finds that gate.gold is 5
+          #2  spell 1 changes gate.gold 5 -> 0 (previous #1)
+              you read the purse page
+          #3  spell 1 changes purse.gold 0 -> 5 (previous #2)
+          #4  spell 1 commits
+              you WRITE #1 to #4 in the notebook
+      The gate's gold flies into your purse. Spell 1 is committed.
+
+      > begin drop 2
+          #5  spell 2 begins: drop, from the gate
+
+      > step
+              spell 2 finds that purse.gold is 5
+
+      > step
+          #6  spell 2 changes purse.gold 5 -> 3 (previous #5)
+
+      > flush
+              you WRITE the gate page, as of #2
+              you WRITE #5 to #6 in the notebook
+              you WRITE the purse page, as of #6
+
+      > blackout
+      *** You BLACK OUT, on purpose. ***
+      You're out cold. Type "wake", or first "look" at what's in "storage".
+
+      > wake
+      You wake on a cold floor, with no idea how you got there. There's a notebook.
+      ANALYSIS. There's no bookmark, so you read it all, from #1 to #6.
+              spell 2 never committed, and got as far as #6
+              the gate page may lack changes from #2 on
+              the purse page may lack changes from #3 on
+      REDO. You skip it.
+      UNDO. You take back 1 unfinished spell, newest change first.
+              you read the purse page
+          #7  spell 2 compensates for #6: purse.gold back to 5 (next #5)
+          #8  spell 2 ends, wholly undone
+      CHECKPOINT. You note where things stand, to have less to read next time.
+          #9  checkpoint begins (the next spell will be 3)
+         #10  checkpoint: the purse page is dirty, since #7
+         #11  checkpoint ends
+              you WRITE #7 to #11 in the notebook
+              you WRITE the bookmark, at #9
+      It all comes back to you.
+      +-------------+
+      | gate        |
+      | @
+      |             |
+      +-----###-----+
+      @ you   $ gold   g goblin   # shut door   ? door open from one side only
+      You're at the gate. Daylight falls through a rusted portcullis.
+      Here: 0 gold, 0 goblins. Doors: east (open), south (shut).
+      Your purse holds 5 gold.
+
+      > drop 1
+         #12  spell 3 begins: drop, from the gate
+              spell 3 finds that purse.gold is 5
+         #13  spell 3 changes purse.gold 5 -> 4 (previous #12)
+              you read the gate page
+         #14  spell 3 changes gate.gold 0 -> 1 (previous #13)
+         #15  spell 3 commits
+              you WRITE #12 to #15 in the notebook
+      At the gate, 1 gold clatters to the floor. Spell 3 is committed.
+
+      """
+  })
+}
+
+test "without undo, a cancel still undoes, but half a walk loses the wizard" with scenarios {
+  input = """
+    begin loot; step; step; step; cancel
+    doom 7; east; wake
+    look; wake; cancel #1; memory
+    """
+  with_files(() => {
+    expect lesson_answers("undo", input, exit_code: 1) == """
+
+      > begin loot
+          #1  spell 1 begins: loot, from the gate
+
+      > step
+              you read the gate page
+              spell 1 finds that gate.goblins is 0
+
+      > step
+              spell 1 finds that gate.gold is 5
+
+      > step
+          #2  spell 1 changes gate.gold 5 -> 0 (previous #1)
+
+      > cancel
+      Spell 1 fizzles: you let it go.
+          #3  spell 1 compensates for #2: gate.gold back to 5 (next #1)
+          #4  spell 1 ends, wholly undone
+
+      > doom 7
+      Your head swims. You have 6 good writes left in you.
+
+      > east
+          #5  spell 2 begins: walk, from the gate
+              spell 2 finds that gate.east is 1
+          #6  spell 2 changes gate.wizard 1 -> 0 (previous #5)
+              you read the hall page
+          #7  spell 2 changes hall.wizard 0 -> 1 (previous #6)
+          #8  spell 2 changes hall.seen 0 -> 1 (previous #7)
+          #9  spell 2 commits
+              you WRITE #1 to #6 in the notebook
+      *** You BLACK OUT, while writing record #7, after 16 of its 32 bytes. ***
+      You're out cold. Type "wake", or first "look" at what's in "storage".
+
+      > wake
+      You wake on a cold floor, with no idea how you got there. There's a notebook.
+      Record #7 is half-written: its 16 bytes can't pass the checksum.
+              you WRITE a line through it
+      ANALYSIS. There's no bookmark, so you read it all, from #1 to #6.
+              spell 2 never committed, and got as far as #6
+              the gate page may lack changes from #2 on
+      REDO. You repeat history from #2, committed or not.
+              you read the gate page
+          #2  redone: gate.gold is 0
+          #3  redone: gate.gold is 5
+          #6  redone: gate.wizard is 0
+      UNDO. You skip it.
+      CHECKPOINT. You note where things stand, to have less to read next time.
+          #7  checkpoint begins (the next spell will be 3)
+          #8  checkpoint: the gate page is dirty, since #2
+          #9  checkpoint ends
+              you WRITE #7 to #9 in the notebook
+              you WRITE the bookmark, at #7
+      The dungeon is RUINED.
+        gate.wizard is 0 and should be 1
+
+      > look
+      It's too late for that.
+
+      > wake
+      It's too late for that.
+
+      > cancel #1
+      Write the number without a #.
+
+      > memory
+      You remember 1 of at most 4 pages.
+        gate        #6  gold=5 east=1 seen=1 (dirty since #2)
+
+      """
+  })
+}
