@@ -19,6 +19,7 @@ import ./mind { Mind }
 import ./model { Witness }
 import ./record { Record, record_size }
 import ./rehearsal { Rehearsal }
+import ./rule { Rule }
 import ./script { Line }
 import ./storage { Blackout, Fuse, Journal, Mark, NoJournal, Storage, Tear }
 import ./tally { Tally, add_to }
@@ -32,6 +33,7 @@ pub data Settings {
   capacity: Capacity,
   depth: Depth,      // The most blackouts in one trial.
   every_byte: Bool,  // Whether to tear records at every byte, or only at the usual three.
+  skipped: Rule? = none,
 }
 
 // How many of a torn record's bytes are right: only its first, half, and all but its last.
@@ -58,7 +60,7 @@ data Waking { run: Rehearsal, mind: Mind, end: Mark }
 type Search {
   settings: Settings,
   tears: List<Tear>,
-  storage: Storage = Storage.new(),
+  storage: Storage,
   witness: Witness = Witness.new(),
   strikes: List<Strike> = [],  // The shortest series of blackouts that leaves storage as it is.
   trial_counts: [Int; max_depth] = [0; max_depth],
@@ -77,9 +79,32 @@ pub fn check(
   settings: Settings,
   recover: pure fn(edit Storage, Capacity, edit Rehearsal) -> Mind fails Blackout,
 ) -> Report {
-  adventure = rehearsal.of_adventure(lines, settings.capacity)
+  adventure = rehearsal.of_adventure(lines, settings.capacity, settings.skipped)
+
+  // A learner is shown a flaw with as few blackouts as there can be.
+  if settings.skipped is not none {
+    for depth in 1..settings.depth {
+      _ = try_all(adventure, Settings { ..settings, depth }, recover)
+    }
+  }
+
+  try_all(adventure, settings, recover)
+}
+
+// Of several flaws, it fails with the one whose first blackout is earliest, then its second, and so
+// on. A recovery comes before its sequel, and a lost record before a torn one.
+fn try_all(
+  adventure: Rehearsal,
+  settings: Settings,
+  recover: pure fn(edit Storage, Capacity, edit Rehearsal) -> Mind fails Blackout,
+) -> Report {
   searches = parallel.filled_by(share_count, share => {
-    var search = Search { settings, tears: tears(settings.every_byte) }
+    var search = Search {
+      settings,
+      tears: tears(settings.every_byte),
+      storage: Storage.new(settings.skipped),
+    }
+
     with Journal = NoJournal {} {
       search.try_share(adventure, share, recover) catch Flaw(flaw) { search.flaw = flaw }
     }
@@ -227,7 +252,10 @@ fn wake(
 fn Search.judge(self, mind: Mind, audit: Audit) {
   claim if succeeds { mind.peek(@storage) == @witness.promised }
 
-  problem = compare(mind.peek(@storage), @witness.promised) else (copy audit).verdict(@storage)
+  var problem = compare(mind.peek(@storage), @witness.promised)
+
+  // With a rule skipped, only the dungeon is judged, as it is in the game.
+  if problem is none and @settings.skipped is none { problem = (copy audit).verdict(@storage) }
   if problem is some(found) { fail Flaw { strikes: @strikes, problem: found } }
 }
 

@@ -233,16 +233,22 @@ test "the report is the plain checker's, for real adventures" {
   expect_plain_report(script.parse(text), settings)
 }
 
-test "the report is the plain checker's, for random adventures" (seed: u32, capacity: Capacity) {
-  set_time_limit(120s)
-  var rng = random.new(seed), adventure = Adventure.new(capacity), lines = List<Line>()
-  depth = rng.between(1, 2)
-  for number in 0..[40, 8][depth - 1] {
+fn random_lines(edit rng: random.Rng, capacity: Capacity, most: Size) -> List<Line> {
+  var adventure = Adventure.new(capacity), lines = List<Line>()
+  for number in 0..most {
     order = random_order(edit rng, adventure)
     adventure.obey(order) catch _ { continue }
     lines.push(Line { number, order })
   }
 
+  lines
+}
+
+test "the report is the plain checker's, for random adventures" (seed: u32, capacity: Capacity) {
+  set_time_limit(120s)
+  var rng = random.new(seed)
+  depth = rng.between(1, 2)
+  lines = random_lines(edit rng, capacity, [40, 8][depth - 1])
   expect_plain_report(lines, Settings { ..to_depth(depth), capacity })
 }
 
@@ -252,4 +258,47 @@ test "a faulty recovery gets the plain checker's flaw" with Watcher = Nobody {} 
   _ = plain_checker.check(lines, to_depth(2), juggle, juggle) catch Flaw(flaw) { flaws.push(flaw) }
   _ = check_faulty(lines, to_depth(2), :juggle) catch Flaw(flaw) { flaws.push(flaw) }
   expect flaws.size == 2 and flaws[0] == flaws[1]
+}
+
+test "with a rule skipped, the flaw is the simplest of all that the plain checker finds" (
+  seed: u32,
+  capacity: Capacity,
+  skipped: Rule,
+) with Watcher = Nobody {} {
+  set_time_limit(120s)
+  var rng = random.new(seed)
+  depth = rng.between(1, 2)
+  most = rng.below([40, 8][depth - 1])
+  lines = random_lines(edit rng, capacity, most)
+  settings = Settings { ..to_depth(depth), capacity, skipped }
+  _ = check(lines, settings, rehearsal.recover) catch Flaw(flaw) {
+    var simplest: Flaw? = none
+    _ = plain_checker.check(lines, settings, recover, recover) catch Flaw(it) { simplest = it }
+    expect simplest == flaw
+    return
+  }
+
+  expect_plain_report(lines, settings)
+}
+
+test "with a rule skipped, a flaw in a recovery comes before an earlier write of its sequel" {
+  settings = Settings { ..to_depth(2), capacity: 1, skipped: :write_ahead }
+  expect check([], settings, rehearsal.recover) fails Flaw {
+    strikes: [_, Strike { fuse: Fuse { writes_left: 1, .. }, is_in_sequel: true, .. }],
+    ..,
+  }
+
+  expect check_faulty([], settings, :juggle) fails Flaw {
+    strikes: [_, Strike { fuse: Fuse { writes_left: 6, .. }, is_in_sequel: false, .. }],
+    ..,
+  }
+}
+
+test "with a rule skipped, the deepest search stops at the fewest blackouts" {
+  settings = Settings { ..to_depth(max_depth), skipped: each(Rule.all), capacity: each(1..=13) }
+  expect check([], settings, rehearsal.recover) fails Flaw { strikes: [_, _], .. }
+  expect check(script.parse(script.heist), settings, rehearsal.recover) fails Flaw {
+    strikes: [_],
+    ..,
+  }
 }

@@ -40,6 +40,7 @@ data Check {
   depth: Depth = 2,                 // the most blackouts in one trial
   every_byte: Bool,                 // tear each record at every byte, and not only at three
   memory: Capacity = usual_memory,  // how many pages the wizard can remember
+  skip: Rule? = none,               // see what breaks without write-ahead, commit, redo or undo
 }
 
 data Marathon {
@@ -51,7 +52,7 @@ data Marathon {
 
 Options is cli.Cli { command as "COMMAND" }
 Play is cli.Cli { skip as "--skip RULE" }
-Check is cli.Cli
+Check is cli.Cli { skip as "--skip RULE" }
 Marathon is cli.Cli
 
 fn main() -> u8 {
@@ -96,9 +97,11 @@ fn run_check(file: cli.File?, options: Check) -> u8 {
     capacity: options.memory,
     depth: options.depth,
     every_byte: options.every_byte,
+    skipped: options.skip,
   }
 
   print_lines(verdict.passed(lines.size, checker.check(lines, settings, rehearsal.recover)))
+  if options.skip is some(rule) { Console.print("Skipping {rule} did no harm this time.") }
   0
 }
 

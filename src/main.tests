@@ -416,7 +416,7 @@ test "a search with too many trials to count exits with 2" with scenarios {
 
 test "--skip names its four rules in the help, and when it refuses any other" with scenarios {
   with_files(() => {
-    for command in ["play"] {
+    for command in ["play", "check"] {
       help = run_command("{command} --help").stdout
       expect help.contains("--skip RULE") and Rule.all.all(rule => help.contains("{rule}"))
       for other in ["locks", "write_ahead", "UNDO", "re", ""] {
@@ -850,5 +850,29 @@ test "without undo, a cancel still undoes, but half a walk loses the wizard" wit
         gate        #6  gold=5 east=1 seen=1 (dirty since #2)
 
       """
+  })
+}
+
+test "check says so if skipping a rule did no harm, though a spell was left unfinished"
+    with scenarios {
+  with_files(() => {
+    write_file("a.txt", "drop 0\n")
+    stdout = """
+      The adventure has 1 order and makes 2 writes.
+
+                15  trials with 1 blackout
+
+                12  torn records found
+                 0  changes redone
+                 0  changes that their pages already had
+                 0  changes undone
+                 0  undos resumed from a compensation record
+
+      All 15 trials kept every committed spell, and no trace of any other.
+      Skipping undo did no harm this time.
+
+      """
+    expect run_command("check a.txt --skip undo --depth 1")
+      == CommandResult { exit_code: 0, stdout }
   })
 }

@@ -16,7 +16,12 @@ import ./storage { Blackout, Fuse, Storage, Tear }
 // How many of a torn record's bytes are right: only its first, half, and all but its last.
 const usual_tears = [1, record_size / 2, record_size - 1]
 
-type Search { settings: Settings, strikes: List<Strike> = [], report: Report = Report {} }
+type Search {
+  settings: Settings,
+  strikes: List<Strike> = [],
+  report: Report = Report {},
+  flaws: List<Flaw> = [],  // With a rule skipped, it finds them all and then picks the simplest.
+}
 
 // It leaves the tally to its caller's Watcher, which mustn't count `recover_from_sequel`.
 pub fn check(
@@ -27,7 +32,7 @@ pub fn check(
 ) -> Report {
   var search = Search { settings }
   write_count = at_every_write(settings, fuse => {
-    var adventure = Adventure.new(settings.capacity), witness = Witness.new()
+    var adventure = Adventure.new(settings.capacity, settings.skipped), witness = Witness.new()
     adventure.storage.fuse = fuse
     blackout = with Watcher = edit witness { play(edit adventure, lines) }
     search.follow(
@@ -40,7 +45,16 @@ pub fn check(
     blackout
   })
 
+  if search.flaws.min_by(flaw => complexity(flaw.strikes)) is some(simplest) { fail simplest }
   Report { ..search.report, write_count }
+}
+
+fn complexity(strikes: [Strike]) -> (Int, List<(Bool, Int)>, List<Bool>) {
+  (
+    strikes.size,
+    strikes.map(strike => (strike.is_in_sequel, Int(strike.fuse.writes_left))),
+    strikes.map(strike => strike.fuse.tear is not :nothing),
+  )
 }
 
 pub fn play(edit adventure: Adventure, lines: [Line]) -> Blackout? {
@@ -88,8 +102,8 @@ fn Search.follow(
   @report.trial_counts.grow_to(@strikes.size, 0)
   @report.trial_counts[@strikes.size - 1] += 1
 
-  (recovered, mind) = @judge(crashed, witness.promised, recover)
-  if @strikes.size < settings.depth {
+  outcome = @judge(crashed, witness.promised, recover)
+  if outcome is some((recovered, mind)) and @strikes.size < settings.depth {
     _ = at_every_write(settings, fuse => {
       var again = copy crashed, blackout: Blackout? = none
       again.fuse = fuse
@@ -125,16 +139,23 @@ fn play_sequel(edit adventure: Adventure) -> Blackout? {
 
 // Recovers in peace, and returns the outcome if it's right.
 fn Search.judge(
-  self,
+  edit self,
   crashed: Storage,
   promised: Dungeon,
   recover: fn(edit Storage, Capacity) -> Mind fails Blackout,
-) -> (Storage, Mind) {
+) -> (Storage, Mind)? {
   var storage = copy crashed
   storage.fuse = none
   mind = recover(edit storage, @settings.capacity) catch _ { panic("a blackout needs a fuse") }
-  problem = compare(mind.peek(storage), promised) else audit(storage)
-  if problem is some(found) { fail Flaw { strikes: @strikes, problem: found } }
+  wrong_cell = compare(mind.peek(storage), promised)
+  if @settings.skipped is none {
+    problem = wrong_cell else audit(storage)
+    if problem is some(found) { fail Flaw { strikes: @strikes, problem: found } }
+  } else if wrong_cell is some(problem) {
+    @flaws.push(Flaw { strikes: @strikes, problem })
+    return none
+  }
+
   (storage, mind)
 }
 

@@ -7,6 +7,7 @@ import ./events { Event, Watcher }
 import ./mind { Mind }
 import ./orders { Refusal }
 import ./recovery
+import ./rule { Rule }
 import ./script { BadLine, Line }
 import ./spells { Spell }
 import ./storage { Blackout, Journal, Storage, Written }
@@ -43,8 +44,8 @@ pub Rehearsal is Journal {
 }
 
 // Fails with a BadLine if the wizard refuses an order.
-pub fn of_adventure(lines: [Line], capacity: Capacity) -> Rehearsal {
-  var rehearsal = Rehearsal {}, adventure = Adventure.new(capacity)
+pub fn of_adventure(lines: [Line], capacity: Capacity, skipped: Rule?) -> Rehearsal {
+  var rehearsal = Rehearsal {}, adventure = Adventure.new(capacity, skipped)
   with Watcher, Journal = edit rehearsal {
     for Line { number, order } in lines {
       adventure.obey(order) catch failure {
