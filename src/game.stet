@@ -51,6 +51,8 @@ pub fn Game.new(capacity: Capacity, fate: Fate? = none, skipped: Rule? = none) -
 // A lesson is a game in which the wizard skips a rule.
 fn Game.is_lesson(self) -> Bool { @adventure.storage.skipped is not none }
 
+pub fn Game.is_awake(self) -> Bool { @adventure.wizard is not none }
+
 pub fn Game.opening(self) -> List<Passage> {
   var lines = lines_of(introduction) + [""] + views.look(@adventure)
   if @adventure.storage.skipped is some(rule) {
@@ -99,7 +101,7 @@ fn Game.carry_out(edit self, parsed: Command) -> List<Passage> {
       or (parsed is :order(_) and has_committed())
   }
 
-  is_awake = @adventure.wizard is not none
+  is_awake = @is_awake()
   story(match parsed {
     :order(order) => if is_awake { return @obey(order) } else { [out_cold] }
     :look => views.look(@adventure)

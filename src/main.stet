@@ -18,6 +18,7 @@ import ./script { BadLine }
 import ./session
 import ./tally { Tally, TooManyToCount }
 import ./verdict
+import ./walkthrough
 
 // A dungeon game about how databases survive crashes.
 data Options { command: Command? }
@@ -59,10 +60,6 @@ fn main() -> u8 {
   options = cli.read<Options>("wizard") catch e { return cli.report(e) }
   run(options.command else :play(Play {})) catch failure {
     match failure {
-      Flaw(flaw) => {
-        print_lines(verdict.failed(flaw))
-        1
-      }
       BadLine(bad) =>
         io.report(2, "wizard: line {bad.number}: {system.unquoted_line(bad.refusal.message)}")
       TooManyToCount(_) => io.report(2, "wizard: that's too many trials to count, so lower --depth")
@@ -87,12 +84,8 @@ fn run_game(options: Play) -> u8 {
 }
 
 fn run_check(file: cli.File?, options: Check) -> u8 {
-  lines = if file is some(named) {
-    script.parse(io.read(named.path()))
-  } else {
-    script.parse(script.heist)
-  }
-
+  text: List<u8> = if file is some(named) { io.read(named.path()) } else { script.heist }
+  lines = script.parse(text)
   settings = Settings {
     capacity: options.memory,
     depth: options.depth,
@@ -100,7 +93,18 @@ fn run_check(file: cli.File?, options: Check) -> u8 {
     skipped: options.skip,
   }
 
-  print_lines(verdict.passed(lines.size, checker.check(lines, settings, rehearsal.recover)))
+  report = checker.check(lines, settings, rehearsal.recover) catch Flaw(flaw) {
+    print_lines(verdict.failed(flaw))
+    if options.skip is some(rule) {
+      game = "wizard play --calm --memory {options.memory} --skip {rule}"
+      Console.print("\nTo watch it, type these into: {game}")
+      print_lines(walkthrough.commands(text, flaw.strikes, options.memory, rule))
+    }
+
+    return 1
+  }
+
+  print_lines(verdict.passed(lines.size, report))
   if options.skip is some(rule) { Console.print("Skipping {rule} did no harm this time.") }
   0
 }

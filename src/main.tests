@@ -4,6 +4,7 @@ import server/scenarios {
 }
 import sim
 import tasks
+import ./adventure { Adventure }
 import ./transcript { is_order, pick_commands, reads_as_machinery }
 
 fn with_files(scene: fn()) {
@@ -874,5 +875,130 @@ test "check says so if skipping a rule did no harm, though a spell was left unfi
       """
     expect run_command("check a.txt --skip undo --depth 1")
       == CommandResult { exit_code: 0, stdout }
+  })
+}
+
+test "check gives the heist's commands up to the one that's struck" with scenarios {
+  with_files(() => {
+    stdout = """
+      A trial FAILED. The wizard blacked out
+        at write 38 of the adventure, just before writing record #33
+      and after the next recovery, well.goblins was 0 and not 1.
+
+      To watch it, type these into: wizard play --calm --memory 4 --skip write-ahead
+      doom 38 lost
+      loot
+      begin open south
+      step open
+      step open
+      step open
+      east
+      begin loot
+      step loot
+      step loot
+      step loot
+      begin drop 3
+      step drop
+      step drop
+      checkpoint
+      step drop
+      finish loot
+      south
+      begin shoo north
+      step shoo
+      step shoo
+      step shoo
+      flush
+      finish open
+      wake
+
+      """
+    result = run_command("check --skip write-ahead")
+    expect result == CommandResult { exit_code: 1, stdout }
+  })
+}
+
+test "check gives the commands for a trial that fails in the sequel" with scenarios {
+  with_files(() => {
+    write_file("a.txt", "loot\n")
+    stdout = """
+      A trial FAILED. The wizard blacked out
+        at write 1 of the adventure, just before writing record #1
+        at write 7 of the sequel to recovery 1, just before writing record #7
+      and after the next recovery, purse.gold was 4 and not 5.
+
+      To watch it, type these into: wizard play --calm --memory 4 --skip write-ahead
+      doom 1 lost
+      loot
+      wake
+      doom 7 lost
+      loot
+      begin drop 1
+      step
+      step
+      flush
+      checkpoint
+      wake
+
+      """
+    result = run_command("check a.txt --skip write-ahead")
+    expect result == CommandResult { exit_code: 1, stdout }
+  })
+}
+
+test "check gives all of an adventure that's stopped at its end, as the game echoes it"
+    with scenarios {
+  with_files(() => {
+    write_file("a.txt", "LOOT ; e  # nothing is written\n")
+    stdout = """
+      A trial FAILED. The wizard blacked out
+        at the end of the adventure
+      and after the next recovery, gate.gold was 5 and not 0.
+
+      To watch it, type these into: wizard play --calm --memory 13 --skip commit
+      loot
+      e
+      blackout
+      wake
+
+      """
+    result = run_command("check a.txt --skip commit --memory 13")
+    expect result == CommandResult { exit_code: 1, stdout }
+  })
+}
+
+// Picks orders that the wizard doesn't refuse, and types them untidily.
+fn untidy_script(typed: [Typed]) -> List<u8> {
+  var adventure = Adventure.new(4), saved = concat(["\u{feff}"])
+  for Typed { order, is_shouted, is_padded, ending } in typed {
+    words = pick_commands([order])[0]
+    adventure.obey(script.parse(words)[0].order) catch _ { continue }
+    padded = if is_padded { " {words.replace(" ", "\t\r\u{c} ")}\t" } else { words }
+    saved.extend(if is_shouted { padded.upper_ascii() } else { padded })
+    saved.extend(ending.bytes())
+  }
+
+  saved
+}
+
+test "the commands that check prints ruin the game at their last wake, with its wrong number" (
+  typed: List<Typed>,
+  skipped: Rule,
+  memory: Capacity,
+) with scenarios {
+  set_time_limit(120s)
+  with_files(() => {
+    write_file("saved", untidy_script(typed))
+    checked = run_command("check saved --memory {memory} --skip {skipped}")
+    (report, advice) = checked.stdout.cut_text(".\n\nTo watch it, type these into: wizard ")
+    (arguments, commands) = (advice else panic("every rule does harm by the sequel")).cut('\n')
+    wrong = report.cut_text("after the next recovery, ").1 else panic("it names the wrong number")
+
+    played = run_command(arguments, input: commands else "")
+    expect checked.exit_code == 1 and played.exit_code == 1
+    expect not played.stdout.contains("too late")
+    last = played.stdout.split_text("\n> ").last() else ""
+    first_wrong = wrong.replace(" was ", " is ").replace(" not ", " should be ")
+    expect last.starts_with("wake\n") and last.contains("RUINED.\n  {first_wrong}\n")
   })
 }

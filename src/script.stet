@@ -4,7 +4,7 @@ import ./orders { Order, Refusal }
 
 pub const heist: [u8] = embed "../adventures/heist.txt"
 
-const sequel_text: [u8] = embed "../adventures/sequel.txt"
+pub const sequel_text: [u8] = embed "../adventures/sequel.txt"
 
 pub const sequel: List<Line> = parse(sequel_text) catch _ { panic("the sequel is a valid script") }
 
@@ -41,7 +41,7 @@ fn begins_with_hashed_number(text: [u8]) -> Bool { text is ['#', '0'..='9', ..] 
 
 pub fn parse(script: [u8]) -> List<Line> {
   var lines = List<Line>()
-  for index, text in (script.strip_prefix(byte_order_mark) else script).lines() {
+  for index, text in unmarked(script).lines() {
     number = index + 1
     for command in commands(text) {
       order = parse_order(command) catch refusal { fail BadLine { number, refusal } }
@@ -51,6 +51,16 @@ pub fn parse(script: [u8]) -> List<Line> {
 
   lines
 }
+
+// A valid script's orders, as the game would echo them. But a tab, form feed or carriage return
+// between words becomes a space, since the game couldn't read back the mark that it shows for one.
+pub fn typed_orders(script: [u8]) -> List<Text> {
+  unmarked(script).lines().flat_map(line => commands(line)).map(command => {
+    command.trim().replace("\t", " ").replace("\u{c}", " ").replace("\r", " ")
+  })
+}
+
+fn unmarked(script: [u8]) -> [u8] { script.strip_prefix(byte_order_mark) else script }
 
 fn parse_order(command: Str) -> Order {
   refuse_hashed_number(command)
@@ -68,3 +78,5 @@ expect parse("# A comment; flush\n\nFlush ;; N # go\r\n")
   == [Line { number: 3, order: :flush }, Line { number: 3, order: :go(:north) }]
 
 expect parse("loot\nopen\n") fails BadLine { number: 2, refusal: :no_direction }
+
+expect typed_orders("\u{feff} LOOT ;; drop  1 # x\r\ngo\t\r\u{c}E") == ["loot", "drop  1", "go   e"]
