@@ -1,7 +1,8 @@
 // Judges what a recovery left: the dungeon, and the notebook.
-import ./dungeon { Cell, Dungeon, Place, Slot }
+import ./dungeon { Cell, Dungeon }
 import ./record { Entry, Lsn, SpellId, record_size }
 import ./storage { Storage }
+import ./volume { cell_at, cell_count, cell_index }
 
 pub type Problem =
   | wrong_cell(Cell, found: u32, promised: u32)
@@ -21,7 +22,12 @@ pub fn compare(found: Dungeon, promised: Dungeon) -> Problem? {
 
 // They're in the order that the game's `storage` shows them.
 pub fn wrong_cells(found: Dungeon, promised: Dungeon) -> List<Cell> {
-  cells = Place.all.flat_map(place => Slot.all.map(slot => Cell { place, slot }))
+  claim every cell: Cell {
+    result.has(cell) == (found.cell(cell) != promised.cell(cell))
+  }
+
+  cells = List.filled_by(cell_count, index => cell_at(index))
+  prove every cell: Cell { cells[cell_index(cell)] == cell }
   cells.filter(cell => found.cell(cell) != promised.cell(cell))
 }
 

@@ -71,6 +71,9 @@ pub fn Game.respond(edit self, text: Str) -> List<Passage> {
   // Nothing that the player types can turn a game into a lesson, or change the rule that's skipped.
   claim @adventure.storage.skipped == old @adventure.storage.skipped
 
+  // A ruined game stays just as it is, for the player to study.
+  claim if old @is_ruined { @is_ruined and identical(@adventure, old @adventure) }
+
   parsed = command.parse(text) catch failure {
     return story(match failure {
       Refusal(:unknown) => ["{Refusal.unknown.message} Try \"help\"."]
@@ -173,6 +176,11 @@ fn Game.wake(edit self) -> List<Passage> {
   // If he's awake at the end, the player has every committed spell, and no trace of any other.
   claim if not @is_lesson() {
     @adventure.wizard is none or @adventure.dungeon() == old @adventure.storage.promised()
+  }
+
+  // A lesson is ruined just when he wakes to a dungeon that isn't the model's.
+  claim if @is_lesson() and not old @is_ruined {
+    @is_ruined == (@is_awake() and @adventure.dungeon() != old @witness.promised)
   }
 
   if @adventure.storage.fuse is none and edit @fate is some(fate) {

@@ -161,7 +161,8 @@ inline fn Mind.make(
 pub fn Mind.commit(edit self, edit storage: Storage, spell: SpellId) {
   require @under_way.has(spell)
 
-  // It drafts the commit record, and returns only once storage reaches as far as that.
+  // It drafts the commit record, and returns only once storage reaches as far as that, unless
+  // that's the rule that he skips.
   claim if succeeds and old storage.skipped != :commit {
     any Notebook.draft(_, entry) returned lsn {
       entry == :commit(spell) and storage.record_count() >= lsn

@@ -95,7 +95,7 @@ pub fn obey(edit wizard: Wizard, edit storage: Storage, order: Order) {
     storage.promised() == old storage.promised() or has_committed()
   }
 
-  // The player is only told of a commit that has reached storage.
+  // The player is only told of a commit that has reached storage, unless that rule is skipped.
   claim before Watcher.see(event) {
     if event is :committed(announced, _) { Mind.commit(spell: announced) returned _ }
   }

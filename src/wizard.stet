@@ -124,7 +124,7 @@ pub fn Wizard.begin(edit self, spell: Spell) -> SpellId {
 
 // Takes a spell's next step, or commits it if it has taken them all.
 pub fn Wizard.advance(edit self, edit storage: Storage, id: SpellId) -> Progress {
-  // The player is only told of a commit that has reached storage.
+  // The player is only told of a commit that has reached storage, unless that rule is skipped.
   claim before Watcher.see(event) {
     if event is :committed(announced, _) { Mind.commit(spell: announced) returned _ }
   }
