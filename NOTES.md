@@ -51,7 +51,7 @@ With `--skip`, whatever in rules 1, 2, 3, 5 and 6 rests on the skipped rule is m
 - A damaged record anywhere but at the end can only come from a bug, so reading one stops the program.
 - `check` reports an order that the wizard refuses before it tries any blackout.
 - `check` fails a recovery that does anything differently for a torn record than for a lost one,
-  apart from trimming it first, even if it reaches the right dungeon.
+  apart from trimming it first, even if it reaches the right dungeon. No skipped rule causes that.
 - A blackout in the sequel counts toward `--depth`, so at depth 1 the wizard doesn't play on.
 - `REDO. You skip it.` and `UNDO. You skip it.` are shown even if there was nothing to redo or undo.
 - A ruined game gives a malformed command its usual refusal, and exits with 1 at the end of its input

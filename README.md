@@ -6,10 +6,11 @@ Carry 120 gold to the gate to win.
 
     stet build -o wizard
 
-    ./wizard                 # play, and type "help"
-    ./wizard play --calm     # play with no blackouts but those that you ask for
-    ./wizard check           # black out at every write of an adventure, and of each recovery
-    ./wizard marathon        # recover from a million records
+    ./wizard                   # play, and type "help"
+    ./wizard play --calm       # play with no blackouts but those that you ask for
+    ./wizard play --skip undo  # drop one rule, and watch what breaks
+    ./wizard check             # black out at every write of an adventure, and of each recovery
+    ./wizard marathon          # recover from a million records
 
 Each command has a `--help`. The exit code is 1 if a recovery went wrong, and 2 for bad input.
 
@@ -51,6 +52,46 @@ Output to a file or a pipe has no pauses.
 | waking | analysis, redo and undo | recovery.stet |
 | a volume | a compressed log segment | volume.stet |
 
+## Why he follows each rule
+`--skip RULE` drops one rule, in a game that can't be won. If a `wake` then ends in a dungeon that
+isn't what the spells announced as committed made it, the game is ruined, and exits with 1. You can
+still use `notebook`, `storage`, `memory`, `help` and `quit`, to find out why.
+
+**`write-ahead`: the notebook is written before the page,** so that any change in storage can be
+undone. Without it, the gate's page is saved with its gold in mid-air, and no record says so.
+
+    $ echo 'begin loot; step; step; step; flush; blackout; wake' | ./wizard play --calm --skip write-ahead
+    ...
+    The dungeon is RUINED.
+      gate.gold is 0 and should be 5
+
+**`commit`: a commit is written before it's announced,** so that a spell you were promised survives.
+Without it, the whole spell is only drafted, and the blackout takes it.
+
+    $ echo 'loot; blackout; wake' | ./wizard play --calm --skip commit
+    ...
+    The dungeon is RUINED.
+      gate.gold is 5 and should be 0
+      purse.gold is 0 and should be 5
+
+**`redo`: waking repeats what the pages lack,** so that a commit needn't wait for its pages. Without
+it, the spell is safe in the notebook, but never reaches the dungeon.
+
+    $ echo 'east; blackout; wake' | ./wizard play --calm --skip redo
+    ...
+    The dungeon is RUINED.
+      gate.wizard is 1 and should be 0
+      hall.wizard is 0 and should be 1
+      hall.seen is 0 and should be 1
+
+**`undo`: waking takes back unfinished spells,** so that a page can be saved in the middle of one.
+Without it, half a spell stays for good, and a door is open from one side only.
+
+    $ echo 'begin open south; step; step; step; flush; blackout; wake' | ./wizard play --calm --skip undo
+    ...
+    The dungeon is RUINED.
+      gate.south is 1 and should be 0
+
 ## The checker
 `./wizard check` plays adventures/heist.txt, and blacks out at each write in turn, and after the
 last. A record is lost, cut short or smudged. It then interrupts each of those recoveries in the same
@@ -69,6 +110,11 @@ they pass 2^63. Each level of `--depth` takes about six times as long as the one
 
 To check your own adventure, name its file, as in `./wizard check adventures/solution.txt`. It may
 use the game's commands for moving, spells, `flush` and `checkpoint`.
+
+With `--skip RULE`, only a trial's dungeon is judged. `check` reports the simplest trial that fails,
+and the commands that repeat it in the game. That's the one with the fewest blackouts, then the
+earliest first blackout, and so on, with a recovery before its sequel and a lost record before a torn
+one. The sequel needs all four rules, so a skip can only do no harm at `--depth 1`.
 
 ## The marathon
 With all 13 pages in memory, which is the default, a faster copy of the wizard writes all but the
@@ -97,8 +143,9 @@ that it skips as overwritten.
 | `marathon --records 50000000` | 50 million, recovered in 11 ms | 0.7 s | 1.1 s | 75 MB |
 
 ## What's proved
-These hold in every game, whatever the player types, with any size of memory and a blackout at any
-write. *The promised dungeon* is the one made by the spells whose commit records are in storage.
+These hold in every game without `--skip`, whatever the player types, with any size of memory and a
+blackout at any write. *The promised dungeon* is the one made by the spells whose commit records are
+in storage.
 
 - **Committed spells survive whole, and others leave no trace.** The promised dungeon changes only
   when a spell commits. The player is then told, and is never told before the commit is in storage.
@@ -123,6 +170,11 @@ write. *The promised dungeon* is the one made by the spells whose commit records
 - **Volumes keep their changes.** If a volume can be read at all, each change in it has the cell and
   the value that it was given. Recovery's shortcut through a volume keeps the first change to each
   page and the last to each cell.
+
+With `--skip`, it's proved that a `wake` ruins the game just when it ends in a dungeon that isn't the
+model's, that the numbers picked out as wrong are just those that differ, and that no command changes
+a ruined game's storage or memory. That the model hears of just the commits that were announced is
+only tested. No command changes which rule is skipped, and a game that skips none is never ruined.
 
 The claims are on `recover`, `Wizard.advance` and `Game`, and in alone.stet, record.stet and
 volume.stet. history.stet, ledger.stet and bookmark.stet say what a sound notebook is, and
@@ -155,6 +207,9 @@ src/proofs/ has the lemmas.
 - The faster wizard is compared with the real one record by record: on the marathon's own dice, and
   on loaded dice in random dungeons. Its search for deadlocks is tried on every chain of waits.
 - Random adventures with repeated blackouts are compared with the model.
+- That `--skip` drops just its own rule, and that the damage crashes nothing. The simplest trial is
+  compared with the plain checker's, and the commands that `check` prints are typed into the game,
+  for random adventures. The four lessons above are run as they're shown.
 - The scripts in test/ hold the built program to the sizes and times in SPEC.md, and to the answers
   that it gave on a heavy load before it was tuned.
 
