@@ -1,9 +1,10 @@
 # Notes
 
 ## Open questions
-- `check --skip` has to print orders as the game would echo them, and they have to ruin the game. But
-  the game echoes a tab, form feed or carriage return between words as U+FFFD, which it can't read
-  back. `check` prints each as a space, so that the order still works. Should the game's echo too?
+- `flush PLACE` is to write its page "straight away", as one write. But if a change on that page is
+  only drafted, as after `begin loot; step; step; step`, that would break rule 5. So he first writes
+  the drafts up to the page's last change, as for a plain `flush`, and `doom` and `check` count each
+  as a write too. Only `--skip write-ahead` writes the page alone. Is that what was meant?
 
 ## Rules that must always hold
 With `--skip`, whatever in rules 1, 2, 3, 5 and 6 rests on the skipped rule is meant to break.
@@ -26,6 +27,10 @@ With `--skip`, whatever in rules 1, 2, 3, 5 and 6 rests on the skipped rule is m
     damage crashes the game or `check`.
 12. The commands that `check --skip` prints always ruin that game at their last `wake`, and no
     sooner, with the same first wrong number.
+13. `flush PLACE` changes no other page, in memory or in storage, and never changes what `look` shows
+    unless he blacks out.
+14. A plain `flush` writes every dirty page, in the order of their positions in his memory, which
+    `flush PLACE` never changes.
 
 ## Other rules that a player would notice
 - A spell is aimed from the room where it's begun, and carries on there if the wizard leaves.
@@ -47,6 +52,9 @@ With `--skip`, whatever in rules 1, 2, 3, 5 and 6 rests on the skipped rule is m
 - If the system ends one of `wake`'s pauses late, that comes off the next. Only the last can overrun.
 - Unless the game is calm, a blackout comes after 30 to 75 writes, and one recovery in four is
   interrupted. `doom` replaces the next blackout, and `blackout` leaves it waiting.
+- `flush PLACE` takes a page's whole name. Any other words get `Which page?`, even if he's out cold.
+- The echo of a command shows each tab, form feed or carriage return between words as one space, as
+  `check --skip` prints it, and any other control character as U+FFFD.
 - A checkpoint is only taken when the player asks, and at the end of each recovery.
 - A damaged record anywhere but at the end can only come from a bug, so reading one stops the program.
 - `check` reports an order that the wizard refuses before it tries any blackout.
