@@ -55,7 +55,8 @@ fn after_orders(typed: Str, skipped: Rule?, capacity: Capacity = 4) -> Adventure
 
 test "only skipping write-ahead writes a page before its drafts, whether flushed or pushed out" {
   skipped = each(Rule.all)
-  adventure = after_orders("begin loot; step; step; step; {each("flush", "step")}", skipped, 1)
+  last = each("flush", "flush gate", "step")
+  adventure = after_orders("begin loot; step; step; step; {last}", skipped, 1)
   expect adventure.storage.page(:gate).lsn == 2
   expect adventure.storage.record_count() == if skipped is :write_ahead { 0 } else { 2 }
 }

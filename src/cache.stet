@@ -149,7 +149,8 @@ pub proof fn applying_is_sound(
   )
 }
 
-pub fn Cache.flush(edit self, edit notebook: Notebook, edit storage: Storage) {
+// Writes every dirty page, or only the one that's named. That doesn't count as using a page.
+pub fn Cache.flush(edit self, edit notebook: Notebook, edit storage: Storage, only: Place? = none) {
   claim if succeeds { is_undisturbed() }
 
   spec was_sound = old @is_sound(notebook, storage)
@@ -167,7 +168,9 @@ pub fn Cache.flush(edit self, edit notebook: Notebook, edit storage: Storage) {
         and every place: Place { @page(storage, place) == (old self).page(old storage, place) }
     }
 
-    @write_back(edit notebook, edit storage, index)
+    if only is none or only == @frames[index].place {
+      @write_back(edit notebook, edit storage, index)
+    }
   }
 }
 

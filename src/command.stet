@@ -39,6 +39,7 @@ pub const help = """
              storage          the pages that would survive a blackout
              spells           the spells under way, and their locks
   Writing    flush            write out every page that you've changed
+             flush PLACE      write just one: a room, or the purse
              checkpoint       note where things stand, to shorten recovery
   Forgetting blackout         forget everything, now
              doom N [HOW]     black out at the Nth write from now. HOW is what

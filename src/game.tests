@@ -113,6 +113,28 @@ test "a blackout leaves half a spell in storage, and waking takes it back" {
   expect game.type_in("wake") == "You're awake already."
 }
 
+test "flushing one page writes the drafts up to its last change first, and no later ones" {
+  var game = Game.new(4)
+  _ = game.type_in("begin loot; step; step; step; step")
+  expect game.type_in("flush gate").lines()
+    == ["        you WRITE #1 to #2 in the notebook", "        you WRITE the gate page, as of #2"]
+  expect game.type_in("flush {each("gate", "vault")}") == "Done."
+  expect game.adventure.storage.record_count() == 2
+}
+
+test "an unfinished spell leaves no trace, wherever the flush of one of its pages is struck" {
+  var game = Game.new(4)
+  start = game.adventure.dungeon()
+  nth = each(1..=4)
+  _ = game.type_in("begin loot; step; step; step; step")
+  _ = game.type_in("doom {nth} {each("lost", "cut", "smudged")}; flush gate")
+  expect game.is_awake() == (nth == 4)
+  expect game.adventure.storage.page(:gate).lsn == if nth == 4 { 2 } else { 0 }
+
+  _ = game.type_in("blackout; doom 99; wake")
+  expect game.is_awake() and game.adventure.dungeon() == start
+}
+
 test "doom strikes at the write that was named, in a spell or in recovery" {
   var game = Game.new(4)
   shown = game.type_in("doom 4 smudged; loot")

@@ -302,12 +302,12 @@ fn Mind.undo(edit self, edit storage: Storage, undone: Lsn) -> Lsn? {
   }
 }
 
-pub fn Mind.flush(edit self, edit storage: Storage) {
+pub fn Mind.flush(edit self, edit storage: Storage, only: Place? = none) {
   spec was_sound = old @is_sound(storage)
   claim if was_sound { storage.keeps_promise(old storage) }
   claim if was_sound and succeeds { @is_sound(storage) and @log(storage) == old @log(storage) }
 
-  @cache.flush(edit @notebook, edit storage)
+  @cache.flush(edit @notebook, edit storage, only)
 }
 
 // Notes which spells are under way and which pages are dirty. It writes no page and stops no spell.

@@ -15,7 +15,7 @@ pub type Order =
   | step(Which)
   | finish(Which)
   | cancel(Which)
-  | flush
+  | flush(only: Place?)  // None means every page.
   | checkpoint
 
 // A spell that has yet to be aimed from the wizard's room.
@@ -29,6 +29,7 @@ pub table Refusal | message: Str {
   unknown         | "That isn't something that you know how to do."
   no_direction    | "Which way? Say north, east, south or west."
   no_amount       | "How much? Say a number, as in \"drop 5\"."
+  no_page         | "Which page? Say a room or the purse, as in \"flush gate\"."
   hashed_number   | "Write the number without a #."
   wall            | "There's only a wall that way."
   not_under_way   | "No such spell is under way."
@@ -36,7 +37,8 @@ pub table Refusal | message: Str {
 
 pub fn parse(words: [Str]) -> Order {
   match words {
-    ["flush"] => :flush
+    ["flush"] => :flush(none)
+    ["flush", ..] => :flush(parse_place(words[1..]))
     ["checkpoint"] => :checkpoint
     ["go", ..] => :go(parse_direction(words[1..]))
     ["begin", ..] => :begin(parse_wish(words[1..]))
@@ -73,6 +75,11 @@ fn direction_named(word: Str) -> Direction? {
   }
 
   none
+}
+
+fn parse_place(words: [Str]) -> Place {
+  [word] = words else fail Refusal.no_page
+  Place.from_name(word) else fail Refusal.no_page
 }
 
 fn parse_which(words: [Str]) -> Which {
@@ -129,7 +136,7 @@ pub fn obey(edit wizard: Wizard, edit storage: Storage, order: Order) {
 
       wizard.cancel(edit storage, id, :canceled)
     }
-    :flush => wizard.flush(edit storage)
+    :flush(only) => wizard.flush(edit storage, only)
     :checkpoint => wizard.checkpoint(edit storage)
   }
 }

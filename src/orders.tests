@@ -12,6 +12,7 @@ test parse_line {
   "step"            => :step(:all)
   "finish 3"        => :finish(:numbered(3))
   "cancel open"     => :cancel(:named(:open))
+  "flush"           => :flush(none)
   "checkpoint"      => :checkpoint
   ""                => fails :unknown
   "begin"           => fails :unknown
@@ -21,6 +22,16 @@ test parse_line {
   "drop -1"         => fails :no_amount
   "drop 4294967296" => fails :no_amount
   "step 4294967296" => fails :not_under_way
+  "flush all"       => fails :no_page
+  "flush e"         => fails :no_page
+  "flush gat"       => fails :no_page
+  "flush 3"         => fails :no_page
+  "flush gate gate" => fails :no_page
+}
+
+test "flush takes the name of any page" {
+  place = each(Place.all)
+  expect parse_line("flush {place.name}") == :flush(place)
 }
 
 fn play(script: Str) -> (Wizard, Dungeon) {

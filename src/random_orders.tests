@@ -24,7 +24,7 @@ pub fn random_order(edit rng: random.Rng, adventure: Adventure) -> Order {
     12..=15 => :step(:all)
     16 => :finish(which)
     17 => :cancel(which)
-    18 => :flush
+    18 => :flush(none)
     else => :checkpoint
   }
 }

@@ -75,7 +75,7 @@ test "any other # begins a comment" {
 expect commands("step #0; step #9#; loot") == ["step #0", " step #9"]
 
 expect parse("# A comment; flush\n\nFlush ;; N # go\r\n")
-  == [Line { number: 3, order: :flush }, Line { number: 3, order: :go(:north) }]
+  == [Line { number: 3, order: :flush(none) }, Line { number: 3, order: :go(:north) }]
 
 expect parse("loot\nopen\n") fails BadLine { number: 2, refusal: :no_direction }
 

@@ -4,7 +4,7 @@
 // been rolled back (strict two-phase locking). So no spell sees another's unfinished work, and
 // undoing one never disturbs another, even on a page that they share.
 import ./alone { after_spell, after_steps, has_touched, is_on_map }
-import ./dungeon { Cell, place_count, slot_count }
+import ./dungeon { Cell, Place, place_count, slot_count }
 import ./events { Watcher }
 import ./history { replay }
 import ./ledger { is_as_it_was, is_going_forward, latest, loan, only_changed, only_undid, settled }
@@ -282,7 +282,7 @@ fn Wizard.release(edit self, index: Size) {
   }
 }
 
-pub fn Wizard.flush(edit self, edit storage: Storage) {
+pub fn Wizard.flush(edit self, edit storage: Storage, only: Place?) {
   spec was_sound = old @is_sound(storage)
   claim if was_sound {
     storage.keeps_promise(old storage) and (fails or @is_sound(storage))
@@ -290,7 +290,7 @@ pub fn Wizard.flush(edit self, edit storage: Storage) {
 
   claim if succeeds { is_undisturbed() }
 
-  @mind.flush(edit storage)
+  @mind.flush(edit storage, only)
   prove if was_sound { @is_isolated(@mind.log(storage)) } by {
     stays_isolated(old self, self, old @mind.log(storage), @mind.log(storage))
   }
