@@ -248,6 +248,21 @@ test "with no command it plays, echoing input that's piped, until that ends or q
   })
 }
 
+test "the echo has one space for each tab, form feed or carriage return between words"
+    with scenarios {
+  gap = each("\t", "\u{c}", "\r", "\t\t", "\r \u{c}\t")
+  with_files(() => {
+    expect answers("{gap}flush{gap}gate{gap}\n") == "\n> flush{" ".repeat(gap.size)}gate\nDone.\n"
+  })
+}
+
+test "the echo marks any other control character" with scenarios {
+  control = each("\u{0}", "\u{8}", "\u{b}", "\u{1b}", "\u{7f}", "\u{85}")
+  with_files(() => {
+    expect answers("flush\t{control}gate\n").starts_with("\n> flush \u{fffd}gate\nWhich page?")
+  })
+}
+
 test "a seed repeats the blackouts, and a calm game has none" with scenarios {
   with_files(() => {
     input = "e; w; ".repeat(10)
@@ -997,6 +1012,8 @@ test "the commands that check prints ruin the game at their last wake, with its 
     played = run_command(arguments, input: commands else "")
     expect checked.exit_code == 1 and played.exit_code == 1
     expect not played.stdout.contains("too late")
+    echoes = played.stdout.lines().filter_map(line => line.strip_prefix("> "))
+    expect echoes == (commands else "").lines()
     last = played.stdout.split_text("\n> ").last() else ""
     first_wrong = wrong.replace(" was ", " is ").replace(" not ", " should be ")
     expect last.starts_with("wake\n") and last.contains("RUINED.\n  {first_wrong}\n")

@@ -1,5 +1,6 @@
 // A written adventure: orders, one to a line or separated by semicolons, and comments after a #
 // that isn't directly before a digit.
+import printf
 import ./orders { Order, Refusal }
 
 pub const heist: [u8] = embed "../adventures/heist.txt"
@@ -52,12 +53,15 @@ pub fn parse(script: [u8]) -> List<Line> {
   lines
 }
 
-// A valid script's orders, as the game would echo them. But a tab, form feed or carriage return
-// between words becomes a space, since the game couldn't read back the mark that it shows for one.
+// A valid script's orders, as the game would echo them.
 pub fn typed_orders(script: [u8]) -> List<Text> {
-  unmarked(script).lines().flat_map(line => commands(line)).map(command => {
-    command.trim().replace("\t", " ").replace("\u{c}", " ").replace("\r", " ")
-  })
+  unmarked(script).lines().flat_map(line => commands(line)).map(command => echo(command))
+}
+
+// Makes a command safe to show. Whatever parts its words becomes spaces, so it can be typed again.
+pub fn echo(command: Str) -> Text {
+  spaced = command.trim().replace("\t", " ").replace("\u{c}", " ").replace("\r", " ")
+  printf.replace_control_chars(spaced)
 }
 
 fn unmarked(script: [u8]) -> [u8] { script.strip_prefix(byte_order_mark) else script }

@@ -1,7 +1,6 @@
 // Connects a game to standard input and output.
 import clock { Timer }
 import io
-import printf
 import terminal
 import ./game { Game }
 import ./passage { Passage }
@@ -27,9 +26,7 @@ pub fn play(edit game: Game) {
 
     for command in script.commands(line) {
       // Commands from a file are echoed, so that the output reads like a game.
-      if not is_typed {
-        Console.print("\n> {printf.replace_control_chars(command.trim())}")
-      }
+      if not is_typed { Console.print("\n> {script.echo(command)}") }
 
       show(game.respond(command), is_paced: command.trim() == "wake")
       if game.is_over { return }
