@@ -1019,3 +1019,408 @@ test "the commands that check prints ruin the game at their last wake, with its 
     expect last.starts_with("wake\n") and last.contains("RUINED.\n  {first_wrong}\n")
   })
 }
+
+test "flushing the oldest dirty pages lets redo begin later" with scenarios {
+  input = "loot; east\nFLUSH Purse; flush gate; memory\ncheckpoint; blackout; wake\n"
+  with_files(() => {
+    expect answers(input) == """
+
+      > loot
+          #1  spell 1 begins: loot, from the gate
+              you read the gate page
+              spell 1 finds that gate.goblins is 0
+              spell 1 finds that gate.gold is 5
+          #2  spell 1 changes gate.gold 5 -> 0 (previous #1)
+              you read the purse page
+          #3  spell 1 changes purse.gold 0 -> 5 (previous #2)
+          #4  spell 1 commits
+              you WRITE #1 to #4 in the notebook
+      The gate's gold flies into your purse. Spell 1 is committed.
+
+      > east
+          #5  spell 2 begins: walk, from the gate
+              spell 2 finds that gate.east is 1
+          #6  spell 2 changes gate.wizard 1 -> 0 (previous #5)
+              you read the hall page
+          #7  spell 2 changes hall.wizard 0 -> 1 (previous #6)
+          #8  spell 2 changes hall.seen 0 -> 1 (previous #7)
+          #9  spell 2 commits
+              you WRITE #5 to #9 in the notebook
+      You walk east. Spell 2 is committed.
+      +-------------+-------------+
+      | gate        | hall        |
+      |               @ $10       #
+      |             |             |
+      +-----###-----+-----   -----+
+      @ you   $ gold   g goblin   # shut door   ? door open from one side only
+      You're at the hall. A long table is laid for a feast that everyone forgot.
+      Here: 10 gold, 0 goblins. Doors: east (shut), south (open), west (open).
+      Your purse holds 5 gold.
+
+      > flush purse
+              you WRITE the purse page, as of #3
+
+      > flush gate
+              you WRITE the gate page, as of #6
+
+      > memory
+      You remember 3 of at most 4 pages.
+        gate        #6  gold=0 east=1 seen=1 (clean)
+        hall        #8  gold=10 south=1 west=1 wizard=1 seen=1 (dirty since #7)
+        purse       #3  gold=5 (clean)
+
+      > checkpoint
+         #10  checkpoint begins (the next spell will be 3)
+         #11  checkpoint: the hall page is dirty, since #7
+         #12  checkpoint ends
+              you WRITE #10 to #12 in the notebook
+              you WRITE the bookmark, at #10
+
+      > blackout
+      *** You BLACK OUT, on purpose. ***
+      You're out cold. Type "wake", or first "look" at what's in "storage".
+
+      > wake
+      You wake on a cold floor, with no idea how you got there. There's a notebook.
+      ANALYSIS. You read from the bookmarked checkpoint, #10, to #12.
+              the hall page may lack changes from #7 on
+      REDO. You repeat history from #7, committed or not.
+              you read the hall page
+          #7  redone: hall.wizard is 1
+          #8  redone: hall.seen is 1
+      UNDO. No spell was left unfinished.
+      CHECKPOINT. You note where things stand, to have less to read next time.
+         #13  checkpoint begins (the next spell will be 3)
+         #14  checkpoint: the hall page is dirty, since #7
+         #15  checkpoint ends
+              you WRITE #13 to #15 in the notebook
+              you WRITE the bookmark, at #13
+      It all comes back to you.
+      +-------------+-------------+
+      | gate        | hall        |
+      |               @ $10       #
+      |             |             |
+      +-----###-----+-----   -----+
+      @ you   $ gold   g goblin   # shut door   ? door open from one side only
+      You're at the hall. A long table is laid for a feast that everyone forgot.
+      Here: 10 gold, 0 goblins. Doors: east (shut), south (open), west (open).
+      Your purse holds 5 gold.
+
+      """
+  })
+}
+
+test "flushing a page is just done if it's clean or not in memory, or the game is quiet"
+    with scenarios {
+  input = "loot; flush purse; flush purse; flush vault; memory\nquiet; flush gate; memory\n"
+  with_files(() => {
+    expect answers(input, "--calm --memory 2") == """
+
+      > loot
+          #1  spell 1 begins: loot, from the gate
+              you read the gate page
+              spell 1 finds that gate.goblins is 0
+              spell 1 finds that gate.gold is 5
+          #2  spell 1 changes gate.gold 5 -> 0 (previous #1)
+              you read the purse page
+          #3  spell 1 changes purse.gold 0 -> 5 (previous #2)
+          #4  spell 1 commits
+              you WRITE #1 to #4 in the notebook
+      The gate's gold flies into your purse. Spell 1 is committed.
+
+      > flush purse
+              you WRITE the purse page, as of #3
+
+      > flush purse
+      Done.
+
+      > flush vault
+      Done.
+
+      > memory
+      You remember 2 of at most 2 pages.
+        gate        #2  gold=0 east=1 wizard=1 seen=1 (dirty since #2)
+        purse       #3  gold=5 (clean)
+
+      > quiet
+      Spells' records and writes will be hidden.
+
+      > flush gate
+      Done.
+
+      > memory
+      You remember 2 of at most 2 pages.
+        gate        #2  gold=0 east=1 wizard=1 seen=1 (clean)
+        purse       #3  gold=5 (clean)
+
+      """
+  })
+}
+
+test "a page that's flushed keeps its turn to be pushed out" with scenarios {
+  input = "loot; east; flush purse\nsouth; memory\n"
+  with_files(() => {
+    expect answers(input, "--calm --memory 3") == """
+
+      > loot
+          #1  spell 1 begins: loot, from the gate
+              you read the gate page
+              spell 1 finds that gate.goblins is 0
+              spell 1 finds that gate.gold is 5
+          #2  spell 1 changes gate.gold 5 -> 0 (previous #1)
+              you read the purse page
+          #3  spell 1 changes purse.gold 0 -> 5 (previous #2)
+          #4  spell 1 commits
+              you WRITE #1 to #4 in the notebook
+      The gate's gold flies into your purse. Spell 1 is committed.
+
+      > east
+          #5  spell 2 begins: walk, from the gate
+              spell 2 finds that gate.east is 1
+          #6  spell 2 changes gate.wizard 1 -> 0 (previous #5)
+              you read the hall page
+          #7  spell 2 changes hall.wizard 0 -> 1 (previous #6)
+          #8  spell 2 changes hall.seen 0 -> 1 (previous #7)
+          #9  spell 2 commits
+              you WRITE #5 to #9 in the notebook
+      You walk east. Spell 2 is committed.
+      +-------------+-------------+
+      | gate        | hall        |
+      |               @ $10       #
+      |             |             |
+      +-----###-----+-----   -----+
+      @ you   $ gold   g goblin   # shut door   ? door open from one side only
+      You're at the hall. A long table is laid for a feast that everyone forgot.
+      Here: 10 gold, 0 goblins. Doors: east (shut), south (open), west (open).
+      Your purse holds 5 gold.
+
+      > flush purse
+              you WRITE the purse page, as of #3
+
+      > south
+         #10  spell 3 begins: walk, from the hall
+              spell 3 finds that hall.south is 1
+         #11  spell 3 changes hall.wizard 1 -> 0 (previous #10)
+              you forget the purse page, to make room
+              you read the well page
+         #12  spell 3 changes well.wizard 0 -> 1 (previous #11)
+         #13  spell 3 changes well.seen 0 -> 1 (previous #12)
+         #14  spell 3 commits
+              you WRITE #10 to #14 in the notebook
+      You walk south. Spell 3 is committed.
+      +-------------+-------------+
+      | gate        | hall        |
+      |                 $10       #
+      |             |             |
+      +-----###-----+-----   -----+
+                    | well        |
+                    | @ $8        #
+                    | g           |
+                    +-----###-----+
+      @ you   $ gold   g goblin   # shut door   ? door open from one side only
+      You're at the well. Whatever you shout down it comes back in the same order.
+      Here: 8 gold, 1 goblin. Doors: north (open), east (shut), south (shut).
+      Your purse holds 5 gold.
+
+      > memory
+      You remember 3 of at most 3 pages.
+        gate        #6  gold=0 east=1 seen=1 (dirty since #2)
+        hall       #11  gold=10 south=1 west=1 seen=1 (dirty since #7)
+        well       #13  gold=8 goblins=1 north=1 wizard=1 seen=1 (dirty since #12)
+
+      """
+  })
+}
+
+test "doom counts a flushed page as one write" with scenarios {
+  input = "loot; doom 2; flush purse; flush gate\nflush gate; storage; wake\n"
+  with_files(() => {
+    expect answers(input) == """
+
+      > loot
+          #1  spell 1 begins: loot, from the gate
+              you read the gate page
+              spell 1 finds that gate.goblins is 0
+              spell 1 finds that gate.gold is 5
+          #2  spell 1 changes gate.gold 5 -> 0 (previous #1)
+              you read the purse page
+          #3  spell 1 changes purse.gold 0 -> 5 (previous #2)
+          #4  spell 1 commits
+              you WRITE #1 to #4 in the notebook
+      The gate's gold flies into your purse. Spell 1 is committed.
+
+      > doom 2
+      Your head swims. You have 1 good write left in you.
+
+      > flush purse
+              you WRITE the purse page, as of #3
+
+      > flush gate
+      *** You BLACK OUT, just before writing the gate page. ***
+      You're out cold. Type "wake", or first "look" at what's in "storage".
+
+      > flush gate
+      You're out cold. Type "wake", or first "look" at what's in "storage".
+
+      > storage
+      Storage has these pages, each as of the last record that it took in.
+        gate        #0  gold=5 east=1 wizard=1 seen=1
+        hall        #0  gold=10 south=1 west=1
+        library     #0  gold=5
+        tower       #0  gold=15
+        cellar      #0  gold=10 south=1
+        well        #0  gold=8 goblins=1 north=1
+        crypt       #0  gold=16 goblins=2
+        armory      #0  gold=12 goblins=1
+        kennel      #0  gold=4 goblins=2 north=1
+        forge       #0  gold=10
+        grotto      #0  gold=5
+        vault       #0  gold=50 goblins=3
+        purse       #3  gold=5
+
+      > wake
+      You wake on a cold floor, with no idea how you got there. There's a notebook.
+      ANALYSIS. There's no bookmark, so you read it all, from #1 to #4.
+              the gate page may lack changes from #2 on
+              the purse page may lack changes from #3 on
+      REDO. You repeat history from #2, committed or not.
+              you read the gate page
+          #2  redone: gate.gold is 0
+              you read the purse page
+          #3  already on its page: purse.gold became 5
+      UNDO. No spell was left unfinished.
+      CHECKPOINT. You note where things stand, to have less to read next time.
+          #5  checkpoint begins (the next spell will be 2)
+          #6  checkpoint: the gate page is dirty, since #2
+          #7  checkpoint ends
+              you WRITE #5 to #7 in the notebook
+              you WRITE the bookmark, at #5
+      It all comes back to you.
+      +-------------+
+      | gate        |
+      | @
+      |             |
+      +-----###-----+
+      @ you   $ gold   g goblin   # shut door   ? door open from one side only
+      You're at the gate. Daylight falls through a rusted portcullis.
+      Here: 0 gold, 0 goblins. Doors: east (open), south (shut).
+      Your purse holds 5 gold.
+
+      """
+  })
+}
+
+test "flush refuses any words but one page's name" with scenarios {
+  input = "loot; flush attic; flush all; flush gate purse; flush #3\nflush\t\tgate; flush\n"
+  with_files(() => {
+    expect answers(input) == """
+
+      > loot
+          #1  spell 1 begins: loot, from the gate
+              you read the gate page
+              spell 1 finds that gate.goblins is 0
+              spell 1 finds that gate.gold is 5
+          #2  spell 1 changes gate.gold 5 -> 0 (previous #1)
+              you read the purse page
+          #3  spell 1 changes purse.gold 0 -> 5 (previous #2)
+          #4  spell 1 commits
+              you WRITE #1 to #4 in the notebook
+      The gate's gold flies into your purse. Spell 1 is committed.
+
+      > flush attic
+      Which page? Say a room or the purse, as in "flush gate".
+
+      > flush all
+      Which page? Say a room or the purse, as in "flush gate".
+
+      > flush gate purse
+      Which page? Say a room or the purse, as in "flush gate".
+
+      > flush #3
+      Write the number without a #.
+
+      > flush  gate
+              you WRITE the gate page, as of #2
+
+      > flush
+              you WRITE the purse page, as of #3
+
+      """
+  })
+}
+
+test "it's too late to flush a page in a ruined game" with scenarios {
+  input = "loot; flush purse; blackout; wake\nflush gate\n"
+  with_files(() => {
+    expect lesson_answers("redo", input, exit_code: 1) == """
+
+      > loot
+          #1  spell 1 begins: loot, from the gate
+              you read the gate page
+              spell 1 finds that gate.goblins is 0
+              spell 1 finds that gate.gold is 5
+          #2  spell 1 changes gate.gold 5 -> 0 (previous #1)
+              you read the purse page
+          #3  spell 1 changes purse.gold 0 -> 5 (previous #2)
+          #4  spell 1 commits
+              you WRITE #1 to #4 in the notebook
+      The gate's gold flies into your purse. Spell 1 is committed.
+
+      > flush purse
+              you WRITE the purse page, as of #3
+
+      > blackout
+      *** You BLACK OUT, on purpose. ***
+      You're out cold. Type "wake", or first "look" at what's in "storage".
+
+      > wake
+      You wake on a cold floor, with no idea how you got there. There's a notebook.
+      ANALYSIS. There's no bookmark, so you read it all, from #1 to #4.
+              the gate page may lack changes from #2 on
+              the purse page may lack changes from #3 on
+      REDO. You skip it.
+      UNDO. No spell was left unfinished.
+      CHECKPOINT. You note where things stand, to have less to read next time.
+          #5  checkpoint begins (the next spell will be 2)
+          #6  checkpoint ends
+              you WRITE #5 to #6 in the notebook
+              you WRITE the bookmark, at #5
+      The dungeon is RUINED.
+        gate.gold is 5 and should be 0
+
+      > flush gate
+      It's too late for that.
+
+      """
+  })
+}
+
+test "check refuses a flush that names no page, and gives its line" with scenarios {
+  with_files(() => {
+    write_file("a.txt", "loot; flush purse\nflush east\n")
+    stderr = "wizard: line 2: Which page? Say a room or the purse, as in \"flush gate\".\n"
+    expect run_command("check a.txt") == CommandResult { exit_code: 2, stderr }
+  })
+}
+
+test "check counts a flushed page as one write, and one that isn't in memory as none"
+    with scenarios {
+  with_files(() => {
+    write_file("a.txt", "loot; flush purse; flush vault\n")
+    stdout = """
+      The adventure has 3 orders and makes 5 writes.
+
+                30  trials with 1 blackout
+
+                24  torn records found
+                24  changes redone
+                 1  changes that their pages already had
+                21  changes undone
+                 0  undos resumed from a compensation record
+
+      All 30 trials kept every committed spell, and no trace of any other.
+
+      """
+    expect run_command("check a.txt --depth 1") == CommandResult { exit_code: 0, stdout }
+  })
+}
