@@ -3,8 +3,9 @@ import ./dungeon { Direction, Place, doorway }
 import ./events { Watcher }
 import ./model { Witness }
 import ./random_orders { random_order }
+import ./rehearsal { Rehearsal }
 import ./script
-import ./storage { Fuse, Tear }
+import ./storage { Fuse, Journal, Tear, Written }
 
 fn random_fuse(edit rng: random.Rng, most_writes: Int) -> Fuse {
   tears = [Tear.nothing, :cut(rng.between(1, 31)), :smudged(rng.between(1, 31))]
@@ -44,6 +45,40 @@ test "through many blackouts, the dungeon is what the committed spells made it" 
 
     expect adventure.dungeon() == witness.promised
     expect_no_harm(adventure.dungeon())
+  }
+}
+
+// Flushes a page in a copy of the adventure, and compares all that it does with what it should.
+fn expect_right_flush(before: Adventure, place: Place) {
+  mind = before.wizard?.mind else panic("no fuse was lit")
+  var due = List<Written>(), frames = copy mind.cache.frames
+  for edit frame in frames {
+    if frame.place != place or frame.dirty_since is none { continue }
+    for draft in mind.notebook.drafts {
+      if draft.lsn <= frame.page.lsn and before.storage.skipped != :write_ahead {
+        due.push(:record(draft))
+      }
+    }
+
+    due.push(:page(place, frame.page))
+    frame.dirty_since = none
+  }
+
+  var after = copy before, run = Rehearsal {}
+  with Journal = edit run { after.obey(:flush(place)) }
+  expect run.turns.map(turn => turn.written) == due
+  expect after.wizard?.mind.cache.frames == frames and after.dungeon() == before.dungeon()
+}
+
+test "flushing any page at any moment writes just that page and its drafts, if it's dirty" (
+  seed: u32,
+  capacity: Capacity,
+  skipped: Rule?,
+) {
+  var rng = random.new(seed), adventure = Adventure.new(capacity, skipped)
+  for _ in 0..60 {
+    adventure.obey(random_order(edit rng, adventure)) catch _ {}
+    for place in Place.all { expect_right_flush(adventure, place) }
   }
 }
 

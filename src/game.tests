@@ -135,6 +135,29 @@ test "an unfinished spell leaves no trace, wherever the flush of one of its page
   expect game.is_awake() and game.adventure.dungeon() == start
 }
 
+// Returns the pages that the last command writes.
+fn pages_written(earlier: Str, last: Str) -> List<Text> {
+  var game = Game.new(4)
+  _ = game.type_in(earlier)
+  game.type_in(last).lines().filter_map(line => "{(try line.cut_text("WRITE the ").1).cut(' ').0}")
+}
+
+test "a plain flush keeps its order, whichever page was flushed before it" {
+  walk = "loot; e; s; n; open e; e; drop 1"
+  order: List<Text> = ["library", "well", "hall", "purse"]
+  expect pages_written(walk, "flush") == order
+
+  name = each(Place.all).name
+  expect pages_written("{walk}; flush {name}", "flush") == order.filter(page => page != name)
+}
+
+test "flushing the purse lets the solution's recovery begin much later" {
+  (typed, first) = each(("", 3), ("flush forge", 3), ("flush purse", 169))
+  var game = Game.new(4)
+  _ = game.type_in(solution.trim().cut_last('\n').0)
+  expect game.type_in("{typed}; checkpoint; blackout; wake").contains("history from #{first},")
+}
+
 test "doom strikes at the write that was named, in a spell or in recovery" {
   var game = Game.new(4)
   shown = game.type_in("doom 4 smudged; loot")

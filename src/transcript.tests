@@ -5,7 +5,8 @@ const vocabulary: List<Text> = [
   "n", "e", "s", "w", "loot", "drop 0", "drop 4294967295", "open s", "shut e", "shoo n",
   "begin loot", "begin drop 3", "begin shut e", "step", "step 2", "finish", "cancel", "flush",
   "checkpoint", "look", "notebook all", "notebook 0", "memory", "storage", "spells", "blackout",
-  "doom 1", "doom 3 smudged", "wake", "quiet", "help", "xyzzy",
+  "doom 1", "doom 3 smudged", "wake", "quiet", "help", "xyzzy", "flush gate", "flush hall",
+  "flush purse",
 ]
 
 pub fn pick_commands(picks: [u8]) -> List<Text> {
