@@ -151,6 +151,14 @@ pub proof fn applying_is_sound(
 
 // Writes every dirty page, or only the one that's named. That doesn't count as using a page.
 pub fn Cache.flush(edit self, edit notebook: Notebook, edit storage: Storage, only: Place? = none) {
+  claim every place: Place {
+    if only is none or only == place {
+      fails or @has_flushed(storage, old self, old storage, place)
+    } else {
+      @has_spared(storage, old self, old storage, place)
+    }
+  }
+
   claim if succeeds { is_undisturbed() }
 
   spec was_sound = old @is_sound(notebook, storage)
@@ -162,6 +170,16 @@ pub fn Cache.flush(edit self, edit notebook: Notebook, edit storage: Storage, on
   }
 
   for index in 0..@frames.size {
+    invariant @positions == old @positions
+    invariant every place: Place {
+      is_done = @positions[Int(place)] is some(position) and position < index
+      if is_done and (only is none or only == place) {
+        @has_flushed(storage, old self, old storage, place)
+      } else {
+        @has_spared(storage, old self, old storage, place)
+      }
+    }
+
     invariant if was_sound {
       @is_sound(notebook, storage)
         and only_wrote(old notebook, old storage, notebook, storage)
@@ -171,6 +189,32 @@ pub fn Cache.flush(edit self, edit notebook: Notebook, edit storage: Storage, on
     if only is none or only == @frames[index].place {
       @write_back(edit notebook, edit storage, index)
     }
+  }
+}
+
+// The page is just as it was, in memory and in storage.
+pub spec fn Cache.has_spared(
+  self,
+  now: Storage,
+  before: Cache,
+  was: Storage,
+  place: Place,
+) -> Bool {
+  @frame(place) == before.frame(place) and now.page(place) == was.page(place)
+}
+
+// If the page was dirty, storage now has it. It's still in memory, clean, and has kept its turn.
+pub spec fn Cache.has_flushed(
+  self,
+  now: Storage,
+  before: Cache,
+  was: Storage,
+  place: Place,
+) -> Bool {
+  if before.frame(place) is some(frame) and frame.dirty_since is not none {
+    @frame(place) == Frame { ..frame, dirty_since: none } and now.page(place) == frame.page
+  } else {
+    @has_spared(now, before, was, place)
   }
 }
 

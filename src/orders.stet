@@ -113,6 +113,21 @@ pub fn obey(edit wizard: Wizard, edit storage: Storage, order: Order) {
   claim before Storage.attempt(_, _) { is_undisturbed() }
   claim if succeeds { is_undisturbed() }
 
+  // Flushing one page changes no other, even if he blacks out or skips a rule.
+  claim if order is :flush(some(place)) {
+    every other: Place {
+      other == place
+        or wizard.mind.cache.has_spared(storage, old wizard.mind.cache, old storage, other)
+    }
+  }
+
+  // Unless he blacks out, that page is saved, and the dungeon looks just as it did.
+  claim if order is :flush(some(place)) and not fails Blackout(_) {
+    wizard.mind.cache.has_flushed(storage, old wizard.mind.cache, old storage, place)
+      and wizard.mind.peek(storage) == old wizard.mind.peek(storage)
+      and wizard.castings == old wizard.castings
+  }
+
   match order {
     // A walk is never left under way, so every other spell is aimed from a committed position.
     :go(direction) => {

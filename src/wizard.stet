@@ -283,6 +283,16 @@ fn Wizard.release(edit self, index: Size) {
 }
 
 pub fn Wizard.flush(edit self, edit storage: Storage, only: Place?) {
+  claim every place: Place {
+    if only is none or only == place {
+      fails or @mind.cache.has_flushed(storage, old @mind.cache, old storage, place)
+    } else {
+      @mind.cache.has_spared(storage, old @mind.cache, old storage, place)
+    }
+  }
+
+  claim if succeeds { @mind.peek(storage) == old @mind.peek(storage) }
+
   spec was_sound = old @is_sound(storage)
   claim if was_sound {
     storage.keeps_promise(old storage) and (fails or @is_sound(storage))
