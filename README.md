@@ -52,6 +52,23 @@ Output to a file or a pipe has no pauses.
 | waking | analysis, redo and undo | recovery.stet |
 | a volume | a compressed log segment | volume.stet |
 
+## One old dirty page
+`flush` writes every dirty page. `flush PLACE` writes just one, which can be any of the 13 that
+`storage` lists, wherever he stands. The page stays in memory, clean, and keeps its turn to be pushed
+out. If it's clean already, or isn't in memory, nothing is read or written. `doom` and `check` count
+the page as one write. As always, any drafts up to its last change go first, at one write each.
+
+Redo has to begin at the oldest change that a page may lack, and the purse is used so often that it's
+seldom pushed out. Here is the solution without its last line, as it is and with the purse flushed.
+
+    $ (sed '$d' adventures/solution.txt; echo 'checkpoint; blackout; wake') | ./wizard play --calm
+    ...
+    REDO. You repeat history from #3, committed or not.
+
+    $ (sed '$d' adventures/solution.txt; echo 'flush purse; checkpoint; blackout; wake') | ./wizard play --calm
+    ...
+    REDO. You repeat history from #169, committed or not.
+
 ## Why he follows each rule
 `--skip RULE` drops one rule, in a game that can't be won. If a `wake` then ends in a dungeon that
 isn't what the spells announced as committed made it, the game is ruined, and exits with 1. You can
@@ -109,7 +126,7 @@ counts that `check` prints are what running each trial separately would give. It
 they pass 2^63. Each level of `--depth` takes about six times as long as the one before.
 
 To check your own adventure, name its file, as in `./wizard check adventures/solution.txt`. It may
-use the game's commands for moving, spells, `flush` and `checkpoint`.
+use the game's commands for moving, spells, `flush`, `flush PLACE` and `checkpoint`.
 
 With `--skip RULE`, only a trial's dungeon is judged. `check` reports the simplest trial that fails,
 and the commands that repeat it in the game. That's the one with the fewest blackouts, then the
@@ -176,9 +193,14 @@ model's, that the numbers picked out as wrong are just those that differ, and th
 a ruined game's storage or memory. That the model hears of just the commits that were announced is
 only tested. No command changes which rule is skipped, and a game that skips none is never ruined.
 
-The claims are on `recover`, `Wizard.advance` and `Game`, and in alone.stet, record.stet and
-volume.stet. history.stet, ledger.stet and bookmark.stet say what a sound notebook is, and
-src/proofs/ has the lemmas.
+With or without `--skip`, it's proved that an order to flush one page changes no other, in memory or
+in storage. Unless he blacks out, a dirty page is saved as he remembers it and stays in memory, clean
+and with its turn, and the dungeon that `look` draws is the same. A plain `flush` does that for every
+page. Reading the page's name, and the number and order of the writes, are only tested.
+
+The claims are on `recover`, `Wizard.advance`, `Wizard.flush`, `obey` and `Game`, and in alone.stet,
+record.stet and volume.stet. history.stet, ledger.stet and bookmark.stet say what a sound notebook
+is, and src/proofs/ has the lemmas.
 
 ### Where the proofs stop
 - They're about calls that return or black out. That an order or a recovery never panics, loops for
