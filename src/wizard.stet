@@ -301,6 +301,8 @@ pub fn Wizard.flush(edit self, edit storage: Storage, only: Place?) {
   claim if succeeds { is_undisturbed() }
 
   @mind.flush(edit storage, only)
+
+  // No record or lock has changed, so the spells are kept apart as they were.
   prove if was_sound { @is_isolated(@mind.log(storage)) } by {
     stays_isolated(old self, self, old @mind.log(storage), @mind.log(storage))
   }
