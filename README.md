@@ -174,16 +174,17 @@ in storage.
   on each cell that it has touched, and no lock outlives its spell.
 - **Nothing is made or lost.** A spell puts down all that it lifted. The promised dungeon always has
   150 gold, 9 goblins and one wizard, and no door that's open from one side only.
-- **The notebook comes first.** Each page in storage holds just what the notebook's records up to its
-  stamp made it, and those are all in storage. A page in memory is stamped with its latest change.
+- **The notebook comes first.** A page is stamped with the number of its latest change's record. For
+  each page in storage, the records up to its stamp are in storage too, and it holds just what they
+  made it.
 - **A torn record is discarded, and a whole one never is.** That covers a record that's cut short at
   any byte, or smudged, which inverts every bit from some byte on. Every record reads back as it was
   written, one with a single wrong byte is refused, and no bytes can crash the decoder. Other damage
   is left to the 32-bit checksum.
-- **A blackout ends an order or a recovery,** with nothing more written. So the checker can stand in
-  for an interrupted run by repeating its first few writes.
-- **A spell's steps do what the checker's model does,** and fizzle just when it refuses. That takes
-  it as given that a walk begins in the wizard's room, and that nobody loots the purse.
+- **A blackout ends an order or a recovery,** with nothing more written.
+- **A spell's steps, taken alone, do what the checker's model does,** and call for a fizzle just when
+  the model refuses the spell. That assumes that a walk begins in the wizard's room, and that nobody
+  loots the purse. That the wizard gives up on a spell only when he should is only tested.
 - **Volumes keep their changes.** If a volume can be read at all, each change in it has the cell and
   the value that it was given. Recovery's shortcut through a volume keeps the first change to each
   page and the last to each cell.
@@ -193,34 +194,38 @@ model's, that the numbers picked out as wrong are just those that differ, and th
 a ruined game's storage or memory. That the model hears of just the commits that were announced is
 only tested. No command changes which rule is skipped, and a game that skips none is never ruined.
 
-With or without `--skip`, it's proved that an order to flush one page changes no other, in memory or
-in storage. Unless he blacks out, a dirty page is saved as he remembers it and stays in memory, clean
-and with its turn, and the dungeon that `look` draws is the same. A plain `flush` does that for every
-page. Reading the page's name, and the number and order of the writes, are only tested.
+With or without `--skip`, it's proved that flushing one page changes no other, in memory or in
+storage. Unless he blacks out, flushing one page or all of them leaves the dungeon that `look` draws
+as it was. Each dirty page that's flushed is then saved as he remembers it, stays in memory, clean,
+and keeps its turn to be pushed out. That a typed `flush` or `flush PLACE` asks for the right pages,
+and the number and order of its writes, are only tested.
 
 The claims are on `recover`, `Wizard.advance`, `Wizard.flush`, `obey` and `Game`, and in alone.stet,
-record.stet and volume.stet. history.stet, ledger.stet and bookmark.stet say what a sound notebook
-is, and src/proofs/ has the lemmas.
+record.stet and volume.stet. Storage is *sound* if its pages, notebook and bookmark keep the rules in
+history.stet, ledger.stet and bookmark.stet. src/proofs/ has the lemmas.
 
 ### Where the proofs stop
 - They're about calls that return or black out. That an order or a recovery never panics, loops for
   ever, or blacks out with no fuse is only tested.
-- Each step, commit and undo is proved, and so is that a command with no commit leaves the promised
-  dungeon alone. That a command which does commit changes it by nothing else is only tested.
+- Each step, commit and undo is proved by itself. For a whole command, it's proved that the promised
+  dungeon stays as it was if no spell commits. If some do, it's only tested that the command changes
+  it by those spells and nothing else.
 - Recovery is proved for any sound storage, even with volumes, whether redo skims them or not. That
   the marathon and the checker give it sound storage is only tested.
 - Nothing is proved of the marathon's faster copy of the wizard (dice.stet, playbook.stet, sprint.stet
   and relay.stet). That it gives volumes well-formed records, that they can be read, and that a
   record's kind, spell and links read back from one, are only tested.
 - The checker's search, its audit and its counts aren't proved. Its verdict on a recovery is proved
-  to pass no dungeon but the model's.
+  to pass no dungeon but the model's. It stands in for an interrupted run by repeating that run's
+  first few writes, and it's only tested that a real blackout would leave the same storage.
 
 ## What's only tested
 - That a deadlock is found, that a spell waits or fizzles only when it should, that it gives the true
   reason, that an order is aimed at the right room, and all that the game prints.
-- That a command with a `#` before a digit is refused, and that a blackout comes after 30 to 75 writes.
+- That each command is read as what it says, that one with a `#` before a digit is refused, and that
+  a blackout comes after 30 to 75 writes.
 - That `wake` shows every line and keeps to its schedule of pauses. The schedule itself is proved
-  never to pass 3 seconds, and to give 60 ms each to as many as 50 lines.
+  never to pass 3 seconds, and to give each line 60 ms if there are 50 or fewer.
 - That recovery reads no further back than it has to, keeps the size of his memory, and carries on
   numbering spells from the right one.
 - The checker is tested on recoveries with planted faults, including ones that only go wrong after a
