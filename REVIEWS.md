@@ -46,3 +46,37 @@ These follow README.md, NOTES.md or a ticket, but could hurt or mislead a learne
   and of 400 spells at once (19 s), `--depth` 6 and 20, and `wake`'s pauses on a terminal.
 - Adventures that were empty, cut short, doubled, linked, piped or in UTF-16. Random bytes, numbers
   at each limit, and the game's own output as its input.
+
+## 2027-01-06, again, at 61bb6bb
+I found no new bug. The one above is still open. Of seeds 0 to 67 at a billion records, only 46 passed
+2.5 GB, where I stopped it. The rest reached the right dungeon.
+
+### For the owner to decide
+These break no rule, but could mislead a learner or waste their time.
+- `check --every-byte --depth 7` works silently for 113 s, and then says only `that's too many trials
+  to count, so lower --depth`, with exit 2. README.md gives that limit. `--depth 20` says so at once,
+  but `--depth 12` and 14 had printed nothing when I stopped them at 100 s.
+- Of two `--skip`s, only the last counts. With `play --calm --skip commit --skip undo`, the lesson
+  `loot; blackout; wake` ends well. The only sign is that the opening names just `undo`.
+- With `play --calm --skip write-ahead`, type `begin loot; step; step; step; step; cancel; flush;
+  blackout; wake; loot; blackout; wake`. Redo says `#4  already on its page: gate.gold became 0`, and
+  the ruin then says `gate.gold is 5 and should be 0`. The ruin is right, but nothing tells the
+  learner that the page's stamp came from a lost record, and fooled redo.
+- `notebook N` also shows every draft, though `help` says the last N records. After
+  `loot; east; east; east; east`, `notebook 1` shows seven.
+
+### What I tried
+The first review mostly judged outcomes, so I looked at how they're reached, which is only tested.
+- About 10,000 random games against a second implementation, which I wrote after reading the code.
+  They agreed on the order of every read, eviction and write, each wait, deadlock and reason to fizzle,
+  what analysis, redo and undo found, and the moment of each win or ruin. That was with 1 to 13 pages,
+  and with or without each `--skip`. It took in about 3,400 deadlocks and 1,600 wins.
+- About 4,000 adventures through `check` at depths 1 to 3, some with `--every-byte`, against a plain
+  search in that implementation. They agreed on the counts of trials and sequels, and on the simplest
+  failing trial. At depth 1, I also compared the counts of torn records and of changes.
+- Each `--skip` with each `--memory`, on the five adventures and an empty one. All fail, as promised.
+- Input and output as a terminal or a pipe, in all four pairs. Ctrl-D within a line, signals during
+  `wake`, `check` and `marathon`, unreadable input, and a full output device (a message, and exit 101).
+- Repeated and malformed options, a 300 MB comment, and Unicode spaces and control characters.
+- 3,000 interrupted recoveries in a row, adventures of 3,000 fizzles or walks, and the same `check`
+  and `marathon` on one, two and four cores.
