@@ -1,11 +1,5 @@
 # Notes
 
-## Open questions
-- `flush PLACE` is to write its page "straight away", as one write. But if a change on that page is
-  only drafted, as after `begin loot; step; step; step`, that would break rule 5. So he first writes
-  the drafts up to the page's last change, as for a plain `flush`, and `doom` and `check` count each
-  as a write too. Only `--skip write-ahead` writes the page alone. Is that what was meant?
-
 ## Rules that must always hold
 With `--skip`, whatever in rules 1, 2, 3, 5 and 6 rests on the skipped rule is meant to break.
 
