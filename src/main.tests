@@ -30,6 +30,48 @@ test "check reads a script that begins with a byte-order mark" with scenarios {
   })
 }
 
+test "check refuses an adventure whose lines end in a bare carriage return" with scenarios {
+  (text, number) = each(
+    ("# mine\rloot\reast\r", 1),
+    ("loot # first\rloot\reast\r", 1),
+    ("loot # fine\r\ncancel #2 # first\rwest\n", 2),
+  )
+  with_files(() => {
+    write_file("a.txt", text)
+    stderr = "wizard: line {number}: End each line with a line feed.\n"
+    expect run_command("check a.txt") == CommandResult { exit_code: 2, stderr }
+  })
+}
+
+test "check allows a carriage return between words, or with only blanks after it" with scenarios {
+  with_files(() => {
+    write_file("a.txt", "# Windows\r\ndrop\r0 # nothing\r \t\r\n# the end\r")
+    stdout = """
+      The adventure has 1 order and makes 2 writes.
+
+                15  trials with 1 blackout
+               301  trials with 2 blackouts
+
+               492  torn records found
+                 0  changes redone
+                 0  changes that their pages already had
+                 0  changes undone
+                 0  undos resumed from a compensation record
+
+      All 316 trials kept every committed spell, and no trace of any other.
+      So did 1,005 more, in which he played on after recovering and blacked out again.
+
+      """
+    expect run_command("check a.txt") == CommandResult { exit_code: 0, stdout }
+  })
+}
+
+test "in the game, a comment runs on past a carriage return" with scenarios {
+  with_files(() => {
+    expect answers("flush # mine\rloot\reast\r") == "\n> flush\nDone.\n"
+  })
+}
+
 // An order that's never refused, and how it was typed.
 data Typed { order: u8, is_shouted: Bool, is_padded: Bool, ending: Ending }
 
