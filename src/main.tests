@@ -66,6 +66,50 @@ test "check allows a carriage return between words, or with only blanks after it
   })
 }
 
+// What an adventure's line can be made of.
+table Piece    | text: Str {
+  order        | ";flush;"
+  hash         | "#"
+  digit        | "2"
+  space        | " "
+  tab          | "\t"
+  form_feed    | "\u{c}"
+  vertical_tab | "\u{b}"
+  bare_return  | "\r"
+  hash_return  | " #\r"
+}
+
+// Reads a piece at a time, as the rule in README.md has it.
+fn hides_something(pieces: [Piece]) -> Bool {
+  var is_comment = false, has_returned = false
+  for index, piece in pieces {
+    if has_returned and piece is not :space | :tab | :form_feed | :bare_return { return true }
+    if piece is :hash_return or (piece is :hash and pieces.get(index + 1) != :digit) {
+      is_comment = true
+    }
+
+    if is_comment and piece is :bare_return | :hash_return { has_returned = true }
+  }
+
+  false
+}
+
+test "check asks for a line feed on just the lines that hide something, before any other refusal" (
+  earlier: List<Bool>,
+  pieces: List<Piece>,
+  is_ended: Bool,
+) with scenarios {
+  set_time_limit(120s)
+  start = earlier.map(is_windows => if is_windows { "# fine\r\n" } else { "flush\r\r\n" }).join("")
+  line = pieces.map(piece => piece.text).join("")
+  stderr = "wizard: line {earlier.size + 1}: End each line with a line feed.\n"
+  with_files(() => {
+    write_file("saved", "{start}{line}{if is_ended { "\nflush" } else { "" }}")
+    result = run_command("check saved --depth 1")
+    expect (result == CommandResult { exit_code: 2, stderr }) == hides_something(pieces)
+  })
+}
+
 test "in the game, a comment runs on past a carriage return" with scenarios {
   with_files(() => {
     expect answers("flush # mine\rloot\reast\r") == "\n> flush\nDone.\n"

@@ -40,7 +40,23 @@ pub fn refuse_hashed_number(command: [u8]) {
 
 fn begins_with_hashed_number(text: [u8]) -> Bool { text is ['#', '0'..='9', ..] }
 
+// An editor may show that text on a line of its own, where it looks like an order.
+spec fn has_hidden_text(line: [u8]) -> Bool {
+  any hash in 0..line.size {
+    line[hash..] is ['#', ..]
+      and line[hash..] is not [_, '0'..='9', ..]
+      and any ending in hash..line.size {
+        line[ending] == '\r'
+          and any later in ending..line.size { line[later] is not ' ' | '\t' | '\u{c}' | '\r' }
+      }
+  }
+}
+
 pub fn parse(script: [u8]) -> List<Line> {
+  claim if succeeds {
+    every line in unmarked(script).lines() { not has_hidden_text(line) }
+  }
+
   var lines = List<Line>()
   for index, text in unmarked(script).lines() {
     number = index + 1
