@@ -25,6 +25,7 @@ With `--skip`, whatever in rules 1, 2, 3, 5 and 6 rests on the skipped rule is m
     unless he blacks out.
 14. A plain `flush` writes every dirty page, in the order of their positions in his memory, which
     `flush PLACE` never changes.
+15. `check` never passes an adventure with orders hidden behind a carriage return.
 
 ## Other rules that a player would notice
 - A spell is aimed from the room where it's begun, and carries on there if the wizard leaves.
@@ -51,7 +52,8 @@ With `--skip`, whatever in rules 1, 2, 3, 5 and 6 rests on the skipped rule is m
   `check --skip` prints it, and any other control character as U+FFFD.
 - A checkpoint is only taken when the player asks, and at the end of each recovery.
 - A damaged record anywhere but at the end can only come from a bug, so reading one stops the program.
-- `check` reports an order that the wizard refuses before it tries any blackout.
+- `check` reports an order that the wizard refuses before it tries any blackout. A line that can't be
+  read, even a later one, is reported before that.
 - `check` fails a recovery that does anything differently for a torn record than for a lost one,
   apart from trimming it first, even if it reaches the right dungeon. No skipped rule causes that.
 - A blackout in the sequel counts toward `--depth`, so at depth 1 the wizard doesn't play on.

@@ -17,7 +17,13 @@ Each command has a `--help`. The exit code is 1 if a recovery went wrong, and 2 
 In the game and in an adventure, `;` separates commands, and `#` begins a comment unless a digit
 comes directly after it. `#2` is how the game names a record, so a command such as `cancel #2` does
 nothing but answer `Write the number without a #.` The rest of its line still runs, though `check`
-refuses the whole adventure. A comment may hold anything, so `loot # see #2` loots.
+refuses the whole adventure. A comment may hold a `#` or a `;`, so `loot # see #2` loots.
+
+Only a line feed ends a line, with or without a carriage return before it. So that no order hides in
+a comment, `check` refuses an adventure in which a comment holds a carriage return that's followed,
+before the next line feed, by anything but spaces, tabs, form feeds and carriage returns. It tries no
+trial, and exits with 2 and `wizard: line N: End each line with a line feed.` That comes before any
+other refusal on its line. In the game, a comment may hold anything.
 
 ## A first lesson
 Type these lines into `./wizard play --calm`.
@@ -200,9 +206,12 @@ as it was. Each dirty page that's flushed is then saved as he remembers it, stay
 and keeps its turn to be pushed out. That a typed `flush` or `flush PLACE` asks for the right pages,
 and the number and order of its writes, are only tested.
 
+Of `check`, it's proved that an adventure is refused if a comment hides anything behind a carriage
+return. The refusal's words and line, and that no other adventure gets it, are only tested.
+
 The claims are on `recover`, `Wizard.advance`, `Wizard.flush`, `obey` and `Game`, and in alone.stet,
-record.stet and volume.stet. Storage is *sound* if its pages, notebook and bookmark keep the rules in
-history.stet, ledger.stet and bookmark.stet. src/proofs/ has the lemmas.
+record.stet, script.stet and volume.stet. Storage is *sound* if its pages, notebook and bookmark keep
+the rules in history.stet, ledger.stet and bookmark.stet. src/proofs/ has the lemmas.
 
 ### Where the proofs stop
 - They're about calls that return or black out. That an order or a recovery never panics, loops for

@@ -31,6 +31,7 @@ pub table Refusal | message: Str {
   no_amount       | "How much? Say a number, as in \"drop 5\"."
   no_page         | "Which page? Say a room or the purse, as in \"flush gate\"."
   hashed_number   | "Write the number without a #."
+  bare_return     | "End each line with a line feed."
   wall            | "There's only a wall that way."
   not_under_way   | "No such spell is under way."
 }

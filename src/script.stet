@@ -23,6 +23,9 @@ pub fn commands(line: [u8]) -> List<Text> {
 
 // Returns the line's size if it has no comment.
 fn comment_start(line: [u8]) -> Size {
+  claim result <= line.size
+  claim every at in 0..result { line[at] != '#' or begins_with_hashed_number(line[at..]) }
+
   for at, byte in line {
     if byte == '#' and not begins_with_hashed_number(line[at..]) { return at }
   }
@@ -46,8 +49,9 @@ spec fn has_hidden_text(line: [u8]) -> Bool {
     line[hash..] is ['#', ..]
       and line[hash..] is not [_, '0'..='9', ..]
       and any ending in hash..line.size {
-        line[ending] == '\r'
-          and any later in ending..line.size { line[later] is not ' ' | '\t' | '\u{c}' | '\r' }
+        line[ending] == '\r' and any later in ending..line.size {
+          line[later] is not ' ' | '\t' | '\u{c}' | '\r' | '\n'
+        }
       }
   }
 }
@@ -60,6 +64,7 @@ pub fn parse(script: [u8]) -> List<Line> {
   var lines = List<Line>()
   for index, text in unmarked(script).lines() {
     number = index + 1
+    if runs_past_return(text) { fail BadLine { number, refusal: :bare_return } }
     for command in commands(text) {
       order = parse_order(command) catch refusal { fail BadLine { number, refusal } }
       lines.push(Line { number, order })
@@ -67,6 +72,15 @@ pub fn parse(script: [u8]) -> List<Line> {
   }
 
   lines
+}
+
+// Whether a line's comment has anything but blanks after a carriage return.
+fn runs_past_return(line: [u8]) -> Bool {
+  claim result or not has_hidden_text(line)
+
+  comment = line[comment_start(line)..]
+  ending = comment.find('\r') else return false
+  comment[ending..].any(byte => not byte.is_space())
 }
 
 // A valid script's orders, as the game would echo them.
