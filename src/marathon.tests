@@ -51,6 +51,13 @@ test "the relay writes just what the wizard would, if the end is beside a rest" 
   _ = expect_the_wizards_own(rest + each(-1..=2), 1, pace)
 }
 
+// Seed 46 goes a long way without a rest, and the other has a number that would be drawn again.
+test "the relay writes nearly all of a long marathon, even with a rare seed" {
+  set_time_limit(120s)
+  (record_count, seed) = each((26_000_000, 46), (100_000, 4947285244495930080))
+  expect run(record_count, place_count, seed).0.storage.bound_count > record_count - 5000
+}
+
 fn recover_once(
   edit storage: Storage,
   capacity: Capacity,
