@@ -1,5 +1,5 @@
-test "each roll is the order that would be drawn from there" (seed: Int) {
-  var rng = random.new(seed), rolls = List.filled(block_size + 9, u8(0))
+fn expect_true_rolls(start: random.Rng) -> List<Roll> {
+  var rng = copy start, rolls = List.filled(block_size + 9, u8(0))
   var ahead = copy rng
   expect roll_ahead(edit ahead, edit rolls)
   for roll in rolls {
@@ -13,6 +13,11 @@ test "each roll is the order that would be drawn from there" (seed: Int) {
   }
 
   expect ahead.stand_in() == rng.stand_in()
+  rolls
+}
+
+test "each roll is the order that would be drawn from there" (seed: Int) {
+  _ = expect_true_rolls(random.new(seed))
 }
 
 // Multiplying by these undoes multiplying by 5 and by 9.
@@ -20,9 +25,29 @@ const fifth: u64 = 0xcccc_cccc_cccc_cccd
 const ninth_part: u64 = 0x8e38_e38e_38e3_8e39
 
 // Undoes the scrambling of xoshiro256**.
-fn about_to_draw(draw: u64) -> random.Rng {
-  state = (u64(1), (draw *% ninth_part).rotate_right(7) *% fifth, u64(2), u64(3))
+fn about_to_draw(draw: u64, earlier_draws: Size = 0, salt: u64 = 3) -> random.Rng {
+  var state = (u64(1), (draw *% ninth_part).rotate_right(7) *% fifth, salt *% fifth, salt)
+  for _ in 0..earlier_draws { state = state_before(state) }
   random.Rng.from_stand_in(state) else panic("only a state of zeros is refused")
+}
+
+fn state_before(state: (u64, u64, u64, u64)) -> (u64, u64, u64, u64) {
+  (mixed, shifted) = (state.3.rotate_right(45), state.1 ^ state.2)
+  first = state.0 ^ mixed
+  second = shifted ^ (shifted <<% 17) ^ (shifted <<% 34) ^ (shifted <<% 51)
+  (first, second, state.1 ^ second ^ first, mixed ^ second)
+}
+
+test "the rolls are true around any number that would be drawn again as an amount" {
+  set_time_limit(120s)
+  earlier_draws = each(0, 3, 500, block_size - 1, block_size, block_size + 2, block_size + 11)
+  var longer_count = 0
+  for salt in 0..28 {
+    rng = about_to_draw(u64(salt % 7) *% ninth_part, earlier_draws, u64(salt))
+    longer_count += expect_true_rolls(rng).count(roll => draw_count(roll) == 5)
+  }
+
+  expect longer_count > 0 or earlier_draws < 3
 }
 
 test "a number at the edge of a choice has the right face, or is refused" {

@@ -22,6 +22,22 @@ fn entries(storage: Storage) -> List<Entry> {
   all
 }
 
+// How many records there are at the last rest, when a step of all the spells left none under way.
+fn last_rest(entries: [Entry]) -> Int {
+  var under_way = Set<SpellId>(), rest = 0
+  for index, entry in entries {
+    match entry {
+      :begin(spell, name, _) => if name is not :walk { under_way.add(spell) }
+      :commit(spell) | :end(spell) => if under_way.swap_remove(spell) and under_way.is_empty() {
+        rest = index + 1
+      }
+      else => {}
+    }
+  }
+
+  rest
+}
+
 // Returns how many of the records the relay wrote.
 fn expect_the_wizards_own(record_count: RecordCount, seed: Int, pace: Pace) -> Int {
   (fast, fast_promise) = run_in_relay(record_count, seed, pace)
@@ -30,6 +46,9 @@ fn expect_the_wizards_own(record_count: RecordCount, seed: Int, pace: Pace) -> I
   expect entries(fast.storage) == entries(plain.storage) and fast_promise == promise
   expect fast.storage.mark() == plain.storage.mark()
   expect fast.storage.ending.last_items(16) == plain.storage.ending.last_items(16)
+
+  // The wizard is far slower, and his records far larger, so he's left no more than he has to be.
+  expect fast.storage.bound_count == last_rest(entries(plain.storage)[..record_count - 1])
   fast.storage.bound_count
 }
 
