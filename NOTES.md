@@ -26,6 +26,7 @@ With `--skip`, whatever in rules 1, 2, 3, 5 and 6 rests on the skipped rule is m
 14. A plain `flush` writes every dirty page, in the order of their positions in his memory, which
     `flush PLACE` never changes.
 15. `check` never passes an adventure with orders hidden behind a carriage return.
+16. With all 13 pages, no seed makes a marathon much slower or larger than another.
 
 ## Other rules that a player would notice
 - A spell is aimed from the room where it's begun, and carries on there if the wizard leaves.

@@ -140,11 +140,12 @@ earliest first blackout, and so on, with a recovery before its sequel and a lost
 one. The sequel needs all four rules, so a skip can only do no harm at `--depth 1`.
 
 ## The marathon
-With all 13 pages in memory, which is the default, a faster copy of the wizard writes all but the
-last few hundred records (relay.stet and sprint.stet). It makes the very same records, and binds them
-into volumes, at about 1.4 bytes each. Recovery checks each volume's checksum and reads all of it,
-but where several changes overwrite one cell, it only makes the last. With a smaller `--memory`, the
-wizard writes every record himself, at about 0.2 s and 24 MB for each million.
+With all 13 pages in memory, which is the default, a faster copy of the wizard (relay.stet and
+sprint.stet) writes up to the last time that no spell is under way, whatever the seed. That usually
+leaves a few hundred records, and very seldom over ten thousand. It makes the very same records, and
+binds them into volumes, at about 1.4 bytes each. Recovery checks each volume's checksum and reads all
+of it, but where several changes overwrite one cell, it only makes the last. With a smaller
+`--memory`, the wizard writes every record himself, at about 0.2 s and 24 MB for each million.
 
 The marathon measures analysis and redo, and undoes very little. Its "changes redone" includes those
 that it skips as overwritten.
@@ -241,7 +242,9 @@ the rules in history.stet, ledger.stet and bookmark.stet. src/proofs/ has the le
   trim or in the sequel. It's also compared with a plain checker, which lights a real fuse for every
   trial. That's all that shows that recovery pays no heed to the fuse before it strikes.
 - The faster wizard is compared with the real one record by record: on the marathon's own dice, and
-  on loaded dice in random dungeons. Its search for deadlocks is tried on every chain of waits.
+  on loaded dice in random dungeons. Its search for deadlocks is tried on every chain of waits. That
+  it never hands over early is tested for random seeds and lengths, and its dice on each of the rare
+  numbers that have to be drawn again.
 - Random adventures with repeated blackouts are compared with the model.
 - That `--skip` drops just its own rule, and that the damage crashes nothing. The simplest trial is
   compared with the plain checker's, and the commands that `check` prints are typed into the game,

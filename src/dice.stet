@@ -57,20 +57,37 @@ pub fn is_step(roll: Roll, room_left: u8) -> Bool {
   Int(roll) >= (fewest_draws + 1) * choice_limit + 256 * Int(room_left)
 }
 
-// Fills `rolls` for the next numbers. Returns false if one is among the 7 in 2^64 that would be
-// drawn again as an amount, and then the rolls can't be used.
-pub fn roll_ahead(edit rng: random.Rng, edit rolls: [Roll]) -> Bool {
-  var faces = [u8(0); block_size + 3], stream = rng, is_usable = true
+// Fills `rolls` for the next numbers.
+pub fn roll_ahead(edit rng: random.Rng, edit rolls: [Roll]) {
+  var faces = [u8(0); block_size + 3], stream = rng
   for at in 0..rolls.size by block_size {
-    count = min(block_size, rolls.size - at)
+    (start, count) = (stream, min(block_size, rolls.size - at))
+    var is_usable = true
     for index in 0..count { faces[index] = draw_face(edit stream, edit is_usable) }
     var ahead = copy stream
     for index in count..count + 3 { faces[index] = draw_face(edit ahead, edit is_usable) }
-    combine(faces, edit rolls[at..at + count])
+    edit block = rolls[at..at + count]
+    if is_usable { combine(faces, edit block) } else { roll_slowly(start, edit block) }
   }
 
   rng = stream
-  is_usable
+}
+
+// For a block with one of the 7 numbers in 2^64 that would be drawn again as an amount, and so have
+// no face. A roll has room for three of those in a row.
+fn roll_slowly(start: random.Rng, edit rolls: [Roll]) {
+  var rng = copy start
+  for edit roll in rolls {
+    var drawn = copy rng, counted = copy rng
+    order = random_order(edit drawn, 0)
+    roll = u8(choices.find(order) else panic("with room for a spell, each order is a choice"))
+    while counted.stand_in() != drawn.stand_in() {
+      _ = counted.next()
+      roll += choice_limit
+    }
+
+    _ = rng.next()
+  }
 }
 
 const block_size = 1024

@@ -1,7 +1,7 @@
 fn expect_true_rolls(start: random.Rng) -> List<Roll> {
   var rng = copy start, rolls = List.filled(block_size + 9, u8(0))
   var ahead = copy rng
-  expect roll_ahead(edit ahead, edit rolls)
+  roll_ahead(edit ahead, edit rolls)
   for roll in rolls {
     var drawn = copy rng, skipped = copy rng
     order = random_order(edit drawn, 0)

@@ -59,8 +59,7 @@ test "the relay writes just what the wizard would, and nearly all of it" {
 
 test "the relay writes just what the wizard would, at any pace" (length: u16, seed: Int, legs: u8) {
   set_time_limit(120s)
-  fresh = 1 + 16 * Int(legs)
-  _ = expect_the_wizards_own(1 + length % 4096, seed, Pace { fresh, overlap: fresh.ceil_div(2) })
+  _ = expect_the_wizards_own(1 + length % 4096, seed, 1 + 16 * Int(legs))
 }
 
 test "the relay writes just what the wizard would, if the end is beside a rest" {
@@ -94,7 +93,7 @@ test "recovery from volumes does just what it would from the wizard's own record
   should_flush: Bool,
 ) {
   set_time_limit(120s)
-  var fast = run_in_relay(2000, seed, Pace { fresh: 1500, overlap: 1500 }).0.storage
+  var fast = run_in_relay(2000, seed, 1500).0.storage
   var plain =
     run_to_blackout(Adventure.new(place_count), Witness.new(), random.new(seed), 2000).0.storage
   for chosen in capacities {

@@ -16,45 +16,45 @@ import ./volume { Cells, Jotting, Start, Volume, cell_at, cell_count }
 // Where the wizard takes over. No spell is under way, and no page has been written.
 pub data Handover { storage: Storage, next: Start, rng: random.Rng, witness: Witness }
 
-// A leg uses about `fresh` rolls. It ends at its last rest, so the next leg's rolls begin with the
-// last `overlap` of its own.
-pub data Pace { fresh: Size, overlap: Size } where 0 < overlap <= fresh
+// How many rolls are made for each leg. A leg ends at its last rest, and leaves the rolls after
+// that to the next. If it finds no rest it leaves them all, so the legs grow until one does.
+pub type Pace = Size where it > 0
 
 // There's a rest about once in 900 rolls, and a record takes about two.
-pub fn pace_for(record_count: Int) -> Pace {
-  fresh = (record_count / 4).clamp(1 << 10, 1 << 18)
-  Pace { fresh, overlap: min(fresh, 1 << 15) }
-}
+pub fn pace_for(record_count: Int) -> Pace { (record_count / 4).clamp(1 << 10, 1 << 18) }
 
-// Writes at most `max_records`. It stops early if it goes too long without a rest.
+// Writes up to the last rest within `max_records`.
 pub fn run(max_records: Int, seed: Int, pace: Pace) -> Handover {
   var storage = Storage.new(), witness = Witness.new()
   var next = Start { lsn: 1, spell: first_spell, cells: to_cells(Dungeon.at_start()) }
-  var rolls = List.filled(pace.overlap + pace.fresh, Roll(0))
-  var later_rolls = List.filled(rolls.size, Roll(0))
-  var jottings = List.filled(rolls.size + most_records_in_order, Jotting(0))
+  var rolls = List<Roll>(), fresh_rolls = List.filled(pace, Roll(0))
+
+  // These seldom need more room than this, and growing them would slow a short marathon.
+  rolls.reserve(pace + pace / 8)
+  var jottings = List.filled(pace + pace / 8, Jotting(0))
   var earlier_jottings = List.filled(jottings.size, Jotting(0))
 
   // `rngs` has the generator as it was before each leg's fresh rolls, for the handover.
   var rng = random.new(seed), rngs: List<random.Rng> = [rng]
-  var is_going = dice.roll_ahead(edit rng, edit rolls[pace.overlap..])
-  var rest = Rest { cells: next.cells }, at: Int = pace.overlap, roll_count = 0
+  dice.roll_ahead(edit rng, edit fresh_rolls)
+  var rest = Rest { cells: next.cells }, roll_count = 0, is_going = true
   loop {
     cells = rest.cells
     earlier = earlier_jottings[..rest.record_count]
-    room = min(max_records - storage.record_count() - earlier.size, rolls.size)
+    rolls.remove_range(0, rest.roll_count)
+    rolls.extend(fresh_rolls)
+    records_left = max_records - storage.record_count() - earlier.size
+    room = min(records_left, rolls.size)
+    jottings.grow_to(room + most_records_in_order, 0)
     rngs.push(rng)
-    (reached, (is_usable, (bound, _))) = parallel.both_complete(
+    ((reached, made_count), (_, (bound, _))) = parallel.both_complete(
       () => if is_going {
-        sprint.run(cells, rolls[at..], room, edit jottings)
+        sprint.run(cells, rolls, room, edit jottings)
       } else {
-        Rest { cells }
+        (Rest { cells }, 0)
       },
       () => parallel.both_complete(
-        () => {
-          later_rolls[..pace.overlap].copy_from(rolls[pace.fresh..])
-          is_going and dice.roll_ahead(edit rng, edit later_rolls[pace.overlap..])
-        },
+        () => if is_going { dice.roll_ahead(edit rng, edit fresh_rolls) },
         () => parallel.both_complete(
           () => Volume.bind(next, earlier),
           () => hear_commits(edit witness, earlier),
@@ -73,14 +73,12 @@ pub fn run(max_records: Int, seed: Int, pace: Pace) -> Handover {
 
     rest = reached
     roll_count += reached.roll_count
-    at += reached.roll_count - pace.fresh
-    is_going = is_usable and at >= 0
-    swap(edit rolls, edit later_rolls)
+    is_going = made_count <= records_left
     swap(edit jottings, edit earlier_jottings)
   }
 
-  rng = rngs[roll_count / pace.fresh]
-  for _ in 0..roll_count % pace.fresh { _ = rng.next() }
+  rng = rngs[roll_count / pace]
+  for _ in 0..roll_count % pace { _ = rng.next() }
   Handover { storage, next, rng, witness }
 }
 

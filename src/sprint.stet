@@ -39,9 +39,9 @@ type Sprint {
   record_count: Int = 0,
 }
 
-// Runs until it's out of rolls or has made more than `max_records`, and returns the last rest
-// before that.
-pub fn run(start: Cells, rolls: [Roll], max_records: Int, edit jottings: [Jotting]) -> Rest {
+// Runs until it's out of rolls or has made more than `max_records`. Returns the last rest before
+// that, and how many records it made in all.
+pub fn run(start: Cells, rolls: [Roll], max_records: Int, edit jottings: [Jotting]) -> (Rest, Int) {
   require jottings.size >= max_records + most_records_in_order
 
   var rest = Rest { cells: start }, sprint = Sprint.new(start), board: Board = [0; 256]
@@ -50,14 +50,19 @@ pub fn run(start: Cells, rolls: [Roll], max_records: Int, edit jottings: [Jottin
   loop {
     var room_left = u8(Int(sprint.castings.leading_zeros()) / 16)
     loop {
-      if sprint.roll_count >= rolls.size or sprint.record_count > max_records { return rest }
+      if sprint.roll_count >= rolls.size or sprint.record_count > max_records {
+        return (rest, sprint.record_count)
+      }
+
       roll = rolls[sprint.roll_count]
       if dice.is_step(roll, room_left) { break }
       room_left -= sprint.walk_or_begin(roll, edit board, edit jottings)
     }
 
     sprint.step_all(edit board, edit jottings)
-    if sprint.castings == 0 and sprint.record_count <= max_records {
+    if sprint.castings == 0
+        and sprint.record_count <= max_records
+        and sprint.roll_count <= rolls.size {
       cells = to_cells(board, to_place(sprint.room))
       rest = Rest { cells, roll_count: sprint.roll_count, record_count: sprint.record_count }
     }

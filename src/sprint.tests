@@ -87,9 +87,9 @@ fn expect_the_wizards_own(seed: Int, roll_count: Size) -> Scribe {
   rolls = loaded_rolls(edit rng, roll_count)
 
   var jottings = List.filled(2 * roll_count + most_records_in_order, Jotting(0))
-  rest = run(cells_of(world), rolls, 2 * roll_count, edit jottings)
+  (rest, _) = run(cells_of(world), rolls, 2 * roll_count, edit jottings)
   start = Start { lsn: 1, spell: first_spell, cells: cells_of(world) }
-  expect cells_of(play(world, rolls[..min(rest.roll_count, rolls.size)], edit scribe)) == rest.cells
+  expect cells_of(play(world, rolls[..rest.roll_count], edit scribe)) == rest.cells
   expect Volume.bind(start, jottings[..rest.record_count]).entries() == scribe.entries
   scribe
 }

@@ -47,3 +47,12 @@ The wizard wrote 50,000,003 records with no checkpoint, and blacked out.
            0  undos resumed from a compensation record
 
 He recovered in N ms, and the dungeon is just what his committed spells made it.
+The wizard wrote 50,000,000 records with no checkpoint, and blacked out.
+
+           1  torn records found
+  17,533,797  changes redone
+           0  changes that their pages already had
+           0  changes undone
+           0  undos resumed from a compensation record
+
+He recovered in N ms, and the dungeon is just what his committed spells made it.
