@@ -21,3 +21,9 @@ test "a failed trial is reported with each of its blackouts" {
     "and after the next recovery, vault.gold was 49 and not 50.",
   ]
 }
+
+test "a report gives its total exactly, even past 2^64" {
+  most = Int.max_value()
+  lines = passed(1, Report { trial_counts: [most, most, most] })
+  expect lines.any(line => line.starts_with("All 27,670,116,110,564,327,421 trials kept"))
+}
