@@ -22,7 +22,7 @@ import ./rehearsal { Rehearsal }
 import ./rule { Rule }
 import ./script { Line }
 import ./storage { Blackout, Fuse, Journal, Mark, NoJournal, Storage, Tear }
-import ./tally { Tally, add_to }
+import ./tally { Tally, TooManyToCount, add_to }
 
 // Each level multiplies the trials by at least 16, so a deeper search could never be counted.
 const max_depth = 20
@@ -79,6 +79,13 @@ pub fn check(
   settings: Settings,
   recover: pure fn(edit Storage, Capacity, edit Rehearsal) -> Mind fails Blackout,
 ) -> Report {
+  // It never refuses to count once it has begun its trials, and only refuses at these depths.
+  claim if fails TooManyToCount(_) {
+    try_all never called
+      and settings.skipped is none
+      and (settings.depth >= 16 or (settings.every_byte and settings.depth >= 10))
+  }
+
   adventure = rehearsal.of_adventure(lines, settings.capacity, settings.skipped)
 
   // A learner is shown a flaw with as few blackouts as there can be.

@@ -108,6 +108,19 @@ test "a recovery that does nothing is caught" {
   }
 }
 
+// This recovery fails an early trial, which shows that a search has begun without waiting for it.
+test "a search is refused just if it's too deep to count, and then before any trial" {
+  (depth, every_byte) = (each(1..=max_depth), each(false, true))
+  settings = Settings { capacity: 4, depth, every_byte, skipped: each(none, Rule.undo) }
+  if settings.skipped is none and depth >= if every_byte { 10 } else { 16 } {
+    expect check_faulty(script.parse("loot"), settings, :trust_the_pages) fails TooManyToCount {}
+  } else {
+    expect check_faulty(script.parse("loot"), settings, :trust_the_pages) fails Flaw { .. }
+  }
+
+  expect check_faulty(script.parse("north"), settings, :trust_the_pages) fails BadLine { .. }
+}
+
 // Takes a coin in one committed spell and puts it back in another, so it's only wrong in between.
 fn juggle(edit storage: Storage, capacity: Capacity) -> Mind {
   var mind = recover(edit storage, capacity)
