@@ -27,6 +27,7 @@ With `--skip`, whatever in rules 1, 2, 3, 5 and 6 rests on the skipped rule is m
     `flush PLACE` never changes.
 15. `check` never passes an adventure with orders hidden behind a carriage return.
 16. With all 13 pages, no seed makes a marathon much slower or larger than another.
+17. `check` never refuses to count once it has begun its trials.
 
 ## Other rules that a player would notice
 - A spell is aimed from the room where it's begun, and carries on there if the wizard leaves.

@@ -128,8 +128,8 @@ peace. These trials are counted on a line of their own.
 Trials that leave the very same storage share one run of recovery. Every tear gets a run of its own,
 which has to begin by trimming the record. It then has to make the same writes, and end with the same
 mind, as the run for which that record was lost. Only then do the two share their interruptions. The
-counts that `check` prints are what running each trial separately would give. It exits with 2 once
-they pass 2^63. Each level of `--depth` takes about six times as long as the one before.
+counts that `check` prints are exactly what running each trial separately would give. Each level of
+`--depth` takes about six times as long as the one before.
 
 To check your own adventure, name its file, as in `./wizard check adventures/solution.txt`. It may
 use the game's commands for moving, spells, `flush`, `flush PLACE` and `checkpoint`.
@@ -154,7 +154,11 @@ that it skips as overwritten.
 - Only a record can be half-written. A page, the bookmark and the trim of a torn record are written
   whole or not at all.
 - A game ends with the program, since the storage is simulated in its memory.
-- `--depth` goes up to 20, though deep runs take very long: the heist takes about 9 s at depth 6.
+- `--depth` goes up to 15, or to 9 with `--every-byte`. A deeper one has too many trials to count, and
+  exits with 2 before the first, though after any refusal of the adventure itself. With `--skip`, it
+  goes up to 20 either way.
+- Every other check runs to its end, though deep ones take very long. The heist takes about 9 s at
+  depth 6, and about 8 minutes with `--every-byte --depth 7`.
 
 ## Speed
 | Command | Work | Four cores | One core | Memory |
@@ -208,11 +212,13 @@ and keeps its turn to be pushed out. That a typed `flush` or `flush PLACE` asks 
 and the number and order of its writes, are only tested.
 
 Of `check`, it's proved that an adventure is refused if a comment hides anything behind a carriage
-return. The refusal's words and line, and that no other adventure gets it, are only tested.
+return. The refusal's words and line, and that no other adventure gets it, are only tested. It's also
+proved that a search is only refused as too many trials to count before its first trial, and at the
+depths under Limits. That it always is at those is only tested.
 
-The claims are on `recover`, `Wizard.advance`, `Wizard.flush`, `obey` and `Game`, and in alone.stet,
-record.stet, script.stet and volume.stet. Storage is *sound* if its pages, notebook and bookmark keep
-the rules in history.stet, ledger.stet and bookmark.stet. src/proofs/ has the lemmas.
+The claims are on `recover`, `Wizard.advance`, `Wizard.flush`, `obey`, `Game` and `checker.check`, and
+in alone.stet, record.stet, script.stet and volume.stet. Storage is *sound* if its pages, notebook and
+bookmark keep the rules in history.stet, ledger.stet and bookmark.stet. src/proofs/ has the lemmas.
 
 ### Where the proofs stop
 - They're about calls that return or black out. That an order or a recovery never panics, loops for
@@ -250,11 +256,12 @@ the rules in history.stet, ledger.stet and bookmark.stet. src/proofs/ has the le
   compared with the plain checker's, and the commands that `check` prints are typed into the game,
   for random adventures. The four lessons above are run as they're shown.
 - The scripts in test/ hold the built program to the sizes and times in SPEC.md, and to the answers
-  that it gave on a heavy load before it was tuned.
+  that it gave on a heavy load before it was tuned. slow/deep.sh runs two checks that take minutes.
 
 ## What's checked at run time
 Each record has to be appended at the position that its LSN gives, and to have the right checksum
 before it's used. That's checked at every read of the last record or of a volume. Any other record is
 checked once, as the next is written, and can't change after that. Where the checker repeats a run's
 writes, it checks on every call that the notebook reaches the page's stamp. Every marathon compares
-its recovered dungeon with the model's.
+its recovered dungeon with the model's. The checker counts in 128 bits, which would take centuries to
+fill, and each sum is checked so that none can wrap.

@@ -22,9 +22,9 @@ import ./rehearsal { Rehearsal }
 import ./rule { Rule }
 import ./script { Line }
 import ./storage { Blackout, Fuse, Journal, Mark, NoJournal, Storage, Tear }
-import ./tally { Tally, TooManyToCount, add_to }
+import ./tally { Count, Tally }
 
-// Each level multiplies the trials by at least 16, so a deeper search could never be counted.
+// Only a search with a rule skipped is allowed this deep, as it stops at its first flaw.
 const max_depth = 20
 
 pub type Depth = Int where 1 <= it <= max_depth
@@ -36,6 +36,12 @@ pub data Settings {
   skipped: Rule? = none,
 }
 
+pub data TooManyToCount {}
+
+fn Settings.is_too_deep(self) -> Bool {
+  @skipped is none and @depth >= if @every_byte { 10 } else { 16 }
+}
+
 // How many of a torn record's bytes are right: only its first, half, and all but its last.
 const usual_tears = [1, record_size / 2, record_size - 1]
 
@@ -45,14 +51,14 @@ pub data Strike { fuse: Fuse, blackout: Blackout?, is_in_sequel: Bool = false }
 pub data Flaw { strikes: List<Strike>, problem: Problem }
 
 pub data Report {
-  write_count: Size = 0,         // In the adventure, if nothing interrupts it.
-  trial_counts: List<Int> = [],  // For one blackout, for two in a row, and so on.
-  tally: Tally = Tally {},       // Of those trials' recoveries, including any that were shared.
-  sequel_count: Int = 0,         // Further trials, whose last blackout is in the sequel.
+  write_count: Size = 0,           // In the adventure, if nothing interrupts it.
+  trial_counts: List<Count> = [],  // For one blackout, for two in a row, and so on.
+  tally: Tally = Tally {},         // Of those trials' recoveries, including any that were shared.
+  sequel_count: Count = 0,         // Further trials, whose last blackout is in the sequel.
 }
 
 // How many series of blackouts lead to some point: those of no blackouts, of one, and so on.
-type Routes = [Int; max_depth + 1]
+type Routes = [Count; max_depth + 1]
 
 // A recovery that was left in peace, and what it ended with.
 data Waking { run: Rehearsal, mind: Mind, end: Mark }
@@ -63,9 +69,9 @@ type Search {
   storage: Storage,
   witness: Witness = Witness.new(),
   strikes: List<Strike> = [],  // The shortest series of blackouts that leaves storage as it is.
-  trial_counts: [Int; max_depth] = [0; max_depth],
+  trial_counts: [Count; max_depth] = [0; max_depth],
   tally: Tally = Tally {},
-  sequel_count: Int = 0,
+  sequel_count: Count = 0,
   flaw: Flaw? = none,
 }
 
@@ -87,6 +93,7 @@ pub fn check(
   }
 
   adventure = rehearsal.of_adventure(lines, settings.capacity, settings.skipped)
+  if settings.is_too_deep() { fail TooManyToCount {} }
 
   // A learner is shown a flaw with as few blackouts as there can be.
   if settings.skipped is not none {
@@ -128,9 +135,9 @@ fn try_all(
   }
 
   for search in searches {
-    for level, edit count in report.trial_counts { add_to(edit count, search.trial_counts[level]) }
+    for level, edit count in report.trial_counts { count += search.trial_counts[level] }
     report.tally.add(search.tally)
-    add_to(edit report.sequel_count, search.sequel_count)
+    report.sequel_count += search.sequel_count
   }
 
   report
@@ -222,7 +229,7 @@ fn Search.play_on(
     @advance(sequel, index, edit further)
   }
 
-  for routes in arrivals[..@settings.depth] { add_to(edit @sequel_count, routes, trial_count) }
+  for routes in arrivals[..@settings.depth] { @sequel_count += routes * trial_count }
   @witness = witness
 }
 
@@ -332,21 +339,20 @@ fn Search.count_trials(edit self, starts: Routes, tear_count: Size, recovery: Re
     attempts.add(turn.tally, 1 + @tear_count(recovery, index))
   }
 
-  var arrivals: Routes = [0; max_depth + 1], torn = 0
+  var arrivals: Routes = [0; max_depth + 1], torn: Count = 0
   for blackouts in 1..=@settings.depth {
     // The last blackout stopped the run, or else this recovery: at its trim, which leaves the torn
     // record there, or at its first other write.
     (from_run, from_here) = (starts[blackouts - 1], arrivals[blackouts - 1])
-    add_to(edit torn, from_run, tear_count)
-    add_to(edit torn, from_here, @tear_count(recovery, 0))
-    for count in [from_run, from_here, torn] { add_to(edit arrivals[blackouts], count) }
+    torn += from_run * tear_count + from_here * @tear_count(recovery, 0)
+    arrivals[blackouts] = from_run + from_here + torn
 
-    add_to(edit @trial_counts[blackouts - 1], arrivals[blackouts])
+    @trial_counts[blackouts - 1] += arrivals[blackouts]
     @tally.add(recovery.tally, arrivals[blackouts])
-    add_to(edit @tally.torn, torn)
+    @tally.torn += torn
     if blackouts < @settings.depth {
       @tally.add(attempts, arrivals[blackouts])
-      add_to(edit @tally.torn, torn, attempt_count + 1)  // One more attempt is stopped at the trim.
+      @tally.torn += torn * (attempt_count + 1)  // One more attempt is stopped at the trim.
     }
   }
 

@@ -6,7 +6,7 @@ import cli
 import io
 import system
 import ./cache { Capacity }
-import ./checker { Depth, Flaw, Settings }
+import ./checker { Depth, Flaw, Settings, TooManyToCount }
 import ./dungeon { place_count }
 import ./events { Watcher }
 import ./fate { Fate }
@@ -16,7 +16,7 @@ import ./rehearsal
 import ./rule { Rule }
 import ./script { BadLine }
 import ./session
-import ./tally { Tally, TooManyToCount }
+import ./tally { Tally }
 import ./verdict
 import ./walkthrough
 

@@ -516,11 +516,32 @@ test "a terminal dims just the machinery of orders and recoveries, and makes bla
 }
 
 test "a search with too many trials to count exits with 2" with scenarios {
+  options = each("--depth 16", "--depth 20", "--depth 10 --every-byte")
   with_files(() => {
-    expect run_command("check short --depth 20") == CommandResult {
+    write_file("empty", "")
+    expect run_command("check {each("short", "empty")} {options}") == CommandResult {
       exit_code: 2,
       stderr: "wizard: that's too many trials to count, so lower --depth\n",
     }
+  })
+}
+
+test "with a rule skipped, no search is too deep" with scenarios {
+  with_files(() => {
+    write_file("a.txt", "loot\n")
+    stdout = """
+      A trial FAILED. The wizard blacked out
+        at the end of the adventure
+      and after the next recovery, gate.gold was 5 and not 0.
+
+      To watch it, type these into: wizard play --calm --memory 4 --skip commit
+      loot
+      blackout
+      wake
+
+      """
+    expect run_command("check a.txt --skip commit --every-byte --depth 20")
+      == CommandResult { exit_code: 1, stdout }
   })
 }
 

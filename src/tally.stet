@@ -2,27 +2,24 @@
 import ./events { Event, Watcher }
 import ./record { Record }
 
+// Shared recoveries let a deep search count more than an Int can hold. But in any that's allowed, a
+// run is shared by under 2^64 trials, so to outgrow this it would have to go on for centuries.
+pub type Count = i128
+
 pub data Tally {
-  torn: Int = 0,
-  redone: Int = 0,
-  already_done: Int = 0,
-  undone: Int = 0,
-  already_undone: Int = 0,
+  torn: Count = 0,
+  redone: Count = 0,
+  already_done: Count = 0,
+  undone: Count = 0,
+  already_undone: Count = 0,
 }
 
-// Shared recoveries let a deep search count more than an Int can hold.
-pub data TooManyToCount {}
-
-pub fn add_to(edit total: Int, count: Int, times: Int = 1) {
-  total = Int.of(i128(total) + i128(count) * times) else fail TooManyToCount {}
-}
-
-pub fn Tally.add(edit self, other: Tally, times: Int = 1) {
-  add_to(edit @torn, other.torn, times)
-  add_to(edit @redone, other.redone, times)
-  add_to(edit @already_done, other.already_done, times)
-  add_to(edit @undone, other.undone, times)
-  add_to(edit @already_undone, other.already_undone, times)
+pub fn Tally.add(edit self, other: Tally, times: Count = 1) {
+  @torn += other.torn * times
+  @redone += other.redone * times
+  @already_done += other.already_done * times
+  @undone += other.undone * times
+  @already_undone += other.already_undone * times
 }
 
 pub fn Tally.count(edit self, event: Event) {

@@ -1,15 +1,13 @@
 // Puts the findings of the checker and the marathon into words.
 import ./audit { Problem }
 import ./checker { Flaw, Report }
-import ./tally { Tally, add_to }
+import ./tally { Count, Tally }
 import ./wording { blackout_moment, cell_name }
 
 pub fn passed(order_count: Size, report: Report) -> List<Text> {
   orders = order_count.with_noun("order")
   writes = report.write_count.with_noun("write")
-  var trial_count = 0
-  for count in report.trial_counts { add_to(edit trial_count, count) }
-  trials = trial_count.with_commas()
+  trials = report.trial_counts.sum().text().with_commas()
   var lines: List<Text> = ["The adventure has {orders} and makes {writes}.", ""]
   for index, count in report.trial_counts {
     lines.push(row(count, "trials with {(index + 1).with_noun("blackout")}"))
@@ -18,7 +16,7 @@ pub fn passed(order_count: Size, report: Report) -> List<Text> {
   conclusion = "All {trials} trials kept every committed spell, and no trace of any other."
   lines.append([""] + tally_rows(report.tally) + ["", conclusion])
   if report.sequel_count > 0 {
-    more = report.sequel_count.with_commas()
+    more = report.sequel_count.text().with_commas()
     lines.push("So did {more} more, in which he played on after recovering and blacked out again.")
   }
 
@@ -40,7 +38,7 @@ fn tally_rows(tally: Tally) -> List<Text> {
   ]
 }
 
-fn row(count: Int, label: Str) -> Text { "{count.with_commas().pad_start(12)}  {label}" }
+fn row(count: Count, label: Str) -> Text { "{count.text().with_commas().pad_start(12)}  {label}" }
 
 pub fn failed(flaw: Flaw) -> List<Text> {
   var lines: List<Text> = ["A trial FAILED. The wizard blacked out"]
