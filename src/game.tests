@@ -1,7 +1,9 @@
 import random
 import ./dungeon { Place, Slot, place_count }
 import ./marathon
+import ./record
 import ./script
+import ./storage { Storage }
 import ./transcript { is_order, pick_commands, reads_as_machinery }
 
 const solution: [u8] = embed "../adventures/solution.txt"
@@ -289,6 +291,47 @@ test "a lesson is ruined by every wrong dungeon and no right one, and never cras
       twin = copy last_good.1
     } else if has_woken {
       last_good = (game, twin)
+    }
+  }
+}
+
+// Follows each page's stamp through redo's lines, from the one that it had in storage.
+fn expect_true_redo(shown: Str, crashed: Storage) {
+  var stamps = crashed.pages.map(page => page.lsn)
+  redo = (shown.cut_text("\nREDO.").1 else "").cut_text("\nUNDO.").0
+  for line in redo.lines() {
+    (number, some(told)) = line.trim().cut_text("  ") else continue
+    lsn = u32(number[1..].to_int() else panic("a record's line begins with its number"))
+    touch = record.touch_of(lsn, crashed.entry(lsn)) else panic("redo only tells of changes")
+    name = "{touch.cell.place.name}.{touch.cell.slot.name}"
+    edit stamp = stamps[Int(touch.cell.place)]
+    if told.starts_with("redone") {
+      expect stamp < lsn
+      stamp = lsn
+    } else if crashed.skipped == :write_ahead {
+      expect told
+        == "passed over, as its page is stamped #{stamp}: {name} should have become {touch.value}"
+    } else {
+      expect stamp >= lsn and told == "already on its page: {name} became {touch.value}"
+    }
+  }
+}
+
+test "redo only says that a page has a change if its stamp can be trusted, and else gives the stamp" (
+  other: Rule?,
+  capacity: Capacity,
+  seed: u32,
+) {
+  set_time_limit(120s)
+  var game = Game.new(capacity, skipped: each(Rule.write_ahead, other)), rng = random.new(seed)
+  var last_good = copy game
+  for typed in pick_commands(List.filled_by(300, _ => u8(rng.below(256)))) {
+    if game.is_awake() {
+      _ = game.type_in(typed)
+    } else {
+      crashed = copy game.adventure.storage
+      expect_true_redo(game.type_in("wake"), crashed)
+      if game.is_ruined { game = copy last_good } else { last_good = copy game }
     }
   }
 }
