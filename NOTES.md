@@ -60,6 +60,9 @@ With `--skip`, whatever in rules 1, 2, 3, 5 and 6 rests on the skipped rule is m
   apart from trimming it first, even if it reaches the right dungeon. No skipped rule causes that.
 - A blackout in the sequel counts toward `--depth`, so at depth 1 the wizard doesn't play on.
 - `REDO. You skip it.` and `UNDO. You skip it.` are shown even if there was nothing to redo or undo.
+- With `--skip write-ahead`, redo gives the stamp that a page has just then, in memory or else in
+  storage, and reads no page to show it. `check` still counts each change that's passed over among
+  the "changes that their pages already had".
 - A ruined game gives a malformed command its usual refusal, and exits with 1 at the end of its input
   as well as at `quit`.
 - The commands that `check --skip` prints include any of the sequel's that the wizard refuses.

@@ -88,6 +88,18 @@ undone. Without it, the gate's page is saved with its gold in mid-air, and no re
     The dungeon is RUINED.
       gate.gold is 0 and should be 5
 
+It can fool redo, too. A page is stamped with the number of its last change's record, and redo passes
+over any change up to that number. If a blackout loses the record, its number is used again, but the
+stamp stays, and redo then passes over new changes that the page never had. So in this lesson, redo
+gives the stamp that it trusted, and never says that a change is "already on its page".
+
+    $ (echo 'begin loot; step; step; step; step; cancel; flush; blackout; wake'; echo 'loot; blackout; wake') | ./wizard play --calm --skip write-ahead
+    ...
+        #4  passed over, as its page is stamped #5: gate.gold should have become 0
+    ...
+    The dungeon is RUINED.
+      gate.gold is 5 and should be 0
+
 **`commit`: a commit is written before it's announced,** so that a spell you were promised survives.
 Without it, the whole spell is only drafted, and the blackout takes it.
 
@@ -254,7 +266,8 @@ bookmark keep the rules in history.stet, ledger.stet and bookmark.stet. src/proo
 - Random adventures with repeated blackouts are compared with the model.
 - That `--skip` drops just its own rule, and that the damage crashes nothing. The simplest trial is
   compared with the plain checker's, and the commands that `check` prints are typed into the game,
-  for random adventures. The four lessons above are run as they're shown.
+  for random adventures. The four lessons above are run as they're shown, and the stamps that redo
+  gives are followed through random games.
 - The scripts in test/ hold the built program to the sizes and times in SPEC.md, and to the answers
   that it gave on a heavy load before it was tuned. slow/deep.sh runs two checks that take minutes.
 

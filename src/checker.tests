@@ -294,6 +294,11 @@ test "with a rule skipped, the flaw is the simplest of all that the plain checke
   expect_plain_report(lines, settings)
 }
 
+test "without write-ahead, the changes that redo passes over are still counted" {
+  settings = Settings { ..to_depth(1), skipped: :write_ahead }
+  expect check(script.parse("loot; flush"), settings, rehearsal.recover).tally.already_done == 3
+}
+
 test "with a rule skipped, a flaw in a recovery comes before an earlier write of its sequel" {
   settings = Settings { ..to_depth(2), capacity: 1, skipped: :write_ahead }
   expect check([], settings, rehearsal.recover) fails Flaw {

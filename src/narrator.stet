@@ -75,6 +75,10 @@ fn describe(event: Event, run_size: Int) -> Passage {
     :redone(lsn, cell, value) => machinery(numbered(lsn, "redone: {cell_name(cell)} is {value}"))
     :already_done(lsn, cell, value) =>
       machinery(numbered(lsn, "already on its page: {cell_name(cell)} became {value}"))
+    :passed_over(lsn, cell, value, stamp) => {
+      missed = "{cell_name(cell)} should have become {value}"
+      machinery(numbered(lsn, "passed over, as its page is stamped #{stamp}: {missed}"))
+    }
     :overtaken(count) => aside("those overwrite {count.with_noun("earlier change")}")
     :undo_skipped => told("UNDO. You skip it.")
     :undo_began(0) => told("UNDO. No spell was left unfinished.")

@@ -447,6 +447,9 @@ inline fn redo_change(
     }
 
     Watcher.see(:redone(lsn, cell, value))
+  } else if storage.skipped == :write_ahead {
+    // The stamp may be from a record that was lost, and whose number has been used again.
+    Watcher.see(:passed_over(lsn, cell, value, cache.stamp(storage, cell.place)))
   } else {
     Watcher.see(:already_done(lsn, cell, value))
   }
