@@ -562,6 +562,26 @@ test "--skip names its four rules in the help, and when it refuses any other" wi
   })
 }
 
+test "any option that's given twice is refused by name, even with the same value" with scenarios {
+  (command, name, first, second) = each(
+    ("play --calm", "--skip", " commit", " undo"),
+    ("play", "--calm", "", ""),
+    ("play", "--seed", " 1", "=1"),
+    ("play", "--memory", "=4", " 5"),
+    ("check short", "--depth", " 1", " 1"),
+    ("check short", "--every-byte", "", ""),
+    ("check short", "--memory", " 4", " 5"),
+    ("check short", "--skip", "=undo", "=undo"),
+    ("marathon", "--records", " 5", " 6"),
+    ("marathon --records 5", "--memory", " 13", " 1"),
+    ("marathon --records 5", "--seed", " -1", " 1"),
+  )
+  with_files(() => {
+    expect run_command("{command} {name}{first} {name}{second}", input: "")
+      == CommandResult { exit_code: 2, stderr: "wizard: {name} was given twice (see --help)\n" }
+  })
+}
+
 // Returns what a calm lesson prints after its opening.
 fn lesson_answers(rule: Str, input: Str, exit_code: Int) -> Text {
   opening = run_command("play --calm", input: "").stdout
