@@ -66,4 +66,6 @@ With `--skip`, whatever in rules 1, 2, 3, 5 and 6 rests on the skipped rule is m
 - A ruined game gives a malformed command its usual refusal, and exits with 1 at the end of its input
   as well as at `quit`.
 - The commands that `check --skip` prints include any of the sequel's that the wizard refuses.
+- An option that's given twice is refused even if it's a flag, or has the same value both times. But
+  `--help` shows the help at once, so nothing after it is refused, nor a repeated flag before it.
 - `--records` goes up to four billion, if memory has room for them.

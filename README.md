@@ -12,7 +12,8 @@ Carry 120 gold to the gate to win.
     ./wizard check             # black out at every write of an adventure, and of each recovery
     ./wizard marathon          # recover from a million records
 
-Each command has a `--help`. The exit code is 1 if a recovery went wrong, and 2 for bad input.
+Each command has a `--help`. The exit code is 1 if a recovery went wrong, and 2 for bad input,
+such as an option that's given twice.
 
 In the game and in an adventure, `;` separates commands, and `#` begins a comment unless a digit
 comes directly after it. `#2` is how the game names a record, so a command such as `cancel #2` does

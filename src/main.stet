@@ -57,7 +57,7 @@ Check is cli.Cli { skip as "--skip RULE" }
 Marathon is cli.Cli
 
 fn main() -> u8 {
-  options = cli.read<Options>("wizard") catch e { return cli.report(e) }
+  options = read_options() catch e { return cli.report(e) }
   run(options.command else :play(Play {})) catch failure {
     match failure {
       BadLine(bad) =>
@@ -66,6 +66,21 @@ fn main() -> u8 {
       io.Error(e) => io.report(2, "wizard: {e}")
     }
   }
+}
+
+fn read_options() -> Options {
+  options = cli.read<Options>("wizard", reject_repeats: true)
+
+  // That only rejects an option with a value, so a flag could still be there twice.
+  var flags = Set<Text>()
+  for word in Env.args() {
+    if word == "--" { break }
+    if word.starts_with("--") and not flags.add(word) {
+      fail cli.invalid("wizard", "{system.unquoted_line(word)} was given twice")
+    }
+  }
+
+  options
 }
 
 fn run(command: Command) -> u8 {

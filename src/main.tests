@@ -582,6 +582,17 @@ test "any option that's given twice is refused by name, even with the same value
   })
 }
 
+test "an adventure's name isn't taken for a repeated option" with scenarios {
+  with_files(() => {
+    for name in ["check", "--every-byte"] {
+      write_file(name, "checkpoint\n")
+      expect run_command("check --depth 1 --every-byte -- {name}").exit_code == 0
+    }
+
+    expect run_command("check check --depth 1 --memory 1").exit_code == 0
+  })
+}
+
 // Returns what a calm lesson prints after its opening.
 fn lesson_answers(rule: Str, input: Str, exit_code: Int) -> Text {
   opening = run_command("play --calm", input: "").stdout
