@@ -1,33 +1,30 @@
 # Notes
 
 ## Rules that must always hold
-With `--skip`, whatever in rules 1, 2, 3, 5 and 6 rests on the skipped rule is meant to break.
+With `--skip`, whatever in rules 1, 2, 4 and 5 rests on the skipped rule is meant to break.
 
-1. A spell that I was told is committed survives every blackout, whole.
-2. Any other spell leaves no trace in the dungeon.
-3. Recovery reaches the same dungeon however often it's interrupted, and undoes no change twice.
-4. A half-written final record is recognised and discarded, and a whole one never is.
-5. No page reaches storage before the notebook's records of its changes do.
-6. Spells that are under way together act as if they were cast one at a time, in the order of
+1. A spell that I was told is committed survives every blackout whole, and any other leaves no trace
+   in the dungeon.
+2. Recovery reaches the same dungeon however often it's interrupted, and undoes no change twice.
+3. A half-written final record is recognised and discarded, and a whole one never is.
+4. No page reaches storage before the notebook's records of its changes do.
+5. Spells that are under way together act as if they were cast one at a time, in the order of
    their commits. No gold or goblin is made or lost, and no door is open from one side only.
-7. The checker tries every write, and never passes a recovery that reached the wrong dungeon.
-   Trials share a recovery only where it has seen, or it's proved, that they would make the same
-   writes and end alike.
-8. No command is carried out with its number dropped, in the game or in `check`: one with a `#`
-   directly before a digit is refused.
-9. However long a recovery is, I see all of it, and its pauses cost me 3 seconds at most.
-10. `--skip` drops the one rule that it names, and nothing else. Without it, none is ever dropped.
-11. With a rule skipped, every wrong dungeon after a `wake` is called ruined, no right one is, and no
-    damage crashes the game or `check`.
-12. The commands that `check --skip` prints always ruin that game at their last `wake`, and no
-    sooner, with the same first wrong number.
-13. `flush PLACE` changes no other page, in memory or in storage, and never changes what `look` shows
-    unless he blacks out.
-14. A plain `flush` writes every dirty page, in the order of their positions in his memory, which
-    `flush PLACE` never changes.
-15. `check` never passes an adventure with orders hidden behind a carriage return.
-16. With all 13 pages, no seed makes a marathon much slower or larger than another.
-17. `check` never refuses to count once it has begun its trials.
+6. `check` tries every write, never passes a recovery that reached the wrong dungeon, and never
+   refuses to count once it has begun. Trials share a recovery only where it has seen, or it's
+   proved, that they would make the same writes and end alike.
+7. A comment never swallows part of an order unnoticed. The game and `check` refuse a command with a
+   `#` directly before a digit, and `check` never passes an adventure with orders hidden behind a
+   carriage return.
+8. However long a recovery is, I see all of it, and its pauses cost me 3 seconds at most.
+9. `--skip` drops the one rule that it names, and nothing else. Without it, none is ever dropped.
+10. With a rule skipped, every wrong dungeon after a `wake` is called ruined, no right one is, and no
+    damage crashes the game or `check`. The commands that `check --skip` prints ruin that game at
+    their last `wake`, and no sooner, with the same first wrong number.
+11. `flush` writes every dirty page, in the order of their positions in his memory. `flush PLACE`
+    changes neither that order nor any other page, in memory or in storage, and never changes what
+    `look` shows unless he blacks out.
+12. With all 13 pages, no seed makes a marathon much slower or larger than another.
 
 ## Other rules that a player would notice
 - A spell is aimed from the room where it's begun, and carries on there if the wizard leaves.
@@ -37,18 +34,17 @@ With `--skip`, whatever in rules 1, 2, 3, 5 and 6 rests on the skipped rule is m
 - A spell that has to wait stays under way until it's stepped again. In a deadlock, whichever of the
   spells is stepped first fizzles.
 - `step`, `finish` and `cancel` apply to every spell under way, oldest first, unless one is named.
-- `cancel # 2` and `cancel ##2` are a plain `cancel` and a comment, so they name no spell.
 - A spell with several reasons to fizzle gives one: the door before goblins, and goblins before gold.
 - A spell that changes nothing, such as `drop 0`, still begins and commits.
 - If a blackout loses a spell's first record, its number is used again.
 - Goblins snatch half of a room's gold, rounded down, and drop it in the room that they're shooed to.
-- Unless a rule is skipped, the game is won at the gate once the purse holds 120 gold and no spell has
-  it locked.
+- The game isn't won while a spell has the purse locked, however much it holds.
 - Looking at anything reads no page into memory and writes nothing. `look` shows unfinished spells' work.
 - A terminal dims the details of spells and recoveries, but nothing that the player asks to see.
 - If the system ends one of `wake`'s pauses late, that comes off the next. Only the last can overrun.
-- Unless the game is calm, a blackout comes after 30 to 75 writes, and one recovery in four is
-  interrupted. `doom` replaces the next blackout, and `blackout` leaves it waiting.
+- Unless the game is calm, a blackout comes after 30 to 75 writes. `doom` replaces the one that's
+  waiting, and `blackout` leaves it waiting. Only if none is waiting at a `wake` is one recovery in
+  four interrupted.
 - `flush PLACE` takes a page's whole name. Any other words get `Which page?`, even if he's out cold.
 - The echo of a command shows each tab, form feed or carriage return between words as one space, as
   `check --skip` prints it, and any other control character as U+FFFD.
@@ -56,13 +52,10 @@ With `--skip`, whatever in rules 1, 2, 3, 5 and 6 rests on the skipped rule is m
 - A damaged record anywhere but at the end can only come from a bug, so reading one stops the program.
 - `check` reports an order that the wizard refuses before it tries any blackout. A line that can't be
   read, even a later one, is reported before that.
-- `check` fails a recovery that does anything differently for a torn record than for a lost one,
-  apart from trimming it first, even if it reaches the right dungeon. No skipped rule causes that.
 - A blackout in the sequel counts toward `--depth`, so at depth 1 the wizard doesn't play on.
 - `REDO. You skip it.` and `UNDO. You skip it.` are shown even if there was nothing to redo or undo.
-- With `--skip write-ahead`, redo gives the stamp that a page has just then, in memory or else in
-  storage, and reads no page to show it. `check` still counts each change that's passed over among
-  the "changes that their pages already had".
+- With `--skip write-ahead`, the stamp that redo gives is the page's just then, in memory or else in
+  storage, and it reads no page to show it.
 - A ruined game gives a malformed command its usual refusal, and exits with 1 at the end of its input
   as well as at `quit`.
 - The commands that `check --skip` prints include any of the sequel's that the wizard refuses.

@@ -140,9 +140,11 @@ peace. These trials are counted on a line of their own.
 
 Trials that leave the very same storage share one run of recovery. Every tear gets a run of its own,
 which has to begin by trimming the record. It then has to make the same writes, and end with the same
-mind, as the run for which that record was lost. Only then do the two share their interruptions. The
-counts that `check` prints are exactly what running each trial separately would give. Each level of
-`--depth` takes about six times as long as the one before.
+mind, as the run for which that record was lost, or it fails even with the right dungeon. Only then do
+the two share their interruptions. The counts that `check` prints are exactly what running each trial
+separately would give. With `--skip write-ahead`, a change that redo passes over counts among the
+"changes that their pages already had". Each level of `--depth` takes about six times as long as the
+one before.
 
 To check your own adventure, name its file, as in `./wizard check adventures/solution.txt`. It may
 use the game's commands for moving, spells, `flush`, `flush PLACE` and `checkpoint`.
