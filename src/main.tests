@@ -168,11 +168,18 @@ test "check and play find the same orders in a file, however it was typed and sa
   })
 }
 
-// Returns what a game prints after its opening.
-fn answers(input: Str, options: Str = "--calm") -> Text {
-  opening = run_command("play {options}", input: "").stdout
-  result = run_command("play {options}", input: input)
-  expect result.exit_code == 0 and result.stdout.starts_with(opening)
+// Returns what a game prints after its opening. With a rule to `skip`, the opening has to be the
+// usual one and a line that names the rule.
+fn answers(input: Str, options: Str = "--calm", skip: Str? = none, exit_code: Int = 0) -> Text {
+  var arguments = "play {options}"
+  var opening = run_command(arguments, input: "").stdout
+  if skip is some(rule) {
+    arguments.add(" --skip {rule}")
+    opening.add("This is a lesson, and can't be won: you skip {rule}.\n")
+  }
+
+  result = run_command(arguments, input: input)
+  expect result.exit_code == exit_code and result.stdout.starts_with(opening)
   result.stdout[opening.size..]
 }
 
@@ -593,15 +600,6 @@ test "an adventure's name isn't taken for a repeated option" with scenarios {
   })
 }
 
-// Returns what a calm lesson prints after its opening.
-fn lesson_answers(rule: Str, input: Str, exit_code: Int) -> Text {
-  opening = run_command("play --calm", input: "").stdout
-    + "This is a lesson, and can't be won: you skip {rule}.\n"
-  result = run_command("play --calm --skip {rule}", input: input)
-  expect result.exit_code == exit_code and result.stdout.starts_with(opening)
-  result.stdout[opening.size..]
-}
-
 test "without write-ahead, a page's stamp can hide harm until a later wake" with scenarios {
   input = """
     begin loot; step; step; step; step; cancel; flush
@@ -610,7 +608,7 @@ test "without write-ahead, a page's stamp can hide harm until a later wake" with
     storage; loot
     """
   with_files(() => {
-    expect lesson_answers("write-ahead", input, exit_code: 1) == """
+    expect answers(input, skip: "write-ahead", exit_code: 1) == """
 
       > begin loot
           #1  spell 1 begins: loot, from the gate
@@ -726,7 +724,7 @@ test "without write-ahead, a page's stamp can hide harm until a later wake" with
 test "without write-ahead, redo gives the stamp of a page that it doesn't read" with scenarios {
   input = "quiet; loot; east; flush gate; loot; flush hall; checkpoint\nblackout; wake; memory\n"
   with_files(() => {
-    expect lesson_answers("write-ahead", input, exit_code: 0).ends_with("""
+    expect answers(input, skip: "write-ahead").ends_with("""
       > wake
       You wake on a cold floor, with no idea how you got there. There's a notebook.
       ANALYSIS. You read from the bookmarked checkpoint, #14, to #16.
@@ -772,7 +770,7 @@ test "without commit, a spell survives only if something else wrote its record" 
     notebook 3; quit
     """
   with_files(() => {
-    expect lesson_answers("commit", input, exit_code: 1) == """
+    expect answers(input, skip: "commit", exit_code: 1) == """
 
       > loot
           #1  spell 1 begins: loot, from the gate
@@ -902,7 +900,7 @@ test "without redo, play goes on if the pages had every change" with scenarios {
     drop 1
     """
   with_files(() => {
-    expect lesson_answers("redo", input, exit_code: 0) == """
+    expect answers(input, skip: "redo") == """
 
       > loot
           #1  spell 1 begins: loot, from the gate
@@ -983,7 +981,7 @@ test "without undo, a cancel still undoes, but half a walk loses the wizard" wit
     look; wake; cancel #1; memory
     """
   with_files(() => {
-    expect lesson_answers("undo", input, exit_code: 1) == """
+    expect answers(input, skip: "undo", exit_code: 1) == """
 
       > begin loot
           #1  spell 1 begins: loot, from the gate
@@ -1540,7 +1538,7 @@ test "flush refuses any words but one page's name" with scenarios {
 test "it's too late to flush a page in a ruined game" with scenarios {
   input = "loot; flush purse; blackout; wake\nflush gate\n"
   with_files(() => {
-    expect lesson_answers("redo", input, exit_code: 1) == """
+    expect answers(input, skip: "redo", exit_code: 1) == """
 
       > loot
           #1  spell 1 begins: loot, from the gate
