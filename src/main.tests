@@ -5,7 +5,7 @@ import server/scenarios {
 import sim
 import tasks
 import ./adventure { Adventure }
-import ./transcript { is_order, pick_commands, reads_as_machinery }
+import ./transcript { is_order, pick_commands, reads_as_machinery, recorded }
 
 fn with_files(scene: fn()) {
   files = [("short", "checkpoint\n"), ("typo", "loot\nlot\n"), ("wall", "# Oops.\nnorth\n")]
@@ -46,23 +46,9 @@ test "check refuses an adventure whose lines end in a bare carriage return" with
 test "check allows a carriage return between words, or with only blanks after it" with scenarios {
   with_files(() => {
     write_file("a.txt", "# Windows\r\ndrop\r0 # nothing\r \t\r\n# the end\r")
-    stdout = """
-      The adventure has 1 order and makes 2 writes.
-
-                15  trials with 1 blackout
-               301  trials with 2 blackouts
-
-               492  torn records found
-                 0  changes redone
-                 0  changes that their pages already had
-                 0  changes undone
-                 0  undos resumed from a compensation record
-
-      All 316 trials kept every committed spell, and no trace of any other.
-      So did 1,005 more, in which he played on after recovering and blacked out again.
-
-      """
-    expect run_command("check a.txt") == CommandResult { exit_code: 0, stdout }
+    result = run_command("check a.txt")
+    expect result.stdout.contains("The adventure has 1 order and")
+    expect result == CommandResult { exit_code: 0, stdout: recorded("check_returns") }
   })
 }
 
@@ -186,23 +172,9 @@ fn answers(input: Str, options: Str = "--calm", skip: Str? = none, exit_code: In
 test "cancel #2 is refused, and cancels nothing" with scenarios {
   with_files(() => {
     shown = answers("begin loot; begin open south; step\ncancel #2\nspells\ncancel 2\n")
-    expect shown.ends_with("""
-      > cancel #2
-      Write the number without a #.
-
-      > spells
-      Spell 1 (loot, from the gate) has taken 1 of its 4 steps.
-        It has locked gate.goblins.
-        Next it needs gate.gold.
-      Spell 2 (open, from the gate) has taken 1 of its 4 steps.
-        It has locked gate.south.
-        It's waiting for spell 1 to free gate.goblins.
-
-      > cancel 2
-      Spell 2 fizzles: you let it go.
-          #3  spell 2 ends, wholly undone
-
-      """)
+    expect shown.contains("> cancel #2\nWrite the number without a #.\n")
+    expect shown.contains("> cancel 2\nSpell 2 fizzles: you let it go.\n")
+    expect shown.ends_with(recorded("hashed_cancel"))
   })
 }
 
@@ -215,29 +187,10 @@ test "a # before a digit spoils just its own command, awake or not, and any othe
     blackout; notebook #3; wake #4 # now
     """
   with_files(() => {
-    expect answers(input).ends_with("""
-      > finish#1
-      Write the number without a #.
-
-      > step 1
-      Done.
-
-      > spells
-      Spell 1 (loot, from the gate) has taken 1 of its 4 steps.
-        It has locked gate.goblins.
-        Next it needs gate.gold.
-
-      > blackout
-      *** You BLACK OUT, on purpose. ***
-      You're out cold. Type "wake", or first "look" at what's in "storage".
-
-      > notebook #3
-      Write the number without a #.
-
-      > wake #4
-      Write the number without a #.
-
-      """)
+    shown = answers(input)
+    expect shown.contains("> finish#1\nWrite the number without a #.\n\n> step 1\nDone.\n")
+    expect shown.contains("> wake #4\nWrite the number without a #.\n")
+    expect shown.ends_with(recorded("hashes"))
   })
 }
 
@@ -536,19 +489,9 @@ test "a search with too many trials to count exits with 2" with scenarios {
 test "with a rule skipped, no search is too deep" with scenarios {
   with_files(() => {
     write_file("a.txt", "loot\n")
-    stdout = """
-      A trial FAILED. The wizard blacked out
-        at the end of the adventure
-      and after the next recovery, gate.gold was 5 and not 0.
-
-      To watch it, type these into: wizard play --calm --memory 4 --skip commit
-      loot
-      blackout
-      wake
-
-      """
-    expect run_command("check a.txt --skip commit --every-byte --depth 20")
-      == CommandResult { exit_code: 1, stdout }
+    result = run_command("check a.txt --skip commit --every-byte --depth 20")
+    expect result.stdout.contains("A trial FAILED.")
+    expect result == CommandResult { exit_code: 1, stdout: recorded("check_skip_deepest") }
   })
 }
 
@@ -608,158 +551,21 @@ test "without write-ahead, a page's stamp can hide harm until a later wake" with
     storage; loot
     """
   with_files(() => {
-    expect answers(input, skip: "write-ahead", exit_code: 1) == """
-
-      > begin loot
-          #1  spell 1 begins: loot, from the gate
-
-      > step
-              you read the gate page
-              spell 1 finds that gate.goblins is 0
-
-      > step
-              spell 1 finds that gate.gold is 5
-
-      > step
-          #2  spell 1 changes gate.gold 5 -> 0 (previous #1)
-
-      > step
-              you read the purse page
-          #3  spell 1 changes purse.gold 0 -> 5 (previous #2)
-
-      > cancel
-      Spell 1 fizzles: you let it go.
-          #4  spell 1 compensates for #3: purse.gold back to 0 (next #2)
-          #5  spell 1 compensates for #2: gate.gold back to 5 (next #1)
-          #6  spell 1 ends, wholly undone
-
-      > flush
-              you WRITE the gate page, as of #5
-              you WRITE the purse page, as of #4
-
-      > blackout
-      *** You BLACK OUT, on purpose. ***
-      You're out cold. Type "wake", or first "look" at what's in "storage".
-
-      > wake
-      You wake on a cold floor, with no idea how you got there. There's a notebook.
-      ANALYSIS. The notebook is blank.
-      REDO. Every page is up to date.
-      UNDO. No spell was left unfinished.
-      CHECKPOINT. You note where things stand, to have less to read next time.
-          #1  checkpoint begins (the next spell will be 1)
-          #2  checkpoint ends
-              you WRITE #1 to #2 in the notebook
-              you WRITE the bookmark, at #1
-      It all comes back to you.
-      +-------------+
-      | gate        |
-      | @ $5
-      |             |
-      +-----###-----+
-      @ you   $ gold   g goblin   # shut door   ? door open from one side only
-      You're at the gate. Daylight falls through a rusted portcullis.
-      Here: 5 gold, 0 goblins. Doors: east (open), south (shut).
-      Your purse holds 0 gold.
-
-      > loot
-          #3  spell 1 begins: loot, from the gate
-              you read the gate page
-              spell 1 finds that gate.goblins is 0
-              spell 1 finds that gate.gold is 5
-          #4  spell 1 changes gate.gold 5 -> 0 (previous #3)
-              you read the purse page
-          #5  spell 1 changes purse.gold 0 -> 5 (previous #4)
-          #6  spell 1 commits
-              you WRITE #3 to #6 in the notebook
-      The gate's gold flies into your purse. Spell 1 is committed.
-
-      > blackout
-      *** You BLACK OUT, on purpose. ***
-      You're out cold. Type "wake", or first "look" at what's in "storage".
-
-      > wake
-      You wake on a cold floor, with no idea how you got there. There's a notebook.
-      ANALYSIS. You read from the bookmarked checkpoint, #1, to #6.
-              the gate page may lack changes from #4 on
-              the purse page may lack changes from #5 on
-      REDO. You repeat history from #4, committed or not.
-              you read the gate page
-          #4  passed over, as its page is stamped #5: gate.gold should have become 0
-              you read the purse page
-          #5  redone: purse.gold is 5
-      UNDO. No spell was left unfinished.
-      CHECKPOINT. You note where things stand, to have less to read next time.
-          #7  checkpoint begins (the next spell will be 2)
-          #8  checkpoint: the purse page is dirty, since #5
-          #9  checkpoint ends
-              you WRITE #7 to #9 in the notebook
-              you WRITE the bookmark, at #7
-      The dungeon is RUINED.
-        gate.gold is 5 and should be 0
-
-      > storage
-      Storage has these pages, each as of the last record that it took in.
-        gate        #5  gold=5 east=1 wizard=1 seen=1
-        hall        #0  gold=10 south=1 west=1
-        library     #0  gold=5
-        tower       #0  gold=15
-        cellar      #0  gold=10 south=1
-        well        #0  gold=8 goblins=1 north=1
-        crypt       #0  gold=16 goblins=2
-        armory      #0  gold=12 goblins=1
-        kennel      #0  gold=4 goblins=2 north=1
-        forge       #0  gold=10
-        grotto      #0  gold=5
-        vault       #0  gold=50 goblins=3
-        purse       #4  gold=0
-
-      > loot
-      It's too late for that.
-
-      """
+    shown = answers(input, skip: "write-ahead", exit_code: 1)
+    expect shown.contains("It all comes back to you.")
+    expect shown.contains("#4  passed over, as its page is stamped #5:")
+    expect shown.contains("RUINED.\n  gate.gold is 5 and should be 0\n")
+    expect shown == recorded("skip_write_ahead_hidden_harm")
   })
 }
 
 test "without write-ahead, redo gives the stamp of a page that it doesn't read" with scenarios {
   input = "quiet; loot; east; flush gate; loot; flush hall; checkpoint\nblackout; wake; memory\n"
   with_files(() => {
-    expect answers(input, skip: "write-ahead").ends_with("""
-      > wake
-      You wake on a cold floor, with no idea how you got there. There's a notebook.
-      ANALYSIS. You read from the bookmarked checkpoint, #14, to #16.
-              the purse page may lack changes from #3 on
-      REDO. You repeat history from #3, committed or not.
-              you read the purse page
-          #3  redone: purse.gold is 5
-          #6  passed over, as its page is stamped #6: gate.wizard should have become 0
-          #7  passed over, as its page is stamped #11: hall.wizard should have become 1
-          #8  passed over, as its page is stamped #11: hall.seen should have become 1
-         #11  passed over, as its page is stamped #11: hall.gold should have become 0
-         #12  redone: purse.gold is 15
-      UNDO. No spell was left unfinished.
-      CHECKPOINT. You note where things stand, to have less to read next time.
-         #17  checkpoint begins (the next spell will be 4)
-         #18  checkpoint: the purse page is dirty, since #3
-         #19  checkpoint ends
-              you WRITE #17 to #19 in the notebook
-              you WRITE the bookmark, at #17
-      It all comes back to you.
-      +-------------+-------------+
-      | gate        | hall        |
-      |               @           #
-      |             |             |
-      +-----###-----+-----   -----+
-      @ you   $ gold   g goblin   # shut door   ? door open from one side only
-      You're at the hall. A long table is laid for a feast that everyone forgot.
-      Here: 0 gold, 0 goblins. Doors: east (shut), south (open), west (open).
-      Your purse holds 15 gold.
-
-      > memory
-      You remember 1 of at most 4 pages.
-        purse      #12  gold=15 (dirty since #3)
-
-      """)
+    shown = answers(input, skip: "write-ahead")
+    expect shown.contains("#7  passed over, as its page is stamped #11: hall.wizard")
+    expect shown.contains("You remember 1 of at most 4 pages.\n  purse ")
+    expect shown.ends_with(recorded("skip_write_ahead_unread_page"))
   })
 }
 
@@ -770,126 +576,10 @@ test "without commit, a spell survives only if something else wrote its record" 
     notebook 3; quit
     """
   with_files(() => {
-    expect answers(input, skip: "commit", exit_code: 1) == """
-
-      > loot
-          #1  spell 1 begins: loot, from the gate
-              you read the gate page
-              spell 1 finds that gate.goblins is 0
-              spell 1 finds that gate.gold is 5
-          #2  spell 1 changes gate.gold 5 -> 0 (previous #1)
-              you read the purse page
-          #3  spell 1 changes purse.gold 0 -> 5 (previous #2)
-          #4  spell 1 commits
-      The gate's gold flies into your purse. Spell 1 is committed.
-
-      > checkpoint
-          #5  checkpoint begins (the next spell will be 2)
-          #6  checkpoint: the gate page is dirty, since #2
-          #7  checkpoint: the purse page is dirty, since #3
-          #8  checkpoint ends
-              you WRITE #1 to #8 in the notebook
-              you WRITE the bookmark, at #5
-
-      > blackout
-      *** You BLACK OUT, on purpose. ***
-      You're out cold. Type "wake", or first "look" at what's in "storage".
-
-      > wake
-      You wake on a cold floor, with no idea how you got there. There's a notebook.
-      ANALYSIS. You read from the bookmarked checkpoint, #5, to #8.
-              the gate page may lack changes from #2 on
-              the purse page may lack changes from #3 on
-      REDO. You repeat history from #2, committed or not.
-              you read the gate page
-          #2  redone: gate.gold is 0
-              you read the purse page
-          #3  redone: purse.gold is 5
-      UNDO. No spell was left unfinished.
-      CHECKPOINT. You note where things stand, to have less to read next time.
-          #9  checkpoint begins (the next spell will be 2)
-         #10  checkpoint: the gate page is dirty, since #2
-         #11  checkpoint: the purse page is dirty, since #3
-         #12  checkpoint ends
-              you WRITE #9 to #12 in the notebook
-              you WRITE the bookmark, at #9
-      It all comes back to you.
-      +-------------+
-      | gate        |
-      | @
-      |             |
-      +-----###-----+
-      @ you   $ gold   g goblin   # shut door   ? door open from one side only
-      You're at the gate. Daylight falls through a rusted portcullis.
-      Here: 0 gold, 0 goblins. Doors: east (open), south (shut).
-      Your purse holds 5 gold.
-
-      > east
-         #13  spell 2 begins: walk, from the gate
-              spell 2 finds that gate.east is 1
-         #14  spell 2 changes gate.wizard 1 -> 0 (previous #13)
-              you read the hall page
-         #15  spell 2 changes hall.wizard 0 -> 1 (previous #14)
-         #16  spell 2 changes hall.seen 0 -> 1 (previous #15)
-         #17  spell 2 commits
-      You walk east. Spell 2 is committed.
-      +-------------+-------------+
-      | gate        | hall        |
-      |               @ $10       #
-      |             |             |
-      +-----###-----+-----   -----+
-      @ you   $ gold   g goblin   # shut door   ? door open from one side only
-      You're at the hall. A long table is laid for a feast that everyone forgot.
-      Here: 10 gold, 0 goblins. Doors: east (shut), south (open), west (open).
-      Your purse holds 5 gold.
-
-      > notebook 1
-      The notebook has 12 whole records in storage.
-         #12  checkpoint ends
-      These are only drafts in your head, and a blackout would lose them:
-         #13  spell 2 begins: walk, from the gate
-         #14  spell 2 changes gate.wizard 1 -> 0 (previous #13)
-         #15  spell 2 changes hall.wizard 0 -> 1 (previous #14)
-         #16  spell 2 changes hall.seen 0 -> 1 (previous #15)
-         #17  spell 2 commits
-
-      > blackout
-      *** You BLACK OUT, on purpose. ***
-      You're out cold. Type "wake", or first "look" at what's in "storage".
-
-      > wake
-      You wake on a cold floor, with no idea how you got there. There's a notebook.
-      ANALYSIS. You read from the bookmarked checkpoint, #9, to #12.
-              the gate page may lack changes from #2 on
-              the purse page may lack changes from #3 on
-      REDO. You repeat history from #2, committed or not.
-              you read the gate page
-          #2  redone: gate.gold is 0
-              you read the purse page
-          #3  redone: purse.gold is 5
-      UNDO. No spell was left unfinished.
-      CHECKPOINT. You note where things stand, to have less to read next time.
-         #13  checkpoint begins (the next spell will be 2)
-         #14  checkpoint: the gate page is dirty, since #2
-         #15  checkpoint: the purse page is dirty, since #3
-         #16  checkpoint ends
-              you WRITE #13 to #16 in the notebook
-              you WRITE the bookmark, at #13
-      The dungeon is RUINED.
-        gate.wizard is 1 and should be 0
-        hall.wizard is 0 and should be 1
-        hall.seen is 0 and should be 1
-
-      > notebook 3
-      The notebook has 16 whole records in storage.
-         #14  checkpoint: the gate page is dirty, since #2
-         #15  checkpoint: the purse page is dirty, since #3
-         #16  checkpoint ends
-
-      > quit
-      You close the notebook.
-
-      """
+    shown = answers(input, skip: "commit", exit_code: 1)
+    expect shown.contains("#3  redone: purse.gold is 5")
+    expect shown.contains("RUINED.\n  gate.wizard is 1 and should be 0\n")
+    expect shown == recorded("skip_commit")
   })
 }
 
@@ -900,77 +590,10 @@ test "without redo, play goes on if the pages had every change" with scenarios {
     drop 1
     """
   with_files(() => {
-    expect answers(input, skip: "redo") == """
-
-      > loot
-          #1  spell 1 begins: loot, from the gate
-              you read the gate page
-              spell 1 finds that gate.goblins is 0
-              spell 1 finds that gate.gold is 5
-          #2  spell 1 changes gate.gold 5 -> 0 (previous #1)
-              you read the purse page
-          #3  spell 1 changes purse.gold 0 -> 5 (previous #2)
-          #4  spell 1 commits
-              you WRITE #1 to #4 in the notebook
-      The gate's gold flies into your purse. Spell 1 is committed.
-
-      > begin drop 2
-          #5  spell 2 begins: drop, from the gate
-
-      > step
-              spell 2 finds that purse.gold is 5
-
-      > step
-          #6  spell 2 changes purse.gold 5 -> 3 (previous #5)
-
-      > flush
-              you WRITE the gate page, as of #2
-              you WRITE #5 to #6 in the notebook
-              you WRITE the purse page, as of #6
-
-      > blackout
-      *** You BLACK OUT, on purpose. ***
-      You're out cold. Type "wake", or first "look" at what's in "storage".
-
-      > wake
-      You wake on a cold floor, with no idea how you got there. There's a notebook.
-      ANALYSIS. There's no bookmark, so you read it all, from #1 to #6.
-              spell 2 never committed, and got as far as #6
-              the gate page may lack changes from #2 on
-              the purse page may lack changes from #3 on
-      REDO. You skip it.
-      UNDO. You take back 1 unfinished spell, newest change first.
-              you read the purse page
-          #7  spell 2 compensates for #6: purse.gold back to 5 (next #5)
-          #8  spell 2 ends, wholly undone
-      CHECKPOINT. You note where things stand, to have less to read next time.
-          #9  checkpoint begins (the next spell will be 3)
-         #10  checkpoint: the purse page is dirty, since #7
-         #11  checkpoint ends
-              you WRITE #7 to #11 in the notebook
-              you WRITE the bookmark, at #9
-      It all comes back to you.
-      +-------------+
-      | gate        |
-      | @
-      |             |
-      +-----###-----+
-      @ you   $ gold   g goblin   # shut door   ? door open from one side only
-      You're at the gate. Daylight falls through a rusted portcullis.
-      Here: 0 gold, 0 goblins. Doors: east (open), south (shut).
-      Your purse holds 5 gold.
-
-      > drop 1
-         #12  spell 3 begins: drop, from the gate
-              spell 3 finds that purse.gold is 5
-         #13  spell 3 changes purse.gold 5 -> 4 (previous #12)
-              you read the gate page
-         #14  spell 3 changes gate.gold 0 -> 1 (previous #13)
-         #15  spell 3 commits
-              you WRITE #12 to #15 in the notebook
-      At the gate, 1 gold clatters to the floor. Spell 3 is committed.
-
-      """
+    shown = answers(input, skip: "redo")
+    expect shown.contains("REDO. You skip it.")
+    expect shown.contains("Spell 3 is committed.")
+    expect shown == recorded("skip_redo")
   })
 }
 
@@ -981,77 +604,10 @@ test "without undo, a cancel still undoes, but half a walk loses the wizard" wit
     look; wake; cancel #1; memory
     """
   with_files(() => {
-    expect answers(input, skip: "undo", exit_code: 1) == """
-
-      > begin loot
-          #1  spell 1 begins: loot, from the gate
-
-      > step
-              you read the gate page
-              spell 1 finds that gate.goblins is 0
-
-      > step
-              spell 1 finds that gate.gold is 5
-
-      > step
-          #2  spell 1 changes gate.gold 5 -> 0 (previous #1)
-
-      > cancel
-      Spell 1 fizzles: you let it go.
-          #3  spell 1 compensates for #2: gate.gold back to 5 (next #1)
-          #4  spell 1 ends, wholly undone
-
-      > doom 7
-      Your head swims. You have 6 good writes left in you.
-
-      > east
-          #5  spell 2 begins: walk, from the gate
-              spell 2 finds that gate.east is 1
-          #6  spell 2 changes gate.wizard 1 -> 0 (previous #5)
-              you read the hall page
-          #7  spell 2 changes hall.wizard 0 -> 1 (previous #6)
-          #8  spell 2 changes hall.seen 0 -> 1 (previous #7)
-          #9  spell 2 commits
-              you WRITE #1 to #6 in the notebook
-      *** You BLACK OUT, while writing record #7, after 16 of its 32 bytes. ***
-      You're out cold. Type "wake", or first "look" at what's in "storage".
-
-      > wake
-      You wake on a cold floor, with no idea how you got there. There's a notebook.
-      Record #7 is half-written: its 16 bytes can't pass the checksum.
-              you WRITE a line through it
-      ANALYSIS. There's no bookmark, so you read it all, from #1 to #6.
-              spell 2 never committed, and got as far as #6
-              the gate page may lack changes from #2 on
-      REDO. You repeat history from #2, committed or not.
-              you read the gate page
-          #2  redone: gate.gold is 0
-          #3  redone: gate.gold is 5
-          #6  redone: gate.wizard is 0
-      UNDO. You skip it.
-      CHECKPOINT. You note where things stand, to have less to read next time.
-          #7  checkpoint begins (the next spell will be 3)
-          #8  checkpoint: the gate page is dirty, since #2
-          #9  checkpoint ends
-              you WRITE #7 to #9 in the notebook
-              you WRITE the bookmark, at #7
-      The dungeon is RUINED.
-        gate.wizard is 0 and should be 1
-
-      > look
-      It's too late for that.
-
-      > wake
-      It's too late for that.
-
-      > cancel #1
-      Write the number without a #.
-
-      > memory
-      You remember 1 of at most 4 pages.
-        gate        #6  gold=5 east=1 seen=1 (dirty since #2)
-
-      """
+    shown = answers(input, skip: "undo", exit_code: 1)
+    expect shown.contains("#3  spell 1 compensates for #2: gate.gold back to 5")
+    expect shown.contains("RUINED.\n  gate.wizard is 0 and should be 1\n")
+    expect shown == recorded("skip_undo")
   })
 }
 
@@ -1059,91 +615,28 @@ test "check says so if skipping a rule did no harm, though a spell was left unfi
     with scenarios {
   with_files(() => {
     write_file("a.txt", "drop 0\n")
-    stdout = """
-      The adventure has 1 order and makes 2 writes.
-
-                15  trials with 1 blackout
-
-                12  torn records found
-                 0  changes redone
-                 0  changes that their pages already had
-                 0  changes undone
-                 0  undos resumed from a compensation record
-
-      All 15 trials kept every committed spell, and no trace of any other.
-      Skipping undo did no harm this time.
-
-      """
-    expect run_command("check a.txt --skip undo --depth 1")
-      == CommandResult { exit_code: 0, stdout }
+    result = run_command("check a.txt --skip undo --depth 1")
+    expect result.stdout.contains("Skipping undo did no harm this time.")
+    expect result == CommandResult { exit_code: 0, stdout: recorded("check_skip_harmless") }
   })
 }
 
 test "check gives the heist's commands up to the one that's struck" with scenarios {
   with_files(() => {
-    stdout = """
-      A trial FAILED. The wizard blacked out
-        at write 38 of the adventure, just before writing record #33
-      and after the next recovery, well.goblins was 0 and not 1.
-
-      To watch it, type these into: wizard play --calm --memory 4 --skip write-ahead
-      doom 38 lost
-      loot
-      begin open south
-      step open
-      step open
-      step open
-      east
-      begin loot
-      step loot
-      step loot
-      step loot
-      begin drop 3
-      step drop
-      step drop
-      checkpoint
-      step drop
-      finish loot
-      south
-      begin shoo north
-      step shoo
-      step shoo
-      step shoo
-      flush
-      finish open
-      wake
-
-      """
     result = run_command("check --skip write-ahead")
-    expect result == CommandResult { exit_code: 1, stdout }
+    expect result.stdout.contains("doom 38 lost\nloot\n")
+    expect result.stdout.contains("flush\nfinish open\nwake\n")
+    expect result == CommandResult { exit_code: 1, stdout: recorded("check_skip_heist") }
   })
 }
 
 test "check gives the commands for a trial that fails in the sequel" with scenarios {
   with_files(() => {
     write_file("a.txt", "loot\n")
-    stdout = """
-      A trial FAILED. The wizard blacked out
-        at write 1 of the adventure, just before writing record #1
-        at write 7 of the sequel to recovery 1, just before writing record #7
-      and after the next recovery, purse.gold was 4 and not 5.
-
-      To watch it, type these into: wizard play --calm --memory 4 --skip write-ahead
-      doom 1 lost
-      loot
-      wake
-      doom 7 lost
-      loot
-      begin drop 1
-      step
-      step
-      flush
-      checkpoint
-      wake
-
-      """
     result = run_command("check a.txt --skip write-ahead")
-    expect result == CommandResult { exit_code: 1, stdout }
+    expect result.stdout.contains("at write 7 of the sequel to recovery 1")
+    expect result.stdout.contains("wake\ndoom 7 lost\n")
+    expect result == CommandResult { exit_code: 1, stdout: recorded("check_skip_sequel") }
   })
 }
 
@@ -1151,20 +644,9 @@ test "check gives all of an adventure that's stopped at its end, as the game ech
     with scenarios {
   with_files(() => {
     write_file("a.txt", "LOOT ; e  # nothing is written\n")
-    stdout = """
-      A trial FAILED. The wizard blacked out
-        at the end of the adventure
-      and after the next recovery, gate.gold was 5 and not 0.
-
-      To watch it, type these into: wizard play --calm --memory 13 --skip commit
-      loot
-      e
-      blackout
-      wake
-
-      """
     result = run_command("check a.txt --skip commit --memory 13")
-    expect result == CommandResult { exit_code: 1, stdout }
+    expect result.stdout.contains("\nloot\ne\nblackout\nwake\n")
+    expect result == CommandResult { exit_code: 1, stdout: recorded("check_skip_at_end") }
   })
 }
 
@@ -1209,90 +691,9 @@ test "the commands that check prints ruin the game at their last wake, with its 
 test "flushing the oldest dirty pages lets redo begin later" with scenarios {
   input = "loot; east\nFLUSH Purse; flush gate; memory\ncheckpoint; blackout; wake\n"
   with_files(() => {
-    expect answers(input) == """
-
-      > loot
-          #1  spell 1 begins: loot, from the gate
-              you read the gate page
-              spell 1 finds that gate.goblins is 0
-              spell 1 finds that gate.gold is 5
-          #2  spell 1 changes gate.gold 5 -> 0 (previous #1)
-              you read the purse page
-          #3  spell 1 changes purse.gold 0 -> 5 (previous #2)
-          #4  spell 1 commits
-              you WRITE #1 to #4 in the notebook
-      The gate's gold flies into your purse. Spell 1 is committed.
-
-      > east
-          #5  spell 2 begins: walk, from the gate
-              spell 2 finds that gate.east is 1
-          #6  spell 2 changes gate.wizard 1 -> 0 (previous #5)
-              you read the hall page
-          #7  spell 2 changes hall.wizard 0 -> 1 (previous #6)
-          #8  spell 2 changes hall.seen 0 -> 1 (previous #7)
-          #9  spell 2 commits
-              you WRITE #5 to #9 in the notebook
-      You walk east. Spell 2 is committed.
-      +-------------+-------------+
-      | gate        | hall        |
-      |               @ $10       #
-      |             |             |
-      +-----###-----+-----   -----+
-      @ you   $ gold   g goblin   # shut door   ? door open from one side only
-      You're at the hall. A long table is laid for a feast that everyone forgot.
-      Here: 10 gold, 0 goblins. Doors: east (shut), south (open), west (open).
-      Your purse holds 5 gold.
-
-      > flush purse
-              you WRITE the purse page, as of #3
-
-      > flush gate
-              you WRITE the gate page, as of #6
-
-      > memory
-      You remember 3 of at most 4 pages.
-        gate        #6  gold=0 east=1 seen=1 (clean)
-        hall        #8  gold=10 south=1 west=1 wizard=1 seen=1 (dirty since #7)
-        purse       #3  gold=5 (clean)
-
-      > checkpoint
-         #10  checkpoint begins (the next spell will be 3)
-         #11  checkpoint: the hall page is dirty, since #7
-         #12  checkpoint ends
-              you WRITE #10 to #12 in the notebook
-              you WRITE the bookmark, at #10
-
-      > blackout
-      *** You BLACK OUT, on purpose. ***
-      You're out cold. Type "wake", or first "look" at what's in "storage".
-
-      > wake
-      You wake on a cold floor, with no idea how you got there. There's a notebook.
-      ANALYSIS. You read from the bookmarked checkpoint, #10, to #12.
-              the hall page may lack changes from #7 on
-      REDO. You repeat history from #7, committed or not.
-              you read the hall page
-          #7  redone: hall.wizard is 1
-          #8  redone: hall.seen is 1
-      UNDO. No spell was left unfinished.
-      CHECKPOINT. You note where things stand, to have less to read next time.
-         #13  checkpoint begins (the next spell will be 3)
-         #14  checkpoint: the hall page is dirty, since #7
-         #15  checkpoint ends
-              you WRITE #13 to #15 in the notebook
-              you WRITE the bookmark, at #13
-      It all comes back to you.
-      +-------------+-------------+
-      | gate        | hall        |
-      |               @ $10       #
-      |             |             |
-      +-----###-----+-----   -----+
-      @ you   $ gold   g goblin   # shut door   ? door open from one side only
-      You're at the hall. A long table is laid for a feast that everyone forgot.
-      Here: 10 gold, 0 goblins. Doors: east (shut), south (open), west (open).
-      Your purse holds 5 gold.
-
-      """
+    shown = answers(input)
+    expect shown.contains("REDO. You repeat history from #7,")
+    expect shown == recorded("flush_oldest")
   })
 }
 
@@ -1300,284 +701,48 @@ test "flushing a page is just done if it's clean or not in memory, or the game i
     with scenarios {
   input = "loot; flush purse; flush purse; flush vault; memory\nquiet; flush gate; memory\n"
   with_files(() => {
-    expect answers(input, "--calm --memory 2") == """
-
-      > loot
-          #1  spell 1 begins: loot, from the gate
-              you read the gate page
-              spell 1 finds that gate.goblins is 0
-              spell 1 finds that gate.gold is 5
-          #2  spell 1 changes gate.gold 5 -> 0 (previous #1)
-              you read the purse page
-          #3  spell 1 changes purse.gold 0 -> 5 (previous #2)
-          #4  spell 1 commits
-              you WRITE #1 to #4 in the notebook
-      The gate's gold flies into your purse. Spell 1 is committed.
-
-      > flush purse
-              you WRITE the purse page, as of #3
-
-      > flush purse
-      Done.
-
-      > flush vault
-      Done.
-
-      > memory
-      You remember 2 of at most 2 pages.
-        gate        #2  gold=0 east=1 wizard=1 seen=1 (dirty since #2)
-        purse       #3  gold=5 (clean)
-
-      > quiet
-      Spells' records and writes will be hidden.
-
-      > flush gate
-      Done.
-
-      > memory
-      You remember 2 of at most 2 pages.
-        gate        #2  gold=0 east=1 wizard=1 seen=1 (clean)
-        purse       #3  gold=5 (clean)
-
-      """
+    shown = answers(input, "--calm --memory 2")
+    expect shown.contains("> flush purse\nDone.\n\n> flush vault\nDone.\n")
+    expect shown.contains("> flush gate\nDone.\n")
+    expect shown == recorded("flush_done")
   })
 }
 
 test "a page that's flushed keeps its turn to be pushed out" with scenarios {
   input = "loot; east; flush purse\nsouth; memory\n"
   with_files(() => {
-    expect answers(input, "--calm --memory 3") == """
-
-      > loot
-          #1  spell 1 begins: loot, from the gate
-              you read the gate page
-              spell 1 finds that gate.goblins is 0
-              spell 1 finds that gate.gold is 5
-          #2  spell 1 changes gate.gold 5 -> 0 (previous #1)
-              you read the purse page
-          #3  spell 1 changes purse.gold 0 -> 5 (previous #2)
-          #4  spell 1 commits
-              you WRITE #1 to #4 in the notebook
-      The gate's gold flies into your purse. Spell 1 is committed.
-
-      > east
-          #5  spell 2 begins: walk, from the gate
-              spell 2 finds that gate.east is 1
-          #6  spell 2 changes gate.wizard 1 -> 0 (previous #5)
-              you read the hall page
-          #7  spell 2 changes hall.wizard 0 -> 1 (previous #6)
-          #8  spell 2 changes hall.seen 0 -> 1 (previous #7)
-          #9  spell 2 commits
-              you WRITE #5 to #9 in the notebook
-      You walk east. Spell 2 is committed.
-      +-------------+-------------+
-      | gate        | hall        |
-      |               @ $10       #
-      |             |             |
-      +-----###-----+-----   -----+
-      @ you   $ gold   g goblin   # shut door   ? door open from one side only
-      You're at the hall. A long table is laid for a feast that everyone forgot.
-      Here: 10 gold, 0 goblins. Doors: east (shut), south (open), west (open).
-      Your purse holds 5 gold.
-
-      > flush purse
-              you WRITE the purse page, as of #3
-
-      > south
-         #10  spell 3 begins: walk, from the hall
-              spell 3 finds that hall.south is 1
-         #11  spell 3 changes hall.wizard 1 -> 0 (previous #10)
-              you forget the purse page, to make room
-              you read the well page
-         #12  spell 3 changes well.wizard 0 -> 1 (previous #11)
-         #13  spell 3 changes well.seen 0 -> 1 (previous #12)
-         #14  spell 3 commits
-              you WRITE #10 to #14 in the notebook
-      You walk south. Spell 3 is committed.
-      +-------------+-------------+
-      | gate        | hall        |
-      |                 $10       #
-      |             |             |
-      +-----###-----+-----   -----+
-                    | well        |
-                    | @ $8        #
-                    | g           |
-                    +-----###-----+
-      @ you   $ gold   g goblin   # shut door   ? door open from one side only
-      You're at the well. Whatever you shout down it comes back in the same order.
-      Here: 8 gold, 1 goblin. Doors: north (open), east (shut), south (shut).
-      Your purse holds 5 gold.
-
-      > memory
-      You remember 3 of at most 3 pages.
-        gate        #6  gold=0 east=1 seen=1 (dirty since #2)
-        hall       #11  gold=10 south=1 west=1 seen=1 (dirty since #7)
-        well       #13  gold=8 goblins=1 north=1 wizard=1 seen=1 (dirty since #12)
-
-      """
+    shown = answers(input, "--calm --memory 3")
+    expect shown.contains("you forget the purse page, to make room")
+    expect shown == recorded("flush_keeps_turn")
   })
 }
 
 test "doom counts a flushed page as one write" with scenarios {
   input = "loot; doom 2; flush purse; flush gate\nflush gate; storage; wake\n"
   with_files(() => {
-    expect answers(input) == """
-
-      > loot
-          #1  spell 1 begins: loot, from the gate
-              you read the gate page
-              spell 1 finds that gate.goblins is 0
-              spell 1 finds that gate.gold is 5
-          #2  spell 1 changes gate.gold 5 -> 0 (previous #1)
-              you read the purse page
-          #3  spell 1 changes purse.gold 0 -> 5 (previous #2)
-          #4  spell 1 commits
-              you WRITE #1 to #4 in the notebook
-      The gate's gold flies into your purse. Spell 1 is committed.
-
-      > doom 2
-      Your head swims. You have 1 good write left in you.
-
-      > flush purse
-              you WRITE the purse page, as of #3
-
-      > flush gate
-      *** You BLACK OUT, just before writing the gate page. ***
-      You're out cold. Type "wake", or first "look" at what's in "storage".
-
-      > flush gate
-      You're out cold. Type "wake", or first "look" at what's in "storage".
-
-      > storage
-      Storage has these pages, each as of the last record that it took in.
-        gate        #0  gold=5 east=1 wizard=1 seen=1
-        hall        #0  gold=10 south=1 west=1
-        library     #0  gold=5
-        tower       #0  gold=15
-        cellar      #0  gold=10 south=1
-        well        #0  gold=8 goblins=1 north=1
-        crypt       #0  gold=16 goblins=2
-        armory      #0  gold=12 goblins=1
-        kennel      #0  gold=4 goblins=2 north=1
-        forge       #0  gold=10
-        grotto      #0  gold=5
-        vault       #0  gold=50 goblins=3
-        purse       #3  gold=5
-
-      > wake
-      You wake on a cold floor, with no idea how you got there. There's a notebook.
-      ANALYSIS. There's no bookmark, so you read it all, from #1 to #4.
-              the gate page may lack changes from #2 on
-              the purse page may lack changes from #3 on
-      REDO. You repeat history from #2, committed or not.
-              you read the gate page
-          #2  redone: gate.gold is 0
-              you read the purse page
-          #3  already on its page: purse.gold became 5
-      UNDO. No spell was left unfinished.
-      CHECKPOINT. You note where things stand, to have less to read next time.
-          #5  checkpoint begins (the next spell will be 2)
-          #6  checkpoint: the gate page is dirty, since #2
-          #7  checkpoint ends
-              you WRITE #5 to #7 in the notebook
-              you WRITE the bookmark, at #5
-      It all comes back to you.
-      +-------------+
-      | gate        |
-      | @
-      |             |
-      +-----###-----+
-      @ you   $ gold   g goblin   # shut door   ? door open from one side only
-      You're at the gate. Daylight falls through a rusted portcullis.
-      Here: 0 gold, 0 goblins. Doors: east (open), south (shut).
-      Your purse holds 5 gold.
-
-      """
+    shown = answers(input)
+    expect shown.contains("> flush gate\n*** You BLACK OUT, just before writing the gate page.")
+    expect shown == recorded("flush_doom")
   })
 }
 
 test "flush refuses any words but one page's name" with scenarios {
   input = "loot; flush attic; flush all; flush gate purse; flush #3\nflush\t\tgate; flush\n"
   with_files(() => {
-    expect answers(input) == """
-
-      > loot
-          #1  spell 1 begins: loot, from the gate
-              you read the gate page
-              spell 1 finds that gate.goblins is 0
-              spell 1 finds that gate.gold is 5
-          #2  spell 1 changes gate.gold 5 -> 0 (previous #1)
-              you read the purse page
-          #3  spell 1 changes purse.gold 0 -> 5 (previous #2)
-          #4  spell 1 commits
-              you WRITE #1 to #4 in the notebook
-      The gate's gold flies into your purse. Spell 1 is committed.
-
-      > flush attic
-      Which page? Say a room or the purse, as in "flush gate".
-
-      > flush all
-      Which page? Say a room or the purse, as in "flush gate".
-
-      > flush gate purse
-      Which page? Say a room or the purse, as in "flush gate".
-
-      > flush #3
-      Write the number without a #.
-
-      > flush  gate
-              you WRITE the gate page, as of #2
-
-      > flush
-              you WRITE the purse page, as of #3
-
-      """
+    shown = answers(input)
+    expect shown.contains("> flush attic\nWhich page?")
+    expect shown.contains("> flush all\nWhich page?")
+    expect shown.contains("> flush gate purse\nWhich page?")
+    expect shown == recorded("flush_refused")
   })
 }
 
 test "it's too late to flush a page in a ruined game" with scenarios {
   input = "loot; flush purse; blackout; wake\nflush gate\n"
   with_files(() => {
-    expect answers(input, skip: "redo", exit_code: 1) == """
-
-      > loot
-          #1  spell 1 begins: loot, from the gate
-              you read the gate page
-              spell 1 finds that gate.goblins is 0
-              spell 1 finds that gate.gold is 5
-          #2  spell 1 changes gate.gold 5 -> 0 (previous #1)
-              you read the purse page
-          #3  spell 1 changes purse.gold 0 -> 5 (previous #2)
-          #4  spell 1 commits
-              you WRITE #1 to #4 in the notebook
-      The gate's gold flies into your purse. Spell 1 is committed.
-
-      > flush purse
-              you WRITE the purse page, as of #3
-
-      > blackout
-      *** You BLACK OUT, on purpose. ***
-      You're out cold. Type "wake", or first "look" at what's in "storage".
-
-      > wake
-      You wake on a cold floor, with no idea how you got there. There's a notebook.
-      ANALYSIS. There's no bookmark, so you read it all, from #1 to #4.
-              the gate page may lack changes from #2 on
-              the purse page may lack changes from #3 on
-      REDO. You skip it.
-      UNDO. No spell was left unfinished.
-      CHECKPOINT. You note where things stand, to have less to read next time.
-          #5  checkpoint begins (the next spell will be 2)
-          #6  checkpoint ends
-              you WRITE #5 to #6 in the notebook
-              you WRITE the bookmark, at #5
-      The dungeon is RUINED.
-        gate.gold is 5 and should be 0
-
-      > flush gate
-      It's too late for that.
-
-      """
+    shown = answers(input, skip: "redo", exit_code: 1)
+    expect shown.contains("> flush gate\nIt's too late for that.\n")
+    expect shown == recorded("flush_too_late")
   })
 }
 
@@ -1593,20 +758,8 @@ test "check counts a flushed page as one write, and one that isn't in memory as 
     with scenarios {
   with_files(() => {
     write_file("a.txt", "loot; flush purse; flush vault\n")
-    stdout = """
-      The adventure has 3 orders and makes 5 writes.
-
-                30  trials with 1 blackout
-
-                24  torn records found
-                24  changes redone
-                 1  changes that their pages already had
-                21  changes undone
-                 0  undos resumed from a compensation record
-
-      All 30 trials kept every committed spell, and no trace of any other.
-
-      """
-    expect run_command("check a.txt --depth 1") == CommandResult { exit_code: 0, stdout }
+    result = run_command("check a.txt --depth 1")
+    expect result.stdout.contains("The adventure has 3 orders and makes 5 writes.")
+    expect result == CommandResult { exit_code: 0, stdout: recorded("check_flush") }
   })
 }

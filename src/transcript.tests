@@ -22,3 +22,12 @@ pub fn is_order(typed: Str) -> Bool {
 pub fn reads_as_machinery(line: Str) -> Bool {
   line.trim().bytes is ['a'..='z', ..] | ['#', '0'..='9', ..]
 }
+
+const transcripts = embed "transcripts/"
+
+// What the program has to print, from transcripts/NAME.txt. A test first names the lines that it's
+// about, and then compares the rest with this.
+pub fn recorded(name: Str) -> Text {
+  file = transcripts.first_where(it => it.0 == "{name}.txt") else panic("no transcript is {name}")
+  file.1.utf8() else panic("a transcript is text")
+}

@@ -1,0 +1,8 @@
+A trial FAILED. The wizard blacked out
+  at the end of the adventure
+and after the next recovery, gate.gold was 5 and not 0.
+
+To watch it, type these into: wizard play --calm --memory 4 --skip commit
+loot
+blackout
+wake
