@@ -16,6 +16,15 @@ test "check counts the trials of a script that it's given" {
   })
 }
 
+test "check counts the trials with each number of blackouts, up to its depth" {
+  with_files(() => {
+    write_file("a.txt", "drop 0; checkpoint\n")
+    result = run_command("check a.txt --depth 4 --memory 1")
+    expect result.stdout.contains(" 164,967  trials with 4 blackouts\n")
+    expect result == CommandResult { exit_code: 0, stdout: recorded("check_depth_4") }
+  })
+}
+
 test "a search with too many trials to count exits with 2" {
   options = each("--depth 16", "--depth 20", "--depth 10 --every-byte")
   with_files(() => {

@@ -1,6 +1,7 @@
 // Whole games, with no rule skipped.
-import server/scenarios { run_command }
+import server/scenarios { CommandResult, run_command }
 import ../main { answers, with_files }
+import ../transcript { recorded }
 
 with scenarios
 
@@ -13,6 +14,54 @@ test "with no command it plays, echoing input that's piped, until that ends or q
         + "> quit\nYou close the notebook.\n"
     )
     expect run_command("play", input: "").exit_code == 0
+  })
+}
+
+test "a game opens with its story, and a look at the gate" {
+  with_files(() => {
+    expect run_command("play --calm", input: "") == CommandResult { stdout: recorded("opening") }
+  })
+}
+
+test "help lists the commands, and each kind of mistake gets its own answer" {
+  with_files(() => {
+    shown = answers("help; xyzzy; doom 0; go up; north; step; drop; wake\n")
+    expect shown.contains("> help\nMoving ")
+    expect shown.contains("> north\nThere's only a wall that way.\n")
+    expect shown == recorded("help_and_refusals")
+  })
+}
+
+test "finishing two spells that wait for each other fizzles one, and commits the other" {
+  with_files(() => {
+    shown = answers("quiet; loot; e; begin loot; begin drop 1; step; step\nfinish; spells\n")
+    expect shown.contains("Spell 3 fizzles: it and another spell are waiting for each other")
+    expect shown.contains("Spell 4 is committed.")
+    expect shown == recorded("deadlock")
+  })
+}
+
+test "goblins guard gold until they're shooed, and take half of it along" {
+  with_files(() => {
+    shown = answers("quiet; e; s; loot; shoo north; loot; look\n")
+    expect shown.contains("Spell 3 fizzles: goblins are in the way.")
+    expect shown.ends_with("Your purse holds 4 gold.\n")
+    expect shown == recorded("goblins")
+  })
+}
+
+test "the notebook shows every draft, and a second recovery carries on from the first" {
+  input = """
+    begin loot; step; step; step; step; notebook 0; flush #gate
+    blackout; doom 2 smudged; wake
+    notebook 2; wake
+    """
+  with_files(() => {
+    shown = answers(input)
+    expect shown.contains("0 whole records in storage.\nThese are only drafts")
+    expect shown.contains("\n> flush\n")
+    expect shown.contains("#3 was undone before the blackout, so spell 1 skips to #2")
+    expect shown == recorded("interrupted_recovery")
   })
 }
 

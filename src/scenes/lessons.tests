@@ -87,6 +87,15 @@ test "check says so if skipping a rule did no harm, though a spell was left unfi
   })
 }
 
+test "check only blacks out at the end of an adventure that writes nothing" {
+  with_files(() => {
+    write_file("a.txt", "loot; drop 5\n")
+    result = run_command("check a.txt --skip commit --depth 1")
+    expect result.stdout.contains("Skipping commit did no harm this time.")
+    expect result == CommandResult { exit_code: 0, stdout: recorded("check_skip_no_writes") }
+  })
+}
+
 test "check gives the heist's commands up to the one that's struck" {
   with_files(() => {
     result = run_command("check --skip write-ahead")

@@ -16,6 +16,13 @@ test "a bad script or option exits with 2" {
   })
 }
 
+test "a marathon of no records is refused" {
+  with_files(() => {
+    result = run_command("marathon --records 0")
+    expect result.exit_code == 2 and result.stdout == "" and result.stderr.contains("--records")
+  })
+}
+
 test "--skip names its four rules in the help, and when it refuses any other" {
   with_files(() => {
     for command in ["play", "check"] {
