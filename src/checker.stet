@@ -21,7 +21,7 @@ import ./record { Record, record_size }
 import ./rehearsal { Rehearsal }
 import ./rule { Rule }
 import ./script { Line }
-import ./storage { Blackout, Fuse, Journal, Mark, NoJournal, Storage, Tear }
+import ./storage { Blackout, Fuse, Journal, Mark, NoJournal, Storage, Tear, in_peace }
 import ./tally { Count, Tally }
 
 // Only a search with a rule skipped is allowed this deep, as it stops at its first flaw.
@@ -170,7 +170,7 @@ fn tears(every_byte: Bool) -> List<Tear> {
 // Makes a run's next write, if it has one.
 fn Search.advance(edit self, run: Rehearsal, index: Size, edit audit: Audit) {
   turn = run.turns.get(index) else return
-  @storage.repeat(turn.written) catch _ { panic("a blackout needs a fuse") }
+  in_peace(() => @storage.repeat(turn.written))
   audit.catch_up(@storage)
 }
 
@@ -257,8 +257,7 @@ fn wake(
   recover: fn(edit Storage, Capacity, edit Rehearsal) -> Mind fails Blackout,
 ) -> Waking {
   var run = Rehearsal {}
-  mind = recover(edit storage, capacity, edit run) catch _ { panic("a blackout needs a fuse") }
-
+  mind = in_peace(() => recover(edit storage, capacity, edit run))
   Waking { run, mind, end: storage.mark() }
 }
 
@@ -293,7 +292,7 @@ fn Search.try_tears(
   for tear in @tears {
     @strikes.push(strike_at(run, index, tear))
     append_torn(edit @storage, record, tear)
-    @storage.trim_torn_record() catch _ { panic("the fuse is spent") }
+    in_peace(() => @storage.trim_torn_record())
     if @storage.mark() != whole {
       fail Flaw { strikes: @strikes, problem: :not_discarded(record.lsn) }
     }

@@ -16,6 +16,7 @@ import ./rehearsal
 import ./rule { Rule }
 import ./script { BadLine }
 import ./session
+import ./storage { in_peace }
 import ./tally { Tally }
 import ./verdict
 import ./walkthrough
@@ -131,10 +132,7 @@ fn run_marathon(options: Marathon) -> u8 {
 
   var tally = Tally {}
   start = Clock.monotonic()
-  with Watcher = edit tally {
-    adventure.wake() catch _ { panic("a blackout needs a fuse") }
-  }
-
+  with Watcher = edit tally { in_peace(() => adventure.wake()) }
   elapsed = Clock.monotonic() - start
 
   is_right = adventure.dungeon() == promised

@@ -11,7 +11,7 @@ import ./notebook { Notebook }
 import ./orders { Refusal }
 import ./record { record_size }
 import ./relay { Handover, Pace }
-import ./storage { Blackout, Fuse }
+import ./storage { Blackout, Fuse, in_peace }
 import ./volume
 
 // This leaves room below the largest LSN for what recovery writes.
@@ -38,10 +38,7 @@ fn run_in_relay(record_count: RecordCount, seed: Int, pace: Pace) -> (Adventure,
   // These pages will be forgotten before any is written, so their LSNs needn't be exact.
   for index, value in next.cells {
     cell = volume.cell_at(index)
-    _ = cache.fetch(edit notebook, edit storage, cell.place) catch _ {
-      panic("a blackout needs a fuse")
-    }
-
+    in_peace(() => { _ = cache.fetch(edit notebook, edit storage, cell.place) })
     cache.apply(cell, value, notebook.last_lsn)
   }
 

@@ -10,7 +10,7 @@ import ./recovery
 import ./rule { Rule }
 import ./script { BadLine, Line }
 import ./spells { Spell }
-import ./storage { Blackout, Journal, Storage, Written }
+import ./storage { Journal, Storage, Written, in_peace }
 import ./tally { Tally }
 import ./wizard { Wizard }
 
@@ -48,12 +48,7 @@ pub fn of_adventure(lines: [Line], capacity: Capacity, skipped: Rule?) -> Rehear
   var rehearsal = Rehearsal {}, adventure = Adventure.new(capacity, skipped)
   with Watcher, Journal = edit rehearsal {
     for Line { number, order } in lines {
-      adventure.obey(order) catch failure {
-        match failure {
-          Blackout(_) => panic("a blackout needs a fuse")
-          Refusal(refusal) => fail BadLine { number, refusal }
-        }
-      }
+      in_peace(() => adventure.obey(order)) catch refusal { fail BadLine { number, refusal } }
     }
   }
 
@@ -65,9 +60,7 @@ pub fn of_sequel(edit storage: Storage, take mind: Mind) -> Rehearsal {
   var rehearsal = Rehearsal { is_sequel: true }, wizard = Wizard.new(mind)
   with Watcher, Journal = edit rehearsal {
     for line in script.sequel {
-      orders.obey(edit wizard, edit storage, line.order) catch failure {
-        if failure is Blackout(_) { panic("a blackout needs a fuse") }
-      }
+      in_peace(() => orders.obey(edit wizard, edit storage, line.order)) catch Refusal(_) {}
     }
   }
 

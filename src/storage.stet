@@ -36,6 +36,11 @@ pub data Fuse { writes_left: Size, tear: Tear = :nothing }
 
 pub data Blackout { write: Write, tear: Tear }
 
+// Does some work on storage that has no fuse, so that no blackout can stop it.
+pub fn in_peace<T, E>(work: fn() -> T fails Blackout | E) -> T fails E {
+  work() catch Blackout(_) { panic("a blackout needs a fuse") }
+}
+
 // A write that succeeded, with all that's needed to repeat it.
 pub type Written = record(Record) | page(Place, Page) | bookmark(Lsn) | trim
 
