@@ -60,6 +60,10 @@ pub data Report {
 // How many series of blackouts lead to some point: those of no blackouts, of one, and so on.
 type Routes = [Count; max_depth + 1]
 
+// The recovery that's on trial. It's a parameter so that tests can show that faulty ones are
+// caught.
+type Recover = pure fn(edit Storage, Capacity, edit Rehearsal) -> Mind fails Blackout
+
 // A recovery that was left in peace, and what it ended with.
 data Waking { run: Rehearsal, mind: Mind, end: Mark }
 
@@ -79,12 +83,7 @@ type Search {
 const share_count = 8
 
 // Fails with a Flaw, with TooManyToCount, or with a BadLine if the wizard refuses an order.
-// `recover` is a parameter so that tests can show that faulty ones are caught.
-pub fn check(
-  lines: [Line],
-  settings: Settings,
-  recover: pure fn(edit Storage, Capacity, edit Rehearsal) -> Mind fails Blackout,
-) -> Report {
+pub fn check(lines: [Line], settings: Settings, recover: Recover) -> Report {
   // It never refuses to count once it has begun its trials, and only refuses at these depths.
   claim if fails TooManyToCount(_) {
     try_all never called
@@ -107,11 +106,7 @@ pub fn check(
 
 // Of several flaws, it fails with the one whose first blackout is earliest, then its second, and so
 // on. A recovery comes before its sequel, and a lost record before a torn one.
-fn try_all(
-  adventure: Rehearsal,
-  settings: Settings,
-  recover: pure fn(edit Storage, Capacity, edit Rehearsal) -> Mind fails Blackout,
-) -> Report {
+fn try_all(adventure: Rehearsal, settings: Settings, recover: Recover) -> Report {
   searches = parallel.filled_by(share_count, share => {
     var search = Search {
       settings,
@@ -143,12 +138,7 @@ fn try_all(
   report
 }
 
-fn Search.try_share(
-  edit self,
-  adventure: Rehearsal,
-  share: Int,
-  recover: fn(edit Storage, Capacity, edit Rehearsal) -> Mind fails Blackout,
-) {
+fn Search.try_share(edit self, adventure: Rehearsal, share: Int, recover: Recover) {
   var starts: Routes = [0; max_depth + 1], audit = Audit.new()
   starts[0] = 1
   for index in 0..=adventure.turns.size {
@@ -182,7 +172,7 @@ fn Search.follow(
   index: Size,
   starts: Routes,
   audit: Audit,
-  recover: fn(edit Storage, Capacity, edit Rehearsal) -> Mind fails Blackout,
+  recover: Recover,
 ) {
   crashed = @storage.mark()
   @strikes.push(strike_at(run, index, :nothing))
@@ -207,13 +197,7 @@ fn Search.follow(
 
 // Plays the sequel from the end of a recovery, and tries one more blackout at each of its writes.
 // `arrivals` counts the routes to that recovery.
-fn Search.play_on(
-  edit self,
-  mind: Mind,
-  arrivals: Routes,
-  audit: Audit,
-  recover: fn(edit Storage, Capacity, edit Rehearsal) -> Mind fails Blackout,
-) {
+fn Search.play_on(edit self, mind: Mind, arrivals: Routes, audit: Audit, recover: Recover) {
   (recovered, witness) = (@storage.mark(), @witness)
   sequel = rehearsal.of_sequel(edit @storage, mind)
   @storage.rewind(recovered)
@@ -234,11 +218,7 @@ fn Search.play_on(
 }
 
 // Recovers in peace, judges the outcome, and puts storage back as it was.
-fn Search.try_recovery(
-  edit self,
-  audit: Audit,
-  recover: fn(edit Storage, Capacity, edit Rehearsal) -> Mind fails Blackout,
-) -> Waking {
+fn Search.try_recovery(edit self, audit: Audit, recover: Recover) -> Waking {
   crashed = @storage.mark()
   waking = wake(edit @storage, @settings.capacity, recover)
   @judge(waking.mind, audit)
@@ -251,11 +231,7 @@ fn strike_at(run: Rehearsal, index: Size, tear: Tear) -> Strike {
   Strike { fuse: Fuse { writes_left: index, tear }, blackout, is_in_sequel: run.is_sequel }
 }
 
-fn wake(
-  edit storage: Storage,
-  capacity: Capacity,
-  recover: fn(edit Storage, Capacity, edit Rehearsal) -> Mind fails Blackout,
-) -> Waking {
+fn wake(edit storage: Storage, capacity: Capacity, recover: Recover) -> Waking {
   var run = Rehearsal {}
   mind = in_peace(() => recover(edit storage, capacity, edit run))
   Waking { run, mind, end: storage.mark() }
@@ -285,7 +261,7 @@ fn Search.try_tears(
   index: Size,
   lost: Waking,
   audit: Audit,
-  recover: fn(edit Storage, Capacity, edit Rehearsal) -> Mind fails Blackout,
+  recover: Recover,
 ) {
   some(:record(record)) = run.turns.get(index)?.written else return
   whole = @storage.mark()
