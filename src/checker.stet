@@ -38,8 +38,15 @@ pub data Settings {
 
 pub data TooManyToCount {}
 
+// The deepest searches that are counted. One level more, and even an empty adventure has over 2^63
+// trials. A Count holds far more, but it needs that room: up to here, a run of recovery stands for
+// under 2^64 trials, so we know before the first trial that no total can overflow (see tally.stet).
+const deepest_counted = 15
+const deepest_counted_at_every_byte = 9
+
 fn Settings.is_too_deep(self) -> Bool {
-  @skipped is none and @depth >= if @every_byte { 10 } else { 16 }
+  deepest = if @every_byte { deepest_counted_at_every_byte } else { deepest_counted }
+  @skipped is none and @depth > deepest
 }
 
 // How many of a torn record's bytes are right: only its first, half, and all but its last.
