@@ -74,11 +74,13 @@ type Recover = pure fn(edit Storage, Capacity, edit Rehearsal) -> Mind fails Bla
 // A recovery that was left in peace, and what it ended with.
 data Waking { run: Rehearsal, mind: Mind, end: Mark }
 
+// What a recovery is judged by. Both have followed the writes and commits that led to its storage.
+data Judge { witness: Witness, audit: Audit }
+
 type Search {
   settings: Settings,
   tears: List<Tear>,
   storage: Storage,
-  witness: Witness = Witness.new(),
   strikes: List<Strike> = [],  // The shortest series of blackouts that leaves storage as it is.
   trial_counts: [Count; max_depth] = [0; max_depth],
   tally: Tally = Tally {},
@@ -146,12 +148,13 @@ fn try_all(adventure: Rehearsal, settings: Settings, recover: Recover) -> Report
 }
 
 fn Search.try_share(edit self, adventure: Rehearsal, share: Int, recover: Recover) {
-  var starts: Routes = [0; max_depth + 1], audit = Audit.new()
+  var starts: Routes = [0; max_depth + 1]
+  var judge = Judge { witness: Witness.new(), audit: Audit.new() }
   starts[0] = 1
   for index in 0..=adventure.turns.size {
-    for spell in adventure.commits_after(index) { @witness.hear(spell) }
-    if index % share_count == share { @follow(adventure, index, starts, audit, recover) }
-    @advance(adventure, index, edit audit)
+    for spell in adventure.commits_after(index) { judge.witness.hear(spell) }
+    if index % share_count == share { @follow(adventure, index, starts, judge, recover) }
+    @advance(adventure, index, edit judge)
   }
 }
 
@@ -165,11 +168,27 @@ fn tears(every_byte: Bool) -> List<Tear> {
 }
 
 // Makes a run's next write, if it has one.
-fn Search.advance(edit self, run: Rehearsal, index: Size, edit audit: Audit) {
+fn Search.advance(edit self, run: Rehearsal, index: Size, edit judge: Judge) {
   turn = run.turns.get(index) else return
   in_peace(() => @storage.repeat(turn.written))
-  audit.catch_up(@storage)
+  judge.audit.catch_up(@storage)
 }
+
+// Explores what comes after one more blackout, and then takes back that blackout and every write.
+inline fn Search.branch<T>(
+  edit self,
+  strike: Strike,
+  explore: fn(edit Search) -> T fails Flaw,
+) -> T {
+  before = @storage.mark()
+  @strikes.push(strike)
+  found = explore(edit self)
+  _ = @strikes.pop()
+  @storage.rewind(before)
+  found
+}
+
+fn Search.flaw_of(self, problem: Problem) -> Flaw { Flaw { strikes: @strikes, problem } }
 
 // Tries every trial in which a run is stopped after `index` writes, which storage has just made.
 // `starts` counts the routes to the start of that run.
@@ -178,59 +197,62 @@ fn Search.follow(
   run: Rehearsal,
   index: Size,
   starts: Routes,
-  audit: Audit,
+  judge: Judge,
   recover: Recover,
 ) {
-  crashed = @storage.mark()
-  @strikes.push(strike_at(run, index, :nothing))
-  lost = @try_recovery(audit, recover)
-  recovery = lost.run
-  arrivals = @count_trials(starts, @tear_count(run, index), recovery)
-  if @strikes.size < @settings.depth {
-    @try_tears(recovery, 0, lost, audit, recover)
-    var further = copy audit
-    for next in 1..=recovery.turns.size {
-      @advance(recovery, next - 1, edit further)
-      @follow(recovery, next, arrivals, further, recover)
-    }
-
-    @play_on(lost.mind, arrivals, further, recover)
-    @storage.rewind(crashed)
+  lost = @try_loss(run, index, judge, recover)
+  arrivals = @count_trials(starts, @tear_count(run, index), lost.run)
+  if @strikes.size + 1 < @settings.depth {
+    @branch(strike_at(run, index, :nothing), (edit search) => {
+      search.interrupt(lost, arrivals, judge, recover)
+    })
   }
 
-  _ = @strikes.pop()
-  @try_tears(run, index, lost, audit, recover)
+  @try_tears(run, index, lost, judge, recover)
+}
+
+// Tries one more blackout at each write of a recovery, and then of its sequel. `arrivals` counts
+// the routes to that recovery.
+fn Search.interrupt(edit self, waking: Waking, arrivals: Routes, judge: Judge, recover: Recover) {
+  // Losing its first write leaves storage as it is, so only the tears of that one are new.
+  @try_tears(waking.run, 0, waking, judge, recover)
+  var further = copy judge
+  for index in 1..=waking.run.turns.size {
+    @advance(waking.run, index - 1, edit further)
+    @follow(waking.run, index, arrivals, further, recover)
+  }
+
+  @play_on(waking.mind, arrivals, edit further, recover)
 }
 
 // Plays the sequel from the end of a recovery, and tries one more blackout at each of its writes.
-// `arrivals` counts the routes to that recovery.
-fn Search.play_on(edit self, mind: Mind, arrivals: Routes, audit: Audit, recover: Recover) {
-  (recovered, witness) = (@storage.mark(), @witness)
+fn Search.play_on(edit self, mind: Mind, arrivals: Routes, edit judge: Judge, recover: Recover) {
   sequel = rehearsal.of_sequel(edit @storage, mind)
-  @storage.rewind(recovered)
-
-  var further = copy audit, trial_count = 0
+  var trial_count = 0
   for index in 0..=sequel.turns.size {
-    for spell in sequel.commits_after(index) { @witness.hear(spell) }
-    @strikes.push(strike_at(sequel, index, :nothing))
-    lost = @try_recovery(further, recover)
-    _ = @strikes.pop()
-    @try_tears(sequel, index, lost, further, recover)
+    for spell in sequel.commits_after(index) { judge.witness.hear(spell) }
+    lost = @try_loss(sequel, index, judge, recover)
+    @try_tears(sequel, index, lost, judge, recover)
     trial_count += 1 + @tear_count(sequel, index)
-    @advance(sequel, index, edit further)
+    @advance(sequel, index, edit judge)
   }
 
   for routes in arrivals[..@settings.depth] { @sequel_count += routes * trial_count }
-  @witness = witness
 }
 
-// Recovers in peace, judges the outcome, and puts storage back as it was.
-fn Search.try_recovery(edit self, audit: Audit, recover: Recover) -> Waking {
-  crashed = @storage.mark()
-  waking = wake(edit @storage, @settings.capacity, recover)
-  @judge(waking.mind, audit)
-  @storage.rewind(crashed)
-  waking
+// Stops a run with nothing left of its next write, recovers in peace, and judges the outcome.
+fn Search.try_loss(
+  edit self,
+  run: Rehearsal,
+  index: Size,
+  judge: Judge,
+  recover: Recover,
+) -> Waking {
+  @branch(strike_at(run, index, :nothing), (edit search) => {
+    waking = search.wake(recover)
+    search.examine(waking.mind, judge)
+    waking
+  })
 }
 
 fn strike_at(run: Rehearsal, index: Size, tear: Tear) -> Strike {
@@ -238,21 +260,24 @@ fn strike_at(run: Rehearsal, index: Size, tear: Tear) -> Strike {
   Strike { fuse: Fuse { writes_left: index, tear }, blackout, is_in_sequel: run.is_sequel }
 }
 
-fn wake(edit storage: Storage, capacity: Capacity, recover: Recover) -> Waking {
+fn Search.wake(edit self, recover: Recover) -> Waking {
   var run = Rehearsal {}
-  mind = in_peace(() => recover(edit storage, capacity, edit run))
-  Waking { run, mind, end: storage.mark() }
+  mind = in_peace(() => recover(edit @storage, @settings.capacity, edit run))
+  Waking { run, mind, end: @storage.mark() }
 }
 
 // Fails unless the recovery that has just ended was right.
-fn Search.judge(self, mind: Mind, audit: Audit) {
-  claim if succeeds { mind.peek(@storage) == @witness.promised }
+fn Search.examine(self, mind: Mind, judge: Judge) {
+  claim if succeeds { mind.peek(@storage) == judge.witness.promised }
 
-  var problem = compare(mind.peek(@storage), @witness.promised)
+  var problem = compare(mind.peek(@storage), judge.witness.promised)
 
   // With a rule skipped, only the dungeon is judged, as it is in the game.
-  if problem is none and @settings.skipped is none { problem = (copy audit).verdict(@storage) }
-  if problem is some(found) { fail Flaw { strikes: @strikes, problem: found } }
+  if problem is none and @settings.skipped is none {
+    problem = (copy judge.audit).verdict(@storage)
+  }
+
+  if problem is some(found) { fail @flaw_of(found) }
 }
 
 // In how many ways a blackout can tear a run's next write.
@@ -267,32 +292,45 @@ fn Search.try_tears(
   run: Rehearsal,
   index: Size,
   lost: Waking,
-  audit: Audit,
+  judge: Judge,
   recover: Recover,
 ) {
   some(:record(record)) = run.turns.get(index)?.written else return
+  for number in 0..@tears.size {
+    tear = @tears[number]
+
+    // Each of these tears the record afresh. A blackout just after the trim shares the trials of
+    // `lost`, but a recovery runs on past its trim, so it can't show what the trim alone leaves.
+    @branch(strike_at(run, index, tear), (edit search) => {
+      search.try_trim(record, tear)
+      search.try_torn_recovery(record, tear, lost, judge, recover)
+    })
+  }
+}
+
+// Fails unless tearing a record and then trimming it leaves storage just as it was.
+fn Search.try_trim(edit self, record: Record, tear: Tear) {
   whole = @storage.mark()
-  for tear in @tears {
-    @strikes.push(strike_at(run, index, tear))
-    append_torn(edit @storage, record, tear)
-    in_peace(() => @storage.trim_torn_record())
-    if @storage.mark() != whole {
-      fail Flaw { strikes: @strikes, problem: :not_discarded(record.lsn) }
-    }
+  append_torn(edit @storage, record, tear)
+  in_peace(() => @storage.trim_torn_record())
+  if @storage.mark() != whole { fail @flaw_of(:not_discarded(record.lsn)) }
+}
 
-    append_torn(edit @storage, record, tear)
-    torn = wake(edit @storage, @settings.capacity, recover)
-    if torn.run.turns.first()?.written != :trim {
-      fail Flaw { strikes: @strikes, problem: :not_discarded(record.lsn) }
-    }
-
-    if not is_alike(torn, lost) {
-      @judge(torn.mind, audit)
-      fail Flaw { strikes: @strikes, problem: :strayed(record.lsn) }
-    }
-
-    @storage.rewind(whole)
-    _ = @strikes.pop()
+// Fails unless the recovery from a torn record trims it first, and then does just what `lost` did.
+fn Search.try_torn_recovery(
+  edit self,
+  record: Record,
+  tear: Tear,
+  lost: Waking,
+  judge: Judge,
+  recover: Recover,
+) {
+  append_torn(edit @storage, record, tear)
+  torn = @wake(recover)
+  if torn.run.turns.first()?.written != :trim { fail @flaw_of(:not_discarded(record.lsn)) }
+  if not is_alike(torn, lost) {
+    @examine(torn.mind, judge)
+    fail @flaw_of(:strayed(record.lsn))
   }
 }
 

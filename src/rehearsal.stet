@@ -55,15 +55,17 @@ pub fn of_adventure(lines: [Line], capacity: Capacity, skipped: Rule?) -> Rehear
   rehearsal
 }
 
-// Plays on with the mind that a recovery gave back.
+// Plays on with the mind that a recovery gave back, and then puts storage back as it was.
 pub fn of_sequel(edit storage: Storage, take mind: Mind) -> Rehearsal {
   var rehearsal = Rehearsal { is_sequel: true }, wizard = Wizard.new(mind)
+  recovered = storage.mark()
   with Watcher, Journal = edit rehearsal {
     for line in script.sequel {
       in_peace(() => orders.obey(edit wizard, edit storage, line.order)) catch Refusal(_) {}
     }
   }
 
+  storage.rewind(recovered)
   rehearsal
 }
 
