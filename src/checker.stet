@@ -64,8 +64,13 @@ pub data Report {
   sequel_count: Count = 0,         // Further trials, whose last blackout is in the sequel.
 }
 
-// How many series of blackouts lead to some point: those of no blackouts, of one, and so on.
+// A route is a series of blackouts. This counts those that lead to some point, by their length.
 type Routes = [Count; max_depth + 1]
+
+const no_routes: Routes = [0; max_depth + 1]
+
+// The routes that lead to one recovery, and those of them that leave it a torn record to trim.
+data Arrivals { all: Routes = no_routes, torn: Routes = no_routes }
 
 // The recovery that's on trial. It's a parameter so that tests can show that faulty ones are
 // caught.
@@ -148,9 +153,8 @@ fn try_all(adventure: Rehearsal, settings: Settings, recover: Recover) -> Report
 }
 
 fn Search.try_share(edit self, adventure: Rehearsal, share: Int, recover: Recover) {
-  var starts: Routes = [0; max_depth + 1]
-  var judge = Judge { witness: Witness.new(), audit: Audit.new() }
-  starts[0] = 1
+  var starts = no_routes, judge = Judge { witness: Witness.new(), audit: Audit.new() }
+  starts[0] = 1  // The adventure is reached in one way, with no blackout.
   for index in 0..=adventure.turns.size {
     for spell in adventure.commits_after(index) { judge.witness.hear(spell) }
     if index % share_count == share { @follow(adventure, index, starts, judge, recover) }
@@ -201,10 +205,12 @@ fn Search.follow(
   recover: Recover,
 ) {
   lost = @try_loss(run, index, judge, recover)
-  arrivals = @count_trials(starts, @tear_count(run, index), lost.run)
+  arrivals = @find_arrivals(starts, @tear_count(run, index), @tear_count(lost.run, 0))
+  @count_trials(arrivals, lost.run)
   if @strikes.size + 1 < @settings.depth {
+    @count_attempts(arrivals, lost.run)
     @branch(strike_at(run, index, :nothing), (edit search) => {
-      search.interrupt(lost, arrivals, judge, recover)
+      search.interrupt(lost, arrivals.all, judge, recover)
     })
   }
 
@@ -237,7 +243,7 @@ fn Search.play_on(edit self, mind: Mind, arrivals: Routes, edit judge: Judge, re
     @advance(sequel, index, edit judge)
   }
 
-  for routes in arrivals[..@settings.depth] { @sequel_count += routes * trial_count }
+  @sequel_count += @with_room_for_more(arrivals) * trial_count
 }
 
 // Stops a run with nothing left of its next write, recovers in peace, and judges the outcome.
@@ -349,32 +355,51 @@ fn is_alike(torn: Waking, lost: Waking) -> Bool {
   torn.mind == lost.mind and torn.end == lost.end
 }
 
-// Counts all the trials that end at this storage, with or without a torn record, and the
-// interruptions of the recovery from it. Returns how many routes lead to that recovery.
-fn Search.count_trials(edit self, starts: Routes, tear_count: Size, recovery: Rehearsal) -> Routes {
-  // Interrupting a recovery means running it once for each write and tear, and once to its end.
-  var attempt_count = 1, attempts = recovery.tally
-  for index, turn in recovery.turns {
-    attempt_count += 1 + @tear_count(recovery, index)
-    attempts.add(turn.tally, 1 + @tear_count(recovery, index))
-  }
+// Counts the routes to the recovery from storage as it is now. `starts` counts those to the run
+// that was stopped here. Its next write can be torn in `run_tears` ways, and the recovery's first,
+// apart from any trim, in `recovery_tears`.
+fn Search.find_arrivals(self, starts: Routes, run_tears: Size, recovery_tears: Size) -> Arrivals {
+  var arrivals = Arrivals {}
+  for length in 1..=@settings.depth {
+    // A route is a shorter one and then a blackout, at one of the three writes that lead here.
+    at_runs_write = starts[length - 1]
+    at_recoverys_first_write = arrivals.all[length - 1]
+    at_trim = arrivals.torn[length - 1]
 
-  var arrivals: Routes = [0; max_depth + 1], torn: Count = 0
-  for blackouts in 1..=@settings.depth {
-    // The last blackout stopped the run, or else this recovery: at its trim, which leaves the torn
-    // record there, or at its first other write.
-    (from_run, from_here) = (starts[blackouts - 1], arrivals[blackouts - 1])
-    torn += from_run * tear_count + from_here * @tear_count(recovery, 0)
-    arrivals[blackouts] = from_run + from_here + torn
-
-    @trial_counts[blackouts - 1] += arrivals[blackouts]
-    @tally.add(recovery.tally, arrivals[blackouts])
-    @tally.torn += torn
-    if blackouts < @settings.depth {
-      @tally.add(attempts, arrivals[blackouts])
-      @tally.torn += torn * (attempt_count + 1)  // One more attempt is stopped at the trim.
-    }
+    // The first two are lost in one way, or torn in several. A lost trim leaves the record torn.
+    lost = at_runs_write + at_recoverys_first_write
+    torn = at_runs_write * run_tears + at_recoverys_first_write * recovery_tears + at_trim
+    arrivals.all[length] = lost + torn
+    arrivals.torn[length] = torn
   }
 
   arrivals
 }
+
+// Each route to a recovery is a trial, in which that recovery is left in peace.
+fn Search.count_trials(edit self, arrivals: Arrivals, recovery: Rehearsal) {
+  for length in 1..=@settings.depth {
+    @trial_counts[length - 1] += arrivals.all[length]
+    @tally.add(recovery.tally, arrivals.all[length])
+    @tally.torn += arrivals.torn[length]
+  }
+}
+
+// Tallies what a recovery does in the attempts that a further blackout stops. There's one for each
+// way to lose or tear each of its writes, and one that's stopped after its end.
+fn Search.count_attempts(edit self, arrivals: Arrivals, recovery: Rehearsal) {
+  var attempt_count = 1, work = recovery.tally
+  for index, turn in recovery.turns {
+    ways = 1 + @tear_count(recovery, index)
+    attempt_count += ways
+    work.add(turn.tally, ways)
+  }
+
+  @tally.add(work, @with_room_for_more(arrivals.all))
+
+  // If there's a torn record they all find it, and so does one more that's stopped at the trim.
+  @tally.torn += @with_room_for_more(arrivals.torn) * (attempt_count + 1)
+}
+
+// How many of these routes are short enough for another blackout.
+fn Search.with_room_for_more(self, routes: Routes) -> Count { routes[..@settings.depth].sum() }
