@@ -42,11 +42,17 @@ pub const choices: List<Order> = Direction.all.map(direction => Order.go(directi
   + [Order.begin(:loot)]
   + List.filled_by(most_dropped, index => Order.begin(:drop(u32(index + 1))))
 
-const first_open = 4
-const first_shut = 8
-const first_shoo = 12
-const loot = 16
-const first_drop = 17
+fn choice_of(order: Order) -> u8 {
+  u8(choices.find(order) else panic("only a step is no choice"))
+}
+
+// Each of these is followed by the other directions, or the larger amounts.
+const first_open = choice_of(:begin(:open(Direction.all[0])))
+const first_shut = choice_of(:begin(:shut(Direction.all[0])))
+const first_shoo = choice_of(:begin(:shoo(Direction.all[0])))
+const first_drop = choice_of(:begin(:drop(1)))
+
+const loot = choice_of(:begin(:loot))
 
 pub fn choice(roll: Roll) -> Int { roll % choice_limit }
 pub fn draw_count(roll: Roll) -> Int { roll / choice_limit }
@@ -59,28 +65,34 @@ pub fn is_step(roll: Roll, room_left: u8) -> Bool {
 
 // Fills `rolls` for the next numbers.
 pub fn roll_ahead(edit rng: random.Rng, edit rolls: [Roll]) {
-  var faces = [u8(0); block_size + 3], stream = rng
+  var faces: Faces = [0; block_size + most_ahead]
   for at in 0..rolls.size by block_size {
-    (start, count) = (stream, min(block_size, rolls.size - at))
-    var is_usable = true
-    for index in 0..count { faces[index] = draw_face(edit stream, edit is_usable) }
-    var ahead = copy stream
-    for index in count..count + 3 { faces[index] = draw_face(edit ahead, edit is_usable) }
-    edit block = rolls[at..at + count]
-    if is_usable { combine(faces, edit block) } else { roll_slowly(start, edit block) }
+    edit block = rolls[at..min(at + block_size, rolls.size)]
+    if draw_faces(rng, block.size, edit faces) is some(after) {
+      combine(faces, edit block)
+      rng = after
+    } else {
+      roll_slowly(edit rng, edit block)
+    }
   }
+}
 
-  rng = stream
+// Finds the faces that `count` rolls need, and returns the generator as it is after those rolls.
+// Returns none if one of the numbers has no face.
+inline fn draw_faces(start: random.Rng, count: Size, edit faces: Faces) -> random.Rng? {
+  var rng = copy start
+  for index in 0..count { faces[index] = try draw_face(edit rng) }
+  var ahead = copy rng
+  for index in count..count + most_ahead { faces[index] = try draw_face(edit ahead) }
+  rng
 }
 
 // For a block with one of the 7 numbers in 2^64 that would be drawn again as an amount, and so have
 // no face. A roll has room for three of those in a row.
-fn roll_slowly(start: random.Rng, edit rolls: [Roll]) {
-  var rng = copy start
+fn roll_slowly(edit rng: random.Rng, edit rolls: [Roll]) {
   for edit roll in rolls {
     var drawn = copy rng, counted = copy rng
-    order = random_order(edit drawn, 0)
-    roll = u8(choices.find(order) else panic("with room for a spell, each order is a choice"))
+    roll = choice_of(random_order(edit drawn, 0))
     while counted.stand_in() != drawn.stand_in() {
       _ = counted.next()
       roll += choice_limit
@@ -92,14 +104,23 @@ fn roll_slowly(start: random.Rng, edit rolls: [Roll]) {
 
 const block_size = 1024
 
+// An order draws up to this many numbers after its first, unless one is drawn again.
+const most_ahead = 3
+
+type Faces = [u8; block_size + most_ahead]
+
 // The numbers below this make `chance(walk_chance)` true. It compares their top 53 bits.
 const walk_limit = u64((walk_chance * F64(1 << 53)).ceil().to_int() else 0) << 11
 
+// An amount is the high half of a number times `most_dropped`. The 2^64 numbers don't divide evenly
+// among the amounts, so to be fair, `below` draws again if the low half is under this remainder.
+const uneven_count = u64((i128(1) << 64) % most_dropped)
+
 // A number's face is all that an order could ask of it: `below(8)` in the top 3 bits, whether it
-// means a walk in the next, and `below(9)` in the low 4.
+// means a walk in the next, and `below(most_dropped)` in the low 4.
 fn face_of(draw: u64) -> u8? {
-  if draw *% 9 < 7 { return none }
-  u8(32 * Int(draw >> 61) + 16 * Int(draw < walk_limit) + Int(draw.mul_high(9)))
+  if draw *% most_dropped < uneven_count { return none }
+  u8(32 * Int(draw >> 61) + 16 * Int(draw < walk_limit) + Int(draw.mul_high(most_dropped)))
 }
 
 // The top 12 bits nearly always settle a number's face.
@@ -110,17 +131,13 @@ const faces_by_top = List.filled_by(1 << 12, top => {
   if face_of(lowest) is some(face) and face_of(highest) == face { face } else { u8(unsettled) }
 })
 
-inline fn draw_face(edit rng: random.Rng, edit is_usable: Bool) -> u8 {
+inline fn draw_face(edit rng: random.Rng) -> u8? {
   draw = rng.next()
   usual = faces_by_top[Int(draw >> 52)]
-  if usual != unsettled { return usual }
-  face_of(draw) else {
-    is_usable = false
-    0
-  }
+  if usual != unsettled { usual } else { face_of(draw) }
 }
 
-simd fn combine(faces: [u8; block_size + 3], edit rolls: [Roll]) {
+simd fn combine(faces: Faces, edit rolls: [Roll]) {
   require rolls.size <= block_size
 
   for index in 0..rolls.size {

@@ -55,13 +55,13 @@ test "a number at the edge of a choice has the right face, or is refused" {
     + List.filled_by(8, index => u64(index) << 61)
     + [walk_limit]
   draw = edges[each(0..edges.size)] +% u64.wrap(each(-1..=2))
-  var rng = about_to_draw(draw), is_usable = true
-  found = draw_face(edit rng, edit is_usable)
+  var rng = about_to_draw(draw)
+  found = draw_face(edit rng)
 
   var (plain, eighth, walks, ninth) =
     (about_to_draw(draw), about_to_draw(draw), about_to_draw(draw), about_to_draw(draw))
   expect plain.next() == draw
   face = eighth.below(8) * 32 + Int(walks.chance(walk_chance)) * 16 + ninth.between(1, 9) - 1
-  expect is_usable == (ninth.stand_in() == plain.stand_in())
-  if is_usable { expect found == face }
+  is_drawn_again = ninth.stand_in() != plain.stand_in()
+  expect found == if is_drawn_again { none } else { u8(face) }
 }
