@@ -10,6 +10,7 @@ import ./narrator { Narrator }
 import ./orders { Order, Refusal }
 import ./passage { Passage, story }
 import ./rule { Rule }
+import ./spells { Spell }
 import ./storage { Blackout }
 import ./views
 import ./wizard { has_committed }
@@ -139,28 +140,14 @@ fn Game.obey(edit self, order: Order) -> List<Passage> {
     @adventure.storage.promised() == old @adventure.storage.promised() or has_committed()
   }
 
-  if @adventure.storage.fuse is none and edit @fate is some(fate) {
-    @adventure.storage.fuse = fate.fuse_for_spells()
-  }
-
-  var narrator = Narrator.new(), blackout: Blackout? = none
   room_before = @adventure.dungeon().wizards_room()
-  with Watcher = edit narrator {
-    @adventure.obey(order) catch failure {
-      match failure {
-        Refusal(refusal) => return story([refusal.message])
-        Blackout(struck) => blackout = struck
-      }
-    }
-  }
-
+  var Telling { lines, commits } = @narrate(:obey(order))
   if @is_lesson() {
-    for spell in narrator.commits() { @witness.hear(spell) }
+    for spell in commits { @witness.hear(spell) }
   }
 
-  var lines = narrator.lines()
   if @is_quiet { lines.retain(line => line.voice is not :machinery) }
-  if blackout is some(struck) { return lines + @note_blackout(blackout_moment(struck)) }
+  if not @is_awake() { return lines }
   if @adventure.dungeon().wizards_room() != room_before {
     lines.append(story(views.look(@adventure)))
   }
@@ -183,24 +170,47 @@ fn Game.wake(edit self) -> List<Passage> {
     @is_ruined == (@is_awake() and @adventure.dungeon() != old @witness.promised)
   }
 
-  if @adventure.storage.fuse is none and edit @fate is some(fate) {
-    @adventure.storage.fuse = fate.fuse_for_recovery()
-  }
-
-  var narrator = Narrator.new(), blackout: Blackout? = none
-  with Watcher = edit narrator {
-    @adventure.wake() catch struck { blackout = struck }
-  }
-
   lines = story(["You wake on a cold floor, with no idea how you got there. There's a notebook."])
-    + narrator.lines()
-  if blackout is some(struck) { return lines + @note_blackout(blackout_moment(struck)) }
+    + @narrate(:wake).lines
+  if not @is_awake() { return lines }
   if @is_lesson() and @adventure.dungeon() != @witness.promised {
     @is_ruined = true
     return lines + story(views.ruin(@adventure.dungeon(), @witness.promised))
   }
 
   lines + story(["It all comes back to you."] + views.look(@adventure))
+}
+
+// The two things that write to storage, and so can end in a blackout.
+type Deed = obey(Order) | wake
+
+// What the player is told of a deed, and the spells that this announces as committed.
+data Telling { lines: List<Passage>, commits: List<Spell> = [] }
+
+// Has the wizard do a deed, and tells of it as far as any blackout. If none is waiting, fate first
+// chooses the next.
+inline fn Game.narrate(edit self, deed: Deed) -> Telling {
+  if @adventure.storage.fuse is none and edit @fate is some(fate) {
+    @adventure.storage.fuse = match deed {
+      :obey(_) => fate.fuse_for_spells()
+      :wake => fate.fuse_for_recovery()
+    }
+  }
+
+  var narrator = Narrator.new(), ending = List<Passage>()
+  with Watcher = edit narrator {
+    match deed {
+      :obey(order) => @adventure.obey(order)
+      :wake => @adventure.wake()
+    }
+  } catch failure {
+    match failure {
+      Refusal(refusal) => return Telling { lines: story([refusal.message]) }
+      Blackout(struck) => ending = @note_blackout(blackout_moment(struck))
+    }
+  }
+
+  Telling { lines: narrator.lines() + ending, commits: narrator.commits() }
 }
 
 fn Game.note_blackout(edit self, moment: Str) -> List<Passage> {
