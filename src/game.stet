@@ -63,7 +63,10 @@ pub fn Game.opening(self) -> List<Passage> {
   story(lines)
 }
 
-pub fn Game.respond(edit self, text: Str) -> List<Passage> {
+// `is_paced` says that the lines answer a `wake`, which is worth watching a line at a time.
+pub data Reply { lines: List<Passage>, is_paced: Bool = false }
+
+pub fn Game.respond(edit self, text: Str) -> Reply {
   // Whatever the player types, the promised dungeon stays as it was unless a spell commits.
   claim if not @is_lesson() {
     @adventure.storage.promised() == old @adventure.storage.promised() or has_committed()
@@ -76,15 +79,18 @@ pub fn Game.respond(edit self, text: Str) -> List<Passage> {
   claim if old @is_ruined { @is_ruined and identical(@adventure, old @adventure) }
 
   parsed = command.parse(text) catch failure {
-    return story(match failure {
+    lines = story(match failure {
       Refusal(:unknown) => ["{Refusal.unknown.message} Try \"help\"."]
       Refusal(refusal) => [refusal.message]
       BadDoom(_) => ["Say which write, from 1, as in \"doom 3\" or \"doom 3 smudged\"."]
     })
+
+    return Reply { lines }
   }
 
+  is_paced = parsed is :wake
   if @is_ruined and parsed is not :notebook(_) | :storage | :memory | :help | :quit {
-    return story(["It's too late for that."])
+    return Reply { lines: story(["It's too late for that."]), is_paced }
   }
 
   var lines = @carry_out(parsed)
@@ -95,7 +101,7 @@ pub fn Game.respond(edit self, text: Str) -> List<Passage> {
     lines.append(story(["", ending]))
   }
 
-  lines
+  Reply { lines, is_paced }
 }
 
 fn Game.carry_out(edit self, parsed: Command) -> List<Passage> {

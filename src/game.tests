@@ -11,7 +11,7 @@ const solution: [u8] = embed "../adventures/solution.txt"
 fn Game.type_in(edit self, typed: [u8]) -> Text {
   var shown = List<Text>()
   for line in typed.lines() {
-    for text in script.commands(line) { shown.append(@respond(text).map(it => it.text)) }
+    for text in script.commands(line) { shown.append(@respond(text).lines.map(it => it.text)) }
   }
 
   shown.join("\n")
@@ -205,7 +205,7 @@ test "quiet hides just an order's machinery, however long the notebook" (
 
 test "every command gets an answer in every state" (picks: List<u8>, capacity: Capacity) {
   var game = Game.new(capacity)
-  for typed in pick_commands(picks) { expect not game.respond(typed).is_empty() }
+  for typed in pick_commands(picks) { expect not game.respond(typed).lines.is_empty() }
 }
 
 test "a lesson can't be won" {

@@ -28,7 +28,8 @@ pub fn play(edit game: Game) {
       // Commands from a file are echoed, so that the output reads like a game.
       if not is_typed { Console.print("\n> {script.echo(command)}") }
 
-      show(game.respond(command), is_paced: command.trim() == "wake")
+      reply = game.respond(command)
+      show(reply.lines, reply.is_paced)
       if game.is_over { return }
     }
   }

@@ -95,6 +95,21 @@ test "the pauses are right on both sides of 50 lines, and with more lines than m
   })
 }
 
+test "only a wake pauses, however it's typed, and even if he's awake already" {
+  (typed, pause) =
+    each(("wake", 60ms), ("\t WAKE\u{c} # now", 60ms), ("wake up", 0ms), ("loot", 0ms))
+  with_exact_times(() => {
+    game = start_command("play --calm", has_terminal: true)
+    wait(1s)
+    start = game.terminal_output().size
+    game.type_text("{typed}\n")
+    wait_through(0s)
+    expect game.terminal_output()[start..].ends_with("> ") == (pause == 0ms)
+    wait_through(pause)
+    expect game.terminal_output()[start..].ends_with("> ")
+  })
+}
+
 test "a wake has no pauses if its output is piped" {
   with_exact_times(() => {
     game = start_command("play --calm", has_piped_output: true, has_terminal: true)
