@@ -22,8 +22,7 @@ pub type Event =
   | redo_skipped
   | redo_began(from: Lsn?)
   | redone(lsn: Lsn, cell: Cell, value: u32)
-  | already_done(lsn: Lsn, cell: Cell, value: u32)
-  | passed_over(lsn: Lsn, cell: Cell, value: u32, stamp: Lsn)  // The same, on a stamp that may lie.
+  | passed_over(lsn: Lsn, cell: Cell, value: u32, stamp: Lsn)  // Its page seems to have it.
   | overtaken(count: Int)  // It redid these as well, by making the later changes to their cells.
   | undo_skipped
   | undo_began(spell_count: Size)

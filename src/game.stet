@@ -203,7 +203,7 @@ inline fn Game.narrate(edit self, deed: Deed) -> Telling {
     }
   }
 
-  var narrator = Narrator.new(), ending = List<Passage>()
+  var narrator = Narrator.new(@adventure.storage.skipped), ending = List<Passage>()
   with Watcher = edit narrator {
     match deed {
       :obey(order) => @adventure.obey(order)

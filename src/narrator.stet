@@ -4,12 +4,17 @@
 import ./events { Event, Watcher }
 import ./passage { Passage }
 import ./record { Compensation, no_record }
+import ./rule { Rule }
 import ./spells { Spell }
 import ./wording { cell_name, numbered, record_line }
 
-pub type Narrator { events: List<Event> = [] }
+pub type Narrator { events: List<Event> = [], trusts_stamps: Bool }
 
-pub fn Narrator.new() -> Narrator { Narrator {} }
+// Without write-ahead, a page's stamp may be from a record that was lost, and whose number has been
+// used again.
+pub fn Narrator.new(skipped: Rule? = none) -> Narrator {
+  Narrator { trusts_stamps: skipped != :write_ahead }
+}
 
 pub Narrator is Watcher {
   fn see(edit self, event: Event) { @events.push(event) }
@@ -25,7 +30,7 @@ pub fn Narrator.lines(self) -> List<Passage> {
   for index, event in @events {
     run_size += 1
     if @events.get(index + 1) is some(next) and is_same_run(event, next) { continue }
-    lines.push(describe(event, run_size))
+    lines.push(@describe(event, run_size))
     run_size = 0
   }
 
@@ -38,7 +43,7 @@ fn is_same_run(event: Event, next: Event) -> Bool {
 }
 
 // Describes the last event in a run.
-fn describe(event: Event, run_size: Int) -> Passage {
+fn Narrator.describe(self, event: Event, run_size: Int) -> Passage {
   match event {
     :checked(spell, cell, value) => aside("spell {spell} finds that {cell_name(cell)} is {value}")
     :waiting(spell, cell, holder) =>
@@ -73,7 +78,7 @@ fn describe(event: Event, run_size: Int) -> Passage {
     :redo_began(none) => told("REDO. Every page is up to date.")
     :redo_began(some(lsn)) => told("REDO. You repeat history from #{lsn}, committed or not.")
     :redone(lsn, cell, value) => machinery(numbered(lsn, "redone: {cell_name(cell)} is {value}"))
-    :already_done(lsn, cell, value) =>
+    :passed_over(lsn, cell, value, _) if @trusts_stamps =>
       machinery(numbered(lsn, "already on its page: {cell_name(cell)} became {value}"))
     :passed_over(lsn, cell, value, stamp) => {
       missed = "{cell_name(cell)} should have become {value}"

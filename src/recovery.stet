@@ -437,7 +437,14 @@ inline fn redo_change(
   claim if succeeds { is_undisturbed() }
 
   Touch { lsn, cell, value } = touch
-  if analysis.may_lack(touch) and cache.fetch(edit notebook, edit storage, cell.place).lsn < lsn {
+  may_lack = analysis.may_lack(touch)
+  stamp = if may_lack {
+    cache.fetch(edit notebook, edit storage, cell.place).lsn
+  } else {
+    cache.stamp(storage, cell.place)
+  }
+
+  if may_lack and stamp < lsn {
     spec fetched = cache
     cache.apply(cell, value, lsn)
     prove if was_sound {
@@ -447,10 +454,7 @@ inline fn redo_change(
     }
 
     Watcher.see(:redone(lsn, cell, value))
-  } else if storage.skipped == :write_ahead {
-    // The stamp may be from a record that was lost, and whose number has been used again.
-    Watcher.see(:passed_over(lsn, cell, value, cache.stamp(storage, cell.place)))
   } else {
-    Watcher.see(:already_done(lsn, cell, value))
+    Watcher.see(:passed_over(lsn, cell, value, stamp))
   }
 }

@@ -27,7 +27,7 @@ pub fn Tally.count(edit self, event: Event) {
     :found_torn(_, _) => @torn += 1
     :redone(_, _, _) => @redone += 1
     :overtaken(count) => @redone += count
-    :already_done(_, _, _) | :passed_over(_, _, _, _) => @already_done += 1
+    :passed_over(_, _, _, _) => @already_done += 1
     :drafted(Record { entry: :compensation(_), .. }) => @undone += 1
     :already_undone(_) => @already_undone += 1
     else => {}
