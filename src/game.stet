@@ -10,7 +10,6 @@ import ./narrator { Narrator }
 import ./orders { Order, Refusal }
 import ./passage { Passage, story }
 import ./rule { Rule }
-import ./spells { Spell }
 import ./storage { Blackout }
 import ./views
 import ./wizard { has_committed }
@@ -147,11 +146,7 @@ fn Game.obey(edit self, order: Order) -> List<Passage> {
   }
 
   room_before = @adventure.dungeon().wizards_room()
-  var Telling { lines, commits } = @narrate(:obey(order))
-  if @is_lesson() {
-    for spell in commits { @witness.hear(spell) }
-  }
-
+  var lines = @narrate(:obey(order))
   if @is_quiet { lines.retain(line => line.voice is not :machinery) }
   if not @is_awake() { return lines }
   if @adventure.dungeon().wizards_room() != room_before {
@@ -177,7 +172,7 @@ fn Game.wake(edit self) -> List<Passage> {
   }
 
   lines = story(["You wake on a cold floor, with no idea how you got there. There's a notebook."])
-    + @narrate(:wake).lines
+    + @narrate(:wake)
   if not @is_awake() { return lines }
   if @is_lesson() and @adventure.dungeon() != @witness.promised {
     @is_ruined = true
@@ -190,12 +185,9 @@ fn Game.wake(edit self) -> List<Passage> {
 // The two things that write to storage, and so can end in a blackout.
 type Deed = obey(Order) | wake
 
-// What the player is told of a deed, and the spells that this announces as committed.
-data Telling { lines: List<Passage>, commits: List<Spell> = [] }
-
 // Has the wizard do a deed, and tells of it as far as any blackout. If none is waiting, fate first
 // chooses the next.
-inline fn Game.narrate(edit self, deed: Deed) -> Telling {
+inline fn Game.narrate(edit self, deed: Deed) -> List<Passage> {
   if @adventure.storage.fuse is none and edit @fate is some(fate) {
     @adventure.storage.fuse = match deed {
       :obey(_) => fate.fuse_for_spells()
@@ -203,7 +195,7 @@ inline fn Game.narrate(edit self, deed: Deed) -> Telling {
     }
   }
 
-  var narrator = Narrator.new(@adventure.storage.skipped), ending = List<Passage>()
+  var narrator = Narrator.new(@adventure.storage.skipped), blackout: Blackout? = none
   with Watcher = edit narrator {
     match deed {
       :obey(order) => @adventure.obey(order)
@@ -211,12 +203,17 @@ inline fn Game.narrate(edit self, deed: Deed) -> Telling {
     }
   } catch failure {
     match failure {
-      Refusal(refusal) => return Telling { lines: story([refusal.message]) }
-      Blackout(struck) => ending = @note_blackout(blackout_moment(struck))
+      Refusal(refusal) => return story([refusal.message])
+      Blackout(struck) => blackout = struck
     }
   }
 
-  Telling { lines: narrator.lines() + ending, commits: narrator.commits() }
+  if @is_lesson() and deed is :obey(_) {
+    for spell in narrator.commits() { @witness.hear(spell) }
+  }
+
+  lines = narrator.lines()
+  if blackout is some(struck) { lines + @note_blackout(blackout_moment(struck)) } else { lines }
 }
 
 fn Game.note_blackout(edit self, moment: Str) -> List<Passage> {
