@@ -82,7 +82,8 @@ test "flushing any page at any moment writes just that page and its drafts, if i
   }
 }
 
-fn after_orders(typed: Str, skipped: Rule?, capacity: Capacity = 4) -> Adventure {
+// A new adventure, once the wizard has obeyed these orders. Other modules' tests use it too.
+pub fn after_orders(typed: Str, skipped: Rule? = none, capacity: Capacity = 4) -> Adventure {
   var adventure = Adventure.new(capacity, skipped)
   for line in script.parse(typed) { adventure.obey(line.order) }
   adventure

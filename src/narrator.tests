@@ -1,25 +1,12 @@
-import ./adventure { Adventure }
-import ./script
+import ./adventure { after_orders }
 import ./storage { Blackout, Fuse }
 
-fn tell(edit adventure: Adventure, orders: Str) -> List<Text> {
-  var narrator = Narrator.new()
-  for line in script.parse(orders) {
-    with Watcher = edit narrator { adventure.obey(line.order) }
-  }
-
-  narrator.lines().map(line => line.text)
-}
-
-fn tell_waking(edit adventure: Adventure) -> List<Text> {
-  var narrator = Narrator.new()
-  with Watcher = edit narrator { adventure.wake() }
-  narrator.lines().map(line => line.text)
-}
+fn Narrator.texts(self) -> List<Text> { @lines().map(line => line.text) }
 
 test "a spell is told step by step" {
-  var adventure = Adventure.new(1)
-  expect tell(edit adventure, "loot") == [
+  var narrator = Narrator.new()
+  with Watcher = edit narrator { _ = after_orders("loot", capacity: 1) }
+  expect narrator.texts() == [
     "    #1  spell 1 begins: loot, from the gate",
     "        you read the gate page",
     "        spell 1 finds that gate.goblins is 0",
@@ -37,13 +24,14 @@ test "a spell is told step by step" {
 }
 
 test "a second recovery is told as carrying on from the first" {
-  var adventure = Adventure.new(4)
-  _ = tell(edit adventure, "begin loot; step; step; step; step; flush")
+  var adventure = after_orders("begin loot; step; step; step; step; flush")
   adventure.black_out()
   adventure.storage.fuse = Fuse { writes_left: 1, tear: :cut(9) }
   expect adventure.wake() fails Blackout { .. }
 
-  expect tell_waking(edit adventure)[..16] == [
+  var narrator = Narrator.new()
+  with Watcher = edit narrator { adventure.wake() }
+  expect narrator.texts()[..16] == [
     "Record #5 is half-written: its 9 bytes can't pass the checksum.",
     "        you WRITE a line through it",
     "ANALYSIS. There's no bookmark, so you read it all, from #1 to #4.",

@@ -1,5 +1,4 @@
-import ./dungeon { Dungeon }
-import ./mind { Mind }
+import ./adventure { after_orders }
 
 fn parse_line(line: Str) -> Order { parse(line.words().list()) }
 
@@ -34,40 +33,33 @@ test "flush takes the name of any page" {
   expect parse_line("flush {place.name}") == :flush(place)
 }
 
-fn play(script: Str) -> (Wizard, Dungeon) {
-  var storage = Storage.new()
-  var wizard = Wizard.new(Mind.new(storage, 4))
-  for line in script.split(';') { obey(edit wizard, edit storage, parse_line(line)) }
-  dungeon = wizard.mind.peek(storage)
-  (wizard, dungeon)
-}
-
 test "a spell stays aimed at the room where it was begun" {
-  (_, dungeon) = play("begin loot; e; finish")
+  dungeon = after_orders("begin loot; e; finish").dungeon()
   expect dungeon.wizards_room() == :hall
   expect (dungeon.at(:gate, :gold), dungeon.at(:hall, :gold)) == (0, 10)
 }
 
 test "the wizard can't walk through a door whose opening hasn't committed" {
-  (wizard, dungeon) = play("begin open s; step; step; step; step; s")
-  expect dungeon.wizards_room() == :gate and wizard.castings.size == 1
+  adventure = after_orders("begin open s; step; step; step; step; s")
+  expect adventure.dungeon().wizards_room() == :gate and adventure.wizard?.castings.size == 1
 }
 
 test "a walk heeds only the wizard's own side of a door that's being shut" {
   half_shut = "begin shut e; e; step; step; step; step"
-  expect play("{half_shut}; w; finish").1 == play("e; w; shut e").1
-  expect play("{half_shut}; step; w").1.wizards_room() == :hall
+  expect after_orders("{half_shut}; w; finish").dungeon() == after_orders("e; w; shut e").dungeon()
+  expect after_orders("{half_shut}; step; w").dungeon().wizards_room() == :hall
 }
 
 test "a name picks the oldest spell, and finishing all of them outlasts waits" {
-  (wizard, _) = play("begin loot; e; begin loot; cancel loot")
+  wizard = try after_orders("begin loot; e; begin loot; cancel loot").wizard
   expect wizard.castings.map(casting => casting.spell) == [Spell.loot(:hall)]
 
-  (finished, dungeon) = play("begin drop 2; begin loot; step 2; step 2; step 2; step 2; finish")
-  expect finished.castings.is_empty() and dungeon.at(:purse, :gold) == 3
+  finished = after_orders("begin drop 2; begin loot; step 2; step 2; step 2; step 2; finish")
+  expect finished.wizard?.castings.size == 0 and finished.dungeon().at(:purse, :gold) == 3
 }
 
 test "orders that make no sense here are refused" {
-  expect play("begin open north") fails Refusal.wall
-  expect play(each("step", "loot; cancel 1", "begin loot; finish drop")) fails Refusal.not_under_way
+  expect after_orders("begin open north") fails Refusal.wall
+  typed = each("step", "loot; cancel 1", "begin loot; finish drop")
+  expect after_orders(typed) fails Refusal.not_under_way
 }

@@ -1,14 +1,8 @@
-import ./script
+import ./adventure { after_orders }
 import ./storage { Blackout, Fuse }
 
-fn after(orders: Str) -> Adventure {
-  var adventure = Adventure.new(4)
-  for line in script.parse(orders) { adventure.obey(line.order) }
-  adventure
-}
-
 test "looking describes the room" {
-  expect look(after("loot; e; s; begin loot")).last_items(4) == [
+  expect look(after_orders("loot; e; s; begin loot")).last_items(4) == [
     "You're at the well. Whatever you shout down it comes back in the same order.",
     "Here: 8 gold, 1 goblin. Doors: north (open), east (shut), south (shut).",
     "Your purse holds 5 gold.",
@@ -17,7 +11,7 @@ test "looking describes the room" {
 }
 
 test "the notebook shows the bookmark and the drafts" {
-  expect notebook(after("begin loot; checkpoint; cancel"), 3) == [
+  expect notebook(after_orders("begin loot; checkpoint; cancel"), 3) == [
     "The notebook has 4 whole records in storage.",
     "    #2  checkpoint begins (the next spell will be 2)   <- bookmark",
     "    #3  checkpoint: spell 1 is under way, as far as #1",
@@ -39,7 +33,7 @@ test "after a blackout, the notebook shows a torn record's bytes" {
 }
 
 test "memory can be ahead of storage" {
-  adventure = after("loot")
+  adventure = after_orders("loot")
   expect memory(try adventure.wizard) == [
     "You remember 2 of at most 4 pages.",
     "  gate        #2  gold=0 east=1 wizard=1 seen=1 (dirty since #2)",
@@ -49,7 +43,7 @@ test "memory can be ahead of storage" {
 }
 
 test "spells show their locks and waits" {
-  adventure = after("begin loot; step; step; step; loot")
+  adventure = after_orders("begin loot; step; step; step; loot")
   expect spells(try adventure.wizard) == [
     "Spell 1 (loot, from the gate) has taken 3 of its 4 steps.",
     "  It has locked gate.goblins, gate.gold.",
