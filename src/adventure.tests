@@ -2,7 +2,7 @@ import random
 import ./dungeon { Direction, Place, doorway }
 import ./events { Watcher }
 import ./model { Witness }
-import ./random_orders { random_order }
+import ./random_orders { any_order }
 import ./rehearsal { Rehearsal }
 import ./script
 import ./storage { Fuse, Journal, Tear, Written }
@@ -32,7 +32,7 @@ test "through many blackouts, the dungeon is what the committed spells made it" 
     adventure.storage.fuse = random_fuse(edit rng, 80)
     while adventure.wizard is some(wizard) {
       if wizard.castings.is_empty() { expect adventure.dungeon() == witness.promised }
-      order = random_order(edit rng, adventure)
+      order = any_order(edit rng, adventure)
       with Watcher = edit witness {
         adventure.obey(order) catch _ {}
       }
@@ -77,7 +77,7 @@ test "flushing any page at any moment writes just that page and its drafts, if i
 ) {
   var rng = random.new(seed), adventure = Adventure.new(capacity, skipped)
   for _ in 0..60 {
-    adventure.obey(random_order(edit rng, adventure)) catch _ {}
+    adventure.obey(any_order(edit rng, adventure)) catch _ {}
     for place in Place.all { expect_right_flush(adventure, place) }
   }
 }

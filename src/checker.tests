@@ -4,8 +4,8 @@ import ./cache { Cache }
 import ./events { Nobody, Watcher }
 import ./dungeon { Cell }
 import ./notebook { Notebook }
-import ./plain_checker { play }
-import ./random_orders { random_order }
+import ./plain_checker { play_adventure }
+import ./random_orders { any_order }
 import ./recovery { recover }
 import ./script { BadLine }
 
@@ -21,7 +21,7 @@ test "the heist survives a blackout at every write" {
 
 test "the heist has a deadlock and a canceled spell, and leaves three under way" {
   var adventure = Adventure.new(4)
-  expect play(edit adventure, script.parse(script.heist)) is none
+  expect play_adventure(edit adventure, script.parse(script.heist)) is none
   hitches = Watcher.see.calls.filter_map(call => {
     if call.args.event is :fizzled(_, hitch) { hitch.name } else { none }
   })
@@ -249,7 +249,7 @@ test "the report is the plain checker's, for real adventures" {
 fn random_lines(edit rng: random.Rng, capacity: Capacity, most: Size) -> List<Line> {
   var adventure = Adventure.new(capacity), lines = List<Line>()
   for number in 0..most {
-    order = random_order(edit rng, adventure)
+    order = any_order(edit rng, adventure)
     adventure.obey(order) catch _ { continue }
     lines.push(Line { number, order })
   }

@@ -34,7 +34,7 @@ pub fn check(
   write_count = at_every_write(settings, fuse => {
     var adventure = Adventure.new(settings.capacity, settings.skipped), witness = Witness.new()
     adventure.storage.fuse = fuse
-    blackout = with Watcher = edit witness { play(edit adventure, lines) }
+    blackout = with Watcher = edit witness { play_adventure(edit adventure, lines) }
     search.follow(
       Strike { fuse, blackout },
       adventure.storage,
@@ -57,7 +57,7 @@ fn complexity(strikes: [Strike]) -> (Int, List<(Bool, Int)>, List<Bool>) {
   )
 }
 
-pub fn play(edit adventure: Adventure, lines: [Line]) -> Blackout? {
+pub fn play_adventure(edit adventure: Adventure, lines: [Line]) -> Blackout? {
   for Line { number, order } in lines {
     adventure.obey(order) catch failure {
       match failure {

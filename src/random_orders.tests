@@ -4,7 +4,7 @@ import ./adventure { Adventure }
 import ./dungeon { Direction, Place }
 import ./orders { Order, Which, Wish }
 
-pub fn random_order(edit rng: random.Rng, adventure: Adventure) -> Order {
+pub fn any_order(edit rng: random.Rng, adventure: Adventure) -> Order {
   direction = Direction.all[rng.below(4)]
   wishes = [
     Wish.loot,

@@ -60,7 +60,7 @@ Scribe is Watcher {
 }
 
 // Returns the dungeon that the wizard makes of these rolls.
-fn play(world: Dungeon, rolls: [Roll], edit scribe: Scribe) -> Dungeon {
+fn obey_rolls(world: Dungeon, rolls: [Roll], edit scribe: Scribe) -> Dungeon {
   var storage = Storage.new()
   for place in Place.all {
     storage.repeat(:page(place, Page { lsn: no_record, slots: world.pages[Int(place)] }))
@@ -89,7 +89,7 @@ fn expect_the_wizards_own(seed: Int, roll_count: Size) -> Scribe {
   var jottings = List.filled(2 * roll_count + most_records_in_order, Jotting(0))
   (rest, _) = run(cells_of(world), rolls, 2 * roll_count, edit jottings)
   start = Start { lsn: 1, spell: first_spell, cells: cells_of(world) }
-  expect cells_of(play(world, rolls[..rest.roll_count], edit scribe)) == rest.cells
+  expect cells_of(obey_rolls(world, rolls[..rest.roll_count], edit scribe)) == rest.cells
   expect Volume.bind(start, jottings[..rest.record_count]).entries() == scribe.entries
   scribe
 }
