@@ -1,8 +1,7 @@
 // Judges what a recovery left: the dungeon, and the notebook.
-import ./dungeon { Cell, Dungeon }
+import ./dungeon { Cell, Dungeon, cell_at, cell_count, cell_index }
 import ./record { Entry, Lsn, SpellId, record_size }
 import ./storage { Storage }
-import ./volume { cell_at, cell_count, cell_index }
 
 pub type Problem =
   | wrong_cell(Cell, found: u32, promised: u32)

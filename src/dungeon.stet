@@ -34,6 +34,15 @@ pub type Slots = [u32; slot_count]
 // One number in the dungeon. It's what a record changes, and what a spell locks.
 pub data Cell { place: Place, slot: Slot }
 
+// The cells are numbered from 0, page by page.
+pub const cell_count = place_count * slot_count
+
+pub fn cell_index(cell: Cell) -> Int { Int(cell.place) * slot_count + Int(cell.slot) }
+
+pub fn cell_at(index: Int) -> Cell {
+  Cell { place: Place.all[index / slot_count], slot: Slot.all[index % slot_count] }
+}
+
 pub table Direction | door: Slot {
   north             | :north
   east              | :east

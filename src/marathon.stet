@@ -3,7 +3,7 @@ import random
 import ./adventure { Adventure }
 import ./cache { Cache, Capacity }
 import ./dice { random_order }
-import ./dungeon { Dungeon, place_count }
+import ./dungeon { Dungeon, cell_at, place_count }
 import ./events { Watcher }
 import ./mind { Mind }
 import ./model { Witness }
@@ -12,7 +12,6 @@ import ./orders { Refusal }
 import ./record { record_size }
 import ./relay { Handover, Pace }
 import ./storage { Blackout, Fuse, in_peace }
-import ./volume
 
 // This leaves room below the largest LSN for what recovery writes.
 pub type RecordCount = Int where 1 <= it <= 4_000_000_000
@@ -37,7 +36,7 @@ fn run_in_relay(record_count: RecordCount, seed: Int, pace: Pace) -> (Adventure,
 
   // These pages will be forgotten before any is written, so their LSNs needn't be exact.
   for index, value in next.cells {
-    cell = volume.cell_at(index)
+    cell = cell_at(index)
     in_peace(() => { _ = cache.fetch(edit notebook, edit storage, cell.place) })
     cache.apply(cell, value, notebook.last_lsn)
   }

@@ -1,8 +1,8 @@
 // The marathon's spells as tables, which are made from their steps when the program is built.
 import ./dice { choice_limit, choices }
-import ./dungeon { Cell, Doorway, Dungeon, Place, doorway, place_count }
+import ./dungeon { Cell, Doorway, Dungeon, Place, cell_count, cell_index, doorway, place_count }
 import ./spells { Action, Hold, Spell, Step }
-import ./volume { Jotting, cell_count, cell_index }
+import ./volume { Jotting }
 
 // A set of the cells that a spell can be kept waiting for. Bit n stands for `lockable[n]`.
 pub type Locks = u64

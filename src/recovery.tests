@@ -1,4 +1,4 @@
-import ./dungeon { Cell, Dungeon }
+import ./dungeon { Cell, Dungeon, cell_count }
 import ./events { Event }
 import ./record { Record }
 import ./volume { Start, Volume }
@@ -96,7 +96,7 @@ test "recovery reads bound volumes, and then the records after them" {
   var storage = Storage.new()
   for amount in [u8(9), 7] {
     lsn = u32(storage.record_count() + 1)
-    storage.shelve(Volume.bind(Start { lsn, spell: 1 + lsn / 3, cells: [0; volume.cell_count] }, [
+    storage.shelve(Volume.bind(Start { lsn, spell: 1 + lsn / 3, cells: [0; cell_count] }, [
       volume.begins(:drop, :vault),
       volume.changes(gold(:vault)) | volume.to_value(amount),
       volume.commits,

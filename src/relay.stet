@@ -5,13 +5,13 @@
 import parallel
 import random
 import ./dice { Roll }
-import ./dungeon { Dungeon }
+import ./dungeon { Dungeon, cell_at, cell_count }
 import ./mind { first_spell }
 import ./model { Witness }
 import ./playbook
 import ./sprint { most_records_in_order }
 import ./storage { Storage }
-import ./volume { Cells, Jotting, Start, Volume, cell_at, cell_count }
+import ./volume { Cells, Jotting, Start, Volume }
 
 // Where the wizard takes over. No spell is under way, and no page has been written.
 pub data Handover { storage: Storage, next: Start, rng: random.Rng, witness: Witness }

@@ -6,11 +6,11 @@
 // What happens next is random, so a branch on it would often be mispredicted. Instead, a record is
 // jotted whether or not it's wanted, and the count then moves past it or doesn't.
 import ./dice { Roll, most_under_way }
-import ./dungeon { Cell, Place }
+import ./dungeon { Cell, Place, cell_count, cell_index }
 import ./playbook {
   Effect, Locks, Room, aims, effects, ends_spell, move_bits, moves, to_place, to_room,
 }
-import ./volume { Cells, Jotting, by_rank, cell_count, cell_index, to_value }
+import ./volume { Cells, Jotting, by_rank, to_value }
 
 // A point at which no spell is under way, and how far it is from the sprint's start.
 pub data Rest { cells: Cells, roll_count: Int = 0, record_count: Int = 0 }

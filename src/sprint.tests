@@ -3,13 +3,13 @@
 import random
 import ./adventure { Adventure }
 import ./dice { choice_limit, choices, fewest_draws }
-import ./dungeon { Direction, Dungeon, Slot, doorway, place_count }
+import ./dungeon { Direction, Dungeon, Slot, cell_at, doorway, place_count }
 import ./events { Event, Watcher }
 import ./mind { Mind, first_spell }
 import ./orders { Refusal }
 import ./record { Entry, Record, no_record }
 import ./storage { Page, Storage }
-import ./volume { Start, Volume, cell_at }
+import ./volume { Start, Volume }
 
 // The gold and the goblins are in a few heaps, and each door may be open or shut.
 fn random_dungeon(edit rng: random.Rng) -> Dungeon {

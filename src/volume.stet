@@ -10,13 +10,11 @@
 //   details   one for each change: its rank (2 bits), whether it undoes (1), and its value (5)
 //   values    one for each change whose value was too large for its detail
 import crc
-import ./dungeon { Cell, Place, Slot, place_count, slot_count }
+import ./dungeon { Cell, Place, cell_at, cell_count, cell_index, place_count, slot_count }
 import ./history { effect }
 import ./record { Change, Compensation, Entry, Lsn, SpellId, SpellName, Touch, touch_of }
 
 part proofs/binding, proofs/volume
-
-pub const cell_count = place_count * slot_count
 
 // Tags below these are cells.
 const begin_tag = cell_count
@@ -29,12 +27,6 @@ const large = 31
 
 // A dungeon in a byte for each cell, which is enough for all of its gold.
 pub type Cells = [u8; cell_count]
-
-pub fn cell_index(cell: Cell) -> Int { Int(cell.place) * slot_count + Int(cell.slot) }
-
-pub fn cell_at(index: Int) -> Cell {
-  Cell { place: Place.all[index / slot_count], slot: Slot.all[index % slot_count] }
-}
 
 // A record that's ready to be bound: a tag, a rank and a value, from the low byte up. They're
 // combined with `|`. The value is ignored unless it's a change.
