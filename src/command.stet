@@ -1,8 +1,8 @@
 // Everything that the player can type.
 import ./orders { Order }
 import ./record { record_size }
-import ./script
 import ./storage { Fuse, Tear }
+import ./typing
 
 pub type Command =
   | order(Order)
@@ -50,7 +50,7 @@ pub const help = """
   """
 
 pub fn parse(text: Str) -> Command {
-  script.refuse_hashed_number(text)
+  typing.refuse_hashed_number(text)
   words = text.words().list()
   match words {
     ["look" | "l" | "map"] => :look

@@ -2,16 +2,16 @@ import random
 import ./dungeon { Place, Slot, place_count }
 import ./marathon
 import ./record
-import ./script
 import ./storage { Storage }
 import ./transcript { is_order, pick_commands, reads_as_machinery }
+import ./typing
 
 const solution: [u8] = embed "../adventures/solution.txt"
 
 fn Game.type_in(edit self, typed: [u8]) -> Text {
   var shown = List<Text>()
   for line in typed.lines() {
-    for text in script.commands(line) { shown.append(@respond(text).lines.map(it => it.text)) }
+    for text in typing.commands(line) { shown.append(@respond(text).lines.map(it => it.text)) }
   }
 
   shown.join("\n")
@@ -27,7 +27,7 @@ test "the game can be won" {
 test "a player who repeats each interrupted command wins, whatever fate does" (seed: Int) {
   var game = Game.new(4, Fate.new(seed))
   for line in solution.lines() {
-    for text in script.commands(line) {
+    for text in typing.commands(line) {
       while game.type_in(text).contains("BLACK OUT") {
         while game.adventure.wizard is none { _ = game.respond("wake") }
       }

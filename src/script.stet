@@ -1,7 +1,6 @@
-// A written adventure: orders, one to a line or separated by semicolons, and comments after a #
-// that isn't directly before a digit.
-import printf
+// A written adventure: a file of orders, whose lines are written as they'd be typed in the game.
 import ./orders { Order, Refusal }
+import ./typing { commands, comment_start, echo, refuse_hashed_number }
 
 pub const heist: [u8] = embed "../adventures/heist.txt"
 
@@ -14,34 +13,6 @@ const byte_order_mark = "\u{feff}"
 
 pub data Line { number: Int, order: Order }
 pub data BadLine { number: Int, refusal: Refusal }
-
-// Splits a line of a script, or one that the player typed, into commands in lower case.
-pub fn commands(line: [u8]) -> List<Text> {
-  text = line[..comment_start(line)].utf8_lossy().lower_ascii()
-  text.split(';').filter(command => not command.is_blank()).map(command => "{command}")
-}
-
-// Returns the line's size if it has no comment.
-fn comment_start(line: [u8]) -> Size {
-  claim result <= line.size
-  claim every at in 0..result { line[at] != '#' or begins_with_hashed_number(line[at..]) }
-
-  for at, byte in line {
-    if byte == '#' and not begins_with_hashed_number(line[at..]) { return at }
-  }
-
-  line.size
-}
-
-// The game prints "#2" for a record, so it's taken neither for a comment nor for spell 2. Call this
-// before reading a command, since it comes before any other refusal.
-pub fn refuse_hashed_number(command: [u8]) {
-  for at in 0..command.size {
-    if begins_with_hashed_number(command[at..]) { fail Refusal.hashed_number }
-  }
-}
-
-fn begins_with_hashed_number(text: [u8]) -> Bool { text is ['#', '0'..='9', ..] }
 
 // An editor may show that text on a line of its own, where it looks like an order.
 spec fn has_hidden_text(line: [u8]) -> Bool {
@@ -88,25 +59,12 @@ pub fn typed_orders(script: [u8]) -> List<Text> {
   unmarked(script).lines().flat_map(line => commands(line)).map(command => echo(command))
 }
 
-// Makes a command safe to show. Whatever parts its words becomes spaces, so it can be typed again.
-pub fn echo(command: Str) -> Text {
-  spaced = command.trim().replace("\t", " ").replace("\u{c}", " ").replace("\r", " ")
-  printf.replace_control_chars(spaced)
-}
-
 fn unmarked(script: [u8]) -> [u8] { script.strip_prefix(byte_order_mark) else script }
 
 fn parse_order(command: Str) -> Order {
   refuse_hashed_number(command)
   orders.parse(command.words().list())
 }
-
-// Only an ASCII digit counts, and only directly after the first #.
-test "any other # begins a comment" {
-  expect commands("cancel#{each("", " 2", "#2", "-2", "/", ":", "\u{663}")}; loot") == ["cancel"]
-}
-
-expect commands("step #0; step #9#; loot") == ["step #0", " step #9"]
 
 expect parse("# A comment; flush\n\nFlush ;; N # go\r\n")
   == [Line { number: 3, order: :flush(none) }, Line { number: 3, order: :go(:north) }]

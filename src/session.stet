@@ -4,7 +4,7 @@ import io
 import terminal
 import ./game { Game }
 import ./passage { Passage }
-import ./script
+import ./typing
 
 // On a terminal, recovery's lines appear one at a time, so that the player can watch it.
 const recovery_pace = 60ms
@@ -24,9 +24,9 @@ pub fn play(edit game: Game) {
       return
     }
 
-    for command in script.commands(line) {
+    for command in typing.commands(line) {
       // Commands from a file are echoed, so that the output reads like a game.
-      if not is_typed { Console.print("\n> {script.echo(command)}") }
+      if not is_typed { Console.print("\n> {typing.echo(command)}") }
 
       reply = game.respond(command)
       show(reply.lines, reply.is_paced)
