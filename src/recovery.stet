@@ -3,16 +3,16 @@
 // Any of its writes can be interrupted, and then it just starts again. Redo is safe to repeat
 // because each page knows the last record that it has, and undo because it leaves compensations.
 import parallel
-import ./bookmark { lists_page, lists_spell, skipped_by }
+import ./bookmark { lists_spell, skipped_by }
 import ./cache { Cache, Capacity, applying_is_sound }
 import ./dungeon { Cell, Place, Slot, place_count }
 import ./events { Watcher }
-import ./history { effect, is_true_to, leaves_alone, replay, spares_cell }
+import ./history { effect, is_true_to, leaves_alone, replay }
 import ./ledger { latest }
 import ./mind { Mind, first_spell, has_no_repeats, lists_unfinished, nothing_is_left }
 import ./notebook { Notebook }
 import ./record { Change, Compensation, Entry, Lsn, SpellId, Touch, no_record }
-import ./storage { Page, Storage, bound_by, bound_entries, is_undisturbed, volume_is_in_log }
+import ./storage { Storage, bound_by, is_undisturbed }
 import ./volume { Skim, Volume }
 
 part proofs/recovery, proofs/skimming

@@ -1,6 +1,5 @@
 #!/bin/sh
-# A learner's heaviest use of the checker and the marathon has to give the answers in load.expected,
-# which were recorded before the program was tuned. The lines on playing on were added later.
+# A learner's heaviest use of the checker and the marathon has to give the answers in load.expected.
 set -e
 here=$(dirname "$0")
 

@@ -65,9 +65,3 @@ proof fn shelving_adds_records(volumes: [Volume], bound_count: Int, volume: Volu
   claim if fits { is_shelved(more, bound_count + volume.record_count) }
   claim bound_entries(more) == bound_entries(volumes) + volume.log()
 }
-
-pub proof fn volume_is_in_log(storage: Storage, index: Int) {
-  require storage.is_legible(), 0 <= index < storage.volumes.size
-  claim is_in_place(storage.volumes, index, storage.log())
-    and bound_by(storage.volumes, index + 1) <= storage.bound_count
-}
