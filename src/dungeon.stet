@@ -40,6 +40,8 @@ pub const cell_count = place_count * slot_count
 pub fn cell_index(cell: Cell) -> Int { Int(cell.place) * slot_count + Int(cell.slot) }
 
 pub fn cell_at(index: Int) -> Cell {
+  require 0 <= index < cell_count
+
   Cell { place: Place.all[index / slot_count], slot: Slot.all[index % slot_count] }
 }
 
