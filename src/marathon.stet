@@ -11,7 +11,8 @@ import ./notebook { Notebook }
 import ./orders { Refusal }
 import ./record { record_size }
 import ./relay { Handover, Pace }
-import ./storage { Blackout, Fuse, in_peace }
+import ./storage { Blackout, Fuse, Storage, in_peace }
+import ./volume { Start }
 
 // This leaves room below the largest LSN for what recovery writes.
 pub type RecordCount = Int where 1 <= it <= 4_000_000_000
@@ -32,17 +33,22 @@ pub fn run(record_count: RecordCount, capacity: Capacity, seed: Int) -> (Adventu
 // The relay stops short of the end, so the wizard always meets the blackout himself.
 fn run_in_relay(record_count: RecordCount, seed: Int, pace: Pace) -> (Adventure, Dungeon) {
   var Handover { storage, next, rng, witness } = relay.run(record_count - 1, seed, pace)
+  mind = in_peace(() => mind_at(next, edit storage))
+  run_to_blackout(Adventure.resume(storage, mind), witness, rng, record_count)
+}
+
+// The mind that the wizard takes over with, which has every page.
+fn mind_at(next: Start, edit storage: Storage) -> Mind {
   var notebook = Notebook.resume(storage), cache = Cache.new(place_count)
 
   // These pages will be forgotten before any is written, so their LSNs needn't be exact.
   for index, value in next.cells {
     cell = cell_at(index)
-    in_peace(() => { _ = cache.fetch(edit notebook, edit storage, cell.place) })
+    _ = cache.fetch(edit notebook, edit storage, cell.place)
     cache.apply(cell, value, notebook.last_lsn)
   }
 
-  mind = Mind { notebook, cache, under_way: Map(), next_spell: next.spell }
-  run_to_blackout(Adventure.resume(storage, mind), witness, rng, record_count)
+  Mind { notebook, cache, under_way: Map(), next_spell: next.spell }
 }
 
 fn run_to_blackout(
