@@ -52,7 +52,6 @@ With `--skip`, whatever in rules 1, 2, 4 and 5 rests on the skipped rule is mean
 - A damaged record anywhere but at the end can only come from a bug, so reading one stops the program.
 - `check` reports an order that the wizard refuses before it tries any blackout. A line that can't be
   read, even a later one, is reported before that.
-- A blackout in the sequel counts toward `--depth`, so at depth 1 the wizard doesn't play on.
 - `REDO. You skip it.` and `UNDO. You skip it.` are shown even if there was nothing to redo or undo.
 - With `--skip write-ahead`, the stamp that redo gives is the page's just then, in memory or else in
   storage, and it reads no page to show it.

@@ -10,6 +10,12 @@ expect_failure() {
   [ "$code" = 1 ]
 }
 
+sed -n "/^    \.\/wizard play --calm <<'END'\$/,/^    END\$/p" "$top/README.md" | sed '1d;$d' > typed
+"$PROGRAM" play --calm < typed > out
+sed -n '/^    Record #/,/^$/s/^    //p' "$top/README.md" > shown
+[ -s shown ]
+tail -n +"$(grep -n '^> wake$' out | tail -1 | cut -d : -f 1)" out | grep -Fx -f shown | diff shown -
+
 for rule in write-ahead commit redo undo; do
   sed -n "/^    \$ echo .* | \.\/wizard play --calm --skip $rule\$/,/^\$/s/^    //p" "$top/README.md" > lesson
   head -1 lesson | cut -d "'" -f 2 | expect_failure play --calm --skip $rule > out
